@@ -1,0 +1,13 @@
+# Notes
+
+## Open questions
+- **Whose clock is "the next time the overall leader changes" on?** Once ranges have been advanced by different amounts, the entries share no clock. So the answer is a wait: the number of ticks from now, if the whole array is advanced together.
+- **Is time whole too?** The spec says so only of values and rates. Here it moves forward in whole ticks, so a leader changes at the first whole tick at which another entry leads.
+
+## Rules that always hold
+1. The leader of a range is the entry that I'd find by looking at every entry in it now, and a tie goes to the lowest position.
+2. An advance moves each entry in its range by exactly rate × ticks, and no other entry. So one large advance gives the same values as many small ones.
+3. An advance is refused exactly when a value would overflow, and then nothing has changed.
+4. A total is the exact sum of its range, however large.
+5. The leader changes exactly when I'm told that it will: no sooner, no later, and never if I'm told never.
+6. An advance redoes only the contests that expire and those at the ends of its range. It doesn't touch every entry.
