@@ -1,0 +1,25 @@
+// One value that changes at a steady rate, and how long it can do so without overflowing.
+
+// The limit is the longest that one Int can take to overtake another. Any value that moves at all
+// overflows before then.
+pub type Ticks = i128 where 0 <= it <= 1 << 64
+
+// Each tick adds the rate to the value.
+pub data Entry { value: Int, rate: Int }
+
+// Returns the entry as it will be after some ticks, which have to be within its headroom.
+pub fn Entry.after(self, ticks: Ticks) -> Entry {
+  // The product may not fit in an Int, even when the sum does.
+  Entry { value: Int(ticks * @rate + @value), rate: @rate }
+}
+
+// The most ticks that can pass with the value still in an Int's range, or none if it never moves.
+pub fn Entry.headroom(self) -> u64? {
+  if @rate > 0 {
+    u64(i128(Int.max_value()) - @value) / u64(@rate)
+  } else if @rate < 0 {
+    u64(i128(@value) - Int.min_value()) / u64(-i128(@rate))
+  } else {
+    none
+  }
+}
