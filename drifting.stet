@@ -1,8 +1,44 @@
 // An array whose entries each change at their own steady rate.
+//
+// A range runs from start up to, but not including, end. As with a List, it's a caller's mistake to
+// give a position or a range that's outside the array.
 
 pub module
 
 import ./entry
+import ./race
+import ./summary { Span }
+import ./tournament { Tree }
 
 pub type Entry = entry.Entry
 pub type Ticks = entry.Ticks
+pub type Side = race.Side
+pub type Leader = race.Contender
+
+// An empty array has no tree.
+pub type DriftingArray { tree: Tree?, pub readonly size: Size }
+
+pub fn DriftingArray.new(entries: [Entry]) -> DriftingArray {
+  if entries.is_empty() { return DriftingArray { tree: none, size: 0 } }
+
+  DriftingArray { tree: Tree.of(entries, Span { start: 0, end: entries.size }), size: entries.size }
+}
+
+// Returns a position's current value, and its rate.
+pub fn DriftingArray.get(self, position: Int) -> Entry {
+  require 0 <= position < @size
+
+  tree = @tree else panic("an array with entries has a tree")
+  tree.get(position)
+}
+
+// Returns the entry with the highest value for :max, or the lowest for :min. A tie goes to the
+// lowest position. An empty array has no leader.
+pub fn DriftingArray.leader(self, side: Side) -> Leader? { @leader_in(side, 0, @size) }
+
+// The same as leader, for one range.
+pub fn DriftingArray.leader_in(self, side: Side, start: Int, end: Int) -> Leader? {
+  require 0 <= start <= end <= @size
+
+  (try @tree).leader(side, Span { start, end })
+}
