@@ -42,3 +42,14 @@ pub fn DriftingArray.leader_in(self, side: Side, start: Int, end: Int) -> Leader
 
   (try @tree).leader(side, Span { start, end })
 }
+
+// Adds rate × ticks to every value.
+pub fn DriftingArray.advance(edit self, ticks: Ticks) { @advance_in(0, @size, ticks) }
+
+// The same as advance, for one range. Time stands still for the other entries.
+pub fn DriftingArray.advance_in(edit self, start: Int, end: Int, ticks: Ticks) {
+  require 0 <= start <= end <= @size
+
+  edit tree = @tree else return
+  tree.advance(Span { start, end }, ticks)
+}

@@ -11,15 +11,32 @@ pub fn Span.covers(self, other: Span) -> Bool { @start <= other.start and other.
 
 pub fn Span.overlaps(self, other: Span) -> Bool { max(@start, other.start) < min(@end, other.end) }
 
+// The longest time that a summary records. It stands in for "forever", and counts down like any
+// other, which at worst redoes a contest needlessly once in 2^64 ticks.
+const longest_wait = u64.max_value()
+
 // How the contest for one side stands.
-pub data Standing { winner: Contender }
+pub data Standing {
+  winner: Contender,
+  // The ticks that can pass before this contest, or any below it, has a new winner.
+  holds_for: u64,
+}
 
-fn Standing.of(only: Contender) -> Standing { Standing { winner: only } }
+fn Standing.of(only: Contender) -> Standing { Standing { winner: only, holds_for: longest_wait } }
 
-fn play(side: Side, left: Standing, right: Standing) -> Standing {
-  Standing {
-    winner: if side.beats(right.winner, left.winner) { right.winner } else { left.winner },
+inline fn play(side: Side, left: Standing, right: Standing) -> Standing {
+  (winner, loser) = if side.beats(right.winner, left.winner) {
+    (right.winner, left.winner)
+  } else {
+    (left.winner, right.winner)
   }
+
+  lead_lasts = side.lead_lasts(winner, loser) else longest_wait
+  Standing { winner, holds_for: min(lead_lasts, min(left.holds_for, right.holds_for)) }
+}
+
+fn Standing.after(self, ticks: u64) -> Standing {
+  Standing { winner: @winner.after(ticks), holds_for: @holds_for - ticks }
 }
 
 pub data Summary { span: Span, max: Standing, min: Standing }
@@ -46,4 +63,12 @@ pub fn Summary.standing(self, side: Side) -> Standing {
     :max => @max
     :min => @min
   }
+}
+
+// The most ticks that the summary can follow without looking at its entries.
+pub fn Summary.holds_for(self) -> u64 { min(@max.holds_for, @min.holds_for) }
+
+// Returns the summary as it will be after some ticks, which it has to hold for.
+pub fn Summary.after(self, ticks: u64) -> Summary {
+  Summary { ..self, max: @max.after(ticks), min: @min.after(ticks) }
 }

@@ -1,12 +1,16 @@
 // A balanced tree of contests, with an entry at each leaf.
+//
+// When time passes and no contest in a subtree expires, only the subtree's root is updated. It
+// keeps the ticks as `pending`, and hands them down when something below it next has to change.
+// Queries change nothing. They add up the pending ticks on their way down, as a subtree's `lag`.
 
-import ./entry { Entry }
+import ./entry { Entry, Ticks }
 import ./race { Contender, Side }
 import ./summary { Span, Summary }
 
 pub type Tree = leaf(Contender) | contest(Box<Contest>)
 
-pub type Contest { summary: Summary, left: Tree, right: Tree }
+pub type Contest { summary: Summary, pending: u64 = 0, left: Tree, right: Tree }
 
 // Builds the tree for the entries in a span.
 pub fn Tree.of(entries: [Entry], span: Span) -> Tree {
@@ -38,30 +42,30 @@ pub fn Tree.span(self) -> Span {
   }
 }
 
-pub fn Tree.get(self, position: Size) -> Entry {
+pub fn Tree.get(self, position: Size, lag: u64 = 0) -> Entry {
   match self {
-    :leaf(only) => only.entry()
+    :leaf(only) => only.entry().after(lag)
     :contest(contest) => {
       if contest.left.span().has(position) {
-        contest.left.get(position)
+        contest.left.get(position, lag + contest.pending)
       } else {
-        contest.right.get(position)
+        contest.right.get(position, lag + contest.pending)
       }
     }
   }
 }
 
 // Returns the leader of this tree's entries that are in the range, if there are any.
-pub fn Tree.leader(self, side: Side, range: Span) -> Contender? {
+pub fn Tree.leader(self, side: Side, range: Span, lag: u64 = 0) -> Contender? {
   if not range.overlaps(@span()) { return none }
 
   match self {
-    :leaf(only) => only
+    :leaf(only) => only.after(lag)
     :contest(contest) => {
-      if range.covers(@span()) { return contest.summary.standing(side).winner }
+      if range.covers(@span()) { return contest.summary.standing(side).winner.after(lag) }
 
-      left = contest.left.leader(side, range)
-      right = contest.right.leader(side, range)
+      left = contest.left.leader(side, range, lag + contest.pending)
+      right = contest.right.leader(side, range, lag + contest.pending)
       if left is some(a) and right is some(b) and side.beats(b, a) {
         right
       } else {
@@ -69,4 +73,47 @@ pub fn Tree.leader(self, side: Side, range: Span) -> Contender? {
       }
     }
   }
+}
+
+// Advances this tree's entries that are in the range.
+pub fn Tree.advance(edit self, range: Span, ticks: Ticks) {
+  if not range.overlaps(@span()) { return }
+
+  match edit self {
+    :leaf(only) => only = only.after(ticks)
+    :contest(contest) => {
+      if range.covers(contest.summary.span) and ticks <= contest.summary.holds_for() {
+        contest.defer(u64(ticks))
+      } else {
+        contest.advance_halves(range, ticks)
+      }
+    }
+  }
+}
+
+fn Contest.advance_halves(edit self, range: Span, ticks: Ticks) {
+  @hand_down()
+  @left.advance(range, ticks)
+  @right.advance(range, ticks)
+  @summary = @left.summary().join(@right.summary())
+}
+
+// Lets ticks pass without visiting the halves. The summary has to hold for that long.
+fn Contest.defer(edit self, ticks: u64) {
+  @summary = @summary.after(ticks)
+  @pending += ticks
+}
+
+fn Tree.defer(edit self, ticks: u64) {
+  match edit self {
+    :leaf(only) => only = only.after(ticks)
+    :contest(contest) => contest.defer(ticks)
+  }
+}
+
+// Brings both halves up to date.
+fn Contest.hand_down(edit self) {
+  @left.defer(@pending)
+  @right.defer(@pending)
+  @pending = 0
 }

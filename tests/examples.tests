@@ -14,7 +14,17 @@ test "a range's leader is its highest or lowest entry, and the first of those th
 }
 
 test "an array can be empty" {
-  array = array_of([])
+  var array = array_of([])
+  array.advance(5)
   expect array.size == 0
   expect array.leader(each(:max, :min)) is none
+}
+
+test "a faster entry takes the lead, and only its range moves" {
+  var array = array_of([(10, 1), (0, 3), (4, 2)])
+  array.advance(5)
+  expect array.leader(:max) == Leader { position: 0, value: 15, rate: 1 }
+  array.advance_in(1, 2, 1)
+  expect array.leader(:max) == Leader { position: 1, value: 18, rate: 3 }
+  expect array.get(0).value == 15 and array.get(2).value == 14
 }
