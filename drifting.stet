@@ -15,6 +15,13 @@ pub type Ticks = entry.Ticks
 pub type Side = race.Side
 pub type Leader = race.Contender
 
+// An advance was refused, because a value wouldn't fit in an Int. This is the lowest such position.
+pub data Overflow { position: Size }
+
+Overflow is Shown {
+  fn text(self) -> Text { "the value at position {@position} would overflow" }
+}
+
 // An empty array has no tree.
 pub type DriftingArray { tree: Tree?, pub readonly size: Size }
 
@@ -43,13 +50,17 @@ pub fn DriftingArray.leader_in(self, side: Side, start: Int, end: Int) -> Leader
   (try @tree).leader(side, Span { start, end })
 }
 
-// Adds rate × ticks to every value.
-pub fn DriftingArray.advance(edit self, ticks: Ticks) { @advance_in(0, @size, ticks) }
+// Adds rate × ticks to every value. If any would overflow, it fails and changes nothing.
+pub fn DriftingArray.advance(edit self, ticks: Ticks) fails Overflow {
+  @advance_in(0, @size, ticks)
+}
 
 // The same as advance, for one range. Time stands still for the other entries.
-pub fn DriftingArray.advance_in(edit self, start: Int, end: Int, ticks: Ticks) {
+pub fn DriftingArray.advance_in(edit self, start: Int, end: Int, ticks: Ticks) fails Overflow {
   require 0 <= start <= end <= @size
 
   edit tree = @tree else return
-  tree.advance(Span { start, end }, ticks)
+  range = Span { start, end }
+  if tree.first_overflow(range, ticks) is some(position) { fail Overflow { position } }
+  tree.advance(range, ticks)
 }

@@ -39,13 +39,20 @@ fn Standing.after(self, ticks: u64) -> Standing {
   Standing { winner: @winner.after(ticks), holds_for: @holds_for - ticks }
 }
 
-pub data Summary { span: Span, max: Standing, min: Standing }
+pub data Summary {
+  span: Span,
+  max: Standing,
+  min: Standing,
+  // The ticks that can pass with no value overflowing.
+  headroom: u64,
+}
 
 pub fn Summary.of(only: Contender) -> Summary {
   Summary {
     span: Span { start: only.position, end: only.position + 1 },
     max: Standing.of(only),
     min: Standing.of(only),
+    headroom: only.entry().headroom() else longest_wait,
   }
 }
 
@@ -55,6 +62,7 @@ pub fn Summary.join(self, right: Summary) -> Summary {
     span: Span { start: @span.start, end: right.span.end },
     max: play(:max, @max, right.max),
     min: play(:min, @min, right.min),
+    headroom: min(@headroom, right.headroom),
   }
 }
 
@@ -66,9 +74,9 @@ pub fn Summary.standing(self, side: Side) -> Standing {
 }
 
 // The most ticks that the summary can follow without looking at its entries.
-pub fn Summary.holds_for(self) -> u64 { min(@max.holds_for, @min.holds_for) }
+pub fn Summary.holds_for(self) -> u64 { min(@headroom, min(@max.holds_for, @min.holds_for)) }
 
 // Returns the summary as it will be after some ticks, which it has to hold for.
 pub fn Summary.after(self, ticks: u64) -> Summary {
-  Summary { ..self, max: @max.after(ticks), min: @min.after(ticks) }
+  Summary { ..self, max: @max.after(ticks), min: @min.after(ticks), headroom: @headroom - ticks }
 }

@@ -75,7 +75,23 @@ pub fn Tree.leader(self, side: Side, range: Span, lag: u64 = 0) -> Contender? {
   }
 }
 
-// Advances this tree's entries that are in the range.
+// Returns the lowest position in the range whose value would overflow after the ticks, which
+// include the tree's lag.
+pub fn Tree.first_overflow(self, range: Span, ticks: i128) -> Size? {
+  if not range.overlaps(@span()) { return none }
+
+  match self {
+    :leaf(only) => if ticks > try only.entry().headroom() { only.position } else { none }
+    :contest(contest) => {
+      if ticks <= contest.summary.headroom { return none }
+
+      below = ticks + contest.pending
+      contest.left.first_overflow(range, below) else contest.right.first_overflow(range, below)
+    }
+  }
+}
+
+// Advances this tree's entries that are in the range. None of them may overflow.
 pub fn Tree.advance(edit self, range: Span, ticks: Ticks) {
   if not range.overlaps(@span()) { return }
 

@@ -1,4 +1,7 @@
-import drifting { DriftingArray, Entry, Leader }
+import drifting { DriftingArray, Entry, Leader, Overflow }
+
+const lowest = Int.min_value()
+const highest = Int.max_value()
 
 fn array_of(pairs: [(Int, Int)]) -> DriftingArray {
   DriftingArray.new(pairs.map(((value, rate)) => Entry { value, rate }))
@@ -27,4 +30,37 @@ test "a faster entry takes the lead, and only its range moves" {
   array.advance_in(1, 2, 1)
   expect array.leader(:max) == Leader { position: 1, value: 18, rate: 3 }
   expect array.get(0).value == 15 and array.get(2).value == 14
+}
+
+test "an advance that would overflow names the first such entry, and changes nothing" {
+  var array = array_of([(0, 1), (highest - 3, 1), (lowest + 4, -2), (0, 1)])
+  expect array.advance(4) fails Overflow { position: 1 }
+  expect array.advance(3) fails Overflow { position: 2 }
+  expect array.get(0).value == 0 and array.get(3).value == 0
+
+  array.advance(2)
+  expect array.get(2).value == lowest
+  expect "{Overflow { position: 2 }}" == "the value at position 2 would overflow"
+}
+
+test "an entry outside the range can't stop an advance" {
+  var array = array_of([(highest, 1), (0, 1), (lowest, -1)])
+  array.advance_in(1, 2, 100)
+  expect array.get(1).value == 100
+}
+
+test "a value can cross the whole range of an Int, at once or in parts" {
+  var array = array_of([(lowest, 1), (lowest, 1)])
+  for ticks in each([u64.max_value(), 0, 0], [u64(highest), u64(highest), 1]) {
+    array.advance(ticks)
+  }
+
+  expect array.get(1).value == highest
+  expect array.advance(1) fails Overflow { position: 0 }
+}
+
+test "entries that never move can wait for any time" {
+  var array = array_of([(highest, 0), (lowest, 0), (7, 0)])
+  for _ in 0..5 { array.advance(each(i128(highest), 1 << 64)) }
+  expect array.leader_in(:max, 1, 3) == Leader { position: 2, value: 7, rate: 0 }
 }

@@ -1,6 +1,7 @@
 // Compares the array with a plain list, which looks at every entry to answer each question.
 
-import drifting { DriftingArray, Entry, Leader, Side }
+import big { Integer }
+import drifting { DriftingArray, Entry, Leader, Overflow, Side, Ticks }
 import random
 
 type Model { entries: List<Entry> }
@@ -12,8 +13,15 @@ fn Model.leader_in(self, side: Side, start: Int, end: Int) -> Leader? {
   Leader { position, value, rate: @entries[position].rate }
 }
 
-fn Model.advance_in(edit self, start: Int, end: Int, ticks: Int) {
-  for edit entry in @entries[start..end] { entry.value += entry.rate * ticks }
+fn Model.advance_in(edit self, start: Int, end: Int, ticks: Ticks) {
+  var moved = copy @entries
+  for position in start..end {
+    edit entry = moved[position]
+    exact = Integer.from_i128(ticks).mul_int(entry.rate).add_int(entry.value)
+    entry.value = exact.to_int() else fail Overflow { position }
+  }
+
+  @entries = moved
 }
 
 fn expect_same(array: DriftingArray, model: Model) {
@@ -36,30 +44,47 @@ fn expect_same(array: DriftingArray, model: Model) {
 // Every range is compared, so the time grows with the cube of the size.
 type Entries = List<Entry> where it.size <= 12
 
-test "a new array agrees with a plain list" (entries: Entries) {
-  expect_same(DriftingArray.new(entries), Model { entries })
-}
-
 // A step's u8s pick positions, whatever the array's size is.
-type Step = advance(Int) | advance_in(u8, u8, Int)
+type Step = advance(Ticks) | advance_in(u8, u8, Ticks)
 
 fn picked_range(size: Size, a: u8, b: u8) -> (Int, Int) {
   (one, other) = (Int(a) % (size + 1), Int(b) % (size + 1))
   (min(one, other), max(one, other))
 }
 
+// Returns the position that the advance was refused for, if it was.
+fn refusal(advance: fn() fails Overflow) -> Size? {
+  advance() catch overflow { return overflow.position }
+  none
+}
+
 fn take_step(edit array: DriftingArray, edit model: Model, step: Step) {
   match step {
     :advance(ticks) => {
-      array.advance(ticks)
-      model.advance_in(0, array.size, ticks)
+      expected = refusal(() => model.advance_in(0, array.size, ticks))
+      expect refusal(() => array.advance(ticks)) == expected
     }
     :advance_in(a, b, ticks) => {
       (start, end) = picked_range(array.size, a, b)
-      array.advance_in(start, end, ticks)
-      model.advance_in(start, end, ticks)
+      expected = refusal(() => model.advance_in(start, end, ticks))
+      expect refusal(() => array.advance_in(start, end, ticks)) == expected
     }
   }
+}
+
+fn expect_same_throughout(entries: [Entry], steps: [Step]) {
+  var array = DriftingArray.new(entries), model = Model { entries }
+  expect_same(array, model)
+  for step in steps {
+    take_step(edit array, edit model, step)
+    expect_same(array, model)
+  }
+}
+
+type Steps = List<Step> where it.size <= 20
+
+test "any values and steps agree with a plain list" (entries: Entries, steps: Steps) {
+  expect_same_throughout(entries, steps)
 }
 
 // Values and rates this close together make for many ties and many changes of leader.
@@ -74,12 +99,19 @@ fn close_step(edit rng: random.Rng) -> Step {
   }
 }
 
-test "a close race agrees with a plain list after every step" (seed: u64) {
+test "a close race agrees with a plain list" (seed: u64) {
   var rng = random.new(seed)
-  var model = Model { entries: List.filled_by(rng.below(13), _ => close_entry(edit rng)) }
-  var array = DriftingArray.new(model.entries)
-  for _ in 0..20 {
-    take_step(edit array, edit model, close_step(edit rng))
-    expect_same(array, model)
-  }
+  entries = List.filled_by(rng.below(13), _ => close_entry(edit rng))
+  expect_same_throughout(entries, List.filled_by(20, _ => close_step(edit rng)))
+}
+
+test "a close race at the ends of an Int's range agrees with a plain list" (seed: u64) {
+  var rng = random.new(seed)
+  entries = List.filled_by(rng.below(13), _ => {
+    entry = close_entry(edit rng)
+    base = if rng.below(2) == 0 { Int.min_value() + 20 } else { Int.max_value() - 20 }
+    Entry { ..entry, value: base + entry.value }
+  })
+
+  expect_same_throughout(entries, List.filled_by(20, _ => close_step(edit rng)))
 }
