@@ -50,6 +50,17 @@ pub fn DriftingArray.leader_in(self, side: Side, start: Int, end: Int) -> Leader
   (try @tree).leader(side, Span { start, end })
 }
 
+// Returns the exact sum of the values, which may be too large for an Int.
+pub fn DriftingArray.total(self) -> i128 { @total_in(0, @size) }
+
+// The same as total, for one range.
+pub fn DriftingArray.total_in(self, start: Int, end: Int) -> i128 {
+  require 0 <= start <= end <= @size
+
+  tree = @tree else return 0
+  tree.total(Span { start, end })
+}
+
 // Adds rate × ticks to every value. If any would overflow, it fails and changes nothing.
 pub fn DriftingArray.advance(edit self, ticks: Ticks) fails Overflow {
   @advance_in(0, @size, ticks)

@@ -43,6 +43,9 @@ pub data Summary {
   span: Span,
   max: Standing,
   min: Standing,
+  // The sums of the values and of the rates. No array has enough Ints to overflow an i128.
+  total: i128,
+  total_rate: i128,
   // The ticks that can pass with no value overflowing.
   headroom: u64,
 }
@@ -52,6 +55,8 @@ pub fn Summary.of(only: Contender) -> Summary {
     span: Span { start: only.position, end: only.position + 1 },
     max: Standing.of(only),
     min: Standing.of(only),
+    total: only.value,
+    total_rate: only.rate,
     headroom: only.entry().headroom() else longest_wait,
   }
 }
@@ -62,6 +67,8 @@ pub fn Summary.join(self, right: Summary) -> Summary {
     span: Span { start: @span.start, end: right.span.end },
     max: play(:max, @max, right.max),
     min: play(:min, @min, right.min),
+    total: @total + right.total,
+    total_rate: @total_rate + right.total_rate,
     headroom: min(@headroom, right.headroom),
   }
 }
@@ -76,7 +83,15 @@ pub fn Summary.standing(self, side: Side) -> Standing {
 // The most ticks that the summary can follow without looking at its entries.
 pub fn Summary.holds_for(self) -> u64 { min(@headroom, min(@max.holds_for, @min.holds_for)) }
 
+pub fn Summary.total_after(self, ticks: u64) -> i128 { @total + @total_rate * ticks }
+
 // Returns the summary as it will be after some ticks, which it has to hold for.
 pub fn Summary.after(self, ticks: u64) -> Summary {
-  Summary { ..self, max: @max.after(ticks), min: @min.after(ticks), headroom: @headroom - ticks }
+  Summary {
+    ..self,
+    max: @max.after(ticks),
+    min: @min.after(ticks),
+    total: @total_after(ticks),
+    headroom: @headroom - ticks,
+  }
 }

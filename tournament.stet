@@ -75,6 +75,21 @@ pub fn Tree.leader(self, side: Side, range: Span, lag: u64 = 0) -> Contender? {
   }
 }
 
+// Adds up the values of this tree's entries that are in the range.
+pub fn Tree.total(self, range: Span, lag: u64 = 0) -> i128 {
+  if not range.overlaps(@span()) { return 0 }
+
+  match self {
+    :leaf(only) => only.after(lag).value
+    :contest(contest) => {
+      if range.covers(@span()) { return contest.summary.total_after(lag) }
+
+      below = lag + contest.pending
+      contest.left.total(range, below) + contest.right.total(range, below)
+    }
+  }
+}
+
 // Returns the lowest position in the range whose value would overflow after the ticks, which
 // include the tree's lag.
 pub fn Tree.first_overflow(self, range: Span, ticks: i128) -> Size? {

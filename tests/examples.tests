@@ -19,7 +19,7 @@ test "a range's leader is its highest or lowest entry, and the first of those th
 test "an array can be empty" {
   var array = array_of([])
   array.advance(5)
-  expect array.size == 0
+  expect array.size == 0 and array.total() == 0
   expect array.leader(each(:max, :min)) is none
 }
 
@@ -63,4 +63,11 @@ test "entries that never move can wait for any time" {
   var array = array_of([(highest, 0), (lowest, 0), (7, 0)])
   for _ in 0..5 { array.advance(each(i128(highest), 1 << 64)) }
   expect array.leader_in(:max, 1, 3) == Leader { position: 2, value: 7, rate: 0 }
+}
+
+test "a total is exact, even beyond an Int's range" {
+  var array = array_of([(highest, lowest), (highest, lowest), (highest, lowest), (5, 1)])
+  expect array.total() == i128(highest) * 3 + 5
+  array.advance(1)
+  expect array.total_in(0, 3) == -3 and array.total() == 3
 }

@@ -13,6 +13,12 @@ fn Model.leader_in(self, side: Side, start: Int, end: Int) -> Leader? {
   Leader { position, value, rate: @entries[position].rate }
 }
 
+fn Model.total_in(self, start: Int, end: Int) -> i128 {
+  var total: i128 = 0
+  for entry in @entries[start..end] { total += entry.value }
+  total
+}
+
 fn Model.advance_in(edit self, start: Int, end: Int, ticks: Ticks) {
   var moved = copy @entries
   for position in start..end {
@@ -32,8 +38,11 @@ fn expect_same(array: DriftingArray, model: Model) {
     expect array.leader(side) == model.leader_in(side, 0, array.size)
   }
 
+  expect array.total() == model.total_in(0, array.size)
+
   for start in 0..=array.size {
     for end in start..=array.size {
+      expect array.total_in(start, end) == model.total_in(start, end)
       for side in Side.all {
         expect array.leader_in(side, start, end) == model.leader_in(side, start, end)
       }
