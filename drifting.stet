@@ -39,6 +39,14 @@ pub fn DriftingArray.get(self, position: Int) -> Entry {
   tree.get(position)
 }
 
+// Gives a position a new value and rate, starting now.
+pub fn DriftingArray.set(edit self, position: Int, entry: Entry) {
+  require 0 <= position < @size
+
+  edit tree = @tree else panic("an array with entries has a tree")
+  tree.set(position, entry)
+}
+
 // Returns the entry with the highest value for :max, or the lowest for :min. A tie goes to the
 // lowest position. An empty array has no leader.
 pub fn DriftingArray.leader(self, side: Side) -> Leader? { @leader_in(side, 0, @size) }

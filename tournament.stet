@@ -126,8 +126,24 @@ fn Contest.advance_halves(edit self, range: Span, ticks: Ticks) {
   @hand_down()
   @left.advance(range, ticks)
   @right.advance(range, ticks)
-  @summary = @left.summary().join(@right.summary())
+  @replay()
 }
+
+pub fn Tree.set(edit self, position: Size, entry: Entry) {
+  match edit self {
+    :leaf(only) => only = Contender { position, value: entry.value, rate: entry.rate }
+    :contest(contest) => contest.set(position, entry)
+  }
+}
+
+fn Contest.set(edit self, position: Size, entry: Entry) {
+  @hand_down()
+  if @left.span().has(position) { @left.set(position, entry) } else { @right.set(position, entry) }
+  @replay()
+}
+
+// Decides the contest again. Its halves have to be up to date.
+fn Contest.replay(edit self) { @summary = @left.summary().join(@right.summary()) }
 
 // Lets ticks pass without visiting the halves. The summary has to hold for that long.
 fn Contest.defer(edit self, ticks: u64) {

@@ -11,7 +11,7 @@ fn mark(edit tree: Tree) {
   :contest(contest) = edit tree else return
   mark(edit contest.left)
   mark(edit contest.right)
-  contest.summary = contest.left.summary().join(contest.right.summary())
+  contest.replay()
   contest.defer(1)
 }
 

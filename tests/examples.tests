@@ -71,3 +71,12 @@ test "a total is exact, even beyond an Int's range" {
   array.advance(1)
   expect array.total_in(0, 3) == -3 and array.total() == 3
 }
+
+test "an entry that's set drifts from then on, and not for the time that has already passed" {
+  var array = array_of([(0, 1), (1, 1), (2, 1), (3, 1)])
+  array.advance(100)
+  array.set(1, Entry { value: 0, rate: 50 })
+  expect array.leader(:min) == Leader { position: 1, value: 0, rate: 50 }
+  array.advance(3)
+  expect array.leader(:max) == Leader { position: 1, value: 150, rate: 50 }
+}

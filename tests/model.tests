@@ -54,7 +54,7 @@ fn expect_same(array: DriftingArray, model: Model) {
 type Entries = List<Entry> where it.size <= 12
 
 // A step's u8s pick positions, whatever the array's size is.
-type Step = advance(Ticks) | advance_in(u8, u8, Ticks)
+type Step = advance(Ticks) | advance_in(u8, u8, Ticks) | set(u8, Entry)
 
 fn picked_range(size: Size, a: u8, b: u8) -> (Int, Int) {
   (one, other) = (Int(a) % (size + 1), Int(b) % (size + 1))
@@ -77,6 +77,11 @@ fn take_step(edit array: DriftingArray, edit model: Model, step: Step) {
       (start, end) = picked_range(array.size, a, b)
       expected = refusal(() => model.advance_in(start, end, ticks))
       expect refusal(() => array.advance_in(start, end, ticks)) == expected
+    }
+    :set(pick, entry) => if array.size > 0 {
+      position = Int(pick) % array.size
+      array.set(position, entry)
+      model.entries[position] = entry
     }
   }
 }
@@ -102,8 +107,9 @@ fn close_entry(edit rng: random.Rng) -> Entry {
 }
 
 fn close_step(edit rng: random.Rng) -> Step {
-  match rng.below(4) {
+  match rng.below(5) {
     0 => :advance(rng.below(3))
+    1 => :set(u8(rng.below(256)), close_entry(edit rng))
     else => :advance_in(u8(rng.below(256)), u8(rng.below(256)), rng.below(4))
   }
 }
