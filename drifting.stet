@@ -6,6 +6,7 @@
 pub module
 
 import ./entry
+import ./forecast
 import ./race
 import ./summary { Span }
 import ./tournament { Tree }
@@ -67,6 +68,13 @@ pub fn DriftingArray.total_in(self, start: Int, end: Int) -> i128 {
 
   tree = @tree else return 0
   tree.total(Span { start, end })
+}
+
+// Returns the fewest ticks that the whole array has to advance for another entry to lead, or none
+// if the leader will never change. The answer is exact even if a value would overflow before then.
+pub fn DriftingArray.next_change(self, side: Side) -> Ticks? {
+  lasts = try forecast.lead_lasts(try @tree, side)
+  i128(lasts) + 1
 }
 
 // Adds rate × ticks to every value. If any would overflow, it fails and changes nothing.

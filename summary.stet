@@ -20,9 +20,13 @@ pub data Standing {
   winner: Contender,
   // The ticks that can pass before this contest, or any below it, has a new winner.
   holds_for: u64,
+  // The highest rate among its entries for :max, and the lowest for :min.
+  best_rate: Int,
 }
 
-fn Standing.of(only: Contender) -> Standing { Standing { winner: only, holds_for: longest_wait } }
+pub fn Standing.of(only: Contender) -> Standing {
+  Standing { winner: only, holds_for: longest_wait, best_rate: only.rate }
+}
 
 inline fn play(side: Side, left: Standing, right: Standing) -> Standing {
   (winner, loser) = if side.beats(right.winner, left.winner) {
@@ -32,11 +36,16 @@ inline fn play(side: Side, left: Standing, right: Standing) -> Standing {
   }
 
   lead_lasts = side.lead_lasts(winner, loser) else longest_wait
-  Standing { winner, holds_for: min(lead_lasts, min(left.holds_for, right.holds_for)) }
+  is_right_faster = side.margin(right.best_rate, left.best_rate) > 0
+  Standing {
+    winner,
+    holds_for: min(lead_lasts, min(left.holds_for, right.holds_for)),
+    best_rate: if is_right_faster { right.best_rate } else { left.best_rate },
+  }
 }
 
-fn Standing.after(self, ticks: u64) -> Standing {
-  Standing { winner: @winner.after(ticks), holds_for: @holds_for - ticks }
+pub fn Standing.after(self, ticks: u64) -> Standing {
+  Standing { ..self, winner: @winner.after(ticks), holds_for: @holds_for - ticks }
 }
 
 pub data Summary {

@@ -6,11 +6,16 @@
 
 import ./entry { Entry, Ticks }
 import ./race { Contender, Side }
-import ./summary { Span, Summary }
+import ./summary { Span, Standing, Summary }
 
 pub type Tree = leaf(Contender) | contest(Box<Contest>)
 
-pub type Contest { summary: Summary, pending: u64 = 0, left: Tree, right: Tree }
+pub type Contest {
+  summary: Summary,
+  pub readonly pending: u64 = 0,
+  pub readonly left: Tree,
+  pub readonly right: Tree,
+}
 
 // Builds the tree for the entries in a span.
 pub fn Tree.of(entries: [Entry], span: Span) -> Tree {
@@ -39,6 +44,13 @@ pub fn Tree.span(self) -> Span {
   match self {
     :leaf(only) => Span { start: only.position, end: only.position + 1 }
     :contest(contest) => contest.summary.span
+  }
+}
+
+pub fn Tree.standing(self, side: Side) -> Standing {
+  match self {
+    :leaf(only) => Standing.of(only)
+    :contest(contest) => contest.summary.standing(side)
   }
 }
 

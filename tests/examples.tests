@@ -21,6 +21,7 @@ test "an array can be empty" {
   array.advance(5)
   expect array.size == 0 and array.total() == 0
   expect array.leader(each(:max, :min)) is none
+  expect array.next_change(each(:max, :min)) is none
 }
 
 test "a faster entry takes the lead, and only its range moves" {
@@ -79,4 +80,28 @@ test "an entry that's set drifts from then on, and not for the time that has alr
   expect array.leader(:min) == Leader { position: 1, value: 0, rate: 50 }
   array.advance(3)
   expect array.leader(:max) == Leader { position: 1, value: 150, rate: 50 }
+}
+
+test "the next change ignores contests between entries that are behind" {
+  array = array_of([(100, 0), (0, 0), (1, 0), (0, 2)])
+  expect array.next_change(:max) == 51
+  expect array.next_change(:min) is none
+}
+
+test "a rival at a lower position takes the lead as soon as it draws level" {
+  expect array_of([(0, 5), (10, 0)]).next_change(:max) == 2
+  expect array_of([(10, 0), (0, 5)]).next_change(:max) == 3
+}
+
+test "the next change can come from an entry that's now last" {
+  var array = array_of([(100, 0), (0, 0), (90, 1), (-1000, 500)])
+  array.advance(try array.next_change(:max))
+  expect array.leader(:max) == Leader { position: 3, value: 500, rate: 500 }
+  expect array.next_change(:max) is none
+}
+
+test "the next change is exact, even if it's beyond an overflow" {
+  var array = array_of([(highest, 0), (lowest, 1)])
+  expect array.next_change(:max) == 1 << 64
+  expect array.advance(1 << 64) fails Overflow { position: 1 }
 }

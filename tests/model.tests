@@ -4,6 +4,10 @@ import big { Integer }
 import drifting { DriftingArray, Entry, Leader, Overflow, Side, Ticks }
 import random
 
+fn exact_value(entry: Entry, ticks: i128) -> Integer {
+  Integer.from_i128(ticks).mul_int(entry.rate).add_int(entry.value)
+}
+
 type Model { entries: List<Entry> }
 
 fn Model.leader_in(self, side: Side, start: Int, end: Int) -> Leader? {
@@ -11,6 +15,29 @@ fn Model.leader_in(self, side: Side, start: Int, end: Int) -> Leader? {
   value = try if side == :max { values.max() } else { values.min() }
   position = start + try values.find(value)
   Leader { position, value, rate: @entries[position].rate }
+}
+
+// Whether another entry would lead after some ticks, however large the values got.
+fn Model.has_new_leader(self, side: Side, leader: Leader, ticks: i128) -> Bool {
+  values = @entries.map(entry => exact_value(entry, ticks))
+  var best = 0
+  for position, value in values {
+    if value.compare(values[best]) == if side == :max { 1 } else { -1 } { best = position }
+  }
+
+  best != leader.position
+}
+
+// Entries move in straight lines, so a leader that has been passed never leads again. That makes
+// it enough to look just before a change and at it, or once in the far future.
+fn expect_next_change(array: DriftingArray, model: Model, side: Side) {
+  leader = model.leader_in(side, 0, array.size) else return
+  if array.next_change(side) is some(ticks) {
+    expect model.has_new_leader(side, leader, ticks)
+    expect not model.has_new_leader(side, leader, ticks - 1)
+  } else {
+    expect not model.has_new_leader(side, leader, 1 << 100)
+  }
 }
 
 fn Model.total_in(self, start: Int, end: Int) -> i128 {
@@ -23,8 +50,7 @@ fn Model.advance_in(edit self, start: Int, end: Int, ticks: Ticks) {
   var moved = copy @entries
   for position in start..end {
     edit entry = moved[position]
-    exact = Integer.from_i128(ticks).mul_int(entry.rate).add_int(entry.value)
-    entry.value = exact.to_int() else fail Overflow { position }
+    entry.value = exact_value(entry, ticks).to_int() else fail Overflow { position }
   }
 
   @entries = moved
@@ -36,6 +62,7 @@ fn expect_same(array: DriftingArray, model: Model) {
 
   for side in Side.all {
     expect array.leader(side) == model.leader_in(side, 0, array.size)
+    expect_next_change(array, model, side)
   }
 
   expect array.total() == model.total_in(0, array.size)
@@ -129,4 +156,18 @@ test "a close race at the ends of an Int's range agrees with a plain list" (seed
   })
 
   expect_same_throughout(entries, List.filled_by(20, _ => close_step(edit rng)))
+}
+
+test "one large advance gives the same as many small ones" (seed: u64, parts: List<u8>) {
+  var rng = random.new(seed)
+  var model = Model { entries: List.filled_by(rng.below(13), _ => close_entry(edit rng)) }
+  var at_once = DriftingArray.new(model.entries), in_parts = DriftingArray.new(model.entries)
+  (start, end) = picked_range(at_once.size, u8(rng.below(256)), u8(rng.below(256)))
+  whole = parts.sum(part => Int(part))
+
+  at_once.advance_in(start, end, whole)
+  for part in parts { in_parts.advance_in(start, end, part) }
+  model.advance_in(start, end, whole)
+  expect_same(at_once, model)
+  expect_same(in_parts, model)
 }
