@@ -1,0 +1,63 @@
+// Runs a million entries beside a plain list, which is far larger than the generated tests go.
+import drifting { DriftingArray, Entry, Side }
+import random
+
+const size = 1_000_000
+
+data Mismatch { what: Text }
+
+fn check(is_right: Bool, what: Str) {
+  if not is_right { fail Mismatch { what } }
+}
+
+fn compare(array: DriftingArray, entries: [Entry], start: Int, end: Int) {
+  values = entries[start..end].map(entry => entry.value)
+  check(array.total_in(start, end) == values.sum(), "the total of {start}..{end}")
+  for side in Side.all {
+    best = if side == :max { values.max() } else { values.min() }
+    position = best.map(value => start + (values.find(value) else panic("it's one of them")))
+    check(array.leader_in(side, start, end)?.position == position, "the {side} of {start}..{end}")
+  }
+}
+
+fn follow_next_change(edit array: DriftingArray, edit entries: [Entry], side: Side) {
+  leader = array.leader(side) else fail Mismatch { what: "the {side} is missing" }
+  wait = array.next_change(side) else {
+    is_gaining = entries.any(entry => {
+      if side == :max { entry.rate > leader.rate } else { entry.rate < leader.rate }
+    })
+
+    return check(not is_gaining, "the {side} should change")
+  }
+
+  array.advance(wait - 1)
+  check(array.leader(side)?.position == leader.position, "the {side} changed early")
+  array.advance(1)
+  check(array.leader(side)?.position != leader.position, "the {side} changed late")
+  for edit entry in entries { entry.value += entry.rate * Int(wait) }
+}
+
+fn main() {
+  var rng = random.new(1)
+  var entries = List.filled_by(size, _ => {
+    Entry { value: rng.below(1_000_000_000_000), rate: rng.below(2001) - 1000 }
+  })
+
+  var array = DriftingArray.new(entries)
+
+  // If an advance touched every entry, this loop would take hours.
+  for _ in 0..1_000_000 { array.advance(1) }
+  for edit entry in entries { entry.value += entry.rate * 1_000_000 }
+  compare(array, entries, 0, size)
+
+  for round in 0..10 {
+    (start, end) = (rng.below(size / 2), size - rng.below(size / 2))
+    ticks = 10.pow(round)
+    array.advance_in(start, end, ticks)
+    for edit entry in entries[start..end] { entry.value += entry.rate * ticks }
+    compare(array, entries, rng.below(size / 2), size - rng.below(size / 2))
+    for side in Side.all { follow_next_change(edit array, edit entries, side) }
+  }
+
+  compare(array, entries, 0, size)
+}
