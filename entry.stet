@@ -9,12 +9,19 @@ pub data Entry { value: Int, rate: Int }
 
 // Returns the entry as it will be after some ticks, which have to be within its headroom.
 pub fn Entry.after(self, ticks: Ticks) -> Entry {
+  claim result.value == @value + @rate * ticks and result.rate == @rate
+
   // The product may not fit in an Int, even when the sum does.
   Entry { value: Int(ticks * @rate + @value), rate: @rate }
 }
 
 // The most ticks that can pass with the value still in an Int's range, or none if it never moves.
 pub fn Entry.headroom(self) -> u64? {
+  claim (result is none) == (@rate == 0)
+  claim if result is some(last) {
+    fits(@value + @rate * last) and not fits(@value + @rate * (last + 1))
+  }
+
   if @rate > 0 {
     u64(i128(Int.max_value()) - @value) / u64(@rate)
   } else if @rate < 0 {
@@ -22,4 +29,13 @@ pub fn Entry.headroom(self) -> u64? {
   } else {
     none
   }
+}
+
+pub spec fn fits(value: Int) -> Bool { Int.min_value() <= value <= Int.max_value() }
+
+// A value fits for the whole of its headroom, and never again.
+pub proof fn fits_within_headroom(entry: Entry, ticks: Int) {
+  require ticks >= 0
+  claim fits(entry.value + entry.rate * ticks)
+    == (entry.headroom() is none or entry.headroom() is some(last) and ticks <= last)
 }

@@ -23,12 +23,19 @@ pub fn Side.margin(self, a: Int, b: Int) -> i128 {
 }
 
 pub fn Side.beats(self, a: Contender, b: Contender) -> Bool {
+  claim result == @beats_after(a, b, 0)
+
   if a.value == b.value { a.position < b.position } else { @margin(a.value, b.value) > 0 }
 }
 
 // The most ticks that can pass without the rival beating the leader, or none if it never will.
 pub fn Side.lead_lasts(self, leader: Contender, rival: Contender) -> u64? {
   require not @beats(rival, leader)
+  claim if result is some(last) {
+    not @beats_after(rival, leader, last) and @beats_after(rival, leader, last + 1)
+  } else {
+    not @prefers(rival.rate, leader.rate)
+  }
 
   gain = @margin(rival.rate, leader.rate)
   if gain <= 0 { return none }
@@ -36,4 +43,28 @@ pub fn Side.lead_lasts(self, leader: Contender, rival: Contender) -> u64? {
   // A rival at a lower position only has to draw level.
   slack = @margin(leader.value, rival.value) - Int(rival.position < leader.position)
   u64(slack) / u64(gain)
+}
+
+// The claims are written in terms of these definitions, whose arithmetic is exact.
+
+pub spec fn Side.prefers(self, a: Int, b: Int) -> Bool {
+  if self == :max { a > b } else { a < b }
+}
+
+// Whether value a at one position leads value b at another.
+pub spec fn Side.ranks_above(self, a: Int, a_position: Int, b: Int, b_position: Int) -> Bool {
+  @prefers(a, b) or (a == b and a_position < b_position)
+}
+
+pub spec fn Contender.value_after(self, ticks: Int) -> Int { @value + @rate * ticks }
+
+pub spec fn Side.beats_after(self, a: Contender, b: Contender, ticks: Int) -> Bool {
+  @ranks_above(a.value_after(ticks), a.position, b.value_after(ticks), b.position)
+}
+
+// The rival is behind for as long as the lead lasts, and ahead from then on.
+pub proof fn lead_is_exact(side: Side, leader: Contender, rival: Contender, ticks: Int) {
+  require ticks >= 0, not side.beats_after(rival, leader, 0)
+  claim side.beats_after(rival, leader, ticks)
+    == (side.lead_lasts(leader, rival) is some(last) and ticks > last)
 }
