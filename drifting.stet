@@ -13,6 +13,7 @@ import ./tournament { Tree }
 
 pub type Entry = entry.Entry
 pub type Ticks = entry.Ticks
+pub type Position = race.Position
 pub type Side = race.Side
 pub type Leader = race.Contender
 
@@ -25,8 +26,16 @@ Overflow is Shown {
 
 // An empty array has no tree.
 pub type DriftingArray { tree: Tree?, pub readonly size: Size }
+  claim if @tree is some(tree) {
+    @size > 0 and tree.span() == Span { start: 0, end: @size }
+  } else {
+    @size == 0
+  }
 
 pub fn DriftingArray.new(entries: [Entry]) -> DriftingArray {
+  claim result.size == entries.size
+  claim every i, entry in entries { result.holds(i, entry) }
+
   if entries.is_empty() { return DriftingArray { tree: none, size: 0 } }
 
   DriftingArray { tree: Tree.of(entries, Span { start: 0, end: entries.size }), size: entries.size }
@@ -35,6 +44,7 @@ pub fn DriftingArray.new(entries: [Entry]) -> DriftingArray {
 // Returns a position's current value, and its rate.
 pub fn DriftingArray.get(self, position: Int) -> Entry {
   require 0 <= position < @size
+  claim @holds(position, result)
 
   tree = @tree else panic("an array with entries has a tree")
   tree.get(position)
@@ -43,6 +53,8 @@ pub fn DriftingArray.get(self, position: Int) -> Entry {
 // Gives a position a new value and rate, starting now.
 pub fn DriftingArray.set(edit self, position: Int, entry: Entry) {
   require 0 <= position < @size
+  claim @size == old @size and @holds(position, entry)
+  claim every i in 0..@size { i == position or @has_moved(old self, i, 0) }
 
   edit tree = @tree else panic("an array with entries has a tree")
   tree.set(position, entry)
@@ -79,15 +91,60 @@ pub fn DriftingArray.next_change(self, side: Side) -> Ticks? {
 
 // Adds rate × ticks to every value. If any would overflow, it fails and changes nothing.
 pub fn DriftingArray.advance(edit self, ticks: Ticks) fails Overflow {
+  claim @size == old @size
+  claim if succeeds {
+    every i in 0..@size { @has_moved(old self, i, ticks) }
+  } else {
+    identical(self, old self)
+  }
+
   @advance_in(0, @size, ticks)
 }
 
 // The same as advance, for one range. Time stands still for the other entries.
 pub fn DriftingArray.advance_in(edit self, start: Int, end: Int, ticks: Ticks) fails Overflow {
   require 0 <= start <= end <= @size
+  claim @size == old @size
+  claim if succeeds {
+    every i in 0..@size {
+      @has_moved(old self, i, if start <= i < end { ticks } else { 0 })
+    }
+  } else {
+    identical(self, old self)
+  }
 
   edit tree = @tree else return
   range = Span { start, end }
   if tree.first_overflow(range, ticks) is some(position) { fail Overflow { position } }
   tree.advance(range, ticks)
+}
+
+// The claims above are written in terms of these definitions, which are never compiled. Their
+// arithmetic is exact.
+
+pub spec fn DriftingArray.value_at(self, position: Int) -> Int {
+  if @tree is some(tree) { tree.value_at(position) } else { 0 }
+}
+
+pub spec fn DriftingArray.rate_at(self, position: Int) -> Int {
+  if @tree is some(tree) { tree.rate_at(position) } else { 0 }
+}
+
+pub spec fn DriftingArray.value_after(self, position: Int, ticks: Int) -> Int {
+  @value_at(position) + @rate_at(position) * ticks
+}
+
+pub spec fn DriftingArray.holds(self, position: Int, entry: Entry) -> Bool {
+  @value_at(position) == entry.value and @rate_at(position) == entry.rate
+}
+
+// Whether a position's entry is the one that it had before, some ticks later.
+pub spec fn DriftingArray.has_moved(
+  self,
+  before: DriftingArray,
+  position: Int,
+  ticks: Int,
+) -> Bool {
+  @value_at(position) == before.value_after(position, ticks)
+    and @rate_at(position) == before.rate_at(position)
 }

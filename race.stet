@@ -5,8 +5,11 @@ import ./entry { Entry, Ticks }
 // Whether the highest value leads, or the lowest.
 pub type Side = max | min
 
+// A list has at most 2^56 items.
+pub type Position = Int where 0 <= it < 1 << 56
+
 // An entry, together with the position that settles its ties.
-pub data Contender { position: Size, value: Int, rate: Int }
+pub data Contender { position: Position, value: Int, rate: Int }
 
 pub fn Contender.entry(self) -> Entry { Entry { value: @value, rate: @rate } }
 
@@ -57,6 +60,11 @@ pub spec fn Side.ranks_above(self, a: Int, a_position: Int, b: Int, b_position: 
 }
 
 pub spec fn Contender.value_after(self, ticks: Int) -> Int { @value + @rate * ticks }
+
+// Whether this is the earlier contender, some ticks later.
+pub spec fn Contender.continues(self, earlier: Contender, ticks: Int) -> Bool {
+  @position == earlier.position and @rate == earlier.rate and @value == earlier.value_after(ticks)
+}
 
 pub spec fn Side.beats_after(self, a: Contender, b: Contender, ticks: Int) -> Bool {
   @ranks_above(a.value_after(ticks), a.position, b.value_after(ticks), b.position)

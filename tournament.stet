@@ -5,8 +5,8 @@
 // Queries change nothing. They add up the pending ticks on their way down, as a subtree's `lag`.
 
 import ./entry { Entry, Ticks }
-import ./race { Contender, Side }
-import ./summary { Span, Standing, Summary }
+import ./race { Contender, Position, Side }
+import ./summary { Span, Standing, Summary, joins_caught_up, joins_later }
 
 pub type Tree = leaf(Contender) | contest(Box<Contest>)
 
@@ -16,10 +16,16 @@ pub type Contest {
   pub readonly left: Tree,
   pub readonly right: Tree,
 }
+  claim @summary.joins(@left.summary(), @right.summary(), @pending)
+  claim @left.span().start < @left.span().end < @right.span().end
 
 // Builds the tree for the entries in a span.
 pub fn Tree.of(entries: [Entry], span: Span) -> Tree {
   require span.start < span.end <= entries.size
+  decreases span.end - span.start
+  claim terminates
+  claim result.span() == span
+  claim every i in span.start..span.end { result.has_entry(i, entries[i]) }
 
   if span.end - span.start == 1 {
     Entry { value, rate } = entries[span.start]
@@ -27,9 +33,11 @@ pub fn Tree.of(entries: [Entry], span: Span) -> Tree {
   }
 
   middle = (span.start + span.end) / 2
+
+  // allow(deep-input): each level halves the span, so there are at most 56.
   left = Tree.of(entries, Span { ..span, end: middle })
   right = Tree.of(entries, Span { ..span, start: middle })
-  :contest(Box.of(Contest { summary: left.summary().join(right.summary()), left, right }))
+  :contest(Box.of(Contest { summary: joint_summary(left, right), left, right }))
 }
 
 // A leaf's summary is worked out when it's needed, since storing it would double the tree's size.
@@ -55,6 +63,8 @@ pub fn Tree.standing(self, side: Side) -> Standing {
 }
 
 pub fn Tree.get(self, position: Size, lag: u64 = 0) -> Entry {
+  claim result.value == @value_after(position, lag) and result.rate == @rate_at(position)
+
   match self {
     :leaf(only) => only.entry().after(lag)
     :contest(contest) => {
@@ -120,50 +130,71 @@ pub fn Tree.first_overflow(self, range: Span, ticks: i128) -> Size? {
 
 // Advances this tree's entries that are in the range. None of them may overflow.
 pub fn Tree.advance(edit self, range: Span, ticks: Ticks) {
+  decreases @span().end - @span().start
+  claim terminates
+  claim @span() == (old self).span()
+  claim every i in @span().start..@span().end {
+    @has_moved(old self, i, if range.has(i) { ticks } else { 0 })
+  }
+
   if not range.overlaps(@span()) { return }
 
   match edit self {
     :leaf(only) => only = only.after(ticks)
     :contest(contest) => {
       if range.covers(contest.summary.span) and ticks <= contest.summary.holds_for() {
-        contest.defer(u64(ticks))
-      } else {
-        contest.advance_halves(range, ticks)
+        return contest.defer(u64(ticks))
       }
+
+      contest.hand_down()
+
+      // allow(deep-input): the tree is balanced.
+      contest.left.advance(range, ticks)
+      contest.right.advance(range, ticks)
+      contest.summary = joint_summary(contest.left, contest.right)
     }
   }
 }
 
-fn Contest.advance_halves(edit self, range: Span, ticks: Ticks) {
-  @hand_down()
-  @left.advance(range, ticks)
-  @right.advance(range, ticks)
-  @replay()
-}
+pub fn Tree.set(edit self, position: Position, entry: Entry) {
+  proved require @span().has(position)
+  decreases @span().end - @span().start
+  claim terminates
+  claim @span() == (old self).span() and @has_entry(position, entry)
+  claim every i in @span().start..@span().end { i == position or @has_moved(old self, i, 0) }
 
-pub fn Tree.set(edit self, position: Size, entry: Entry) {
   match edit self {
     :leaf(only) => only = Contender { position, value: entry.value, rate: entry.rate }
-    :contest(contest) => contest.set(position, entry)
+    :contest(contest) => {
+      contest.hand_down()
+      if contest.left.span().has(position) {
+        // allow(deep-input): the tree is balanced.
+        contest.left.set(position, entry)
+      } else {
+        contest.right.set(position, entry)
+      }
+
+      contest.summary = joint_summary(contest.left, contest.right)
+    }
   }
 }
 
-fn Contest.set(edit self, position: Size, entry: Entry) {
-  @hand_down()
-  if @left.span().has(position) { @left.set(position, entry) } else { @right.set(position, entry) }
-  @replay()
-}
-
-// Decides the contest again. Its halves have to be up to date.
-fn Contest.replay(edit self) { @summary = @left.summary().join(@right.summary()) }
+fn joint_summary(left: Tree, right: Tree) -> Summary { left.summary().join(right.summary()) }
 
 // Lets ticks pass without visiting the halves. The summary has to hold for that long.
 fn Contest.defer(edit self, ticks: u64) {
+  proved require ticks <= @summary.holds_for()
+
+  proof joins_later(@summary, @left.summary(), @right.summary(), @pending, ticks)
   @summary = @summary.after(ticks)
   @pending += ticks
 }
 
 fn Tree.defer(edit self, ticks: u64) {
+  proved require ticks <= @summary().holds_for()
+  claim @summary().continues((old self).summary(), ticks)
+  claim every i in @span().start..@span().end { @has_moved(old self, i, ticks) }
+
   match edit self {
     :leaf(only) => only = only.after(ticks)
     :contest(contest) => contest.defer(ticks)
@@ -174,5 +205,54 @@ fn Tree.defer(edit self, ticks: u64) {
 fn Contest.hand_down(edit self) {
   @left.defer(@pending)
   @right.defer(@pending)
+  proof joins_caught_up(
+    @summary,
+    (old @left).summary(),
+    (old @right).summary(),
+    @pending,
+    @left.summary(),
+    @right.summary(),
+  )
   @pending = 0
+}
+
+// The claims are written in terms of these definitions, which look at just one leaf.
+
+pub spec fn Tree.rate_at(self, position: Int) -> Int {
+  match self {
+    :leaf(only) => only.rate
+    :contest(contest) => if contest.left.span().has(position) {
+      contest.left.rate_at(position)
+    } else {
+      contest.right.rate_at(position)
+    }
+  }
+}
+
+pub spec fn Tree.value_at(self, position: Int) -> Int {
+  match self {
+    :leaf(only) => only.value
+    :contest(contest) => {
+      stored = if contest.left.span().has(position) {
+        contest.left.value_at(position)
+      } else {
+        contest.right.value_at(position)
+      }
+
+      stored + @rate_at(position) * contest.pending
+    }
+  }
+}
+
+pub spec fn Tree.value_after(self, position: Int, ticks: Int) -> Int {
+  @value_at(position) + @rate_at(position) * ticks
+}
+
+pub spec fn Tree.has_entry(self, position: Int, entry: Entry) -> Bool {
+  @value_at(position) == entry.value and @rate_at(position) == entry.rate
+}
+
+pub spec fn Tree.has_moved(self, before: Tree, position: Int, ticks: Int) -> Bool {
+  @value_at(position) == before.value_after(position, ticks)
+    and @rate_at(position) == before.rate_at(position)
 }

@@ -11,7 +11,7 @@ fn mark(edit tree: Tree) {
   :contest(contest) = edit tree else return
   mark(edit contest.left)
   mark(edit contest.right)
-  contest.replay()
+  contest.summary = joint_summary(contest.left, contest.right)
   contest.defer(1)
 }
 
