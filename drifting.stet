@@ -62,11 +62,16 @@ pub fn DriftingArray.set(edit self, position: Int, entry: Entry) {
 
 // Returns the entry with the highest value for :max, or the lowest for :min. A tie goes to the
 // lowest position. An empty array has no leader.
-pub fn DriftingArray.leader(self, side: Side) -> Leader? { @leader_in(side, 0, @size) }
+pub fn DriftingArray.leader(self, side: Side) -> Leader? {
+  claim if result is some(leader) { @is_leader(leader, side, 0, @size) } else { @size == 0 }
+
+  @leader_in(side, 0, @size)
+}
 
 // The same as leader, for one range.
 pub fn DriftingArray.leader_in(self, side: Side, start: Int, end: Int) -> Leader? {
   require 0 <= start <= end <= @size
+  claim if result is some(leader) { @is_leader(leader, side, start, end) } else { start == end }
 
   (try @tree).leader(side, Span { start, end })
 }
@@ -147,4 +152,20 @@ pub spec fn DriftingArray.has_moved(
 ) -> Bool {
   @value_at(position) == before.value_after(position, ticks)
     and @rate_at(position) == before.rate_at(position)
+}
+
+// Whether this is the range's best entry, and the first of any that are as good.
+pub spec fn DriftingArray.is_leader(
+  self,
+  leader: Leader,
+  side: Side,
+  start: Int,
+  end: Int,
+) -> Bool {
+  start <= leader.position < end
+    and @holds(leader.position, leader.entry())
+    and every i in start..end {
+      (if side == :max { @value_at(i) <= leader.value } else { @value_at(i) >= leader.value })
+        and (if i < leader.position { @value_at(i) != leader.value })
+    }
 }

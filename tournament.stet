@@ -4,9 +4,11 @@
 // keeps the ticks as `pending`, and hands them down when something below it next has to change.
 // Queries change nothing. They add up the pending ticks on their way down, as a subtree's `lag`.
 
-import ./entry { Entry, Ticks }
+part proofs/tournament
+
+import ./entry { Entry, Ticks, fits, fits_within_headroom }
 import ./race { Contender, Position, Side }
-import ./summary { Span, Standing, Summary, joins_caught_up, joins_later }
+import ./summary { Span, Standing, Summary, joins_caught_up, joins_later, outlasts_throughout }
 
 pub type Tree = leaf(Contender) | contest(Box<Contest>)
 
@@ -79,12 +81,36 @@ pub fn Tree.get(self, position: Size, lag: u64 = 0) -> Entry {
 
 // Returns the leader of this tree's entries that are in the range, if there are any.
 pub fn Tree.leader(self, side: Side, range: Span, lag: u64 = 0) -> Contender? {
+  proved require lag <= @summary().holds_for()
+  claim (result is not none) == range.overlaps(@span())
+  claim if result is some(leader) {
+    range.has(leader.position)
+      and @span().has(leader.position)
+      and leader.value == @value_after(leader.position, lag)
+      and leader.rate == @rate_at(leader.position)
+  }
+
+  claim if result is some(leader) {
+    every i in range.start..range.end {
+      if @span().has(i) {
+        not side.ranks_above(@value_after(i, lag), i, leader.value, leader.position)
+      }
+    }
+  }
+
   if not range.overlaps(@span()) { return none }
 
   match self {
     :leaf(only) => only.after(lag)
     :contest(contest) => {
-      if range.covers(@span()) { return contest.summary.standing(side).winner.after(lag) }
+      if range.covers(@span()) {
+        proof winner_is_an_entry(self, side)
+        prove every i in @span().start..@span().end { @trails_winner(side, i, lag) } by {
+          winner_leads(self, side, i, lag)
+        }
+
+        return contest.summary.standing(side).winner.after(lag)
+      }
 
       left = contest.left.leader(side, range, lag + contest.pending)
       right = contest.right.leader(side, range, lag + contest.pending)
