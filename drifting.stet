@@ -96,6 +96,8 @@ pub fn DriftingArray.next_change(self, side: Side) -> Ticks? {
 
 // Adds rate × ticks to every value. If any would overflow, it fails and changes nothing.
 pub fn DriftingArray.advance(edit self, ticks: Ticks) fails Overflow {
+  claim succeeds == (old self).all_fit(0, @size, ticks)
+  claim if fails Overflow { position } { @overflows_first(position, 0, @size, ticks) }
   claim @size == old @size
   claim if succeeds {
     every i in 0..@size { @has_moved(old self, i, ticks) }
@@ -109,6 +111,8 @@ pub fn DriftingArray.advance(edit self, ticks: Ticks) fails Overflow {
 // The same as advance, for one range. Time stands still for the other entries.
 pub fn DriftingArray.advance_in(edit self, start: Int, end: Int, ticks: Ticks) fails Overflow {
   require 0 <= start <= end <= @size
+  claim succeeds == (old self).all_fit(start, end, ticks)
+  claim if fails Overflow { position } { @overflows_first(position, start, end, ticks) }
   claim @size == old @size
   claim if succeeds {
     every i in 0..@size {
@@ -152,6 +156,23 @@ pub spec fn DriftingArray.has_moved(
 ) -> Bool {
   @value_at(position) == before.value_after(position, ticks)
     and @rate_at(position) == before.rate_at(position)
+}
+
+// Whether every value in the range would still fit in an Int after some ticks.
+pub spec fn DriftingArray.all_fit(self, start: Int, end: Int, ticks: Int) -> Bool {
+  every i in start..end { Int.min_value() <= @value_after(i, ticks) <= Int.max_value() }
+}
+
+pub spec fn DriftingArray.overflows_first(
+  self,
+  position: Int,
+  start: Int,
+  end: Int,
+  ticks: Int,
+) -> Bool {
+  start <= position < end
+    and @all_fit(start, position, ticks)
+    and not @all_fit(start, position + 1, ticks)
 }
 
 // Whether this is the range's best entry, and the first of any that are as good.

@@ -141,12 +141,30 @@ pub fn Tree.total(self, range: Span, lag: u64 = 0) -> i128 {
 // Returns the lowest position in the range whose value would overflow after the ticks, which
 // include the tree's lag.
 pub fn Tree.first_overflow(self, range: Span, ticks: i128) -> Size? {
+  proved require ticks >= 0
+  claim if result is some(first) {
+    range.has(first) and @span().has(first) and not fits(@value_after(first, ticks))
+  }
+
+  claim every i in range.start..(result else range.end) {
+    if @span().has(i) { fits(@value_after(i, ticks)) }
+  }
+
   if not range.overlaps(@span()) { return none }
 
   match self {
-    :leaf(only) => if ticks > try only.entry().headroom() { only.position } else { none }
+    :leaf(only) => {
+      proof fits_within_headroom(only.entry(), ticks)
+      if ticks > try only.entry().headroom() { only.position } else { none }
+    }
     :contest(contest) => {
-      if ticks <= contest.summary.headroom { return none }
+      if ticks <= contest.summary.headroom {
+        prove every i in @span().start..@span().end { fits(@value_after(i, ticks)) } by {
+          value_fits(self, i, ticks)
+        }
+
+        return none
+      }
 
       below = ticks + contest.pending
       contest.left.first_overflow(range, below) else contest.right.first_overflow(range, below)

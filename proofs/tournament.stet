@@ -3,6 +3,10 @@
 
 part of tournament
 
+spec fn Contest.half_with(self, position: Int) -> Tree {
+  if @left.span().has(position) { @left } else { @right }
+}
+
 pub proof fn winner_is_an_entry(tree: Tree, side: Side) {
   spec winner = tree.standing(side).winner
 
@@ -30,8 +34,18 @@ pub proof fn winner_leads(tree: Tree, side: Side, position: Int, ticks: Int) {
   claim tree.trails_winner(side, position, ticks)
 
   if tree is :contest(contest) {
-    half = if contest.left.span().has(position) { contest.left } else { contest.right }
+    half = contest.half_with(position)
     outlasts_throughout(tree.standing(side), side, half.standing(side), contest.pending, ticks)
     winner_leads(half, side, position, contest.pending + ticks)
+  }
+}
+
+pub proof fn value_fits(tree: Tree, position: Int, ticks: Int) {
+  require tree.span().has(position), 0 <= ticks <= tree.summary().headroom
+  claim fits(tree.value_after(position, ticks))
+
+  match tree {
+    :leaf(only) => fits_within_headroom(only.entry(), ticks)
+    :contest(contest) => value_fits(contest.half_with(position), position, contest.pending + ticks)
   }
 }
