@@ -77,13 +77,19 @@ pub fn DriftingArray.leader_in(self, side: Side, start: Int, end: Int) -> Leader
 }
 
 // Returns the exact sum of the values, which may be too large for an Int.
-pub fn DriftingArray.total(self) -> i128 { @total_in(0, @size) }
+pub fn DriftingArray.total(self) -> i128 {
+  claim result == range_list(0, @size).sum(i => @value_at(i))
+
+  @total_in(0, @size)
+}
 
 // The same as total, for one range.
 pub fn DriftingArray.total_in(self, start: Int, end: Int) -> i128 {
   require 0 <= start <= end <= @size
+  claim result == range_list(start, end).sum(i => @value_at(i))
 
   tree = @tree else return 0
+  proof sum_is_plain(self, start, end)
   tree.total(Span { start, end })
 }
 
@@ -189,4 +195,14 @@ pub spec fn DriftingArray.is_leader(
       (if side == :max { @value_at(i) <= leader.value } else { @value_at(i) >= leader.value })
         and (if i < leader.position { @value_at(i) != leader.value })
     }
+}
+
+proof fn sum_is_plain(array: DriftingArray, start: Int, end: Int) {
+  require start <= end
+  decreases end - start
+  claim if array.tree is some(tree) {
+    tree.sum_after(start, end, 0) == range_list(start, end).sum(i => array.value_at(i))
+  }
+
+  if start < end { sum_is_plain(array, start, end - 1) }
 }

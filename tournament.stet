@@ -125,12 +125,22 @@ pub fn Tree.leader(self, side: Side, range: Span, lag: u64 = 0) -> Contender? {
 
 // Adds up the values of this tree's entries that are in the range.
 pub fn Tree.total(self, range: Span, lag: u64 = 0) -> i128 {
+  proved require lag <= @summary().holds_for()
+  spec start = max(range.start, @span().start)
+  spec end = min(range.end, @span().end)
+  claim result == @sum_after(start, end, lag)
+
   if not range.overlaps(@span()) { return 0 }
 
   match self {
     :leaf(only) => only.after(lag).value
     :contest(contest) => {
-      if range.covers(@span()) { return contest.summary.total_after(lag) }
+      if range.covers(@span()) {
+        proof total_is_sum(self, lag)
+        return contest.summary.total_after(lag)
+      }
+
+      proof sum_of_halves(self, start, end, lag)
 
       below = lag + contest.pending
       contest.left.total(range, below) + contest.right.total(range, below)
@@ -290,6 +300,16 @@ pub spec fn Tree.value_at(self, position: Int) -> Int {
 
 pub spec fn Tree.value_after(self, position: Int, ticks: Int) -> Int {
   @value_at(position) + @rate_at(position) * ticks
+}
+
+pub spec fn Tree.sum_after(self, start: Int, end: Int, ticks: Int) -> Int {
+  decreases max(end - start, 0)
+
+  if start < end {
+    @sum_after(start, end - 1, ticks) + @value_after(end - 1, ticks)
+  } else {
+    0
+  }
 }
 
 pub spec fn Tree.has_entry(self, position: Int, entry: Entry) -> Bool {

@@ -49,3 +49,29 @@ pub proof fn value_fits(tree: Tree, position: Int, ticks: Int) {
     :contest(contest) => value_fits(contest.half_with(position), position, contest.pending + ticks)
   }
 }
+
+proof fn sum_of_halves(tree: Tree, start: Int, end: Int, ticks: Int) {
+  require tree.span().start <= start, end <= tree.span().end
+  decreases max(end - start, 0)
+  claim if tree is :contest(contest) {
+    middle = contest.left.span().end
+    below = contest.pending + ticks
+    tree.sum_after(start, end, ticks)
+      == contest.left.sum_after(start, min(middle, end), below)
+        + contest.right.sum_after(max(start, middle), end, below)
+  }
+
+  if start < end { sum_of_halves(tree, start, end - 1, ticks) }
+}
+
+proof fn total_is_sum(tree: Tree, ticks: Int) {
+  spec summary = tree.summary()
+  claim summary.total + summary.total_rate * ticks
+    == tree.sum_after(summary.span.start, summary.span.end, ticks)
+
+  if tree is :contest(contest) {
+    sum_of_halves(tree, summary.span.start, summary.span.end, ticks)
+    total_is_sum(contest.left, contest.pending + ticks)
+    total_is_sum(contest.right, contest.pending + ticks)
+  }
+}
