@@ -96,6 +96,16 @@ pub fn DriftingArray.total_in(self, start: Int, end: Int) -> i128 {
 // Returns the fewest ticks that the whole array has to advance for another entry to lead, or none
 // if the leader will never change. The answer is exact even if a value would overflow before then.
 pub fn DriftingArray.next_change(self, side: Side) -> Ticks? {
+  claim if @leader(side) is some(leader) {
+    every ticks: i128 {
+      if ticks >= 0 {
+        @is_passed(leader, side, ticks) == (result is some(wait) and ticks >= wait)
+      }
+    }
+  } else {
+    result is none
+  }
+
   lasts = try forecast.lead_lasts(try @tree, side)
   i128(lasts) + 1
 }
@@ -195,6 +205,18 @@ pub spec fn DriftingArray.is_leader(
       (if side == :max { @value_at(i) <= leader.value } else { @value_at(i) >= leader.value })
         and (if i < leader.position { @value_at(i) != leader.value })
     }
+}
+
+// Whether some entry would lead instead, if the whole array were advanced by some ticks.
+pub spec fn DriftingArray.is_passed(self, leader: Leader, side: Side, ticks: Int) -> Bool {
+  any i in 0..@size {
+    side.ranks_above(
+      @value_after(i, ticks),
+      i,
+      @value_after(leader.position, ticks),
+      leader.position,
+    )
+  }
 }
 
 proof fn sum_is_plain(array: DriftingArray, start: Int, end: Int) {

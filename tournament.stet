@@ -43,7 +43,7 @@ pub fn Tree.of(entries: [Entry], span: Span) -> Tree {
 }
 
 // A leaf's summary is worked out when it's needed, since storing it would double the tree's size.
-fn Tree.summary(self) -> Summary {
+pub fn Tree.summary(self) -> Summary {
   match self {
     :leaf(only) => Summary.of(only)
     :contest(contest) => contest.summary

@@ -75,3 +75,12 @@ proof fn total_is_sum(tree: Tree, ticks: Int) {
     total_is_sum(contest.right, contest.pending + ticks)
   }
 }
+
+pub proof fn best_rate_is_best(tree: Tree, side: Side, position: Int) {
+  require tree.span().has(position)
+  claim not side.prefers(tree.rate_at(position), tree.standing(side).best_rate)
+
+  if tree is :contest(contest) {
+    best_rate_is_best(contest.half_with(position), side, position)
+  }
+}
