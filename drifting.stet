@@ -5,6 +5,10 @@
 
 pub module
 
+// A panic partway through an advance would leave it half done, so every sum has to be proved to
+// fit.
+must only panic explicitly
+
 import ./entry
 import ./forecast
 import ./race

@@ -9,6 +9,7 @@ pub data Entry { value: Int, rate: Int }
 
 // Returns the entry as it will be after some ticks, which have to be within its headroom.
 pub fn Entry.after(self, ticks: Ticks) -> Entry {
+  proved require fits(@value + @rate * ticks)
   claim result.value == @value + @rate * ticks and result.rate == @rate
 
   // The product may not fit in an Int, even when the sum does.

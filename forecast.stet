@@ -8,6 +8,7 @@
 part proofs/forecast
 
 import ./race { Contender, Side, lead_is_exact }
+import ./summary { fits_throughout }
 import ./tournament { Tree, best_rate_is_best, value_fits, winner_is_an_entry, winner_leads }
 
 // A subtree that might come to beat the leader.
@@ -78,6 +79,7 @@ fn Threat.of(tree: Tree, lag: u64, side: Side, leader: Contender) -> Threat? {
     lead == endless
   }
 
+  proof fits_throughout(tree.summary(), lag)
   standing = tree.standing(side).after(lag)
   proof {
     shortest_lead_is_exact(tree, lag, side, leader, 0)

@@ -1,6 +1,6 @@
 // Compares two entries: which one leads, and how long it will stay ahead.
 
-import ./entry { Entry, Ticks }
+import ./entry { Entry, Ticks, fits }
 
 // Whether the highest value leads, or the lowest.
 pub type Side = max | min
@@ -14,6 +14,8 @@ pub data Contender { position: Position, value: Int, rate: Int }
 pub fn Contender.entry(self) -> Entry { Entry { value: @value, rate: @rate } }
 
 pub fn Contender.after(self, ticks: Ticks) -> Contender {
+  proved require fits(@value_after(ticks))
+
   Contender { ..self, value: @entry().after(ticks).value }
 }
 

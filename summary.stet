@@ -1,5 +1,6 @@
 // What the tournament remembers about a span of entries, so that it needn't look at them again.
 
+import ./entry { fits }
 import ./race { Contender, Side }
 
 // The positions from start up to, but not including, end.
@@ -47,6 +48,8 @@ inline fn play(side: Side, left: Standing, right: Standing) -> Standing {
 }
 
 pub fn Standing.after(self, ticks: u64) -> Standing {
+  proved require ticks <= @holds_for and fits(@winner.value_after(ticks))
+
   Standing { ..self, winner: @winner.after(ticks), holds_for: @holds_for - ticks }
 }
 
@@ -62,6 +65,8 @@ pub data Summary {
 }
 
 pub fn Summary.of(only: Contender) -> Summary {
+  claim result.is_safe()
+
   Summary {
     span: Span { start: only.position, end: only.position + 1 },
     max: Standing.of(only),
@@ -74,8 +79,11 @@ pub fn Summary.of(only: Contender) -> Summary {
 
 // Plays the winners of two neighboring spans against each other.
 pub fn Summary.join(self, right: Summary) -> Summary {
-  claim if @span.end == right.span.start { result.joins(self, right, 0) }
+  proved require @span.end == right.span.start and @is_safe() and right.is_safe()
+  claim result.joins(self, right, 0) and result.is_safe()
 
+  proof fits_throughout(self, min(@headroom, right.headroom))
+  proof fits_throughout(right, min(@headroom, right.headroom))
   Summary {
     span: Span { start: @span.start, end: right.span.end },
     max: play(:max, @max, right.max),
@@ -96,10 +104,19 @@ pub fn Summary.standing(self, side: Side) -> Standing {
 // The most ticks that the summary can follow without looking at its entries.
 pub fn Summary.holds_for(self) -> u64 { min(@headroom, min(@max.holds_for, @min.holds_for)) }
 
-pub fn Summary.total_after(self, ticks: u64) -> i128 { @total + @total_rate * ticks }
+pub fn Summary.total_after(self, ticks: u64) -> i128 {
+  proved require @is_safe() and ticks <= @headroom
+
+  proof fits_throughout(self, ticks)
+  @total + @total_rate * ticks
+}
 
 // Returns the summary as it will be after some ticks, which it has to hold for.
 pub fn Summary.after(self, ticks: u64) -> Summary {
+  proved require @is_safe() and ticks <= @holds_for()
+  claim result.is_safe()
+
+  proof fits_throughout(self, ticks)
   Summary {
     ..self,
     max: @max.after(ticks),
@@ -107,6 +124,27 @@ pub fn Summary.after(self, ticks: u64) -> Summary {
     total: @total_after(ticks),
     headroom: @headroom - ticks,
   }
+}
+
+// Whether this could be the sum of so many Ints.
+pub spec fn is_sum_of(count: Int, sum: Int) -> Bool {
+  count * Int.min_value() <= sum <= count * Int.max_value()
+}
+
+pub spec fn Summary.fits_after(self, ticks: Int) -> Bool {
+  fits(@max.winner.value_after(ticks))
+    and fits(@min.winner.value_after(ticks))
+    and is_sum_of(@span.end - @span.start, @total + @total_rate * ticks)
+}
+
+// None of the summary's own numbers overflows within its headroom.
+pub spec fn Summary.is_safe(self) -> Bool {
+  is_sum_of(@span.end - @span.start, @total_rate) and @fits_after(0) and @fits_after(@headroom)
+}
+
+pub proof fn fits_throughout(summary: Summary, ticks: Int) {
+  require summary.is_safe(), 0 <= ticks <= summary.headroom
+  claim summary.fits_after(ticks)
 }
 
 // These say how a contest's summary relates to those of its halves, which are `lag` ticks behind.
@@ -190,7 +228,7 @@ pub proof fn joins_caught_up(
 
 // And it still joins them when it moves ahead of them, for as long as it holds.
 pub proof fn joins_later(whole: Summary, left: Summary, right: Summary, lag: Int, ticks: u64) {
-  require whole.joins(left, right, lag), ticks <= whole.holds_for()
+  require whole.is_safe(), whole.joins(left, right, lag), ticks <= whole.holds_for()
   claim whole.after(ticks).joins(left, right, lag + ticks)
 
   outlasts_throughout(whole.max, :max, left.max, lag, ticks)

@@ -8,7 +8,10 @@ part proofs/tournament
 
 import ./entry { Entry, Ticks, fits, fits_within_headroom }
 import ./race { Contender, Position, Side }
-import ./summary { Span, Standing, Summary, joins_caught_up, joins_later, outlasts_throughout }
+import ./summary {
+  Span, Standing, Summary, fits_throughout, is_sum_of, joins_caught_up, joins_later,
+  outlasts_throughout,
+}
 
 pub type Tree = leaf(Contender) | contest(Box<Contest>)
 
@@ -18,6 +21,7 @@ pub type Contest {
   pub readonly left: Tree,
   pub readonly right: Tree,
 }
+  claim @summary.is_safe()
   claim @summary.joins(@left.summary(), @right.summary(), @pending)
   claim @left.span().start < @left.span().end < @right.span().end
 
@@ -65,6 +69,7 @@ pub fn Tree.standing(self, side: Side) -> Standing {
 }
 
 pub fn Tree.get(self, position: Size, lag: u64 = 0) -> Entry {
+  proved require @span().has(position) and lag <= @summary().headroom
   claim result.value == @value_after(position, lag) and result.rate == @rate_at(position)
 
   match self {
@@ -128,7 +133,7 @@ pub fn Tree.total(self, range: Span, lag: u64 = 0) -> i128 {
   proved require lag <= @summary().holds_for()
   spec start = max(range.start, @span().start)
   spec end = min(range.end, @span().end)
-  claim result == @sum_after(start, end, lag)
+  claim result == @sum_after(start, end, lag) and is_sum_of(max(end - start, 0), result)
 
   if not range.overlaps(@span()) { return 0 }
 
@@ -184,6 +189,10 @@ pub fn Tree.first_overflow(self, range: Span, ticks: i128) -> Size? {
 
 // Advances this tree's entries that are in the range. None of them may overflow.
 pub fn Tree.advance(edit self, range: Span, ticks: Ticks) {
+  proved require every i in range.start..range.end {
+    if @span().has(i) { fits(@value_after(i, ticks)) }
+  }
+
   decreases @span().end - @span().start
   claim terminates
   claim @span() == (old self).span()
@@ -194,13 +203,19 @@ pub fn Tree.advance(edit self, range: Span, ticks: Ticks) {
   if not range.overlaps(@span()) { return }
 
   match edit self {
-    :leaf(only) => only = only.after(ticks)
+    :leaf(only) => {
+      prove fits((old self).value_after(only.position, ticks))
+      only = only.after(ticks)
+    }
     :contest(contest) => {
       if range.covers(contest.summary.span) and ticks <= contest.summary.holds_for() {
         return contest.defer(u64(ticks))
       }
 
       contest.hand_down()
+
+      // Each half now has the values that the whole had, so they fit after the ticks too.
+      prove contest.left.agrees_with(old self) and contest.right.agrees_with(old self)
 
       // allow(deep-input): the tree is balanced.
       contest.left.advance(range, ticks)
@@ -233,7 +248,11 @@ pub fn Tree.set(edit self, position: Position, entry: Entry) {
   }
 }
 
-fn joint_summary(left: Tree, right: Tree) -> Summary { left.summary().join(right.summary()) }
+fn joint_summary(left: Tree, right: Tree) -> Summary {
+  proved require left.span().end == right.span().start
+
+  left.summary().join(right.summary())
+}
 
 // Lets ticks pass without visiting the halves. The summary has to hold for that long.
 fn Contest.defer(edit self, ticks: u64) {
@@ -319,4 +338,8 @@ pub spec fn Tree.has_entry(self, position: Int, entry: Entry) -> Bool {
 pub spec fn Tree.has_moved(self, before: Tree, position: Int, ticks: Int) -> Bool {
   @value_at(position) == before.value_after(position, ticks)
     and @rate_at(position) == before.rate_at(position)
+}
+
+spec fn Tree.agrees_with(self, whole: Tree) -> Bool {
+  every i in @span().start..@span().end { @has_moved(whole, i, 0) }
 }
