@@ -13,7 +13,7 @@ import ./entry
 import ./forecast
 import ./race
 import ./summary { Span }
-import ./tournament { Tree }
+import ./tournament { Tree, value_fits }
 
 pub type Entry = entry.Entry
 pub type Ticks = entry.Ticks
@@ -231,4 +231,15 @@ proof fn sum_is_plain(array: DriftingArray, start: Int, end: Int) {
   }
 
   if start < end { sum_is_plain(array, start, end - 1) }
+}
+
+// Values move in straight lines, so those that fit at a later time fit until then.
+internal proof fn fit_until(array: DriftingArray, start: Int, end: Int, earlier: Int, later: Int) {
+  require 0 <= start <= end <= array.size, 0 <= earlier <= later
+  claim array.all_fit(start, end, 0)
+  claim if array.all_fit(start, end, later) { array.all_fit(start, end, earlier) }
+
+  if array.tree is some(tree) {
+    prove every i in start..end { entry.fits(array.value_at(i)) } by { value_fits(tree, i, 0) }
+  }
 }

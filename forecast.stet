@@ -23,6 +23,7 @@ type Threat {
 
 // The most ticks that can pass with the same leader, or none if it will never be beaten.
 pub fn lead_lasts(tree: Tree, side: Side) -> u64? {
+  claim terminates
   claim every ticks: i128 {
     if ticks >= 0 {
       beats(tree, 0, side, tree.standing(side).winner, ticks)
@@ -32,41 +33,42 @@ pub fn lead_lasts(tree: Tree, side: Side) -> u64? {
 
   leader = tree.standing(side).winner
   spec answer = shortest_lead(tree, 0, side, leader)
-  prove every i in tree.span().start..tree.span().end { tree.trails_winner(side, i, 0) } by {
-    winner_leads(tree, side, i, 0)
-  }
-
-  prove is_behind(tree, 0, side, leader)
-  prove every ticks: i128 {
-    if ticks >= 0 {
-      beats(tree, 0, side, leader, ticks) == (answer < endless and ticks > answer)
-    }
-  } by {
-    shortest_lead_is_exact(tree, 0, side, leader, ticks)
-  }
+  proof winner_starts_ahead(tree, side)
 
   var threats = Heap<Threat>()
-  if Threat.of(tree, 0, side, leader) is some(threat) { threats.push(threat, is_sooner) }
+  add_threat(edit threats, tree, 0, side, leader)
+  loop {
+    decreases nodes_in(threats.items())
+    invariant is_heap(threats.items(), is_sooner) and all_sound(threats.items(), side, leader)
+    invariant shortest_of(threats.items(), side, leader) == answer
 
-  while threats.pop(is_sooner) is some(soonest) {
-    invariant is_heap(threats.items(), is_sooner)
-    invariant every threat in threats.items() {
-      threat.is_sound(side, leader) and threat.lead(side, leader) >= answer
-    }
-
-    invariant answer >= endless
-      or any threat in threats.items() { threat.lead(side, leader) == answer }
-
+    spec queue = threats.items()
+    soonest = try threats.pop(is_sooner)
+    proof one_more(queue, threats.items(), soonest, side, leader)
     if soonest.is_certain { return soonest.safe_for }
 
     :contest(contest) = soonest.tree else panic("a single entry's threat is always certain")
     lag = soonest.lag + contest.pending
     proof halves_beat(soonest.tree, soonest.lag, side, leader, 0)
-    if Threat.of(contest.left, lag, side, leader) is some(left) { threats.push(left, is_sooner) }
-    if Threat.of(contest.right, lag, side, leader) is some(right) { threats.push(right, is_sooner) }
+    prove node_count(contest.left) + node_count(contest.right) < node_count(soonest.tree)
+    add_threat(edit threats, contest.left, lag, side, leader)
+    add_threat(edit threats, contest.right, lag, side, leader)
+    prove nodes_in(threats.items()) < nodes_in(queue)
   }
+}
 
-  none
+fn add_threat(edit threats: Heap<Threat>, tree: Tree, lag: u64, side: Side, leader: Contender) {
+  from tree
+  proved require is_behind(tree, lag, side, leader)
+  proved require is_heap(threats.items(), is_sooner) and all_sound(threats.items(), side, leader)
+  claim is_heap(threats.items(), is_sooner) and all_sound(threats.items(), side, leader)
+  claim shortest_of(threats.items(), side, leader)
+    == min(shortest_of((old threats).items(), side, leader), shortest_lead(tree, lag, side, leader))
+  claim nodes_in(threats.items()) <= nodes_in((old threats).items()) + node_count(tree)
+
+  threat = Threat.of(tree, lag, side, leader) else return
+  threats.push(threat, is_sooner)
+  proof one_more(threats.items(), (old threats).items(), threat, side, leader)
 }
 
 // Returns none if nothing in the tree gains on the leader.
@@ -74,7 +76,9 @@ fn Threat.of(tree: Tree, lag: u64, side: Side, leader: Contender) -> Threat? {
   proved require is_behind(tree, lag, side, leader)
   spec lead = shortest_lead(tree, lag, side, leader)
   claim if result is some(threat) {
-    threat.is_sound(side, leader) and threat.lead(side, leader) == lead
+    threat.is_sound(side, leader)
+      and threat.lead(side, leader) == lead
+      and threat.tree.span() == tree.span()
   } else {
     lead == endless
   }

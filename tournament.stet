@@ -156,7 +156,7 @@ pub fn Tree.total(self, range: Span, lag: u64 = 0) -> i128 {
 // Returns the lowest position in the range whose value would overflow after the ticks, which
 // include the tree's lag.
 pub fn Tree.first_overflow(self, range: Span, ticks: i128) -> Size? {
-  proved require ticks >= 0
+  proved require 0 <= ticks <= (1 << 64) + @summary().headroom
   claim if result is some(first) {
     range.has(first) and @span().has(first) and not fits(@value_after(first, ticks))
   }

@@ -56,6 +56,66 @@ spec fn Threat.is_sound(self, side: Side, leader: Contender) -> Bool {
     and if @is_certain { @safe_for == @lead(side, leader) } else { @tree is :contest(_) }
 }
 
+spec fn all_sound(threats: [Threat], side: Side, leader: Contender) -> Bool {
+  every threat in threats { threat.is_sound(side, leader) }
+}
+
+spec fn shortest_of(threats: [Threat], side: Side, leader: Contender) -> Int {
+  claim result <= endless and every threat in threats { result <= threat.lead(side, leader) }
+  claim result == endless or any threat in threats { result == threat.lead(side, leader) }
+
+  last = threats.last() else return endless
+  min(shortest_of(threats[..threats.size - 1], side, leader), last.lead(side, leader))
+}
+
+spec fn node_count(tree: Tree) -> Int {
+  claim result >= 1
+
+  2 * (tree.span().end - tree.span().start) - 1
+}
+
+spec fn nodes_in(threats: [Threat]) -> Int {
+  claim result >= 0
+
+  threats.sum(threat => node_count(threat.tree))
+}
+
+// How a queue compares with one that lacks one of its threats.
+proof fn one_more(all: [Threat], rest: [Threat], one: Threat, side: Side, leader: Contender) {
+  require is_permutation(all, rest + [one]) or is_permutation(rest + [one], all)
+  claim all_sound(all, side, leader)
+    == (all_sound(rest, side, leader) and one.is_sound(side, leader))
+  claim shortest_of(all, side, leader)
+    == min(shortest_of(rest, side, leader), one.lead(side, leader))
+  claim nodes_in(all) == nodes_in(rest) + node_count(one.tree)
+
+  permutation_sum(all, rest + [one], threat => node_count(threat.tree))
+}
+
+proof fn winner_starts_ahead(tree: Tree, side: Side) {
+  spec leader = tree.standing(side).winner
+  spec lead = shortest_lead(tree, 0, side, leader)
+  claim is_behind(tree, 0, side, leader) and lead <= endless
+  claim every ticks: i128 {
+    if ticks >= 0 {
+      beats(tree, 0, side, leader, ticks) == (lead < endless and ticks > lead)
+    }
+  }
+
+  prove every i in tree.span().start..tree.span().end { tree.trails_winner(side, i, 0) } by {
+    winner_leads(tree, side, i, 0)
+  }
+
+  shortest_lead_is_exact(tree, 0, side, leader, 0)
+  prove every ticks: i128 {
+    if ticks >= 0 {
+      beats(tree, 0, side, leader, ticks) == (lead < endless and ticks > lead)
+    }
+  } by {
+    shortest_lead_is_exact(tree, 0, side, leader, ticks)
+  }
+}
+
 proof fn halves_beat(tree: Tree, lag: Int, side: Side, leader: Contender, ticks: Int) {
   claim if tree is :contest(contest) {
     below = lag + contest.pending

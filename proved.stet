@@ -1,0 +1,59 @@
+// This file is only here for its proofs, which are about several calls. It has no "pub module"
+// line, so the package's users can't import it.
+import ./drifting { DriftingArray, Entry, Side, Ticks, fit_until }
+
+// However a time is cut into parts, advancing by each in turn succeeds exactly when one advance by
+// the whole would. It then leaves the values that `advance_in` claims for the whole.
+pub fn advance_in_parts(edit array: DriftingArray, start: Int, end: Int, parts: [Ticks]) {
+  require 0 <= start <= end <= array.size
+  claim succeeds == (old array).all_fit(start, end, parts.sum())
+  claim if succeeds { has_advanced(array, old array, start, end, parts.sum()) }
+
+  proof fit_until(array, start, end, 0, 0)
+  for at, part in parts {
+    invariant has_advanced(array, old array, start, end, parts[..at].sum())
+    invariant (old array).all_fit(start, end, parts[..at].sum())
+
+    spec reached = parts[..at].sum() + part
+    prove array.all_fit(start, end, part) == (old array).all_fit(start, end, reached)
+    proof fit_until(old array, start, end, reached, parts.sum())
+    array.advance_in(start, end, part)
+  }
+}
+
+spec fn has_advanced(
+  array: DriftingArray,
+  before: DriftingArray,
+  start: Int,
+  end: Int,
+  ticks: Int,
+) -> Bool {
+  array.size == before.size and every i in 0..array.size {
+    array.has_moved(before, i, if start <= i < end { ticks } else { 0 })
+  }
+}
+
+// Every call that's given positions inside the array comes to an end, and doesn't panic.
+pub fn make_every_call(
+  edit array: DriftingArray,
+  entries: [Entry],
+  side: Side,
+  start: Int,
+  end: Int,
+  ticks: Ticks,
+) {
+  require 0 <= start <= end <= array.size
+  claim terminates
+  claim never panics except ["deep recursion"]
+
+  _ = DriftingArray.new(entries)
+  _ = (array.leader(side), array.leader_in(side, start, end), array.next_change(side))
+  _ = (array.total(), array.total_in(start, end))
+  if start < array.size {
+    _ = array.get(start)
+    for entry in entries { array.set(start, entry) }
+  }
+
+  array.advance(ticks) catch _ {}
+  array.advance_in(start, end, ticks) catch _ {}
+}
