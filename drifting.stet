@@ -93,7 +93,6 @@ pub fn DriftingArray.total_in(self, start: Int, end: Int) -> i128 {
   claim result == range_list(start, end).sum(i => @value_at(i))
 
   tree = @tree else return 0
-  proof sum_is_plain(self, start, end)
   tree.total(Span { start, end })
 }
 
@@ -221,16 +220,6 @@ pub spec fn DriftingArray.is_passed(self, leader: Leader, side: Side, ticks: Int
       leader.position,
     )
   }
-}
-
-proof fn sum_is_plain(array: DriftingArray, start: Int, end: Int) {
-  require start <= end
-  decreases end - start
-  claim if array.tree is some(tree) {
-    tree.sum_after(start, end, 0) == range_list(start, end).sum(i => array.value_at(i))
-  }
-
-  if start < end { sum_is_plain(array, start, end - 1) }
 }
 
 // Values move in straight lines, so those that fit at a later time fit until then.

@@ -53,7 +53,6 @@ pub fn lead_lasts(tree: Tree, side: Side) -> u64? {
     prove node_count(contest.left) + node_count(contest.right) < node_count(soonest.tree)
     add_threat(edit threats, contest.left, lag, side, leader)
     add_threat(edit threats, contest.right, lag, side, leader)
-    prove nodes_in(threats.items()) < nodes_in(queue)
   }
 }
 

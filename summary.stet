@@ -116,7 +116,6 @@ pub fn Summary.after(self, ticks: u64) -> Summary {
   proved require @is_safe() and ticks <= @holds_for()
   claim result.is_safe()
 
-  proof fits_throughout(self, ticks)
   Summary {
     ..self,
     max: @max.after(ticks),

@@ -168,10 +168,7 @@ pub fn Tree.first_overflow(self, range: Span, ticks: i128) -> Size? {
   if not range.overlaps(@span()) { return none }
 
   match self {
-    :leaf(only) => {
-      proof fits_within_headroom(only.entry(), ticks)
-      if ticks > try only.entry().headroom() { only.position } else { none }
-    }
+    :leaf(only) => if ticks > try only.entry().headroom() { only.position } else { none }
     :contest(contest) => {
       if ticks <= contest.summary.headroom {
         prove every i in @span().start..@span().end { fits(@value_after(i, ticks)) } by {

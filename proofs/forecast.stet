@@ -27,7 +27,6 @@ proof fn lead_over_is_exact(
   claim side.beats_after(now, leader, ticks) == (lead < endless and ticks > lead)
 
   lead_is_exact(side, leader, now, ticks)
-  prove lead == if side.lead_lasts(leader, now) is some(last) { last } else { endless }
 }
 
 // How long the leader stays ahead of a tree's entries, found by asking each of them.
@@ -88,8 +87,6 @@ proof fn one_more(all: [Threat], rest: [Threat], one: Threat, side: Side, leader
   claim shortest_of(all, side, leader)
     == min(shortest_of(rest, side, leader), one.lead(side, leader))
   claim nodes_in(all) == nodes_in(rest) + node_count(one.tree)
-
-  permutation_sum(all, rest + [one], threat => node_count(threat.tree))
 }
 
 proof fn winner_starts_ahead(tree: Tree, side: Side) {
@@ -145,16 +142,11 @@ proof fn shortest_lead_is_exact(tree: Tree, lag: Int, side: Side, leader: Conten
 
   match tree {
     :leaf(rival) => {
-      value_fits(tree, rival.position, lag)
       now = Contender { ..rival, value: rival.value_after(lag) }
-      standing_bounds(tree, lag, side, leader, now, 0)
-      prove tree.value_after(rival.position, lag + ticks) == now.value_after(ticks)
-      prove beats(tree, lag, side, leader, ticks) == side.beats_after(now, leader, ticks)
       lead_over_is_exact(rival, lag, side, leader, now, ticks)
     }
     :contest(contest) => {
       halves_beat(tree, lag, side, leader, 0)
-      halves_beat(tree, lag, side, leader, ticks)
       shortest_lead_is_exact(contest.left, lag + contest.pending, side, leader, ticks)
       shortest_lead_is_exact(contest.right, lag + contest.pending, side, leader, ticks)
     }
@@ -185,11 +177,8 @@ proof fn standing_bounds(
   }
 
   winner_is_an_entry(tree, side)
-  prove tree.value_after(winner.position, lag + ticks) == winner.value_after(ticks)
   prove every i in tree.span().start..tree.span().end {
     if lag + ticks <= standing.holds_for { tree.trails_winner(side, i, lag + ticks) }
-  } by {
-    winner_leads(tree, side, i, lag + ticks)
   }
 
   prove every i in tree.span().start..tree.span().end {
