@@ -5,8 +5,7 @@
 
 pub module
 
-// A panic partway through an advance would leave it half done, so every sum has to be proved to
-// fit.
+// A panic would leave an advance half done, so every sum has to be proved to fit.
 must only panic explicitly
 
 import ./entry

@@ -5,6 +5,7 @@ part of forecast
 // This is longer than any lead that ends.
 const endless: i128 = 1 << 64
 
+// How long the leader stays ahead of one rival, which is `lag` ticks out of date.
 spec fn lead_over(rival: Contender, lag: Int, side: Side, leader: Contender) -> Int {
   sign = if side == :max { 1 } else { -1 }
   gain = sign * (rival.rate - leader.rate)
@@ -49,6 +50,7 @@ spec fn Threat.lead(self, side: Side, leader: Contender) -> Int {
   shortest_lead(@tree, @lag, side, leader)
 }
 
+// Whether a threat's fields are as their comments say.
 spec fn Threat.is_sound(self, side: Side, leader: Contender) -> Bool {
   is_behind(@tree, @lag, side, leader)
     and @safe_for <= @lead(side, leader)
@@ -89,6 +91,7 @@ proof fn one_more(all: [Threat], rest: [Threat], one: Threat, side: Side, leader
   claim nodes_in(all) == nodes_in(rest) + node_count(one.tree)
 }
 
+// The overall winner leads now, and is first beaten on the tick after its shortest lead.
 proof fn winner_starts_ahead(tree: Tree, side: Side) {
   spec leader = tree.standing(side).winner
   spec lead = shortest_lead(tree, 0, side, leader)
@@ -113,6 +116,7 @@ proof fn winner_starts_ahead(tree: Tree, side: Side) {
   }
 }
 
+// A tree beats the leader exactly when one of its halves does.
 proof fn halves_beat(tree: Tree, lag: Int, side: Side, leader: Contender, ticks: Int) {
   claim if tree is :contest(contest) {
     below = lag + contest.pending
