@@ -21,7 +21,7 @@ pub type Side = race.Side
 pub type Leader = race.Contender
 
 // An advance was refused, because a value wouldn't fit in an Int. This is the lowest such position.
-pub data Overflow { position: Size }
+pub data Overflow { position: Position }
 
 Overflow is Shown {
   fn text(self) -> Text { "the value at position {@position} would overflow" }

@@ -8,7 +8,7 @@ pub type Ticks = i128 where 0 <= it <= 1 << 64
 pub data Entry { value: Int, rate: Int }
 
 // Returns the entry as it will be after some ticks, which have to be within its headroom.
-pub fn Entry.after(self, ticks: Ticks) -> Entry {
+internal fn Entry.after(self, ticks: Ticks) -> Entry {
   proved require fits(@value + @rate * ticks)
   claim result.value == @value + @rate * ticks and result.rate == @rate
 
@@ -17,7 +17,7 @@ pub fn Entry.after(self, ticks: Ticks) -> Entry {
 }
 
 // The most ticks that can pass with the value still in an Int's range, or none if it never moves.
-pub fn Entry.headroom(self) -> u64? {
+internal fn Entry.headroom(self) -> u64? {
   claim (result is none) == (@rate == 0)
   claim if result is some(last) {
     fits(@value + @rate * last) and not fits(@value + @rate * (last + 1))

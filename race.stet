@@ -11,30 +11,30 @@ pub type Position = Int where 0 <= it < 1 << 56
 // An entry, together with the position that settles its ties.
 pub data Contender { position: Position, value: Int, rate: Int }
 
-pub fn Contender.entry(self) -> Entry { Entry { value: @value, rate: @rate } }
+internal fn Contender.entry(self) -> Entry { Entry { value: @value, rate: @rate } }
 
-pub fn Contender.after(self, ticks: Ticks) -> Contender {
+internal fn Contender.after(self, ticks: Ticks) -> Contender {
   proved require fits(@value_after(ticks))
 
   Contender { ..self, value: @entry().after(ticks).value }
 }
 
 // How far a is ahead of b, which is negative if it's behind.
-pub fn Side.margin(self, a: Int, b: Int) -> i128 {
+internal fn Side.margin(self, a: Int, b: Int) -> i128 {
   match self {
     :max => i128(a) - b
     :min => i128(b) - a
   }
 }
 
-pub fn Side.beats(self, a: Contender, b: Contender) -> Bool {
+internal fn Side.beats(self, a: Contender, b: Contender) -> Bool {
   claim result == @beats_after(a, b, 0)
 
   if a.value == b.value { a.position < b.position } else { @margin(a.value, b.value) > 0 }
 }
 
 // The most ticks that can pass without the rival beating the leader, or none if it never will.
-pub fn Side.lead_lasts(self, leader: Contender, rival: Contender) -> u64? {
+internal fn Side.lead_lasts(self, leader: Contender, rival: Contender) -> u64? {
   require not @beats(rival, leader)
   claim if result is some(last) {
     not @beats_after(rival, leader, last) and @beats_after(rival, leader, last + 1)
@@ -52,23 +52,23 @@ pub fn Side.lead_lasts(self, leader: Contender, rival: Contender) -> u64? {
 
 // The claims are written in terms of these definitions, whose arithmetic is exact.
 
-pub spec fn Side.prefers(self, a: Int, b: Int) -> Bool {
+internal spec fn Side.prefers(self, a: Int, b: Int) -> Bool {
   if self == :max { a > b } else { a < b }
 }
 
 // Whether value a at one position leads value b at another.
-pub spec fn Side.ranks_above(self, a: Int, a_position: Int, b: Int, b_position: Int) -> Bool {
+internal spec fn Side.ranks_above(self, a: Int, a_position: Int, b: Int, b_position: Int) -> Bool {
   @prefers(a, b) or (a == b and a_position < b_position)
 }
 
-pub spec fn Contender.value_after(self, ticks: Int) -> Int { @value + @rate * ticks }
+internal spec fn Contender.value_after(self, ticks: Int) -> Int { @value + @rate * ticks }
 
 // Whether this is the earlier contender, some ticks later.
-pub spec fn Contender.continues(self, earlier: Contender, ticks: Int) -> Bool {
+internal spec fn Contender.continues(self, earlier: Contender, ticks: Int) -> Bool {
   @position == earlier.position and @rate == earlier.rate and @value == earlier.value_after(ticks)
 }
 
-pub spec fn Side.beats_after(self, a: Contender, b: Contender, ticks: Int) -> Bool {
+internal spec fn Side.beats_after(self, a: Contender, b: Contender, ticks: Int) -> Bool {
   @ranks_above(a.value_after(ticks), a.position, b.value_after(ticks), b.position)
 }
 

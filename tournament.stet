@@ -68,7 +68,7 @@ pub fn Tree.standing(self, side: Side) -> Standing {
   }
 }
 
-pub fn Tree.get(self, position: Size, lag: u64 = 0) -> Entry {
+pub fn Tree.get(self, position: Position, lag: u64 = 0) -> Entry {
   proved require @span().has(position) and lag <= @summary().headroom
   claim result.value == @value_after(position, lag) and result.rate == @rate_at(position)
 
@@ -155,7 +155,7 @@ pub fn Tree.total(self, range: Span, lag: u64 = 0) -> i128 {
 
 // Returns the lowest position in the range whose value would overflow after the ticks, which
 // include the tree's lag.
-pub fn Tree.first_overflow(self, range: Span, ticks: i128) -> Size? {
+pub fn Tree.first_overflow(self, range: Span, ticks: i128) -> Position? {
   proved require 0 <= ticks <= (1 << 64) + @summary().headroom
   claim if result is some(first) {
     range.has(first) and @span().has(first) and not fits(@value_after(first, ticks))
