@@ -1,4 +1,4 @@
-// Runs a million entries beside a plain list, which is far larger than the generated tests go.
+// Runs far larger arrays than the generated tests do, with up to a million entries.
 import drifting { DriftingArray, Entry, Side }
 import random
 
@@ -37,7 +37,23 @@ fn follow_next_change(edit array: DriftingArray, edit entries: [Entry], side: Si
   for edit entry in entries { entry.value += entry.rate * Int(wait) }
 }
 
-fn main() {
+// Entry k is a tangent to a parabola, so it leads at tick k. If each forecast looked at every
+// entry, this would take minutes.
+fn check_every_entry_leads_in_turn() {
+  var rng = random.new(2)
+  var entries = List.filled_by(200_000, k => Entry { value: -k * k, rate: 2 * k })
+  rng.shuffle(edit entries)
+  var array = DriftingArray.new(entries)
+  for k in 1..entries.size {
+    check(array.next_change(:max) == 1, "the wait for tick {k}")
+    array.advance(1)
+    check(array.leader(:max)?.rate == 2 * k, "the leader at tick {k}")
+  }
+
+  check(array.next_change(:max) is none, "the last leader should stay")
+}
+
+fn check_random_entries() {
   var rng = random.new(1)
   var entries = List.filled_by(size, _ => {
     Entry { value: rng.below(1_000_000_000_000), rate: rng.below(2001) - 1000 }
@@ -60,4 +76,9 @@ fn main() {
   }
 
   compare(array, entries, 0, size)
+}
+
+fn main() {
+  check_random_entries()
+  check_every_entry_leads_in_turn()
 }
