@@ -11,3 +11,8 @@
 4. A total is the exact sum of its range, however large.
 5. The leader changes exactly when I'm told that it will: no sooner, no later, and never if I'm told never.
 6. An advance redoes only the contests that expire and those at the ends of its range. It doesn't touch every entry.
+
+## Other rules
+- `next_change` gives the exact wait even if a value would overflow first. The advance by that wait is then refused.
+- A change of leader is a change of position. A rival that draws level only takes the lead if its position is lower.
+- A contest that would never expire is recorded as holding for 2^64 − 1 ticks, so entries that never move are visited again about once in that long.
