@@ -171,3 +171,93 @@ test "one large advance gives the same as many small ones" (seed: u64, parts: Li
   expect_same(at_once, model)
   expect_same(in_parts, model)
 }
+
+// The tests below use arrays that are too long to compare every range of.
+
+// Each kind of entry has values up to 2^value_bits, and rates up to 2^rate_bits, on either side of
+// its center.
+data Kind { center: Int, value_bits: Int, rate_bits: Int }
+
+fn any_number(bits: Int, edit rng: random.Rng) -> Int { Int.wrap(rng.next()) >> (63 - bits) }
+
+fn Kind.any(edit rng: random.Rng) -> Kind {
+  match rng.below(6) {
+    0 => Kind { center: 0, value_bits: 4, rate_bits: 2 }
+    1 => Kind { center: 0, value_bits: 12, rate_bits: 4 }
+    2 => Kind { center: Int.max_value() - 100, value_bits: 6, rate_bits: 1 }
+    3 => Kind { center: Int.min_value() + 100, value_bits: 6, rate_bits: 1 }
+    else => Kind { center: 0, value_bits: rng.below(64), rate_bits: rng.below(40) }
+  }
+}
+
+fn Kind.entry(self, edit rng: random.Rng) -> Entry {
+  value = @center + any_number(@value_bits, edit rng)
+  Entry { value, rate: any_number(@rate_bits, edit rng) }
+}
+
+// Half of these end on a multiple of a power of two, where a tournament divides its entries.
+fn any_range(size: Size, edit rng: random.Rng) -> (Int, Int) {
+  one = rng.below(size + 1).round_down(if rng.below(2) == 0 { 1 } else { 1 << rng.below(11) })
+  other = if rng.below(3) == 0 { min(one + rng.below(70), size) } else { rng.below(size + 1) }
+  (min(one, other), max(one, other))
+}
+
+fn expect_same_in_places(array: DriftingArray, model: Model, edit rng: random.Rng) {
+  (start, end) = any_range(array.size, edit rng)
+  expect array.total() == model.total_in(0, array.size)
+  expect array.total_in(start, end) == model.total_in(start, end)
+  if start < array.size { expect array.get(start) == model.entries[start] }
+
+  for side in Side.all {
+    expect array.leader(side) == model.leader_in(side, 0, array.size)
+    expect array.leader_in(side, start, end) == model.leader_in(side, start, end)
+    expect_next_change(array, model, side)
+  }
+}
+
+fn expect_advance(edit array: DriftingArray, edit model: Model, ticks: Ticks) {
+  take_step(edit array, edit model, :advance(ticks))
+}
+
+fn take_any_step(edit array: DriftingArray, edit model: Model, kind: Kind, edit rng: random.Rng) {
+  side = Side.all[rng.below(2)]
+  ticks = if rng.below(8) == 0 { rng.next() >> rng.below(64) } else { u64(rng.below(4)) }
+  (start, end) = any_range(array.size, edit rng)
+  match rng.below(6) {
+    0 => expect_advance(edit array, edit model, ticks)
+    1 => expect_advance(edit array, edit model, array.next_change(side) else (1 << 64))
+    2 | 3 => {
+      expected = refusal(() => model.advance_in(start, end, ticks))
+      expect refusal(() => array.advance_in(start, end, ticks)) == expected
+    }
+    else => {
+      leader = if rng.below(2) == 0 { array.leader_in(side, start, end) } else { none }
+      position = leader?.position else rng.below(array.size)
+      entry = (if rng.below(20) == 0 { Kind.any(edit rng) } else { kind }).entry(edit rng)
+      array.set(position, entry)
+      model.entries[position] = entry
+    }
+  }
+}
+
+fn expect_long_array_agrees(size: Size, steps: Int, seed: u64) {
+  var rng = random.new(seed)
+  kind = Kind.any(edit rng)
+  var model = Model { entries: List.filled_by(size, _ => kind.entry(edit rng)) }
+  var array = DriftingArray.new(model.entries)
+  for _ in 0..steps {
+    expect_same_in_places(array, model, edit rng)
+    take_any_step(edit array, edit model, kind, edit rng)
+  }
+
+  for position, entry in model.entries { expect array.get(position) == entry }
+}
+
+test "up to 256 entries of any magnitude agree with a plain list" (last: u8, seed: u64) {
+  expect_long_array_agrees(Int(last) + 1, 30, seed)
+}
+
+test "over a thousand entries agree with a plain list" (extra: u8, seed: u64) {
+  set_time_limit(120s)
+  expect_long_array_agrees(1023 + Int(extra), 12, seed)
+}
