@@ -7,13 +7,22 @@ pub type Ticks = i128 where 0 <= it <= 1 << 64
 // Each tick adds the rate to the value.
 pub data Entry { value: Int, rate: Int }
 
-// Returns the entry as it will be after some ticks, which have to be within its headroom.
-internal fn Entry.after(self, ticks: Ticks) -> Entry {
-  proved require fits(@value + @rate * ticks)
-  claim result.value == @value + @rate * ticks and result.rate == @rate
+// Returns the entry as it will be after some ticks.
+//
+// This works modulo 2^64 on purpose. The product may not fit in an Int even when the sum does, and
+// a value that's been taken back by `before` may not fit either. Since any value that's really
+// reached does fit, its low 64 bits are all of it.
+internal fn Entry.after(self, ticks: u64) -> Entry {
+  tested claim if fits(@value + @rate * ticks) { result.value == @value + @rate * ticks }
 
-  // The product may not fit in an Int, even when the sum does.
-  Entry { value: Int(ticks * @rate + @value), rate: @rate }
+  Entry { value: @value +% @rate *% Int.wrap(ticks), rate: @rate }
+}
+
+// Returns the entry that will become this one after some ticks.
+internal fn Entry.before(self, ticks: u64) -> Entry {
+  tested claim result.after(ticks) == self
+
+  Entry { value: @value -% @rate *% Int.wrap(ticks), rate: @rate }
 }
 
 // The most ticks that can pass with the value still in an Int's range, or none if it never moves.

@@ -1,6 +1,6 @@
 // Compares two entries: which one leads, and how long it will stay ahead.
 
-import ./entry { Entry, Ticks, fits }
+import ./entry { Entry }
 
 // Whether the highest value leads, or the lowest.
 pub type Side = max | min
@@ -13,10 +13,12 @@ pub data Contender { position: Position, value: Int, rate: Int }
 
 internal fn Contender.entry(self) -> Entry { Entry { value: @value, rate: @rate } }
 
-internal fn Contender.after(self, ticks: Ticks) -> Contender {
-  proved require fits(@value_after(ticks))
-
+internal fn Contender.after(self, ticks: u64) -> Contender {
   Contender { ..self, value: @entry().after(ticks).value }
+}
+
+internal fn Side.is_better(self, a: Int, b: Int) -> Bool {
+  if self == :max { a > b } else { a < b }
 }
 
 // How far a is ahead of b, which is negative if it's behind.
@@ -30,7 +32,7 @@ internal fn Side.margin(self, a: Int, b: Int) -> i128 {
 internal fn Side.beats(self, a: Contender, b: Contender) -> Bool {
   claim result == @beats_after(a, b, 0)
 
-  if a.value == b.value { a.position < b.position } else { @margin(a.value, b.value) > 0 }
+  if a.value == b.value { a.position < b.position } else { @is_better(a.value, b.value) }
 }
 
 // The most ticks that can pass without the rival beating the leader, or none if it never will.
@@ -62,11 +64,6 @@ internal spec fn Side.ranks_above(self, a: Int, a_position: Int, b: Int, b_posit
 }
 
 internal spec fn Contender.value_after(self, ticks: Int) -> Int { @value + @rate * ticks }
-
-// Whether this is the earlier contender, some ticks later.
-internal spec fn Contender.continues(self, earlier: Contender, ticks: Int) -> Bool {
-  @position == earlier.position and @rate == earlier.rate and @value == earlier.value_after(ticks)
-}
 
 internal spec fn Side.beats_after(self, a: Contender, b: Contender, ticks: Int) -> Bool {
   @ranks_above(a.value_after(ticks), a.position, b.value_after(ticks), b.position)

@@ -32,7 +32,7 @@ test "a lead lasts as long as it does tick by tick" (
   right = at(1, b.0, b.1)
   (leader, rival) = if side.beats(left, right) { (left, right) } else { (right, left) }
   lasts = side.lead_lasts(leader, rival)
-  for ticks in 0..30 {
+  for ticks in u64(0)..30 {
     is_over = lasts is some(last) and ticks > last
     expect side.beats(rival.after(ticks), leader.after(ticks)) == is_over
   }

@@ -1,0 +1,11 @@
+// These make the calls on arrays that `new` built, since few generated arrays are sound.
+
+test "an advance in parts is one advance" (entries: List<Entry>, skipped: u8, parts: List<Ticks>) {
+  var array = DriftingArray.new(entries)
+  advance_in_parts(edit array, Int(skipped) % (array.size + 1), array.size, parts) catch _ {}
+}
+
+test "every call ends" (entries: List<Entry>, skipped: u8, side: Side, ticks: Ticks) {
+  var array = DriftingArray.new(entries)
+  make_every_call(edit array, entries, side, Int(skipped) % (array.size + 1), array.size, ticks)
+}
