@@ -130,11 +130,9 @@ pub fn DriftingArray.advance_in(edit self, start: Int, end: Int, ticks: Ticks) f
 
   if start == end { return }
 
-  range = Span { start, end }
-  if @tournament.first_overflow(range, ticks) is some(position) { fail Overflow { position } }
-
-  // Only entries that never move can take 2^64 ticks without overflowing.
-  @tournament.advance(range, u64.of(ticks) else return)
+  if @tournament.advance(Span { start, end }, ticks) is some(position) {
+    fail Overflow { position }
+  }
 }
 
 // The claims above are written in terms of these definitions, which are never compiled. Their

@@ -3,6 +3,7 @@
 //
 // Each fact is a row with a lane for each contest, since the contest above reads a row at a time.
 
+import ./entry { Entry }
 import ./race { Contender, Position, Side }
 
 pub const lane_bits = 5
@@ -29,12 +30,12 @@ pub data Standings {
 }
 
 // Exact sums, each split into its low 64 bits and the rest.
-pub data WideRow { lows: [u64; width] = [0; width], highs: [Int; width] = [0; width] }
+pub data WideRow { lows: [Int; width] = [0; width], highs: [Int; width] = [0; width] }
 
-fn WideRow.get(self, lane: Lane) -> i128 { (i128(@highs[lane]) << 64) + @lows[lane] }
+fn WideRow.get(self, lane: Lane) -> i128 { (i128(@highs[lane]) << 64) + u64.wrap(@lows[lane]) }
 
 fn WideRow.put(edit self, lane: Lane, sum: i128) {
-  @lows[lane] = u64.wrap(sum)
+  @lows[lane] = Int.wrap(sum)
   @highs[lane] = Int(sum >> 64)
 }
 
@@ -71,6 +72,17 @@ pub fn Results.winner(self, lane: Lane, side: Side) -> Contender {
 pub fn Results.sum(self, lane: Lane, now: Time) -> Sum {
   rate = @total_rates.get(lane)
   Sum { value: @totals.get(lane) + rate * (now -% @totaled_at[lane]), rate }
+}
+
+// Returns each contest's total at the time on its clock, if they're all known to fit in an Int.
+pub inline fn Results.narrow_totals(self, times: [Time; width]) -> [Int; width] {
+  var totals = [0; width]
+  for lane in 0..width {
+    total = Entry { value: @totals.lows[lane], rate: @total_rates.lows[lane] }
+    totals[lane] = total.after(times[lane] -% @totaled_at[lane]).value
+  }
+
+  totals
 }
 
 pub fn Results.add_to_sum(edit self, lane: Lane, now: Time, change: Sum) {

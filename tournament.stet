@@ -12,9 +12,15 @@
 part tournament/advancing, tournament/forecast, tournament/playing
 part tournament/ranges, tournament/setting, tournament/soundness
 
+import hint
+import masks
+import cpu/simd512
+
 import ./entry { Entry, Ticks }
 import ./race { Contender, Position, Side }
 import ./results { Lane, Results, Sum, Time, lane_bits, longest_wait, width }
+import ./rows { Rivals, Row, is_between, key, lane_of_key, value_of_key }
+import ./scale { Scale }
 
 // The positions from start up to, but not including, end.
 pub data Span { start: Size, end: Size }
@@ -31,6 +37,8 @@ pub type Tournament {
   results: List<Results>,
   level_starts: [Size; most_levels],
   final_level: Level,
+  // If this is false, no contest is played in vectors.
+  is_narrow: Bool,
   // The number of contests that advances have reached, modulo 2^64.
   redone: u64 = 0,
 }
@@ -49,7 +57,8 @@ fn Contest.lane_of(self, position: Size) -> Lane {
   (position >> (lane_bits * @level)) & (width - 1)
 }
 
-pub fn Tournament.of(entries: [Entry]) -> Tournament {
+pub simd fn Tournament.of(entries: [Entry]) -> Tournament {
+  is_narrow = Scale.of(entries).is_narrow(entries.size)
   var level_starts: [Size; most_levels] = [0; most_levels]
   var final_level = 0, contests = entries.size.ceil_div(width)
   while contests > 1 {
@@ -59,7 +68,7 @@ pub fn Tournament.of(entries: [Entry]) -> Tournament {
   }
 
   results = List.filled(level_starts[final_level] + contests, Results {})
-  var tournament = Tournament { entries, results, level_starts, final_level }
+  var tournament = Tournament { entries, results, level_starts, final_level, is_narrow }
   if not entries.is_empty() { tournament.play_from_scratch(tournament.final()) }
   tournament
 }
@@ -114,6 +123,70 @@ fn Tournament.rival(self, contest: Contest, side: Side, lane: Lane) -> Contender
   position = contest.start_of(lane)
   Entry { value, rate } = @entries[position].after(contest.now)
   Contender { position, value, rate }
+}
+
+// Whether a contest's rivals can be read as rows. The last block of entries may be too short.
+inline fn Tournament.has_rows(self, contest: Contest) -> Bool {
+  @is_narrow and (contest.level > 0 or contest.index < @entries.size >> lane_bits)
+}
+
+// The time on the clock of each contest below one.
+inline fn Tournament.times_below(self, contest: Contest) -> [Time; width] {
+  offsets = @results[@home_below(contest)].offsets
+  var times = [Time(0); width]
+  for lane in 0..width { times[lane] = contest.now +% offsets[lane] }
+  times
+}
+
+inline fn Tournament.block(self, contest: Contest) -> Rivals {
+  block = @entries.chunk(contest.index, width)
+  var values = [0; width], rates = [0; width]
+  for lane in 0..width {
+    (values[lane], rates[lane]) = (block[lane].value, block[lane].rate)
+  }
+
+  for lane in 0..width {
+    values[lane] = Entry { value: values[lane], rate: rates[lane] }.after(contest.now).value
+  }
+
+  Rivals { values, rates }
+}
+
+inline fn Tournament.winners_below(self, contest: Contest, side: Side) -> Rivals {
+  times = @times_below(contest)
+  below = @results[@home_below(contest)].standings[Int(side)]
+  var values = [0; width], rates = [0; width]
+  for lane in 0..width {
+    rates[lane] = below.rates[lane]
+    values[lane] = Entry { value: below.values[lane], rate: rates[lane] }.after(times[lane]).value
+  }
+
+  Rivals { values, rates }
+}
+
+inline fn Tournament.rivals(self, contest: Contest, side: Side) -> Rivals {
+  if contest.level == 0 { @block(contest) } else { @winners_below(contest, side) }
+}
+
+// Returns the rival that has a key.
+inline fn Tournament.rival_with(self, contest: Contest, side: Side, its_key: Int) -> Contender {
+  lane = lane_of_key(its_key)
+  value = value_of_key(side, its_key)
+  if contest.level == 0 {
+    position = contest.start_of(lane)
+    Contender { position, value, rate: @entries[position].rate }
+  } else {
+    Contender { ..@results[@home_below(contest)].winner(lane, side), value }
+  }
+}
+
+// The highest and the lowest value now, and the highest and the lowest rate.
+inline fn Tournament.extremes(self) -> [Entry; 2] {
+  final = @final()
+  [
+    Entry { value: @winner(final, :max).value, rate: @best_rate(final, :max) },
+    Entry { value: @winner(final, :min).value, rate: @best_rate(final, :min) },
+  ]
 }
 
 fn Tournament.winner(self, contest: Contest, side: Side) -> Contender {

@@ -1,7 +1,7 @@
 // Counts the contests that an advance reached.
 fn contests_redone(entries: [Entry], range: Span, ticks: u64) -> u64 {
   var tournament = Tournament.of(entries)
-  tournament.advance(range, ticks)
+  expect tournament.advance(range, ticks) is none
   tournament.redone
 }
 

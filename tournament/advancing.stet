@@ -2,13 +2,27 @@
 
 part of tournament
 
-// Returns the lowest position in the range whose value would overflow after the ticks.
-pub fn Tournament.first_overflow(self, range: Span, ticks: Ticks) -> Position? {
-  @first_overflow_in(@final(), range, ticks)
+// If a value would overflow, this changes nothing, and returns the lowest such position.
+pub fn Tournament.advance(edit self, range: Span, ticks: Ticks) -> Position? {
+  // Only entries that never move can take 2^64 ticks without overflowing.
+  short_ticks = u64.of(ticks) else return @first_overflow(@final(), range, ticks)
+
+  is_narrow = Scale.of(@extremes()).through(short_ticks).is_narrow(@entries.size)
+  if not is_narrow and @first_overflow(@final(), range, ticks) is some(position) { return position }
+
+  @is_narrow = is_narrow
+  if range.end - range.start == @entries.size {
+    @advance_all(short_ticks)
+  } else {
+    _ = @advance_part(@final(), range, short_ticks)
+  }
+
+  none
 }
 
-// This opens only contests that expire, or that have an entry which would overflow.
-fn Tournament.first_overflow_in(self, contest: Contest, range: Span, ticks: Ticks) -> Position? {
+// Returns the lowest position in the range whose value would overflow. This opens only contests
+// that expire, or that have an entry which would overflow.
+fn Tournament.first_overflow(self, contest: Contest, range: Span, ticks: Ticks) -> Position? {
   if @surely_fits(contest, :max, ticks) and @surely_fits(contest, :min, ticks) { return none }
 
   (first, last) = contest.lanes_in(range)
@@ -18,7 +32,7 @@ fn Tournament.first_overflow_in(self, contest: Contest, range: Span, ticks: Tick
       if rival.entry().headroom() is some(room) and ticks > room { return rival.position }
     } else {
       // allow(deep-input): there are at most 12 levels.
-      found = @first_overflow_in(@below(contest, lane), range, ticks)
+      found = @first_overflow(@below(contest, lane), range, ticks)
       if found is not none { return found }
     }
   }
@@ -41,28 +55,21 @@ fn Contest.lanes_in(self, range: Span) -> (Lane, Lane) {
   (@lane_of(max(range.start, @start_of(0))), @lane_of(min(range.end, @start_of(width)) - 1))
 }
 
-// None of the range's values may overflow.
-pub fn Tournament.advance(edit self, range: Span, ticks: u64) {
+fn Tournament.advance_all(edit self, ticks: u64) {
   final = @final()
-  if range.end - range.start < @entries.size {
-    _ = @advance_part(final, range, ticks)
-    return
-  }
-
   later = Contest { ..final, now: final.now +% ticks }
   @results[@home(final)].offsets[0] = later.now
   if ticks > @holds_for(final) { _ = @catch_up(later, ticks) }
 }
 
 // Advances a contest's entries that are in the range, and returns the sum of their rates.
-fn Tournament.advance_part(edit self, contest: Contest, range: Span, ticks: u64) -> i128 {
+simd fn Tournament.advance_part(edit self, contest: Contest, range: Span, ticks: u64) -> i128 {
+  simd512.enable()
   @redone +%= 1
   (first, last) = contest.lanes_in(range)
   var start: Int = first, end: Int = last + 1, rate: i128 = 0
   if contest.level == 0 {
-    for edit entry in @entries[contest.start_of(start)..contest.start_of(end)] {
-      entry = entry.after(ticks)
-    }
+    @advance_entries(contest, start, end, ticks)
   } else {
     // allow(deep-input): there are at most 12 levels.
     if range.start > contest.start_of(first) {
@@ -75,19 +82,45 @@ fn Tournament.advance_part(edit self, contest: Contest, range: Span, ticks: u64)
       end -= 1
     }
 
-    for edit offset in @results[@home_below(contest)].offsets[start..end] { offset +%= ticks }
+    edit offsets = @results[@home_below(contest)].offsets
+    for lane in 0..width {
+      offsets[lane] +%= if is_between(lane, start, end) { ticks } else { 0 }
+    }
+
     _ = @catch_up_lanes(contest, start, end, ticks)
   }
 
-  rate += @sum_of_lanes(contest, start, end).rate
+  rate += @rate_of_lanes(contest, start, end)
   @add_to_sum(contest, Sum { value: rate * ticks })
   _ = @play_again(contest, Sides { max: true, min: true })
   rate
 }
 
+inline fn Tournament.advance_entries(
+  edit self,
+  contest: Contest,
+  start: Int,
+  end: Int,
+  ticks: u64,
+) {
+  if not @has_rows(contest) {
+    for edit entry in @entries[contest.start_of(start)..contest.start_of(end)] {
+      entry = entry.after(ticks)
+    }
+
+    return
+  }
+
+  edit block = @entries.chunk(contest.index, width)
+  for lane in 0..width {
+    block[lane] = block[lane].after(if is_between(lane, start, end) { ticks } else { 0 })
+  }
+}
+
 // Redoes a contest whose clock has just moved on by some ticks, and so passed its expiry. Returns
 // the sides that have a new winner.
-fn Tournament.catch_up(edit self, contest: Contest, ticks: u64) -> Sides {
+simd fn Tournament.catch_up(edit self, contest: Contest, ticks: u64) -> Sides {
+  simd512.enable()
   @redone +%= 1
   earlier = Contest { ..contest, now: contest.now -% ticks }
   var is_stale = Sides {
@@ -104,21 +137,24 @@ fn Tournament.catch_up(edit self, contest: Contest, ticks: u64) -> Sides {
 }
 
 // Redoes those that have expired of some contests below one, whose clocks have all just moved on.
-fn Tournament.catch_up_lanes(
+inline fn Tournament.catch_up_lanes(
   edit self,
   contest: Contest,
   start: Int,
   end: Int,
   ticks: u64,
 ) -> Sides {
+  times = @times_below(contest)
+  expiries = @results[@home_below(contest)].expiries
+  var expired = u64(masks.bitmask_x32(lane => expiries[lane] -% times[lane] +% ticks < ticks))
+  expired &= (u64(1) << end) - (u64(1) << start)
+
   var any_new = Sides { max: false, min: false }
-  for lane in start..end {
-    below = @below(contest, lane)
-    if ticks > @holds_for(below) +% ticks {
-      // allow(deep-input): there are at most 12 levels.
-      is_new = @catch_up(below, ticks)
-      any_new = Sides { max: any_new.max or is_new.max, min: any_new.min or is_new.min }
-    }
+  while expired != 0 {
+    // allow(deep-input): there are at most 12 levels.
+    is_new = @catch_up(@below(contest, masks.first_set_bit(expired)), ticks)
+    any_new = Sides { max: any_new.max | is_new.max, min: any_new.min | is_new.min }
+    expired = masks.clear_first_set_bit(expired)
   }
 
   any_new

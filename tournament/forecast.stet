@@ -21,7 +21,10 @@ pub fn Tournament.lead_lasts(self, side: Side) -> u64? {
   threats.push(Threat { contest: @final(), safe_for: 0 }, is_sooner)
   while threats.pop(is_sooner) is some(threat) and threat.safe_for < shortest {
     contest = threat.contest
-    if @lead_over_rivals(contest, side, leader) is some(lasts) { shortest = min(shortest, lasts) }
+    if @plain_lead_over_rivals(contest, side, leader) is some(lasts) {
+      shortest = min(shortest, lasts)
+    }
+
     if contest.level == 0 { continue }
 
     for lane in 0..@rival_count(contest) {

@@ -2,24 +2,54 @@
 
 part of tournament
 
-pub fn Tournament.leader_in(self, side: Side, range: Span) -> Contender {
-  var leader: Contender? = none
-  @each_piece(range, (contest, start, end) => {
-    best = @best_of_lanes(contest, side, start, end)
-    if leader is none or leader is some(so_far) and side.beats(best, so_far) { leader = best }
-  })
-
-  leader else panic("the range isn't empty")
+pub simd fn Tournament.leader_in(self, side: Side, range: Span) -> Contender {
+  simd512.enable()
+  match side {
+    :max => @best_in(:max, range)
+    :min => @best_in(:min, range)
+  }
 }
 
-pub fn Tournament.total_in(self, range: Span) -> i128 {
+inline fn Tournament.best_in(self, side: Side, range: Span) -> Contender {
+  // This loses to any entry.
+  worst = if side == :max { Int.min_value() } else { Int.max_value() }
+  var leader = Contender { position: (1 << 56) - 1, value: worst, rate: 0 }
+  @each_piece(range, (contest, start, end) => {
+    best = if @has_rows(contest) {
+      @rival_with(contest, side, rows.highest(@rivals(contest, side).keys(side), start, end))
+    } else {
+      @plain_best_of_lanes(contest, side, start, end)
+    }
+
+    if side.beats(best, leader) { leader = best }
+  })
+
+  leader
+}
+
+pub simd fn Tournament.total_in(self, range: Span) -> i128 {
+  simd512.enable()
   var total: i128 = 0
-  @each_piece(range, (contest, start, end) => { total += @sum_of_lanes(contest, start, end).value })
+  @each_piece(range, (contest, start, end) => { total += @total_of_lanes(contest, start, end) })
   total
 }
 
+inline fn Tournament.total_of_lanes(self, contest: Contest, start: Int, end: Int) -> i128 {
+  if not @has_rows(contest) { return @plain_sum_of_lanes(contest, start, end).value }
+  if contest.level == 0 { return rows.sum(@block(contest).values, start, end) }
+
+  rows.sum(@results[@home_below(contest)].narrow_totals(@times_below(contest)), start, end)
+}
+
+inline fn Tournament.rate_of_lanes(self, contest: Contest, start: Int, end: Int) -> i128 {
+  if not @has_rows(contest) { return @plain_sum_of_lanes(contest, start, end).rate }
+  if contest.level == 0 { return rows.sum(@block(contest).rates, start, end) }
+
+  rows.sum(@results[@home_below(contest)].total_rates.lows, start, end)
+}
+
 // Cuts a range into pieces, at most two from each level, and each a run of one contest's lanes.
-fn Tournament.each_piece(self, range: Span, visit: fn(Contest, Int, Int)) {
+inline fn Tournament.each_piece(self, range: Span, visit: fn(Contest, Int, Int)) {
   (first, last) = (range.start, range.end - 1)
   var fork = @final()
   while fork.level > 0 and fork.lane_of(first) == fork.lane_of(last) {
@@ -43,7 +73,14 @@ fn Tournament.each_piece(self, range: Span, visit: fn(Contest, Int, Int)) {
   visit(right, 0, right.lane_of(last) + 1)
 }
 
-fn Tournament.best_of_lanes(self, contest: Contest, side: Side, start: Int, end: Int) -> Contender {
+fn Tournament.plain_best_of_lanes(
+  self,
+  contest: Contest,
+  side: Side,
+  start: Int,
+  end: Int,
+) -> Contender {
+  hint.no_inline()
   var best = @rival(contest, side, start)
   for lane in start + 1..end {
     rival = @rival(contest, side, lane)
@@ -53,7 +90,8 @@ fn Tournament.best_of_lanes(self, contest: Contest, side: Side, start: Int, end:
   best
 }
 
-fn Tournament.sum_of_lanes(self, contest: Contest, start: Int, end: Int) -> Sum {
+fn Tournament.plain_sum_of_lanes(self, contest: Contest, start: Int, end: Int) -> Sum {
+  hint.no_inline()
   var sum = Sum {}
   for lane in start..end { sum = sum.plus(@sum_in_lane(contest, lane)) }
   sum

@@ -2,7 +2,11 @@
 
 part of tournament
 
-pub fn Tournament.set(edit self, position: Position, entry: Entry) {
+pub simd fn Tournament.set(edit self, position: Position, entry: Entry) {
+  simd512.enable()
+  [highest, lowest] = @extremes()
+  @is_narrow = Scale.of([highest, lowest, entry]).is_narrow(@entries.size)
+
   var contest = @contest_of(position)
   replaced = @entries[position].after(contest.now)
   change = Sum { value: i128(entry.value) - replaced.value, rate: i128(entry.rate) - replaced.rate }
@@ -26,7 +30,13 @@ pub fn Tournament.set(edit self, position: Position, entry: Entry) {
 }
 
 // Mends a contest's best rate, after one of its entries has changed from one rate to another.
-fn Tournament.replace_rate(edit self, contest: Contest, side: Side, before: Int, after: Int) {
+inline fn Tournament.replace_rate(
+  edit self,
+  contest: Contest,
+  side: Side,
+  before: Int,
+  after: Int,
+) {
   best = @best_rate(contest, side)
   if before == best or side.is_better(after, best) { @record_best_rate(contest, side) }
 }

@@ -27,6 +27,7 @@ pub spec fn Tournament.is_sound(self, size: Size) -> Bool {
         == @level_starts[level] + ((@entries.size - 1) >> (lane_bits * (level + 2))) + 1
     })
     and @is_sound_from(@final())
+    and (not @is_narrow or Scale.of(@extremes()).is_narrow(size))
 }
 
 // The level of the final among so many rivals.
