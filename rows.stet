@@ -66,7 +66,7 @@ pub inline fn sum(row: Row, start: Int, end: Int) -> Int {
 // How far each rival's key is behind a leader's, and how much its value gains in a tick. A gap is
 // 32 times the distance that the rival can gain without leading, plus less than 32. It's never 0,
 // so a rival that doesn't gain counts as infinitely far behind.
-data Chase<n> { gaps: [u64; n], gains: [u64; n] }
+pub type Chase<n> { gaps: [u64; n], gains: [u64; n] }
 
 // Keeps the rival from each pair that has the lower gap / gain.
 inline fn sooner_half<n>(chase: Chase<n + n>) -> Chase<n> {
@@ -80,15 +80,14 @@ inline fn sooner_half<n>(chase: Chase<n + n>) -> Chase<n> {
   Chase { gaps, gains }
 }
 
-// The most ticks that can pass with none of the first rivals beating a leader, or none if they
-// never will.
-pub inline fn Rivals.lead_lasts(
+// The rivals from `count` on count as never gaining.
+pub inline fn Rivals.chase(
   self,
   side: Side,
   count: Int,
   leader_key: Int,
   leader_rate: Int,
-) -> u64? {
+) -> Chase<width> {
   keys = @keys(side)
   var gaps = [u64(0); width], gains = [u64(0); width]
   for lane in 0..width {
@@ -97,7 +96,19 @@ pub inline fn Rivals.lead_lasts(
     gains[lane] = u64.wrap(if lanes[lane] < count { max(gain, 0) } else { 0 })
   }
 
-  eight = sooner_half<8>(sooner_half<16>(Chase { gaps, gains }))
+  Chase { gaps, gains }
+}
+
+// Whether one rival will lead after some ticks, which can't be more than a gap could be.
+pub inline fn Chase.ends_within<n>(self, lane: Int, ticks: u64) -> Bool {
+  require 0 <= lane < n
+
+  @gaps[lane] >> lane_bits < @gains[lane] *% ticks
+}
+
+// The most ticks that can pass with no rival leading, or none if they never will.
+pub inline fn lead_lasts(chase: Chase<width>) -> u64? {
+  eight = sooner_half<8>(sooner_half<16>(chase))
   soonest = sooner_half<1>(sooner_half<2>(sooner_half<4>(eight)))
   if soonest.gains[0] == 0 { none } else { (soonest.gaps[0] >> lane_bits) / soonest.gains[0] }
 }

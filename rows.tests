@@ -35,6 +35,6 @@ test "the widest rivals that count as narrow give the plain answers" (side: Side
   winner = try contenders.first_where(a => not contenders.any(b => side.beats(b, a)))
   best_key = highest(rivals.keys(side), 0, count)
   expect lane_of_key(best_key) == winner.position and value_of_key(side, best_key) == winner.value
-  expect rivals.lead_lasts(side, count, best_key, winner.rate)
+  expect lead_lasts(rivals.chase(side, count, best_key, winner.rate))
     == contenders.filter_map(rival => side.lead_lasts(winner, rival)).min()
 }

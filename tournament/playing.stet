@@ -52,7 +52,7 @@ inline fn Tournament.outcome(
 ) -> (Contender, u64) {
   best_key = rows.highest(rivals.keys(side), 0, count)
   winner = @rival_with(contest, side, best_key)
-  (winner, rivals.lead_lasts(side, count, best_key, winner.rate) else longest_wait)
+  (winner, rows.lead_lasts(rivals.chase(side, count, best_key, winner.rate)) else longest_wait)
 }
 
 fn Tournament.plain_outcome(self, contest: Contest, side: Side) -> (Contender, u64) {
