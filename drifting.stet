@@ -6,6 +6,7 @@
 pub module
 
 import ./entry
+import ./outlook { Outlook }
 import ./race
 import ./tournament { Span, Tournament }
 
@@ -22,14 +23,16 @@ Overflow is Shown {
   fn text(self) -> Text { "the value at position {@position} would overflow" }
 }
 
-pub type DriftingArray { tournament: Tournament, pub readonly size: Size }
-  tested claim @tournament.is_sound(@size)
+pub type DriftingArray { tournament: Tournament, outlook: Outlook, pub readonly size: Size }
+  tested claim @tournament.is_sound(@size) and @outlook.is_sound(@tournament, @size)
 
 pub fn DriftingArray.new(entries: [Entry]) -> DriftingArray {
   tested claim result.size == entries.size
   tested claim every i, entry in entries { result.holds(i, entry) }
 
-  DriftingArray { tournament: Tournament.of(entries), size: entries.size }
+  tournament = Tournament.of(entries)
+  outlook = if entries.is_empty() { Outlook {} } else { Outlook.of(tournament) }
+  DriftingArray { tournament, outlook, size: entries.size }
 }
 
 // Returns a position's current value, and its rate.
@@ -47,6 +50,7 @@ pub fn DriftingArray.set(edit self, position: Int, entry: Entry) {
   tested claim every i in 0..@size { i == position or @has_moved(old self, i, 0) }
 
   @tournament.set(position, entry)
+  @outlook.forget()
 }
 
 // Returns the entry with the highest value for :max, or the lowest for :min. A tie goes to the
@@ -97,7 +101,7 @@ pub fn DriftingArray.next_change(self, side: Side) -> Ticks? {
     result is none
   }
 
-  if @size == 0 { none } else { i128(try @tournament.lead_lasts(side)) + 1 }
+  if @size == 0 { none } else { i128(try @outlook.lead_lasts(@tournament, side)) + 1 }
 }
 
 // Adds rate × ticks to every value. If any would overflow, it fails and changes nothing.
@@ -130,8 +134,15 @@ pub fn DriftingArray.advance_in(edit self, start: Int, end: Int, ticks: Ticks) f
 
   if start == end { return }
 
+  redone_before = @tournament.redone
   if @tournament.advance(Span { start, end }, ticks) is some(position) {
     fail Overflow { position }
+  }
+
+  if end - start == @size and u64.of(ticks) is some(short_ticks) {
+    @outlook.follow(@tournament, short_ticks, Int(@tournament.redone -% redone_before))
+  } else {
+    @outlook.forget()
   }
 }
 

@@ -40,7 +40,7 @@ pub type Tournament {
   // If this is false, no contest is played in vectors.
   is_narrow: Bool,
   // The number of contests that advances have reached, modulo 2^64.
-  redone: u64 = 0,
+  pub readonly redone: u64 = 0,
 }
 
 // Names a contest by its place among those of its level, and gives the time on its clock.

@@ -261,3 +261,25 @@ test "over a thousand entries agree with a plain list" (extra: u8, seed: u64) {
   set_time_limit(120s)
   expect_long_array_agrees(1023 + Int(extra), 12, seed)
 }
+
+// These all reach 0 at about the same time, so finding the next change takes a long search, which
+// is still going on as the array advances.
+test "the next change is right at each of many advances in a row" (extra: u8, seed: u64) {
+  set_time_limit(120s)
+  var rng = random.new(seed)
+  size = if extra % 8 == 0 { 2048 + Int(extra) } else { Int(extra) + 1 }
+  var model = Model {
+    entries: List.filled_by(size, _ => {
+      usage = rng.between(1, 1000)
+      Entry { value: rng.between(40 * usage, 50 * usage), rate: -usage }
+    }),
+  }
+
+  var array = DriftingArray.new(model.entries)
+  edited_at = rng.below(30)
+  for round in 0..40 {
+    if round == edited_at { take_step(edit array, edit model, close_step(edit rng)) }
+    expect_advance(edit array, edit model, rng.below(4))
+    expect_next_change(array, model, Side.all[round % 2])
+  }
+}

@@ -9,51 +9,92 @@ part of tournament
 // This is longer than any lead that ends.
 const endless: i128 = 1 << 64
 
-// A contest none of whose entries beats the leader within some ticks.
-data Threat { contest: Contest, safe_for: u64 }
+// None of this contest's entries beats the leader within some ticks.
+data Threat { contest: Contest, safe_for: i128 }
 
 fn is_sooner(a: Threat, b: Threat) -> Bool { a.safe_for < b.safe_for }
 
-// The shortest lead over any rival that's been seen, and the contests that could hide a shorter
-// one.
-type Search { shortest: i128 = endless, threats: Heap<Threat> = Heap() }
-
-// The most ticks that can pass with the same leader, or none if it will never be beaten.
-pub fn Tournament.lead_lasts(self, side: Side) -> u64? {
-  var search = Search {}
-  @open(@final(), side, edit search)
-  while search.threats.pop(is_sooner) is some(threat) and threat.safe_for < search.shortest {
-    @open(threat.contest, side, edit search)
-  }
-
-  u64.of(search.shortest)
+// A search can be paused while the whole array advances, since that changes no entry's course. Its
+// ticks, and the clocks of its threats, are all as of when it began.
+pub type Search {
+  side: Side,
+  leader: Position,
+  age: u64 = 0,
+  // The shortest lead over any rival that's been seen.
+  shortest: i128 = endless,
+  // The contests that could hide a shorter one.
+  threats: Heap<Threat> = Heap(),
+  pub readonly contests_opened: Int = 0,
 }
 
-simd fn Tournament.open(self, contest: Contest, side: Side, edit search: Search) {
+pub fn Search.begin(tournament: Tournament, side: Side) -> Search {
+  var search = Search { side, leader: tournament.leader(side).position }
+  search.open(tournament, tournament.final())
+  search
+}
+
+pub fn Search.is_finished(self) -> Bool { (@threats.peek() else return true).safe_for >= @shortest }
+
+// Goes on until it has finished, or has opened some more contests. It may open up to 32 too many.
+pub fn Search.run(edit self, tournament: Tournament, contests: Int) {
+  opened_before = @contests_opened
+  while not @is_finished() and @contests_opened - opened_before < contests {
+    threat = @threats.pop(is_sooner) else panic("a search with no threats has finished")
+    @open(tournament, Contest { ..threat.contest, now: threat.contest.now +% @age })
+  }
+}
+
+// Returns the most ticks that can pass from now with the same leader, or none if it will never be
+// beaten.
+pub fn Search.finish(take self, tournament: Tournament) -> u64? {
+  var search = self
+  search.run(tournament, Int.max_value())
+  search.lead_lasts()
+}
+
+// The same, for a search that has already finished.
+pub fn Search.lead_lasts(self) -> u64? { (try u64.of(@shortest)) - @age }
+
+// Takes note that the whole array has advanced, and starts over if there's a new leader.
+pub fn Search.grow_older(edit self, tournament: Tournament, ticks: u64) {
+  if tournament.leader(@side).position == @leader and @age.checked_add(ticks) is some(age) {
+    @age = age
+  } else {
+    self = Search.begin(tournament, @side)
+  }
+}
+
+simd fn Search.open(edit self, tournament: Tournament, contest: Contest) {
   simd512.enable()
-  match side {
-    :max => @open_for(contest, :max, edit search)
-    :min => @open_for(contest, :min, edit search)
+  match @side {
+    :max => @open_for(:max, tournament, contest)
+    :min => @open_for(:min, tournament, contest)
   }
 }
 
 // Races a contest's rivals against the leader, and queues the contests below that are threats.
-inline fn Tournament.open_for(self, contest: Contest, side: Side, edit search: Search) {
-  leader = @leader(side)
-  search.shortest = min(search.shortest, @lead_over_rivals(contest, side, leader))
+inline fn Search.open_for(edit self, side: Side, tournament: Tournament, contest: Contest) {
+  leader = tournament.leader(side)
+  @note_lead(tournament.lead_over_rivals(contest, side, leader))
   if contest.level == 0 { return }
 
-  var suspects = @suspects(contest, side, leader, search.shortest)
+  var suspects = tournament.suspects(contest, side, leader, @shortest - @age)
   while suspects != 0 {
-    below = @below(contest, masks.first_set_bit(suspects))
+    below = tournament.below(contest, masks.first_set_bit(suspects))
     suspects = masks.clear_first_set_bit(suspects)
     if below.level == 0 {
       // It takes longer to queue a block than to look at it.
-      search.shortest = min(search.shortest, @lead_over_rivals(below, side, leader))
-    } else if @safe_for(below, side, leader) is some(safe_for) and safe_for < search.shortest {
-      search.threats.push(Threat { contest: below, safe_for }, is_sooner)
+      @note_lead(tournament.lead_over_rivals(below, side, leader))
+    } else if tournament.safe_for(below, side, leader) is some(ticks) {
+      back_then = Contest { ..below, now: below.now -% @age }
+      @threats.push(Threat { contest: back_then, safe_for: i128(ticks) + @age }, is_sooner)
     }
   }
+}
+
+inline fn Search.note_lead(edit self, from_now: i128) {
+  @shortest = min(@shortest, from_now + @age)
+  @contests_opened += 1
 }
 
 // A leader's key among the rivals of a contest that it may not be in. If it comes before them all
