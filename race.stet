@@ -52,6 +52,21 @@ internal fn Side.lead_lasts(self, leader: Contender, rival: Contender) -> u64? {
   u64(slack) / u64(gain)
 }
 
+// How far a is ahead of b, or 0 if it isn't.
+internal inline fn Side.lead(self, a: Int, b: Int) -> u64 {
+  claim result == max(@margin(a, b), 0)
+
+  match self {
+    :max => u64(i128(max(a, b)) - b)
+    :min => u64(i128(b) - min(a, b))
+  }
+}
+
+// No value is worse than this.
+internal fn Side.worst(self) -> Int {
+  if self == :max { Int.min_value() } else { Int.max_value() }
+}
+
 // The claims are written in terms of these definitions, whose arithmetic is exact.
 
 internal spec fn Side.prefers(self, a: Int, b: Int) -> Bool {

@@ -1,7 +1,7 @@
 // What's remembered about 32 neighboring contests, so that their entries needn't be looked at
 // again.
 //
-// Each fact is a row with a lane for each contest, since the contest above reads a row at a time.
+// What the contest above reads from all of them at once is kept in rows, with a lane for each.
 
 import ./entry { Entry }
 import ./race { Contender, Position, Side }
@@ -18,36 +18,34 @@ pub type Time = u64
 // other, which at worst redoes a contest needlessly once in 2^64 ticks.
 pub const longest_wait = u64.max_value()
 
-// How the contests stand for one side.
-pub data Standings {
-  // The winners, as they would have been at time 0.
-  values: [Int; width] = [0; width],
-  rates: [Int; width] = [0; width],
-  positions: [Position; width] = [0; width],
-  // The last time before another of the contest's rivals takes the lead.
-  reign_ends: [Time; width] = [0; width],
-  best_rates: [Int; width] = [0; width],
-}
+// The winners for one side, as they would have been at time 0.
+pub data Winners { values: [Int; width] = [0; width], rates: [Int; width] = [0; width] }
 
-// Exact sums, each split into its low 64 bits and the rest.
-pub data WideRow { lows: [Int; width] = [0; width], highs: [Int; width] = [0; width] }
-
-fn WideRow.get(self, lane: Lane) -> i128 { (i128(@highs[lane]) << 64) + u64.wrap(@lows[lane]) }
-
-fn WideRow.put(edit self, lane: Lane, sum: i128) {
-  @lows[lane] = Int.wrap(sum)
-  @highs[lane] = Int(sum >> 64)
+// What's only read for one contest at a time.
+pub data Details {
+  // The winner's, for each side.
+  positions: [Position; 2] = [0; 2],
+  // The last time before one of the contest's rivals overtakes a winner.
+  reign_end: Time = 0,
+  // The bits of its sums that are above the low 64.
+  total_high: Int = 0,
+  total_rate_high: Int = 0,
 }
 
 pub data Results {
   offsets: [Time; width] = [0; width],
   // The last time before a reign ends, in the contest or any below it.
   expiries: [Time; width] = [longest_wait; width],
-  standings: [Standings; 2] = [Standings {}; 2],
-  // A total doesn't fit in 64 bits, so it can't be taken back to time 0 as a value is.
+  winners: [Winners; 2] = [Winners {}; 2],
+  // A total may not fit in 64 bits, so it can't be taken back to time 0 as a value is.
   totaled_at: [Time; width] = [0; width],
-  totals: WideRow = WideRow {},
-  total_rates: WideRow = WideRow {},
+  totals: [Int; width] = [0; width],
+  total_rates: [Int; width] = [0; width],
+  // The highest rate among a contest's entries, and the lowest.
+  best_rates: [[Int; width]; 2] = [[0; width]; 2],
+  details: [Details; width] = [Details {}; width],
+  // The `distance` of the challenge that ends the reign, whichever side it's on.
+  challengers: [u8; width] = [0; width],
 }
 
 // The sums of some entries' values and of their rates. No array has enough Ints to overflow one.
@@ -57,37 +55,73 @@ pub fn Sum.plus(self, other: Sum) -> Sum {
   Sum { value: @value + other.value, rate: @rate + other.rate }
 }
 
-// Returns a contest's winner as it would have been at time 0.
-pub fn Results.winner(self, lane: Lane, side: Side) -> Contender {
-  standings = @standings[Int(side)]
-  Contender {
-    position: standings.positions[lane],
-    value: standings.values[lane],
-    rate: standings.rates[lane],
-  }
+pub inline fn Results.winning_entry(self, lane: Lane, side: Side, now: Time) -> Entry {
+  winners = @winners[Int(side)]
+  Entry { value: winners.values[lane], rate: winners.rates[lane] }.after(now)
 }
+
+pub inline fn Results.winner(self, lane: Lane, side: Side, now: Time) -> Contender {
+  Entry { value, rate } = @winning_entry(lane, side, now)
+  Contender { position: @details[lane].positions[Int(side)], value, rate }
+}
+
+// Returns whether the winner is at a new position.
+pub inline fn Results.record_winner(
+  edit self,
+  lane: Lane,
+  side: Side,
+  now: Time,
+  winner: Contender,
+) -> Bool {
+  edit winners = @winners[Int(side)]
+  winners.values[lane] = winner.entry().before(now).value
+  winners.rates[lane] = winner.rate
+  replace(edit @details[lane].positions[Int(side)], winner.position) != winner.position
+}
+
+fn joined(high: Int, low: Int) -> i128 { (i128(high) << 64) + u64.wrap(low) }
+
+fn halves(sum: i128) -> (Int, Int) { (Int(sum >> 64), Int.wrap(sum)) }
 
 // The clock can't have gone all the way round since the total was taken, unless every rate is 0,
 // because a value would have overflowed.
-pub fn Results.sum(self, lane: Lane, now: Time) -> Sum {
-  rate = @total_rates.get(lane)
-  Sum { value: @totals.get(lane) + rate * (now -% @totaled_at[lane]), rate }
+pub inline fn Results.sum(self, lane: Lane, now: Time) -> Sum {
+  total = joined(@details[lane].total_high, @totals[lane])
+  rate = joined(@details[lane].total_rate_high, @total_rates[lane])
+  Sum { value: total + rate * (now -% @totaled_at[lane]), rate }
 }
 
-// Returns each contest's total at the time on its clock, if they're all known to fit in an Int.
-pub inline fn Results.narrow_totals(self, times: [Time; width]) -> [Int; width] {
+pub inline fn Results.add_to_sum(edit self, lane: Lane, now: Time, change: Sum) {
+  sum = @sum(lane, now).plus(change)
+  @totaled_at[lane] = now
+  (@details[lane].total_high, @totals[lane]) = halves(sum.value)
+  (@details[lane].total_rate_high, @total_rates[lane]) = halves(sum.rate)
+}
+
+// The time on each contest's clock, given the time on the clock above.
+pub inline fn Results.times(self, now: Time) -> [Time; width] {
+  var times = [Time(0); width]
+  for lane in 0..width { times[lane] = now +% @offsets[lane] }
+  times
+}
+
+// Returns each contest's total, if they're all known to fit in an Int.
+pub inline fn Results.narrow_totals(self, now: Time) -> [Int; width] {
+  times = @times(now)
   var totals = [0; width]
   for lane in 0..width {
-    total = Entry { value: @totals.lows[lane], rate: @total_rates.lows[lane] }
+    total = Entry { value: @totals[lane], rate: @total_rates[lane] }
     totals[lane] = total.after(times[lane] -% @totaled_at[lane]).value
   }
 
   totals
 }
 
-pub fn Results.add_to_sum(edit self, lane: Lane, now: Time, change: Sum) {
-  sum = @sum(lane, now).plus(change)
-  @totaled_at[lane] = now
-  @totals.put(lane, sum.value)
-  @total_rates.put(lane, sum.rate)
+// The ticks until each contest's expiry. A lane that isn't in use is like a contest that never
+// ends.
+pub inline fn Results.holds_for(self, now: Time) -> [u64; width] {
+  times = @times(now)
+  var ticks = [u64(0); width]
+  for lane in 0..width { ticks[lane] = @expiries[lane] -% times[lane] }
+  ticks
 }

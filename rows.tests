@@ -14,7 +14,7 @@ fn any_number(bits: Int, edit rng: random.Rng) -> Int {
 
 test "the widest rivals that count as narrow give the plain answers" (side: Side, seed: u64) {
   var rng = random.new(seed)
-  value_bits = rng.below(58)
+  value_bits = rng.below(56)
   rate_bits = 64.partition_point(bits => Scale { value_bits, rate_bits: bits }.is_narrow(1)) - 1
   count = rng.between(1, width)
 
@@ -35,6 +35,10 @@ test "the widest rivals that count as narrow give the plain answers" (side: Side
   winner = try contenders.first_where(a => not contenders.any(b => side.beats(b, a)))
   best_key = highest(rivals.keys(side), 0, count)
   expect lane_of_key(best_key) == winner.position and value_of_key(side, best_key) == winner.value
-  expect lead_lasts(rivals.chase(side, count, best_key, winner.rate))
-    == contenders.filter_map(rival => side.lead_lasts(winner, rival)).min()
+  challenge = first_challenge(rivals.chase(side, count, best_key, winner.rate))
+  shortest = contenders.filter_map(rival => side.lead_lasts(winner, rival)).min()
+  expect challenge.is_coming == (shortest is not none)
+  expect challenge.lead_lasts == (shortest else longest_wait)
+  expect side.lead_lasts(winner, contenders[(winner.position + challenge.distance) % width])
+    == shortest
 }

@@ -2,7 +2,7 @@
 // Other numbers are worked on one at a time, with 128 bits where they need them.
 
 import ./entry { Entry }
-import ./results { lane_bits }
+import ./rows { key_bits }
 
 // Every value is from -2^value_bits up to, but not including, 2^value_bits, and so for the rates.
 pub data Scale { value_bits: Int, rate_bits: Int }
@@ -24,9 +24,9 @@ pub fn Scale.through(self, ticks: u64) -> Scale {
   Scale { ..self, value_bits: max(@value_bits, @rate_bits + ticks.bit_width()) + 1 }
 }
 
-// Whether 64 bits can hold the sum of the values or rates of so many entries, and also the gap
+// Whether an Int can hold the sum of the values or rates of so many entries, and also the gap
 // between two keys times the difference between two rates. Each difference takes one more bit.
 pub fn Scale.is_narrow(self, size: Size) -> Bool {
   (size.bit_width() + max(@value_bits, @rate_bits) <= 63)
-    & ((@value_bits + lane_bits + 1) + (@rate_bits + 1) <= 64)
+    & ((@value_bits + key_bits + 1) + (@rate_bits + 1) <= 63)
 }

@@ -1,8 +1,8 @@
 // A tournament in which each contest is among 32 rivals.
 //
 // The rivals in a contest at level 0 are a block of entries, and at any other level they're the
-// winners of 32 contests below. Each contest is played for both sides, and records when its winners
-// will be overtaken.
+// winners of 32 contests below. Each contest is played for both sides, and records when the first
+// of its two winners will be overtaken.
 //
 // Every contest has its own clock, which is some offset ahead of the clock of the contest above it.
 // So a whole contest is advanced by adding to its offset. What it records is in terms of its own
@@ -10,7 +10,7 @@
 // only the difference between two times has a meaning.
 
 part tournament/advancing, tournament/forecast, tournament/playing
-part tournament/ranges, tournament/setting, tournament/soundness
+part tournament/ranges, tournament/rivals, tournament/setting, tournament/soundness
 
 import hint
 import masks
@@ -19,7 +19,7 @@ import cpu/simd512
 import ./entry { Entry, Ticks }
 import ./race { Contender, Position, Side }
 import ./results { Lane, Results, Sum, Time, lane_bits, longest_wait, width }
-import ./rows { Rivals, Row, is_between, key, lane_of_key, value_of_key }
+import ./rows { Challenge, Rivals, each_lane, is_between, key, lane_of_key, value_of_key }
 import ./scale { Scale }
 
 // The positions from start up to, but not including, end.
@@ -43,19 +43,26 @@ pub type Tournament {
   pub readonly redone: u64 = 0,
 }
 
-// Names a contest by its place among those of its level, and gives the time on its clock.
-data Contest { level: Level, index: Size, now: Time }
+// Names a contest, and gives the time on its clock.
+data Contest {
+  level: Level,
+  // Its place among the contests of its level.
+  index: Int,
+  // The index of the Results that it shares with its neighbors.
+  home: Int,
+  now: Time,
+}
 
 // Its place among the rivals of the contest above.
 fn Contest.lane(self) -> Lane { @index & (width - 1) }
 
 // The position at which a lane's entries start. The lane may be one past the last.
-fn Contest.start_of(self, lane: Int) -> Size { (@index * width + lane) << (lane_bits * @level) }
+inline fn Contest.start_of(self, lane: Int) -> Int {
+  (@index * width + lane) << (lane_bits * @level)
+}
 
 // The lane whose entries include a position.
-fn Contest.lane_of(self, position: Size) -> Lane {
-  (position >> (lane_bits * @level)) & (width - 1)
-}
+fn Contest.lane_of(self, position: Int) -> Lane { (position >> (lane_bits * @level)) & (width - 1) }
 
 pub simd fn Tournament.of(entries: [Entry]) -> Tournament {
   is_narrow = Scale.of(entries).is_narrow(entries.size)
@@ -81,103 +88,58 @@ pub fn Tournament.leader(self, side: Side) -> Contender { @winner(@final(), side
 
 pub fn Tournament.total(self) -> i128 { @sum(@final()).value }
 
-// The index of the Results that a contest shares with its neighbors.
-fn Tournament.home(self, contest: Contest) -> Size {
-  @level_starts[contest.level] + (contest.index >> lane_bits)
+inline fn Tournament.final(self) -> Contest {
+  home = @results.size - 1
+  Contest { level: @final_level, index: 0, home, now: @results[home].offsets[0] }
 }
 
 // The index of the Results of the contests below one.
-fn Tournament.home_below(self, contest: Contest) -> Size {
+inline fn Tournament.home_below(self, contest: Contest) -> Int {
   @level_starts[contest.level - 1] + contest.index
 }
 
-fn Tournament.final(self) -> Contest {
-  Contest { level: @final_level, index: 0, now: @results[@results.size - 1].offsets[0] }
+inline fn Tournament.below(self, contest: Contest, lane: Lane) -> Contest {
+  home = @home_below(contest)
+  now = contest.now +% @results[home].offsets[lane]
+  Contest { level: contest.level - 1, index: contest.index * width + lane, home, now }
 }
 
-fn Tournament.below(self, contest: Contest, lane: Lane) -> Contest {
-  now = contest.now +% @results[@home_below(contest)].offsets[lane]
-  Contest { level: contest.level - 1, index: contest.index * width + lane, now }
-}
+inline fn Tournament.above(self, contest: Contest) -> Contest? {
+  if contest.level == @final_level { return none }
 
-fn Tournament.above(self, contest: Contest) -> Contest {
-  now = contest.now -% @results[@home(contest)].offsets[contest.lane()]
-  Contest { level: contest.level + 1, index: contest.index >> lane_bits, now }
+  (level, index) = (contest.level + 1, contest.index >> lane_bits)
+  now = contest.now -% @results[contest.home].offsets[contest.lane()]
+  Contest { level, index, home: @level_starts[level] + (index >> lane_bits), now }
 }
 
 // The contest at level 0 that has a position.
-fn Tournament.contest_of(self, position: Position) -> Contest {
+inline fn Tournament.contest_of(self, position: Position) -> Contest {
   var contest = @final()
   while contest.level > 0 { contest = @below(contest, contest.lane_of(position)) }
   contest
 }
 
-// Only the last contest of a level can be short of rivals.
-fn Tournament.rival_count(self, contest: Contest) -> Int {
-  min(width, ((@entries.size - 1) >> (lane_bits * contest.level)) + 1 - contest.index * width)
+inline fn Tournament.winner(self, contest: Contest, side: Side) -> Contender {
+  @results[contest.home].winner(contest.lane(), side, contest.now)
 }
 
-fn Tournament.rival(self, contest: Contest, side: Side, lane: Lane) -> Contender {
-  if contest.level > 0 { return @winner(@below(contest, lane), side) }
-
-  position = contest.start_of(lane)
-  Entry { value, rate } = @entries[position].after(contest.now)
-  Contender { position, value, rate }
+// The highest rate among a contest's entries for :max, and the lowest for :min.
+inline fn Tournament.best_rate(self, contest: Contest, side: Side) -> Int {
+  @results[contest.home].best_rates[Int(side)][contest.lane()]
 }
 
-// Whether a contest's rivals can be read as rows. The last block of entries may be too short.
-inline fn Tournament.has_rows(self, contest: Contest) -> Bool {
-  @is_narrow and (contest.level > 0 or contest.index < @entries.size >> lane_bits)
+// The ticks that can pass before one of a contest's rivals overtakes a winner.
+inline fn Tournament.reign_left(self, contest: Contest) -> u64 {
+  @results[contest.home].details[contest.lane()].reign_end -% contest.now
 }
 
-// The time on the clock of each contest below one.
-inline fn Tournament.times_below(self, contest: Contest) -> [Time; width] {
-  offsets = @results[@home_below(contest)].offsets
-  var times = [Time(0); width]
-  for lane in 0..width { times[lane] = contest.now +% offsets[lane] }
-  times
+// The ticks that can pass before a contest, or any below it, has a new winner.
+inline fn Tournament.holds_for(self, contest: Contest) -> u64 {
+  @results[contest.home].expiries[contest.lane()] -% contest.now
 }
 
-inline fn Tournament.block(self, contest: Contest) -> Rivals {
-  block = @entries.chunk(contest.index, width)
-  var values = [0; width], rates = [0; width]
-  for lane in 0..width {
-    (values[lane], rates[lane]) = (block[lane].value, block[lane].rate)
-  }
-
-  for lane in 0..width {
-    values[lane] = Entry { value: values[lane], rate: rates[lane] }.after(contest.now).value
-  }
-
-  Rivals { values, rates }
-}
-
-inline fn Tournament.winners_below(self, contest: Contest, side: Side) -> Rivals {
-  times = @times_below(contest)
-  below = @results[@home_below(contest)].standings[Int(side)]
-  var values = [0; width], rates = [0; width]
-  for lane in 0..width {
-    rates[lane] = below.rates[lane]
-    values[lane] = Entry { value: below.values[lane], rate: rates[lane] }.after(times[lane]).value
-  }
-
-  Rivals { values, rates }
-}
-
-inline fn Tournament.rivals(self, contest: Contest, side: Side) -> Rivals {
-  if contest.level == 0 { @block(contest) } else { @winners_below(contest, side) }
-}
-
-// Returns the rival that has a key.
-inline fn Tournament.rival_with(self, contest: Contest, side: Side, its_key: Int) -> Contender {
-  lane = lane_of_key(its_key)
-  value = value_of_key(side, its_key)
-  if contest.level == 0 {
-    position = contest.start_of(lane)
-    Contender { position, value, rate: @entries[position].rate }
-  } else {
-    Contender { ..@results[@home_below(contest)].winner(lane, side), value }
-  }
+inline fn Tournament.sum(self, contest: Contest) -> Sum {
+  @results[contest.home].sum(contest.lane(), contest.now)
 }
 
 // The highest and the lowest value now, and the highest and the lowest rate.
@@ -187,40 +149,4 @@ inline fn Tournament.extremes(self) -> [Entry; 2] {
     Entry { value: @winner(final, :max).value, rate: @best_rate(final, :max) },
     Entry { value: @winner(final, :min).value, rate: @best_rate(final, :min) },
   ]
-}
-
-fn Tournament.winner(self, contest: Contest, side: Side) -> Contender {
-  @results[@home(contest)].winner(contest.lane(), side).after(contest.now)
-}
-
-// The highest rate among a contest's entries for :max, and the lowest for :min.
-fn Tournament.best_rate(self, contest: Contest, side: Side) -> Int {
-  @results[@home(contest)].standings[Int(side)].best_rates[contest.lane()]
-}
-
-fn Tournament.best_rate_in_lane(self, contest: Contest, side: Side, lane: Lane) -> Int {
-  if contest.level > 0 { return @best_rate(@below(contest, lane), side) }
-
-  @entries[contest.start_of(lane)].rate
-}
-
-// The ticks that can pass before another rival takes a contest's lead.
-fn Tournament.reign_left(self, contest: Contest, side: Side) -> u64 {
-  @results[@home(contest)].standings[Int(side)].reign_ends[contest.lane()] -% contest.now
-}
-
-// The ticks that can pass before a contest, or any below it, has a new winner on either side.
-fn Tournament.holds_for(self, contest: Contest) -> u64 {
-  @results[@home(contest)].expiries[contest.lane()] -% contest.now
-}
-
-fn Tournament.sum(self, contest: Contest) -> Sum {
-  @results[@home(contest)].sum(contest.lane(), contest.now)
-}
-
-fn Tournament.sum_in_lane(self, contest: Contest, lane: Lane) -> Sum {
-  if contest.level > 0 { return @sum(@below(contest, lane)) }
-
-  Entry { value, rate } = @entries[contest.start_of(lane)].after(contest.now)
-  Sum { value, rate }
 }

@@ -51,14 +51,14 @@ fn Tournament.surely_fits(self, contest: Contest, side: Side, ticks: Ticks) -> B
 }
 
 // The first and last lanes that have entries in a range, which has to overlap the contest.
-fn Contest.lanes_in(self, range: Span) -> (Lane, Lane) {
+inline fn Contest.lanes_in(self, range: Span) -> (Lane, Lane) {
   (@lane_of(max(range.start, @start_of(0))), @lane_of(min(range.end, @start_of(width)) - 1))
 }
 
 fn Tournament.advance_all(edit self, ticks: u64) {
   final = @final()
   later = Contest { ..final, now: final.now +% ticks }
-  @results[@home(final)].offsets[0] = later.now
+  @results[final.home].offsets[0] = later.now
   if ticks > @holds_for(final) { _ = @catch_up(later, ticks) }
 }
 
@@ -87,12 +87,15 @@ simd fn Tournament.advance_part(edit self, contest: Contest, range: Span, ticks:
       offsets[lane] +%= if is_between(lane, start, end) { ticks } else { 0 }
     }
 
-    _ = @catch_up_lanes(contest, start, end, ticks)
+    each_lane(@expired(contest, start, end, ticks), lane => {
+      _ = @catch_up(@below(contest, lane), ticks)
+    })
   }
 
   rate += @rate_of_lanes(contest, start, end)
   @add_to_sum(contest, Sum { value: rate * ticks })
-  _ = @play_again(contest, Sides { max: true, min: true })
+  _ = @play(contest)
+  @record_expiry(contest)
   rate
 }
 
@@ -118,44 +121,34 @@ inline fn Tournament.advance_entries(
 }
 
 // Redoes a contest whose clock has just moved on by some ticks, and so passed its expiry. Returns
-// the sides that have a new winner.
-simd fn Tournament.catch_up(edit self, contest: Contest, ticks: u64) -> Sides {
+// whether it has a new winner.
+simd fn Tournament.catch_up(edit self, contest: Contest, ticks: u64) -> Bool {
   simd512.enable()
   @redone +%= 1
-  earlier = Contest { ..contest, now: contest.now -% ticks }
-  var is_stale = Sides {
-    max: ticks > @reign_left(earlier, :max),
-    min: ticks > @reign_left(earlier, :min),
-  }
-
+  var is_stale = has_run_out(@reign_left(contest), ticks)
   if contest.level > 0 {
-    is_new = @catch_up_lanes(contest, 0, @rival_count(contest), ticks)
-    is_stale = Sides { max: is_stale.max or is_new.max, min: is_stale.min or is_new.min }
+    each_lane(@expired(contest, 0, @rival_count(contest), ticks), lane => {
+      below = @below(contest, lane)
+
+      // allow(deep-input): there are at most 12 levels.
+      if @catch_up(below, ticks) and not is_stale {
+        is_stale = not (@admit(contest, :max, below) and @admit(contest, :min, below))
+      }
+    })
   }
 
-  @play_again(contest, is_stale)
+  has_new_winner = is_stale and @play(contest)
+  @record_expiry(contest)
+  has_new_winner
 }
 
-// Redoes those that have expired of some contests below one, whose clocks have all just moved on.
-inline fn Tournament.catch_up_lanes(
-  edit self,
-  contest: Contest,
-  start: Int,
-  end: Int,
-  ticks: u64,
-) -> Sides {
-  times = @times_below(contest)
-  expiries = @results[@home_below(contest)].expiries
-  var expired = u64(masks.bitmask_x32(lane => expiries[lane] -% times[lane] +% ticks < ticks))
-  expired &= (u64(1) << end) - (u64(1) << start)
+// Whether the time that's left has gone below 0 in the last few ticks, and so round the clock.
+inline fn has_run_out(left: u64, ticks: u64) -> Bool { left +% ticks < ticks }
 
-  var any_new = Sides { max: false, min: false }
-  while expired != 0 {
-    // allow(deep-input): there are at most 12 levels.
-    is_new = @catch_up(@below(contest, masks.first_set_bit(expired)), ticks)
-    any_new = Sides { max: any_new.max | is_new.max, min: any_new.min | is_new.min }
-    expired = masks.clear_first_set_bit(expired)
-  }
-
-  any_new
+// Returns a bit for each that has expired of some contests below one, whose clocks have all just
+// moved on by some ticks.
+inline fn Tournament.expired(self, contest: Contest, start: Int, end: Int, ticks: u64) -> u64 {
+  holds_for = @results[@home_below(contest)].holds_for(contest.now)
+  masks.bitmask_x32(lane => has_run_out(holds_for[lane], ticks))
+    & ((u64(1) << end) - (u64(1) << start))
 }

@@ -78,10 +78,8 @@ inline fn Search.open_for(edit self, side: Side, tournament: Tournament, contest
   @note_lead(tournament.lead_over_rivals(contest, side, leader))
   if contest.level == 0 { return }
 
-  var suspects = tournament.suspects(contest, side, leader, @shortest - @age)
-  while suspects != 0 {
-    below = tournament.below(contest, masks.first_set_bit(suspects))
-    suspects = masks.clear_first_set_bit(suspects)
+  each_lane(tournament.suspects(contest, side, leader, @shortest - @age), lane => {
+    below = tournament.below(contest, lane)
     if below.level == 0 {
       // It takes longer to queue a block than to look at it.
       @note_lead(tournament.lead_over_rivals(below, side, leader))
@@ -89,7 +87,7 @@ inline fn Search.open_for(edit self, side: Side, tournament: Tournament, contest
       back_then = Contest { ..below, now: below.now -% @age }
       @threats.push(Threat { contest: back_then, safe_for: i128(ticks) + @age }, is_sooner)
     }
-  }
+  })
 }
 
 inline fn Search.note_lead(edit self, from_now: i128) {
@@ -97,26 +95,28 @@ inline fn Search.note_lead(edit self, from_now: i128) {
   @contests_opened += 1
 }
 
-// A leader's key among the rivals of a contest that it may not be in. If it comes before them all
-// it wins ties as the first would, and if it comes after them all it loses ties to the last.
 inline fn Contest.key_of(self, side: Side, leader: Contender) -> Int {
-  lane = (leader.position >> (lane_bits * @level)) - @index * width
-  key(side, leader.value, lane.clamp(0, width))
+  key(side, leader.value, @lane_for(leader.position))
 }
 
+// The most ticks that can pass with none of a contest's rivals beating the leader.
 inline fn Tournament.lead_over_rivals(
   self,
   contest: Contest,
   side: Side,
   leader: Contender,
 ) -> i128 {
-  if not @has_rows(contest) {
-    return @plain_lead_over_rivals(contest, side, leader) else endless
+  challenge = if @has_rows(contest) {
+    rivals = @rivals(contest, side)
+    rows.first_challenge(
+      rivals.chase(side, @rival_count(contest), contest.key_of(side, leader), leader.rate)
+    )
+  } else {
+    @plain_challenge(contest, side, leader, Challenge {})
   }
 
-  rivals = @rivals(contest, side)
-  count = @rival_count(contest)
-  rows.lead_lasts(rivals.chase(side, count, contest.key_of(side, leader), leader.rate)) else endless
+  // One more than the longest wait is endless.
+  i128(challenge.lead_lasts) + Int(not challenge.is_coming)
 }
 
 // Returns a bit for each contest below this one that's safe for fewer than some ticks.
@@ -144,13 +144,13 @@ inline fn Tournament.suspects(
 
   // A rival that gains at all gains at least 1 in a tick, so no lead that ends outlasts the spread
   // of the values. Looking no further than that keeps the products within 64 bits.
-  horizon = u64(min(ticks, i128(@leader(:max).value) - @leader(:min).value + 1))
+  horizon = Int(min(ticks, i128(@leader(:max).value) - @leader(:min).value + 1))
   below = @results[@home_below(contest)]
-  times = @times_below(contest)
-  fastest = Rivals { ..@winners_below(contest, side), rates: below.standings[Int(side)].best_rates }
+  holds_for = below.holds_for(contest.now)
+  fastest = Rivals { ..@winners_below(contest, side), rates: below.best_rates[Int(side)] }
   chase = fastest.chase(side, count, contest.key_of(side, leader), leader.rate)
   masks.bitmask_x32(lane => {
-    (below.expiries[lane] -% times[lane] < horizon) & chase.ends_within(lane, horizon)
+    (holds_for[lane] < u64(horizon)) & chase.ends_within(lane, horizon)
   })
 }
 

@@ -2,125 +2,186 @@
 
 part of tournament
 
-// A fact about each side.
-data Sides { max: Bool, min: Bool }
+data Outcome { highest: Contender, lowest: Contender, challenge: Challenge }
 
 // Plays a contest and all those below it for the first time.
 simd fn Tournament.play_from_scratch(edit self, contest: Contest) {
   simd512.enable()
+  count = @rival_count(contest)
   if contest.level > 0 {
     // allow(deep-input): there are at most 12 levels.
-    for lane in 0..@rival_count(contest) { @play_from_scratch(@below(contest, lane)) }
+    for lane in 0..count { @play_from_scratch(@below(contest, lane)) }
   }
 
-  count = @rival_count(contest)
-  _ = @play_again(contest, Sides { max: true, min: true })
-  @record_best_rate(contest, :max)
-  @record_best_rate(contest, :min)
+  _ = @play(contest)
+  @record_expiry(contest)
+  _ = @record_best_rates(contest)
   @add_to_sum(contest, Sum {
     value: @total_of_lanes(contest, 0, count),
     rate: @rate_of_lanes(contest, 0, count),
   })
 }
 
-// Records a contest's winner and when it will be overtaken. Returns whether the winner is new.
-inline fn Tournament.play(edit self, contest: Contest, side: Side) -> Bool {
-  (winner, reign) = if not @has_rows(contest) {
-    @plain_outcome(contest, side)
+// Records a contest's winners and when their reign ends. Returns whether either winner is new.
+inline fn Tournament.play(edit self, contest: Contest) -> Bool {
+  count = @rival_count(contest)
+  outcome = if not @has_rows(contest) {
+    @plain_outcome(contest)
   } else if contest.level == 0 {
-    @outcome(contest, side, @block(contest), width)
+    block = @block(contest)
+    @outcome(contest, block, block, width)
+  } else if count == width {
+    // This copy has no lanes to leave out.
+    @outcome(contest, @winners_below(contest, :max), @winners_below(contest, :min), width)
   } else {
-    @outcome(contest, side, @winners_below(contest, side), @rival_count(contest))
+    @outcome(contest, @winners_below(contest, :max), @winners_below(contest, :min), count)
   }
 
-  lane = contest.lane()
-  edit standings = @results[@home(contest)].standings[Int(side)]
-  is_new = standings.positions[lane] != winner.position
-  standings.positions[lane] = winner.position
-  standings.values[lane] = winner.entry().before(contest.now).value
-  standings.rates[lane] = winner.rate
-  standings.reign_ends[lane] = contest.now +% reign
-  is_new
+  @record_challenge(contest, outcome.challenge)
+  edit results = @results[contest.home]
+  results.record_winner(contest.lane(), :max, contest.now, outcome.highest)
+    | results.record_winner(contest.lane(), :min, contest.now, outcome.lowest)
 }
 
 inline fn Tournament.outcome(
   self,
   contest: Contest,
-  side: Side,
-  rivals: Rivals,
+  highs: Rivals,
+  lows: Rivals,
   count: Int,
-) -> (Contender, u64) {
-  best_key = rows.highest(rivals.keys(side), 0, count)
-  winner = @rival_with(contest, side, best_key)
-  (winner, rows.lead_lasts(rivals.chase(side, count, best_key, winner.rate)) else longest_wait)
+) -> Outcome {
+  high_key = rows.highest(highs.keys(:max), 0, count)
+  low_key = rows.highest(lows.keys(:min), 0, count)
+  (highest, lowest) = (@rival_with(contest, :max, high_key), @rival_with(contest, :min, low_key))
+  high_chase = highs.chase(:max, count, high_key, highest.rate)
+  low_chase = lows.chase(:min, count, low_key, lowest.rate)
+  Outcome { highest, lowest, challenge: rows.first_challenge(high_chase.or_sooner(low_chase)) }
 }
 
-fn Tournament.plain_outcome(self, contest: Contest, side: Side) -> (Contender, u64) {
+fn Tournament.plain_outcome(self, contest: Contest) -> Outcome {
   hint.no_inline()
-  winner = @plain_best_of_lanes(contest, side, 0, @rival_count(contest))
-  (winner, @plain_lead_over_rivals(contest, side, winner) else longest_wait)
+  highest = @plain_best(contest, :max, 0, @rival_count(contest))
+  lowest = @plain_best(contest, :min, 0, @rival_count(contest))
+  high_challenge = @plain_challenge(contest, :max, highest, Challenge {})
+  Outcome { highest, lowest, challenge: @plain_challenge(contest, :min, lowest, high_challenge) }
 }
 
-// Plays a contest for the sides that need it, and returns those that have a new winner.
-inline fn Tournament.play_again(edit self, contest: Contest, is_stale: Sides) -> Sides {
-  is_new = Sides {
-    max: is_stale.max and @play(contest, :max),
-    min: is_stale.min and @play(contest, :min),
-  }
+inline fn Tournament.plain_best(
+  self,
+  contest: Contest,
+  side: Side,
+  start: Int,
+  end: Int,
+) -> Contender {
+  var best_lane = start, best_value = side.worst()
+  @each_rival(contest, side, start, end, (lane, rival) => {
+    is_better = side.is_better(rival.value, best_value)
+    best_lane = if is_better { lane } else { best_lane }
+    best_value = if is_better { rival.value } else { best_value }
+  })
 
-  @record_expiry(contest)
-  is_new
+  @rival(contest, side, best_lane)
 }
 
-// The most ticks that can pass with none of a contest's rivals beating a leader, or none if they
-// never will.
-fn Tournament.plain_lead_over_rivals(
+// Returns the first challenge to a leader from a contest's rivals, unless a known one is sooner.
+inline fn Tournament.plain_challenge(
   self,
   contest: Contest,
   side: Side,
   leader: Contender,
-) -> u64? {
-  var shortest: u64? = none
-  for lane in 0..@rival_count(contest) {
-    lasts = side.lead_lasts(leader, @rival(contest, side, lane)) else continue
-    shortest = min(lasts, shortest else lasts)
+  known: Challenge,
+) -> Challenge {
+  leader_lane = contest.lane_for(leader.position)
+  var first = known
+  @each_rival(contest, side, 0, @rival_count(contest), (lane, rival) => {
+    first = sooner_challenge(first, side, leader.entry(), rival, lane - leader_lane)
+  })
+
+  first
+}
+
+// The lane that settles a position's ties with a contest's rivals. If it comes before them all it
+// wins as the first would, and if it comes after them all it's one past the last.
+inline fn Contest.lane_for(self, position: Position) -> Int {
+  ((position >> (lane_bits * @level)) - @index * width).clamp(0, width)
+}
+
+// Returns a known challenge, or one from a rival that's some lanes after the leader if it's sooner.
+inline fn sooner_challenge(
+  known: Challenge,
+  side: Side,
+  leader: Entry,
+  rival: Entry,
+  distance: Int,
+) -> Challenge {
+  gain = side.lead(rival.rate, leader.rate)
+
+  // A rival in an earlier lane only has to draw level.
+  slack = side.lead(leader.value, rival.value) - u64(distance < 0)
+
+  // Most rivals are too slow, and multiplying shows that sooner than dividing does.
+  is_sooner = (gain.mul_high(known.lead_lasts) > 0) | (gain *% known.lead_lasts > slack)
+  if is_sooner | ((gain > 0) & (not known.is_coming)) {
+    Challenge { lead_lasts: slack / gain, distance: distance & (width - 1), is_coming: true }
+  } else {
+    known
+  }
+}
+
+// Takes in a new winner from below without playing a contest again, which is possible unless it
+// leads, or its lane was the winner's or the challenger's. Returns whether it was.
+inline fn Tournament.admit(edit self, contest: Contest, side: Side, below: Contest) -> Bool {
+  (winner, rival) = (@winner(contest, side), @winner(below, side))
+  distance = below.lane() - contest.lane_of(winner.position)
+  challenger = Int(@results[contest.home].challengers[contest.lane()])
+  if (distance == 0) | (distance & (width - 1) == challenger) | side.beats(rival, winner) {
+    return false
   }
 
-  shortest
+  known = Challenge { lead_lasts: @reign_left(contest), distance: challenger, is_coming: true }
+  @record_challenge(contest, sooner_challenge(known, side, winner.entry(), rival.entry(), distance))
+  true
+}
+
+inline fn Tournament.record_challenge(edit self, contest: Contest, challenge: Challenge) {
+  edit results = @results[contest.home]
+  results.details[contest.lane()].reign_end = contest.now +% challenge.lead_lasts
+  results.challengers[contest.lane()] = u8(challenge.distance)
 }
 
 inline fn Tournament.record_expiry(edit self, contest: Contest) {
-  var holds_for = min(@reign_left(contest, :max), @reign_left(contest, :min))
+  var holds_for = longest_wait
   if contest.level > 0 {
-    // A lane that isn't in use holds for the longest wait, as a contest that never expires does.
-    times = @times_below(contest)
-    expiries = @results[@home_below(contest)].expiries
-    var soonest = longest_wait
-    for lane in 0..width { soonest = min(soonest, expiries[lane] -% times[lane]) }
-    holds_for = min(holds_for, soonest)
+    below = @results[@home_below(contest)].holds_for(contest.now)
+    for lane in 0..width { holds_for = min(holds_for, below[lane]) }
   }
 
-  @results[@home(contest)].expiries[contest.lane()] = contest.now +% holds_for
+  holds_for = min(holds_for, @reign_left(contest))
+  @results[contest.home].expiries[contest.lane()] = contest.now +% holds_for
 }
 
-inline fn Tournament.record_best_rate(edit self, contest: Contest, side: Side) {
+// Returns whether either of them has changed.
+inline fn Tournament.record_best_rates(edit self, contest: Contest) -> Bool {
   count = @rival_count(contest)
-  best = if contest.level > 0 {
-    rows.best(side, @results[@home_below(contest)].standings[Int(side)].best_rates, count)
+  var highest = Int.min_value(), lowest = Int.max_value()
+  if contest.level > 0 {
+    below = @results[@home_below(contest)].best_rates
+    (highest, lowest) =
+      (rows.best(:max, below[Int(Side.max)], count), rows.best(:min, below[Int(Side.min)], count))
   } else if count == width {
-    rows.best(side, @block(contest).rates, width)
+    rates = @block(contest).rates
+    (highest, lowest) = (rows.best(:max, rates, width), rows.best(:min, rates, width))
   } else {
-    var so_far = @entries[contest.start_of(0)].rate
     for entry in @entries[contest.start_of(0)..] {
-      if side.is_better(entry.rate, so_far) { so_far = entry.rate }
+      (highest, lowest) = (max(highest, entry.rate), min(lowest, entry.rate))
     }
-
-    so_far
   }
 
-  @results[@home(contest)].standings[Int(side)].best_rates[contest.lane()] = best
+  edit best_rates = @results[contest.home].best_rates
+  (replace(edit best_rates[Int(Side.max)][contest.lane()], highest) != highest)
+    | (replace(edit best_rates[Int(Side.min)][contest.lane()], lowest) != lowest)
 }
 
-fn Tournament.add_to_sum(edit self, contest: Contest, change: Sum) {
-  @results[@home(contest)].add_to_sum(contest.lane(), contest.now, change)
+inline fn Tournament.add_to_sum(edit self, contest: Contest, change: Sum) {
+  @results[contest.home].add_to_sum(contest.lane(), contest.now, change)
 }

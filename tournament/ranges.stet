@@ -12,13 +12,12 @@ pub simd fn Tournament.leader_in(self, side: Side, range: Span) -> Contender {
 
 inline fn Tournament.best_in(self, side: Side, range: Span) -> Contender {
   // This loses to any entry.
-  worst = if side == :max { Int.min_value() } else { Int.max_value() }
-  var leader = Contender { position: (1 << 56) - 1, value: worst, rate: 0 }
+  var leader = Contender { position: (1 << 56) - 1, value: side.worst(), rate: 0 }
   @each_piece(range, (contest, start, end) => {
     best = if @has_rows(contest) {
       @rival_with(contest, side, rows.highest(@rivals(contest, side).keys(side), start, end))
     } else {
-      @plain_best_of_lanes(contest, side, start, end)
+      @plain_best(contest, side, start, end)
     }
 
     if side.beats(best, leader) { leader = best }
@@ -38,14 +37,14 @@ inline fn Tournament.total_of_lanes(self, contest: Contest, start: Int, end: Int
   if not @has_rows(contest) { return @plain_sum_of_lanes(contest, start, end).value }
   if contest.level == 0 { return rows.sum(@block(contest).values, start, end) }
 
-  rows.sum(@results[@home_below(contest)].narrow_totals(@times_below(contest)), start, end)
+  rows.sum(@results[@home_below(contest)].narrow_totals(contest.now), start, end)
 }
 
 inline fn Tournament.rate_of_lanes(self, contest: Contest, start: Int, end: Int) -> i128 {
   if not @has_rows(contest) { return @plain_sum_of_lanes(contest, start, end).rate }
   if contest.level == 0 { return rows.sum(@block(contest).rates, start, end) }
 
-  rows.sum(@results[@home_below(contest)].total_rates.lows, start, end)
+  rows.sum(@results[@home_below(contest)].total_rates, start, end)
 }
 
 // Cuts a range into pieces, at most two from each level, and each a run of one contest's lanes.
@@ -73,26 +72,19 @@ inline fn Tournament.each_piece(self, range: Span, visit: fn(Contest, Int, Int))
   visit(right, 0, right.lane_of(last) + 1)
 }
 
-fn Tournament.plain_best_of_lanes(
-  self,
-  contest: Contest,
-  side: Side,
-  start: Int,
-  end: Int,
-) -> Contender {
-  hint.no_inline()
-  var best = @rival(contest, side, start)
-  for lane in start + 1..end {
-    rival = @rival(contest, side, lane)
-    if side.is_better(rival.value, best.value) { best = rival }
-  }
-
-  best
-}
-
 fn Tournament.plain_sum_of_lanes(self, contest: Contest, start: Int, end: Int) -> Sum {
   hint.no_inline()
   var sum = Sum {}
-  for lane in start..end { sum = sum.plus(@sum_in_lane(contest, lane)) }
+  if contest.level == 0 {
+    @each_rival(contest, :max, start, end, (_, entry) => {
+      sum = sum.plus(Sum { value: entry.value, rate: entry.rate })
+    })
+  } else {
+    below = @results[@home_below(contest)]
+    for lane in start..end {
+      sum = sum.plus(below.sum(lane, contest.now +% below.offsets[lane]))
+    }
+  }
+
   sum
 }

@@ -7,36 +7,34 @@ pub simd fn Tournament.set(edit self, position: Position, entry: Entry) {
   [highest, lowest] = @extremes()
   @is_narrow = Scale.of([highest, lowest, entry]).is_narrow(@entries.size)
 
-  var contest = @contest_of(position)
-  replaced = @entries[position].after(contest.now)
+  block = @contest_of(position)
+  replaced = @entries[position].after(block.now)
+  @entries[position] = entry.before(block.now)
   change = Sum { value: i128(entry.value) - replaced.value, rate: i128(entry.rate) - replaced.rate }
-  @entries[position] = entry.before(contest.now)
-
-  var is_stale = Sides { max: true, min: true }
+  var contest = block
   loop {
-    // If the same position still wins, but is the one that was set, its entry is new.
-    is_new = @play_again(contest, is_stale)
-    is_stale = Sides {
-      max: is_new.max or @winner(contest, :max).position == position,
-      min: is_new.min or @winner(contest, :min).position == position,
+    @add_to_sum(contest, change)
+    contest = @above(contest) else break
+  }
+
+  // A rate that's strictly between the best two doesn't affect them.
+  is_extreme = (max(entry.rate, replaced.rate) >= @best_rate(block, :max))
+    | (min(entry.rate, replaced.rate) <= @best_rate(block, :min))
+  contest = block
+  while is_extreme and @record_best_rates(contest) { contest = @above(contest) else break }
+
+  var has_new_rival = true
+  contest = block
+  loop {
+    if has_new_rival {
+      // If the same position still wins, but is the one that was set, its entry is new.
+      has_moved = @play(contest)
+      has_new_rival = has_moved
+        | (@winner(contest, :max).position == position)
+        | (@winner(contest, :min).position == position)
     }
 
-    @replace_rate(contest, :max, replaced.rate, entry.rate)
-    @replace_rate(contest, :min, replaced.rate, entry.rate)
-    @add_to_sum(contest, change)
-    if contest.level == @final_level { return }
-    contest = @above(contest)
+    @record_expiry(contest)
+    contest = @above(contest) else break
   }
-}
-
-// Mends a contest's best rate, after one of its entries has changed from one rate to another.
-inline fn Tournament.replace_rate(
-  edit self,
-  contest: Contest,
-  side: Side,
-  before: Int,
-  after: Int,
-) {
-  best = @best_rate(contest, side)
-  if before == best or side.is_better(after, best) { @record_best_rate(contest, side) }
 }

@@ -43,6 +43,8 @@ spec fn Tournament.is_sound_from(self, contest: Contest) -> Bool {
   count = @rival_count(contest)
   @is_decided(contest, :max)
     and @is_decided(contest, :min)
+    and @is_challenged(contest)
+    and @holds_for(contest) <= @reign_left(contest)
     and @sum(contest).value == range_list(0, count).sum(lane => @sum_in_lane(contest, lane).value)
     and @sum(contest).rate == range_list(0, count).sum(lane => @sum_in_lane(contest, lane).rate)
     and (contest.level == 0 or every lane in 0..count {
@@ -51,19 +53,43 @@ spec fn Tournament.is_sound_from(self, contest: Contest) -> Bool {
     })
 }
 
-// The winner is a rival that no other beats until its reign ends, and the best rate is the best.
+// The winner is a rival that no other beats until the reign ends, and the best rate is the best.
 spec fn Tournament.is_decided(self, contest: Contest, side: Side) -> Bool {
   count = @rival_count(contest)
   winner = @winner(contest, side)
-  reign = @reign_left(contest, side)
   best_rate = @best_rate(contest, side)
-  @holds_for(contest) <= reign
-    and (any lane in 0..count { @rival(contest, side, lane) == winner })
+  (any lane in 0..count { @rival(contest, side, lane) == winner })
     and (any lane in 0..count { @best_rate_in_lane(contest, side, lane) == best_rate })
     and every lane in 0..count {
       rival = @rival(contest, side, lane)
       not side.beats_after(rival, winner, 0)
-        and not side.beats_after(rival, winner, reign)
+        and not side.beats_after(rival, winner, @reign_left(contest))
         and not side.prefers(@best_rate_in_lane(contest, side, lane), best_rate)
     }
+}
+
+// A reign that has a challenger ends no sooner than it has to.
+spec fn Tournament.is_challenged(self, contest: Contest) -> Bool {
+  distance: Int = @results[contest.home].challengers[contest.lane()]
+  distance == 0 or any side: Side {
+    winner = @winner(contest, side)
+    lane = (contest.lane_of(winner.position) + distance) % width
+    lane < @rival_count(contest)
+      and side.beats_after(@rival(contest, side, lane), winner, @reign_left(contest) + 1)
+  }
+}
+
+spec fn Tournament.best_rate_in_lane(self, contest: Contest, side: Side, lane: Lane) -> Int {
+  if contest.level > 0 {
+    @best_rate(@below(contest, lane), side)
+  } else {
+    @rival(contest, side, lane).rate
+  }
+}
+
+spec fn Tournament.sum_in_lane(self, contest: Contest, lane: Lane) -> Sum {
+  if contest.level > 0 { return @sum(@below(contest, lane)) }
+
+  entry = @rival(contest, :max, lane)
+  Sum { value: entry.value, rate: entry.rate }
 }

@@ -1,0 +1,77 @@
+// Reads a contest's rivals, either as rows or one at a time.
+
+part of tournament
+
+// Only the last contest of a level can be short of rivals.
+inline fn Tournament.rival_count(self, contest: Contest) -> Int {
+  min(width, ((@entries.size - 1) >> (lane_bits * contest.level)) + 1 - contest.index * width)
+}
+
+// Whether a contest can be played in vectors. The last block of entries may be too short to read.
+inline fn Tournament.has_rows(self, contest: Contest) -> Bool {
+  @is_narrow and (contest.level > 0 or contest.index < @entries.size >> lane_bits)
+}
+
+inline fn Tournament.block(self, contest: Contest) -> Rivals {
+  block = @entries.chunk(contest.index, width)
+  var values = [0; width], rates = [0; width]
+  for lane in 0..width {
+    (values[lane], rates[lane]) = (block[lane].value, block[lane].rate)
+  }
+
+  for lane in 0..width {
+    values[lane] = Entry { value: values[lane], rate: rates[lane] }.after(contest.now).value
+  }
+
+  Rivals { values, rates }
+}
+
+inline fn Tournament.winners_below(self, contest: Contest, side: Side) -> Rivals {
+  below = @results[@home_below(contest)]
+  times = below.times(contest.now)
+  var values = [0; width], rates = [0; width]
+  for lane in 0..width {
+    winner = below.winning_entry(lane, side, times[lane])
+    (values[lane], rates[lane]) = (winner.value, winner.rate)
+  }
+
+  Rivals { values, rates }
+}
+
+inline fn Tournament.rivals(self, contest: Contest, side: Side) -> Rivals {
+  if contest.level == 0 { @block(contest) } else { @winners_below(contest, side) }
+}
+
+inline fn Tournament.rival(self, contest: Contest, side: Side, lane: Lane) -> Contender {
+  if contest.level > 0 { return @winner(@below(contest, lane), side) }
+
+  position = contest.index * width + lane
+  Entry { value, rate } = @entries[position].after(contest.now)
+  Contender { position, value, rate }
+}
+
+inline fn Tournament.rival_with(self, contest: Contest, side: Side, its_key: Int) -> Contender {
+  Contender { ..@rival(contest, side, lane_of_key(its_key)), value: value_of_key(side, its_key) }
+}
+
+// Visits some of a contest's rivals, as they are now.
+inline fn Tournament.each_rival(
+  self,
+  contest: Contest,
+  side: Side,
+  start: Int,
+  end: Int,
+  visit: fn(Lane, Entry),
+) {
+  require 0 <= start, end <= width
+
+  if contest.level == 0 {
+    block = @entries[contest.index * width..]
+    for lane in start..end { visit(lane, block[lane].after(contest.now)) }
+  } else {
+    below = @results[@home_below(contest)]
+    for lane in start..end {
+      visit(lane, below.winning_entry(lane, side, contest.now +% below.offsets[lane]))
+    }
+  }
+}
