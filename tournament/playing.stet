@@ -2,8 +2,6 @@
 
 part of tournament
 
-data Outcome { highest: Contender, lowest: Contender, challenge: Challenge }
-
 // Plays a contest and all those below it for the first time.
 simd fn Tournament.play_from_scratch(edit self, contest: Contest) {
   simd512.enable()
@@ -25,45 +23,57 @@ simd fn Tournament.play_from_scratch(edit self, contest: Contest) {
 // Records a contest's winners and when their reign ends. Returns whether either winner is new.
 inline fn Tournament.play(edit self, contest: Contest) -> Bool {
   count = @rival_count(contest)
-  outcome = if not @has_rows(contest) {
-    @plain_outcome(contest)
+  if not @has_rows(contest) {
+    @play_plainly(contest)
   } else if contest.level == 0 {
     block = @block(contest)
-    @outcome(contest, block, block, width)
+    @play_rows(contest, block, block, width)
   } else if count == width {
     // This copy has no lanes to leave out.
-    @outcome(contest, @winners_below(contest, :max), @winners_below(contest, :min), width)
+    @play_rows(contest, @winners_below(contest, :max), @winners_below(contest, :min), width)
   } else {
-    @outcome(contest, @winners_below(contest, :max), @winners_below(contest, :min), count)
+    @play_rows(contest, @winners_below(contest, :max), @winners_below(contest, :min), count)
   }
-
-  @record_challenge(contest, outcome.challenge)
-  edit results = @results[contest.home]
-  results.record_winner(contest.lane(), :max, contest.now, outcome.highest)
-    | results.record_winner(contest.lane(), :min, contest.now, outcome.lowest)
 }
 
-inline fn Tournament.outcome(
-  self,
+inline fn Tournament.play_rows(
+  edit self,
   contest: Contest,
   highs: Rivals,
   lows: Rivals,
   count: Int,
-) -> Outcome {
+) -> Bool {
   high_key = rows.highest(highs.keys(:max), 0, count)
   low_key = rows.highest(lows.keys(:min), 0, count)
   (highest, lowest) = (@rival_with(contest, :max, high_key), @rival_with(contest, :min, low_key))
+
+  // The winners are recorded first, so that the processor can start on the contest above while it's
+  // still working out the challenge.
+  has_new_winner = @record_winners(contest, highest, lowest)
   high_chase = highs.chase(:max, count, high_key, highest.rate)
   low_chase = lows.chase(:min, count, low_key, lowest.rate)
-  Outcome { highest, lowest, challenge: rows.first_challenge(high_chase.or_sooner(low_chase)) }
+  @record_challenge(contest, rows.first_challenge(high_chase.or_sooner(low_chase)))
+  has_new_winner
 }
 
-fn Tournament.plain_outcome(self, contest: Contest) -> Outcome {
+fn Tournament.play_plainly(edit self, contest: Contest) -> Bool {
   hint.no_inline()
   highest = @plain_best(contest, :max, 0, @rival_count(contest))
   lowest = @plain_best(contest, :min, 0, @rival_count(contest))
   high_challenge = @plain_challenge(contest, :max, highest, Challenge {})
-  Outcome { highest, lowest, challenge: @plain_challenge(contest, :min, lowest, high_challenge) }
+  @record_challenge(contest, @plain_challenge(contest, :min, lowest, high_challenge))
+  @record_winners(contest, highest, lowest)
+}
+
+inline fn Tournament.record_winners(
+  edit self,
+  contest: Contest,
+  highest: Contender,
+  lowest: Contender,
+) -> Bool {
+  edit results = @results[contest.home]
+  results.record_winner(contest.lane(), :max, contest.now, highest)
+    | results.record_winner(contest.lane(), :min, contest.now, lowest)
 }
 
 inline fn Tournament.plain_best(
