@@ -30,9 +30,18 @@ pub fn DriftingArray.new(entries: [Entry]) -> DriftingArray {
   tested claim result.size == entries.size
   tested claim every i, entry in entries { result.holds(i, entry) }
 
+  DriftingArray.from_list(entries)
+}
+
+// The same as new, but it keeps the list, which saves a copy if the caller has finished with it.
+pub fn DriftingArray.from_list(take entries: List<Entry>) -> DriftingArray {
+  tested claim result.size == entries.size
+  tested claim every i, entry in entries { result.holds(i, entry) }
+
+  size = entries.size
   tournament = Tournament.of(entries)
-  outlook = if entries.is_empty() { Outlook {} } else { Outlook.of(tournament) }
-  DriftingArray { tournament, outlook, size: entries.size }
+  outlook = if size == 0 { Outlook {} } else { Outlook.of(tournament) }
+  DriftingArray { tournament, outlook, size }
 }
 
 // Returns a position's current value, and its rate.

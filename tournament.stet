@@ -64,7 +64,7 @@ inline fn Contest.start_of(self, lane: Int) -> Int {
 // The lane whose entries include a position.
 fn Contest.lane_of(self, position: Int) -> Lane { (position >> (lane_bits * @level)) & (width - 1) }
 
-pub simd fn Tournament.of(entries: [Entry]) -> Tournament {
+pub simd fn Tournament.of(take entries: List<Entry>) -> Tournament {
   is_narrow = Scale.of(entries).is_narrow(entries.size)
   var level_starts: [Size; most_levels] = [0; most_levels]
   var final_level = 0, contests = entries.size.ceil_div(width)
@@ -76,7 +76,7 @@ pub simd fn Tournament.of(entries: [Entry]) -> Tournament {
 
   results = List.filled(level_starts[final_level] + contests, Results {})
   var tournament = Tournament { entries, results, level_starts, final_level, is_narrow }
-  if not entries.is_empty() { tournament.play_from_scratch(tournament.final()) }
+  if contests > 0 { tournament.play_from_scratch(tournament.final()) }
   tournament
 }
 

@@ -15,7 +15,7 @@ table Load  | is_in_ticket: Bool {
 
 // Jobs gain urgency, and the most urgent is replaced at every tick.
 fn jobs(size: Size, edit rng: random.Rng) -> i128 {
-  var queue = DriftingArray.new(List.filled_by(size, _ => {
+  var queue = DriftingArray.from_list(List.filled_by(size, _ => {
     Entry { value: rng.below(1000 * size), rate: rng.between(1, 1000) }
   }))
 
@@ -44,7 +44,7 @@ fn random_range(size: Size, edit rng: random.Rng) -> (Int, Int) {
 
 // Stocks run down a range at a time, and the range's lowest is restocked.
 fn restock_ranges(take entries: List<Entry>, edit rng: random.Rng) -> i128 {
-  var stocks = DriftingArray.new(entries), checksum: i128 = 0
+  var stocks = DriftingArray.from_list(entries), checksum: i128 = 0
   for _ in 0..500_000 {
     (start, end) = random_range(stocks.size, edit rng)
     stocks.advance_in(start, end, rng.between(1, 10))
@@ -59,7 +59,7 @@ fn restock_ranges(take entries: List<Entry>, edit rng: random.Rng) -> i128 {
 
 // Every stock runs out between ticks 1,000 and 1,100, so nearly every contest expires then.
 fn alike(size: Size, edit rng: random.Rng) -> i128 {
-  var stocks = DriftingArray.new(List.filled_by(size, _ => {
+  var stocks = DriftingArray.from_list(List.filled_by(size, _ => {
     usage = rng.between(1, 1_000_000)
     Entry { value: rng.between(1000 * usage, 1100 * usage), rate: -usage }
   }))
@@ -80,7 +80,7 @@ fn alike(size: Size, edit rng: random.Rng) -> i128 {
 fn parabola(size: Size, edit rng: random.Rng) -> i128 {
   var entries = List.filled_by(size, k => Entry { value: -k * k, rate: 2 * k })
   rng.shuffle(edit entries)
-  var array = DriftingArray.new(entries), checksum: i128 = 0
+  var array = DriftingArray.from_list(entries), checksum: i128 = 0
   while array.next_change(:max) is some(wait) {
     array.advance(wait)
     checksum += array.leader(:max)?.position else 0

@@ -105,3 +105,11 @@ test "the next change is exact, even if it's beyond an overflow" {
   expect array.next_change(:max) == 1 << 64
   expect array.advance(1 << 64) fails Overflow { position: 1 }
 }
+
+test "an array that keeps a list leaves the caller's alone, if the caller still uses it" {
+  entries: List<Entry> = [Entry { value: 1, rate: 2 }, Entry { value: 4, rate: 0 }]
+  var array = DriftingArray.from_list(entries)
+  array.advance_in(0, 1, 2)
+  expect array.leader(:max) == Leader { position: 0, value: 5, rate: 2 }
+  expect entries[0].value == 1
+}
