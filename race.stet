@@ -52,10 +52,26 @@ internal fn Side.lead_lasts(self, leader: Contender, rival: Contender) -> u64? {
   u64(slack) / u64(gain)
 }
 
-// How far a is ahead of b, or 0 if it isn't.
-internal inline fn Side.lead(self, a: Int, b: Int) -> u64 {
-  claim result == max(@margin(a, b), 0)
+// Whether a rival that's behind will be ahead after some ticks. This takes no division, and no
+// branch that depends on the rates.
+internal inline fn Side.passes_within(
+  self,
+  leader: Contender,
+  rival: Contender,
+  ticks: u64,
+) -> Bool {
+  require not @beats(rival, leader)
+  tested claim result == @beats_after(rival, leader, ticks)
 
+  gain = @lead(rival.rate, leader.rate)
+  slack = @lead(leader.value, rival.value) - u64(rival.position < leader.position)
+
+  // These are the high and the low half of the product.
+  (gain.mul_high(ticks) > 0) | (gain *% ticks > slack)
+}
+
+// How far a is ahead of b, or 0 if it isn't.
+inline fn Side.lead(self, a: Int, b: Int) -> u64 {
   match self {
     :max => u64(i128(max(a, b)) - b)
     :min => u64(i128(b) - min(a, b))

@@ -4,7 +4,7 @@
 // What the contest above reads from all of them at once is kept in rows, with a lane for each.
 
 import ./entry { Entry }
-import ./race { Contender, Position, Side }
+import ./race { Contender, Side }
 
 pub const lane_bits = 5
 pub const width = 1 << lane_bits
@@ -21,31 +21,32 @@ pub const longest_wait = u64.max_value()
 // The winners for one side, as they would have been at time 0.
 pub data Winners { values: [Int; width] = [0; width], rates: [Int; width] = [0; width] }
 
-// What's only read for one contest at a time.
-pub data Details {
+// Which of a contest's rivals matter.
+pub data Lanes {
   // The winner's, for each side.
-  positions: [Position; 2] = [0; 2],
-  // The last time before one of the contest's rivals overtakes a winner.
-  reign_end: Time = 0,
-  // The bits of its sums that are above the low 64.
-  total_high: Int = 0,
-  total_rate_high: Int = 0,
+  winners: [u8; 2] = [0; 2],
+  // The `distance` of the challenge that ends the reign, whichever side it's on.
+  challenger: u8 = 0,
 }
+
+// The bits of a contest's sums that are above the low 64.
+pub data Highs { total: Int = 0, total_rate: Int = 0 }
 
 pub data Results {
   offsets: [Time; width] = [0; width],
   // The last time before a reign ends, in the contest or any below it.
   expiries: [Time; width] = [longest_wait; width],
   winners: [Winners; 2] = [Winners {}; 2],
+  lanes: [Lanes; width] = [Lanes {}; width],
+  // The last time before one of the contest's own rivals overtakes a winner.
+  reign_ends: [Time; width] = [0; width],
   // A total may not fit in 64 bits, so it can't be taken back to time 0 as a value is.
   totaled_at: [Time; width] = [0; width],
   totals: [Int; width] = [0; width],
   total_rates: [Int; width] = [0; width],
+  highs: [Highs; width] = [Highs {}; width],
   // The highest rate among a contest's entries, and the lowest.
   best_rates: [[Int; width]; 2] = [[0; width]; 2],
-  details: [Details; width] = [Details {}; width],
-  // The `distance` of the challenge that ends the reign, whichever side it's on.
-  challengers: [u8; width] = [0; width],
 }
 
 // The sums of some entries' values and of their rates. No array has enough Ints to overflow one.
@@ -60,12 +61,7 @@ pub inline fn Results.winning_entry(self, lane: Lane, side: Side, now: Time) -> 
   Entry { value: winners.values[lane], rate: winners.rates[lane] }.after(now)
 }
 
-pub inline fn Results.winner(self, lane: Lane, side: Side, now: Time) -> Contender {
-  Entry { value, rate } = @winning_entry(lane, side, now)
-  Contender { position: @details[lane].positions[Int(side)], value, rate }
-}
-
-// Returns whether the winner is at a new position.
+// Returns whether the winner's value or rate is new, which is all that the contest above can tell.
 pub inline fn Results.record_winner(
   edit self,
   lane: Lane,
@@ -73,10 +69,11 @@ pub inline fn Results.record_winner(
   now: Time,
   winner: Contender,
 ) -> Bool {
+  @lanes[lane].winners[Int(side)] = u8(winner.position)
+  Entry { value, rate } = winner.entry().before(now)
   edit winners = @winners[Int(side)]
-  winners.values[lane] = winner.entry().before(now).value
-  winners.rates[lane] = winner.rate
-  replace(edit @details[lane].positions[Int(side)], winner.position) != winner.position
+  (replace(edit winners.values[lane], value) != value)
+    | (replace(edit winners.rates[lane], rate) != rate)
 }
 
 fn joined(high: Int, low: Int) -> i128 { (i128(high) << 64) + u64.wrap(low) }
@@ -86,16 +83,16 @@ fn halves(sum: i128) -> (Int, Int) { (Int(sum >> 64), Int.wrap(sum)) }
 // The clock can't have gone all the way round since the total was taken, unless every rate is 0,
 // because a value would have overflowed.
 pub inline fn Results.sum(self, lane: Lane, now: Time) -> Sum {
-  total = joined(@details[lane].total_high, @totals[lane])
-  rate = joined(@details[lane].total_rate_high, @total_rates[lane])
+  total = joined(@highs[lane].total, @totals[lane])
+  rate = joined(@highs[lane].total_rate, @total_rates[lane])
   Sum { value: total + rate * (now -% @totaled_at[lane]), rate }
 }
 
 pub inline fn Results.add_to_sum(edit self, lane: Lane, now: Time, change: Sum) {
   sum = @sum(lane, now).plus(change)
   @totaled_at[lane] = now
-  (@details[lane].total_high, @totals[lane]) = halves(sum.value)
-  (@details[lane].total_rate_high, @total_rates[lane]) = halves(sum.rate)
+  (@highs[lane].total, @totals[lane]) = halves(sum.value)
+  (@highs[lane].total_rate, @total_rates[lane]) = halves(sum.rate)
 }
 
 // The time on each contest's clock, given the time on the clock above.

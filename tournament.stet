@@ -84,7 +84,9 @@ pub fn Tournament.get(self, position: Position) -> Entry {
   @entries[position].after(@contest_of(position).now)
 }
 
-pub fn Tournament.leader(self, side: Side) -> Contender { @winner(@final(), side) }
+pub inline fn Tournament.leader(self, side: Side) -> Contender {
+  Contender { ..@winner(@final(), side), position: @winning_position(@final_level + 1, 0, side) }
+}
 
 pub fn Tournament.total(self) -> i128 { @sum(@final()).value }
 
@@ -119,8 +121,23 @@ inline fn Tournament.contest_of(self, position: Position) -> Contest {
   contest
 }
 
+// Inside a contest, a rival's lane stands for its position, since that settles ties in the same
+// way.
 inline fn Tournament.winner(self, contest: Contest, side: Side) -> Contender {
-  @results[contest.home].winner(contest.lane(), side, contest.now)
+  results = @results[contest.home]
+  Entry { value, rate } = results.winning_entry(contest.lane(), side, contest.now)
+  Contender { position: results.lanes[contest.lane()].winners[Int(side)], value, rate }
+}
+
+// Follows the winners down to an entry, from one of the rivals that play at a level.
+inline fn Tournament.winning_position(self, level: Int, rival: Int, side: Side) -> Position {
+  var index = rival
+  for below in reverse 0..level {
+    lanes = @results[@level_starts[below] + (index >> lane_bits)].lanes[index & (width - 1)]
+    index = index * width + lanes.winners[Int(side)]
+  }
+
+  index
 }
 
 // The highest rate among a contest's entries for :max, and the lowest for :min.
@@ -130,7 +147,7 @@ inline fn Tournament.best_rate(self, contest: Contest, side: Side) -> Int {
 
 // The ticks that can pass before one of a contest's rivals overtakes a winner.
 inline fn Tournament.reign_left(self, contest: Contest) -> u64 {
-  @results[contest.home].details[contest.lane()].reign_end -% contest.now
+  @results[contest.home].reign_ends[contest.lane()] -% contest.now
 }
 
 // The ticks that can pass before a contest, or any below it, has a new winner.

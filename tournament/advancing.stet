@@ -28,8 +28,8 @@ fn Tournament.first_overflow(self, contest: Contest, range: Span, ticks: Ticks) 
   (first, last) = contest.lanes_in(range)
   for lane in first..=last {
     if contest.level == 0 {
-      rival = @rival(contest, :max, lane)
-      if rival.entry().headroom() is some(room) and ticks > room { return rival.position }
+      room = @rival(contest, :max, lane).entry().headroom() else continue
+      if ticks > room { return contest.start_of(lane) }
     } else {
       // allow(deep-input): there are at most 12 levels.
       found = @first_overflow(@below(contest, lane), range, ticks)
@@ -128,11 +128,9 @@ simd fn Tournament.catch_up(edit self, contest: Contest, ticks: u64) -> Bool {
   var is_stale = has_run_out(@reign_left(contest), ticks)
   if contest.level > 0 {
     each_lane(@expired(contest, 0, @rival_count(contest), ticks), lane => {
-      below = @below(contest, lane)
-
       // allow(deep-input): there are at most 12 levels.
-      if @catch_up(below, ticks) and not is_stale {
-        is_stale = not (@admit(contest, :max, below) and @admit(contest, :min, below))
+      if @catch_up(@below(contest, lane), ticks) and not is_stale {
+        is_stale = not (@admit(contest, :max, lane) and @admit(contest, :min, lane))
       }
     })
   }

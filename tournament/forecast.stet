@@ -74,7 +74,7 @@ simd fn Search.open(edit self, tournament: Tournament, contest: Contest) {
 
 // Races a contest's rivals against the leader, and queues the contests below that are threats.
 inline fn Search.open_for(edit self, side: Side, tournament: Tournament, contest: Contest) {
-  leader = tournament.leader(side)
+  leader = tournament.leader_among(contest, side, @leader)
   @note_lead(tournament.lead_over_rivals(contest, side, leader))
   if contest.level == 0 { return }
 
@@ -82,7 +82,9 @@ inline fn Search.open_for(edit self, side: Side, tournament: Tournament, contest
     below = tournament.below(contest, lane)
     if below.level == 0 {
       // It takes longer to queue a block than to look at it.
-      @note_lead(tournament.lead_over_rivals(below, side, leader))
+      @note_lead(
+        tournament.lead_over_rivals(below, side, tournament.leader_among(below, side, @leader))
+      )
     } else if tournament.safe_for(below, side, leader) is some(ticks) {
       back_then = Contest { ..below, now: below.now -% @age }
       @threats.push(Threat { contest: back_then, safe_for: i128(ticks) + @age }, is_sooner)
@@ -95,8 +97,17 @@ inline fn Search.note_lead(edit self, from_now: i128) {
   @contests_opened += 1
 }
 
-inline fn Contest.key_of(self, side: Side, leader: Contender) -> Int {
-  key(side, leader.value, @lane_for(leader.position))
+// Returns the overall leader as a rival in a contest that it may not be in. If it comes before the
+// contest's entries it wins ties as the first lane does, and if it comes after them it loses them
+// all.
+inline fn Tournament.leader_among(
+  self,
+  contest: Contest,
+  side: Side,
+  position: Position,
+) -> Contender {
+  lane = (position >> (lane_bits * contest.level)) - contest.index * width
+  Contender { ..@winner(@final(), side), position: lane.clamp(0, width) }
 }
 
 // The most ticks that can pass with none of a contest's rivals beating the leader.
@@ -109,7 +120,12 @@ inline fn Tournament.lead_over_rivals(
   challenge = if @has_rows(contest) {
     rivals = @rivals(contest, side)
     rows.first_challenge(
-      rivals.chase(side, @rival_count(contest), contest.key_of(side, leader), leader.rate)
+      rivals.chase(
+        side,
+        @rival_count(contest),
+        key(side, leader.value, leader.position),
+        leader.rate,
+      )
     )
   } else {
     @plain_challenge(contest, side, leader, Challenge {})
@@ -144,11 +160,11 @@ inline fn Tournament.suspects(
 
   // A rival that gains at all gains at least 1 in a tick, so no lead that ends outlasts the spread
   // of the values. Looking no further than that keeps the products within 64 bits.
-  horizon = Int(min(ticks, i128(@leader(:max).value) - @leader(:min).value + 1))
+  horizon = Int(min(ticks, i128(@winner(@final(), :max).value) - @winner(@final(), :min).value + 1))
   below = @results[@home_below(contest)]
   holds_for = below.holds_for(contest.now)
   fastest = Rivals { ..@winners_below(contest, side), rates: below.best_rates[Int(side)] }
-  chase = fastest.chase(side, count, contest.key_of(side, leader), leader.rate)
+  chase = fastest.chase(side, count, key(side, leader.value, leader.position), leader.rate)
   masks.bitmask_x32(lane => {
     (holds_for[lane] < u64(horizon)) & chase.ends_within(lane, horizon)
   })
@@ -158,7 +174,8 @@ inline fn Tournament.suspects(
 // does, or none if they never will.
 fn Tournament.safe_for(self, contest: Contest, side: Side, leader: Contender) -> u64? {
   // No entry does better than the winner would at the best rate.
-  fastest = Contender { ..@winner(contest, side), rate: @best_rate(contest, side) }
+  value = @winner(contest, side).value
+  fastest = Contender { position: contest.lane(), value, rate: @best_rate(contest, side) }
 
   // Nor does any do better than the winner itself, until the contest expires.
   max(try side.lead_lasts(leader, fastest), @holds_for(contest))

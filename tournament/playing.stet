@@ -101,62 +101,52 @@ inline fn Tournament.plain_challenge(
   leader: Contender,
   known: Challenge,
 ) -> Challenge {
-  leader_lane = contest.lane_for(leader.position)
   var first = known
-  @each_rival(contest, side, 0, @rival_count(contest), (lane, rival) => {
-    first = sooner_challenge(first, side, leader.entry(), rival, lane - leader_lane)
+  @each_rival(contest, side, 0, @rival_count(contest), (lane, entry) => {
+    first = sooner_challenge(first, side, leader, Contender {
+      position: lane,
+      value: entry.value,
+      rate: entry.rate,
+    })
   })
 
   first
 }
 
-// The lane that settles a position's ties with a contest's rivals. If it comes before them all it
-// wins as the first would, and if it comes after them all it's one past the last.
-inline fn Contest.lane_for(self, position: Position) -> Int {
-  ((position >> (lane_bits * @level)) - @index * width).clamp(0, width)
-}
-
-// Returns a known challenge, or one from a rival that's some lanes after the leader if it's sooner.
+// Returns a rival's challenge to a leader, unless a known one is as soon.
 inline fn sooner_challenge(
   known: Challenge,
   side: Side,
-  leader: Entry,
-  rival: Entry,
-  distance: Int,
+  leader: Contender,
+  rival: Contender,
 ) -> Challenge {
-  gain = side.lead(rival.rate, leader.rate)
-
-  // A rival in an earlier lane only has to draw level.
-  slack = side.lead(leader.value, rival.value) - u64(distance < 0)
-
   // Most rivals are too slow, and multiplying shows that sooner than dividing does.
-  is_sooner = (gain.mul_high(known.lead_lasts) > 0) | (gain *% known.lead_lasts > slack)
-  if is_sooner | ((gain > 0) & (not known.is_coming)) {
-    Challenge { lead_lasts: slack / gain, distance: distance & (width - 1), is_coming: true }
-  } else {
-    known
+  if known.is_coming and not side.passes_within(leader, rival, known.lead_lasts) { return known }
+
+  Challenge {
+    lead_lasts: side.lead_lasts(leader, rival) else return known,
+    distance: (rival.position - leader.position) & (width - 1),
+    is_coming: true,
   }
 }
 
-// Takes in a new winner from below without playing a contest again, which is possible unless it
-// leads, or its lane was the winner's or the challenger's. Returns whether it was.
-inline fn Tournament.admit(edit self, contest: Contest, side: Side, below: Contest) -> Bool {
-  (winner, rival) = (@winner(contest, side), @winner(below, side))
-  distance = below.lane() - contest.lane_of(winner.position)
-  challenger = Int(@results[contest.home].challengers[contest.lane()])
-  if (distance == 0) | (distance & (width - 1) == challenger) | side.beats(rival, winner) {
-    return false
-  }
+// Takes in a lane's new rival without playing the contest again, which is possible unless it leads,
+// or the lane was the winner's or the challenger's. Returns whether it was.
+inline fn Tournament.admit(edit self, contest: Contest, side: Side, lane: Lane) -> Bool {
+  (winner, rival) = (@winner(contest, side), @rival(contest, side, lane))
+  distance = (lane - winner.position) & (width - 1)
+  challenger = Int(@results[contest.home].lanes[contest.lane()].challenger)
+  if (distance == 0) | (distance == challenger) | side.beats(rival, winner) { return false }
 
   known = Challenge { lead_lasts: @reign_left(contest), distance: challenger, is_coming: true }
-  @record_challenge(contest, sooner_challenge(known, side, winner.entry(), rival.entry(), distance))
+  @record_challenge(contest, sooner_challenge(known, side, winner, rival))
   true
 }
 
 inline fn Tournament.record_challenge(edit self, contest: Contest, challenge: Challenge) {
   edit results = @results[contest.home]
-  results.details[contest.lane()].reign_end = contest.now +% challenge.lead_lasts
-  results.challengers[contest.lane()] = u8(challenge.distance)
+  results.reign_ends[contest.lane()] = contest.now +% challenge.lead_lasts
+  results.lanes[contest.lane()].challenger = u8(challenge.distance)
 }
 
 inline fn Tournament.record_expiry(edit self, contest: Contest) {

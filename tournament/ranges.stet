@@ -11,8 +11,8 @@ pub simd fn Tournament.leader_in(self, side: Side, range: Span) -> Contender {
 }
 
 inline fn Tournament.best_in(self, side: Side, range: Span) -> Contender {
-  // This loses to any entry.
-  var leader = Contender { position: (1 << 56) - 1, value: side.worst(), rate: 0 }
+  // This loses to any entry. Until the end, a position is just where the rival's entries start.
+  var leader = Contender { position: (1 << 56) - 1, value: side.worst(), rate: 0 }, level = 0
   @each_piece(range, (contest, start, end) => {
     best = if @has_rows(contest) {
       @rival_with(contest, side, rows.highest(@rivals(contest, side).keys(side), start, end))
@@ -20,10 +20,14 @@ inline fn Tournament.best_in(self, side: Side, range: Span) -> Contender {
       @plain_best(contest, side, start, end)
     }
 
-    if side.beats(best, leader) { leader = best }
+    placed = Contender { ..best, position: contest.start_of(best.position) }
+    if side.beats(placed, leader) { (leader, level) = (placed, contest.level) }
   })
 
-  leader
+  Contender {
+    ..leader,
+    position: @winning_position(level, leader.position >> (lane_bits * level), side),
+  }
 }
 
 pub simd fn Tournament.total_in(self, range: Span) -> i128 {

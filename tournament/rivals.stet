@@ -43,11 +43,12 @@ inline fn Tournament.rivals(self, contest: Contest, side: Side) -> Rivals {
 }
 
 inline fn Tournament.rival(self, contest: Contest, side: Side, lane: Lane) -> Contender {
-  if contest.level > 0 { return @winner(@below(contest, lane), side) }
+  if contest.level > 0 {
+    return Contender { ..@winner(@below(contest, lane), side), position: lane }
+  }
 
-  position = contest.index * width + lane
-  Entry { value, rate } = @entries[position].after(contest.now)
-  Contender { position, value, rate }
+  Entry { value, rate } = @entries[contest.index * width + lane].after(contest.now)
+  Contender { position: lane, value, rate }
 }
 
 inline fn Tournament.rival_with(self, contest: Contest, side: Side, its_key: Int) -> Contender {

@@ -26,14 +26,7 @@ pub simd fn Tournament.set(edit self, position: Position, entry: Entry) {
   var has_new_rival = true
   contest = block
   loop {
-    if has_new_rival {
-      // If the same position still wins, but is the one that was set, its entry is new.
-      has_moved = @play(contest)
-      has_new_rival = has_moved
-        | (@winner(contest, :max).position == position)
-        | (@winner(contest, :min).position == position)
-    }
-
+    has_new_rival = has_new_rival and @play(contest)
     @record_expiry(contest)
     contest = @above(contest) else break
   }

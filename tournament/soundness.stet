@@ -70,10 +70,10 @@ spec fn Tournament.is_decided(self, contest: Contest, side: Side) -> Bool {
 
 // A reign that has a challenger ends no sooner than it has to.
 spec fn Tournament.is_challenged(self, contest: Contest) -> Bool {
-  distance: Int = @results[contest.home].challengers[contest.lane()]
+  distance: Int = @results[contest.home].lanes[contest.lane()].challenger
   distance == 0 or any side: Side {
     winner = @winner(contest, side)
-    lane = (contest.lane_of(winner.position) + distance) % width
+    lane = (winner.position + distance) % width
     lane < @rival_count(contest)
       and side.beats_after(@rival(contest, side, lane), winner, @reign_left(contest) + 1)
   }
