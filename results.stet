@@ -122,3 +122,26 @@ pub inline fn Results.holds_for(self, now: Time) -> [u64; width] {
   for lane in 0..width { ticks[lane] = @expiries[lane] -% times[lane] }
   ticks
 }
+
+// Fetches the rows that the contest above is played from.
+pub inline fn Results.prefetch_rows(self) {
+  for lane in 0..width by 8 {
+    @offsets.prefetch(lane)
+    @expiries.prefetch(lane)
+    for side in 0..2 {
+      @winners[side].values.prefetch(lane)
+      @winners[side].rates.prefetch(lane)
+    }
+  }
+}
+
+// Fetches the rest of what's recorded about one contest.
+pub inline fn Results.prefetch_lane(self, lane: Lane) {
+  @lanes.prefetch(lane)
+  @reign_ends.prefetch(lane)
+  @totaled_at.prefetch(lane)
+  @totals.prefetch(lane)
+  @total_rates.prefetch(lane)
+  @highs.prefetch(lane)
+  for side in 0..2 { @best_rates[side].prefetch(lane) }
+}

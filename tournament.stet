@@ -9,7 +9,7 @@
 // clock: an entry is stored as it would have been at time 0. Clocks go round modulo 2^64, and so
 // only the difference between two times has a meaning.
 
-part tournament/advancing, tournament/forecast, tournament/playing
+part tournament/advancing, tournament/forecast, tournament/playing, tournament/prefetching
 part tournament/ranges, tournament/rivals, tournament/setting, tournament/soundness
 
 import hint

@@ -14,6 +14,11 @@ pub fn Tournament.advance(edit self, range: Span, ticks: Ticks) -> Position? {
   if range.end - range.start == @entries.size {
     @advance_all(short_ticks)
   } else {
+    if @is_large() {
+      @prefetch_path(range.start)
+      @prefetch_path(range.end - 1)
+    }
+
     _ = @advance_part(@final(), range, short_ticks)
   }
 
@@ -125,6 +130,8 @@ inline fn Tournament.advance_entries(
 simd fn Tournament.catch_up(edit self, contest: Contest, ticks: u64) -> Bool {
   simd512.enable()
   @redone +%= 1
+  if @is_large() and contest.level == 1 { @results[contest.index].prefetch_rows() }
+
   var is_stale = has_run_out(@reign_left(contest), ticks)
   if contest.level > 0 {
     each_lane(@expired(contest, 0, @rival_count(contest), ticks), lane => {

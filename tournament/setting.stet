@@ -4,11 +4,14 @@ part of tournament
 
 pub simd fn Tournament.set(edit self, position: Position, entry: Entry) {
   simd512.enable()
+  if @is_large() { @prefetch_path(position) }
   [highest, lowest] = @extremes()
   @is_narrow = Scale.of([highest, lowest, entry]).is_narrow(@entries.size)
 
   block = @contest_of(position)
   replaced = @entries[position].after(block.now)
+  was_highest = @is_large() and replaced.value == highest.value
+  was_lowest = @is_large() and replaced.value == lowest.value
   @entries[position] = entry.before(block.now)
   change = Sum { value: i128(entry.value) - replaced.value, rate: i128(entry.rate) - replaced.rate }
   var contest = block
@@ -30,4 +33,8 @@ pub simd fn Tournament.set(edit self, position: Position, entry: Entry) {
     @record_expiry(contest)
     contest = @above(contest) else break
   }
+
+  // A caller that replaces a leader is likely to replace the next one too.
+  if was_highest { @prefetch_path(@leader(:max).position) }
+  if was_lowest { @prefetch_path(@leader(:min).position) }
 }

@@ -1,0 +1,18 @@
+// Asks for memory that's about to be needed, so that its cache misses overlap. None of this changes
+// an answer.
+
+part of tournament
+
+// A tournament with fewer levels fits in a processor's own cache.
+inline fn Tournament.is_large(self) -> Bool { @final_level > 2 }
+
+// Fetches what it takes to play a position's block, and the contest above that.
+inline fn Tournament.prefetch_path(self, position: Int) {
+  index = position >> lane_bits
+
+  // Four entries fill a cache line. The block may not start where one does, so this goes one
+  // further.
+  for entry in 0..=width by 4 { @entries.prefetch(index * width + entry) }
+  @results[index >> lane_bits].prefetch_lane(index & (width - 1))
+  @results[index >> lane_bits].prefetch_rows()
+}
