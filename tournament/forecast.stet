@@ -10,7 +10,7 @@ part of tournament
 const endless: i128 = 1 << 64
 
 // None of this contest's entries beats the leader within some ticks.
-data Threat { contest: Contest, safe_for: i128 }
+data Threat { contest: Contest, safe_for: u64 }
 
 fn is_sooner(a: Threat, b: Threat) -> Bool { a.safe_for < b.safe_for }
 
@@ -74,83 +74,55 @@ simd fn Search.open(edit self, tournament: Tournament, contest: Contest) {
 
 // Races a contest's rivals against the leader, and queues the contests below that are threats.
 inline fn Search.open_for(edit self, side: Side, tournament: Tournament, contest: Contest) {
-  leader = tournament.leader_among(contest, side, @leader)
-  @note_lead(tournament.lead_over_rivals(contest, side, leader))
+  @race(side, tournament, contest)
   if contest.level == 0 { return }
 
-  each_lane(tournament.suspects(contest, side, leader, @shortest - @age), lane => {
+  leader = @leader_in(side, tournament, contest)
+  each_lane(@suspects(side, tournament, contest), lane => {
     below = tournament.below(contest, lane)
     if below.level == 0 {
       // It takes longer to queue a block than to look at it.
-      @note_lead(
-        tournament.lead_over_rivals(below, side, tournament.leader_among(below, side, @leader))
-      )
+      @race(side, tournament, below)
     } else if tournament.safe_for(below, side, leader) is some(ticks) {
       back_then = Contest { ..below, now: below.now -% @age }
-      @threats.push(Threat { contest: back_then, safe_for: i128(ticks) + @age }, is_sooner)
+      @threats.push(Threat { contest: back_then, safe_for: ticks + @age }, is_sooner)
     }
   })
 }
 
-inline fn Search.note_lead(edit self, from_now: i128) {
-  @shortest = min(@shortest, from_now + @age)
+// Takes note if one of a contest's rivals beats the leader sooner than any seen so far.
+inline fn Search.race(edit self, side: Side, tournament: Tournament, contest: Contest) {
   @contests_opened += 1
-}
-
-// Returns the overall leader as a rival in a contest that it may not be in. If it comes before the
-// contest's entries it wins ties as the first lane does, and if it comes after them it loses them
-// all.
-inline fn Tournament.leader_among(
-  self,
-  contest: Contest,
-  side: Side,
-  position: Position,
-) -> Contender {
-  lane = (position >> (lane_bits * contest.level)) - contest.index * width
-  Contender { ..@winner(@final(), side), position: lane.clamp(0, width) }
-}
-
-// The most ticks that can pass with none of a contest's rivals beating the leader.
-inline fn Tournament.lead_over_rivals(
-  self,
-  contest: Contest,
-  side: Side,
-  leader: Contender,
-) -> i128 {
-  challenge = if @has_rows(contest) {
-    rivals = @rivals(contest, side)
-    rows.first_challenge(
-      rivals.chase(
-        side,
-        @rival_count(contest),
-        key(side, leader.value, leader.position),
-        leader.rate,
-      )
+  leader = @leader_in(side, tournament, contest)
+  challenge = if tournament.has_rows(contest) {
+    chase = tournament.rivals(contest, side).chase(
+      side,
+      tournament.rival_count(contest),
+      key(side, leader.value, leader.position),
+      leader.rate,
     )
+    horizon = @horizon(tournament)
+    if masks.bitmask_x32(lane => chase.ends_within(lane, horizon)) == 0 { return }
+    rows.first_challenge(chase)
   } else {
-    @plain_challenge(contest, side, leader, Challenge {})
+    tournament.plain_challenge(contest, side, leader, Challenge {})
   }
 
-  // One more than the longest wait is endless.
-  i128(challenge.lead_lasts) + Int(not challenge.is_coming)
+  if challenge.is_coming {
+    @shortest = min(@shortest, i128(challenge.lead_lasts) + @age)
+  }
 }
 
-// Returns a bit for each contest below this one that's safe for fewer than some ticks.
-inline fn Tournament.suspects(
-  self,
-  contest: Contest,
-  side: Side,
-  leader: Contender,
-  ticks: i128,
-) -> u64 {
-  count = @rival_count(contest)
-  if not @is_narrow {
+// Returns a bit for each contest below this one that could hide a shorter lead.
+inline fn Search.suspects(self, side: Side, tournament: Tournament, contest: Contest) -> u64 {
+  (leader, count) = (@leader_in(side, tournament, contest), tournament.rival_count(contest))
+  if not tournament.is_narrow {
     var found: u64 = 0
     for lane in 0..count {
-      below = @below(contest, lane)
-      if @holds_for(below) < ticks
-          and @safe_for(below, side, leader) is some(safe_for)
-          and safe_for < ticks {
+      below = tournament.below(contest, lane)
+      if tournament.holds_for(below) < @shortest - @age
+          and tournament.safe_for(below, side, leader) is some(ticks)
+          and ticks < @shortest - @age {
         found |= u64(1) << lane
       }
     }
@@ -158,21 +130,38 @@ inline fn Tournament.suspects(
     return found
   }
 
-  // A rival that gains at all gains at least 1 in a tick, so no lead that ends outlasts the spread
-  // of the values. Looking no further than that keeps the products within 64 bits.
-  horizon = Int(min(ticks, i128(@winner(@final(), :max).value) - @winner(@final(), :min).value + 1))
-  below = @results[@home_below(contest)]
-  holds_for = below.holds_for(contest.now)
-  fastest = Rivals { ..@winners_below(contest, side), rates: below.best_rates[Int(side)] }
+  // This is safe_for's test, in every lane at once.
+  below = tournament.results[tournament.home_below(contest)]
+  fastest = Rivals { ..tournament.winners_below(contest, side), rates: below.best_rates[Int(side)] }
   chase = fastest.chase(side, count, key(side, leader.value, leader.position), leader.rate)
-  masks.bitmask_x32(lane => {
-    (holds_for[lane] < u64(horizon)) & chase.ends_within(lane, horizon)
-  })
+  (holds_for, horizon) = (below.holds_for(contest.now), @horizon(tournament))
+  masks.bitmask_x32(lane => (holds_for[lane] < u64(horizon)) & chase.ends_within(lane, horizon))
+}
+
+// How many ticks ahead it's still worth looking, in a narrow tournament. A rival that gains at all
+// gains at least 1 in a tick, so no lead that ends outlasts the spread of the values. Looking no
+// further than that keeps the products within 64 bits.
+inline fn Search.horizon(self, tournament: Tournament) -> Int {
+  [highest, lowest] = tournament.extremes()
+  Int(min(@shortest - @age, highest.value - lowest.value + 1))
+}
+
+// Returns the leader as a rival in a contest that it may not be in. If it comes before the
+// contest's entries it wins ties as the first lane does, and if it comes after them it loses them
+// all.
+inline fn Search.leader_in(
+  self,
+  side: Side,
+  tournament: Tournament,
+  contest: Contest,
+) -> Contender {
+  lane = (@leader >> (lane_bits * contest.level)) - contest.index * width
+  Contender { ..tournament.winner(tournament.final(), side), position: lane.clamp(0, width) }
 }
 
 // Returns some ticks within which none of a contest's entries beats the leader before its winner
 // does, or none if they never will.
-fn Tournament.safe_for(self, contest: Contest, side: Side, leader: Contender) -> u64? {
+inline fn Tournament.safe_for(self, contest: Contest, side: Side, leader: Contender) -> u64? {
   // No entry does better than the winner would at the best rate.
   value = @winner(contest, side).value
   fastest = Contender { position: contest.lane(), value, rate: @best_rate(contest, side) }
