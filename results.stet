@@ -25,8 +25,9 @@ pub data Winners { values: [Int; width] = [0; width], rates: [Int; width] = [0; 
 pub data Lanes {
   // The winner's, for each side.
   winners: [u8; 2] = [0; 2],
-  // The `distance` of the challenge that ends the reign, whichever side it's on.
-  challenger: u8 = 0,
+  // The `distance` of the challenge that ends the reign, whichever side it's on. A u8 would do, but
+  // this makes Results a whole number of cache lines.
+  challenger: u16 = 0,
 }
 
 // The bits of a contest's sums that are above the low 64.

@@ -120,8 +120,18 @@ inline fn Tournament.advance_entries(
   }
 
   edit block = @entries.chunk(contest.index, width)
+  var values = [0; width], rates = [0; width]
   for lane in 0..width {
-    block[lane] = block[lane].after(if is_between(lane, start, end) { ticks } else { 0 })
+    (values[lane], rates[lane]) = (block[lane].value, block[lane].rate)
+  }
+
+  for lane in 0..width {
+    entry = Entry { value: values[lane], rate: rates[lane] }
+    values[lane] = if is_between(lane, start, end) { entry.after(ticks).value } else { entry.value }
+  }
+
+  for lane in 0..width {
+    block[lane] = Entry { value: values[lane], rate: rates[lane] }
   }
 }
 

@@ -146,7 +146,7 @@ inline fn Tournament.admit(edit self, contest: Contest, side: Side, lane: Lane) 
 inline fn Tournament.record_challenge(edit self, contest: Contest, challenge: Challenge) {
   edit results = @results[contest.home]
   results.reign_ends[contest.lane()] = contest.now +% challenge.lead_lasts
-  results.lanes[contest.lane()].challenger = u8(challenge.distance)
+  results.lanes[contest.lane()].challenger = u16(challenge.distance)
 }
 
 inline fn Tournament.record_expiry(edit self, contest: Contest) {

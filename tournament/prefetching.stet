@@ -10,9 +10,8 @@ inline fn Tournament.is_large(self) -> Bool { @final_level > 2 }
 inline fn Tournament.prefetch_path(self, position: Int) {
   index = position >> lane_bits
 
-  // Four entries fill a cache line. The block may not start where one does, so this goes one
-  // further.
-  for entry in 0..=width by 4 { @entries.prefetch(index * width + entry) }
+  // Four entries fill a cache line.
+  for entry in 0..width by 4 { @entries.prefetch(index * width + entry) }
   @results[index >> lane_bits].prefetch_lane(index & (width - 1))
   @results[index >> lane_bits].prefetch_rows()
 }
