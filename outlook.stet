@@ -29,7 +29,7 @@ pub fn Outlook.of(tournament: Tournament) -> Outlook {
 pub fn Outlook.lead_lasts(self, tournament: Tournament, side: Side) -> u64? {
   searches = @searches else return Search.begin(tournament, side).finish(tournament)
   search = searches[Int(side)]
-  if search.is_finished() { search.lead_lasts() } else { search.finish(tournament) }
+  if search.is_finished() { search.lead_lasts() } else { (copy search).finish(tournament) }
 }
 
 // This has to be called after any change but an advance of the whole array.

@@ -19,6 +19,7 @@ fn is_sooner(a: Threat, b: Threat) -> Bool { a.safe_for < b.safe_for }
 pub type Search {
   side: Side,
   leader: Position,
+  leader_rate: Int,
   age: u64 = 0,
   // The shortest lead over any rival that's been seen.
   shortest: i128 = endless,
@@ -28,7 +29,8 @@ pub type Search {
 }
 
 pub fn Search.begin(tournament: Tournament, side: Side) -> Search {
-  var search = Search { side, leader: tournament.leader(side).position }
+  leader = tournament.leader(side)
+  var search = Search { side, leader: leader.position, leader_rate: leader.rate }
   search.open(tournament, tournament.final())
   search
 }
@@ -56,8 +58,10 @@ pub fn Search.finish(take self, tournament: Tournament) -> u64? {
 pub fn Search.lead_lasts(self) -> u64? { (try u64.of(@shortest)) - @age }
 
 // Takes note that the whole array has advanced, and starts over if there's a new leader.
-pub fn Search.grow_older(edit self, tournament: Tournament, ticks: u64) {
-  if tournament.leader(@side).position == @leader and @age.checked_add(ticks) is some(age) {
+pub inline fn Search.grow_older(edit self, tournament: Tournament, ticks: u64) {
+  // Only an entry with another rate can have passed the leader.
+  is_same_leader = tournament.winner(tournament.final(), @side).rate == @leader_rate
+  if is_same_leader and @age.checked_add(ticks) is some(age) {
     @age = age
   } else {
     self = Search.begin(tournament, @side)
