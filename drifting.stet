@@ -27,7 +27,7 @@ pub type DriftingArray { tournament: Tournament, outlook: Outlook, pub readonly 
   tested claim @tournament.is_sound(@size) and @outlook.is_sound(@tournament, @size)
 
 pub fn DriftingArray.new(entries: [Entry]) -> DriftingArray {
-  tested claim result.size == entries.size
+  claim result.size == entries.size
   tested claim every i, entry in entries { result.holds(i, entry) }
 
   DriftingArray.from_list(entries)
@@ -35,7 +35,7 @@ pub fn DriftingArray.new(entries: [Entry]) -> DriftingArray {
 
 // The same as new, but it keeps the list, which saves a copy if the caller has finished with it.
 pub fn DriftingArray.from_list(take entries: List<Entry>) -> DriftingArray {
-  tested claim result.size == entries.size
+  claim result.size == entries.size
   tested claim every i, entry in entries { result.holds(i, entry) }
 
   size = entries.size
@@ -55,7 +55,8 @@ pub fn DriftingArray.get(self, position: Int) -> Entry {
 // Gives a position a new value and rate, starting now.
 pub fn DriftingArray.set(edit self, position: Int, entry: Entry) {
   require 0 <= position < @size
-  tested claim @size == old @size and @holds(position, entry)
+  claim @size == old @size
+  tested claim @holds(position, entry)
   tested claim every i in 0..@size { i == position or @has_moved(old self, i, 0) }
 
   @tournament.set(position, entry)
@@ -65,7 +66,8 @@ pub fn DriftingArray.set(edit self, position: Int, entry: Entry) {
 // Returns the entry with the highest value for :max, or the lowest for :min. A tie goes to the
 // lowest position. An empty array has no leader.
 pub fn DriftingArray.leader(self, side: Side) -> Leader? {
-  tested claim if result is some(leader) { @is_leader(leader, side, 0, @size) } else { @size == 0 }
+  claim (result is none) == (@size == 0)
+  tested claim if result is some(leader) { @is_leader(leader, side, 0, @size) }
 
   if @size == 0 { none } else { @tournament.leader(side) }
 }
@@ -73,11 +75,8 @@ pub fn DriftingArray.leader(self, side: Side) -> Leader? {
 // The same as leader, for one range.
 pub fn DriftingArray.leader_in(self, side: Side, start: Int, end: Int) -> Leader? {
   require 0 <= start <= end <= @size
-  tested claim if result is some(leader) {
-    @is_leader(leader, side, start, end)
-  } else {
-    start == end
-  }
+  claim (result is none) == (start == end)
+  tested claim if result is some(leader) { @is_leader(leader, side, start, end) }
 
   if start == end { none } else { @tournament.leader_in(side, Span { start, end }) }
 }
@@ -117,11 +116,10 @@ pub fn DriftingArray.next_change(self, side: Side) -> Ticks? {
 pub fn DriftingArray.advance(edit self, ticks: Ticks) fails Overflow {
   tested claim succeeds == (old self).all_fit(0, @size, ticks)
   tested claim if fails Overflow { position } { @overflows_first(position, 0, @size, ticks) }
-  tested claim @size == old @size
+  claim @size == old @size
+  claim if fails { identical(self, old self) }
   tested claim if succeeds {
     every i in 0..@size { @has_moved(old self, i, ticks) }
-  } else {
-    identical(self, old self)
   }
 
   @advance_in(0, @size, ticks)
@@ -132,13 +130,12 @@ pub fn DriftingArray.advance_in(edit self, start: Int, end: Int, ticks: Ticks) f
   require 0 <= start <= end <= @size
   tested claim succeeds == (old self).all_fit(start, end, ticks)
   tested claim if fails Overflow { position } { @overflows_first(position, start, end, ticks) }
-  tested claim @size == old @size
+  claim @size == old @size
+  claim if fails { identical(self, old self) }
   tested claim if succeeds {
     every i in 0..@size {
       @has_moved(old self, i, if start <= i < end { ticks } else { 0 })
     }
-  } else {
-    identical(self, old self)
   }
 
   if start == end { return }

@@ -13,14 +13,14 @@ pub data Entry { value: Int, rate: Int }
 // a value that's been taken back by `before` may not fit either. Since any value that's really
 // reached does fit, its low 64 bits are all of it.
 internal fn Entry.after(self, ticks: u64) -> Entry {
-  tested claim if fits(@value + @rate * ticks) { result.value == @value + @rate * ticks }
+  claim if fits(@value + @rate * ticks) { result.value == @value + @rate * ticks }
 
   Entry { value: @value +% @rate *% Int.wrap(ticks), rate: @rate }
 }
 
 // Returns the entry that will become this one after some ticks.
 internal fn Entry.before(self, ticks: u64) -> Entry {
-  tested claim result.after(ticks) == self
+  claim result.after(ticks) == self
 
   Entry { value: @value -% @rate *% Int.wrap(ticks), rate: @rate }
 }

@@ -13,10 +13,6 @@ pub data Contender { position: Position, value: Int, rate: Int }
 
 internal fn Contender.entry(self) -> Entry { Entry { value: @value, rate: @rate } }
 
-internal fn Contender.after(self, ticks: u64) -> Contender {
-  Contender { ..self, value: @entry().after(ticks).value }
-}
-
 internal fn Side.is_better(self, a: Int, b: Int) -> Bool {
   if self == :max { a > b } else { a < b }
 }
@@ -61,7 +57,7 @@ internal inline fn Side.passes_within(
   ticks: u64,
 ) -> Bool {
   require not @beats(rival, leader)
-  tested claim result == @beats_after(rival, leader, ticks)
+  claim result == @beats_after(rival, leader, ticks)
 
   gain = @lead(rival.rate, leader.rate)
   slack = @lead(leader.value, rival.value) - u64(rival.position < leader.position)

@@ -1,6 +1,10 @@
 const lowest = Int.min_value()
 const highest = Int.max_value()
 
+fn Contender.after(self, ticks: u64) -> Contender {
+  Contender { ..self, value: @entry().after(ticks).value }
+}
+
 fn at(position: Size, value: Int, rate: Int) -> Contender { Contender { position, value, rate } }
 
 test "a tie goes to the lower position, on either side" {

@@ -4,6 +4,8 @@ part of tournament
 
 // If a value would overflow, this changes nothing, and returns the lowest such position.
 pub fn Tournament.advance(edit self, range: Span, ticks: Ticks) -> Position? {
+  claim if result is not none { identical(self, old self) }
+
   // Only entries that never move can take 2^64 ticks without overflowing.
   short_ticks = u64.of(ticks) else return @first_overflow(@final(), range, ticks)
 
@@ -28,6 +30,8 @@ pub fn Tournament.advance(edit self, range: Span, ticks: Ticks) -> Position? {
 // Returns the lowest position in the range whose value would overflow. This opens only contests
 // that expire, or that have an entry which would overflow.
 fn Tournament.first_overflow(self, contest: Contest, range: Span, ticks: Ticks) -> Position? {
+  decreases contest.level
+
   if @surely_fits(contest, :max, ticks) and @surely_fits(contest, :min, ticks) { return none }
 
   (first, last) = contest.lanes_in(range)
@@ -69,6 +73,8 @@ fn Tournament.advance_all(edit self, ticks: u64) {
 
 // Advances a contest's entries that are in the range, and returns the sum of their rates.
 simd fn Tournament.advance_part(edit self, contest: Contest, range: Span, ticks: u64) -> i128 {
+  decreases contest.level
+
   simd512.enable()
   @redone +%= 1
   (first, last) = contest.lanes_in(range)
@@ -138,6 +144,8 @@ inline fn Tournament.advance_entries(
 // Redoes a contest whose clock has just moved on by some ticks, and so passed its expiry. Returns
 // whether it has a new winner.
 simd fn Tournament.catch_up(edit self, contest: Contest, ticks: u64) -> Bool {
+  decreases contest.level
+
   simd512.enable()
   @redone +%= 1
   if @is_large() and contest.level == 1 { @results[contest.index].prefetch_rows() }

@@ -4,6 +4,8 @@ part of tournament
 
 // Plays a contest and all those below it for the first time.
 simd fn Tournament.play_from_scratch(edit self, contest: Contest) {
+  decreases contest.level
+
   simd512.enable()
   count = @rival_count(contest)
   if contest.level > 0 {
