@@ -4,7 +4,6 @@
 // the lanes that are in use. They're written with wrapping operators because the other lanes may
 // hold anything.
 
-import arrays
 import masks
 
 import ./race { Side }
@@ -13,7 +12,13 @@ import ./results { Lane, lane_bits, longest_wait, width }
 pub type Row = [Int; width]
 
 // Comparing a bound with this row takes one instruction, and comparing it with a counter several.
-const lanes: Row = arrays.filled_by(lane => lane)
+const lanes: Row = row_of(lane => lane)
+
+fn row_of(item: fn(Lane) -> Int) -> Row {
+  var row = [0; width]
+  for lane in 0..width { row[lane] = item(lane) }
+  row
+}
 
 pub inline fn is_between(lane: Lane, start: Int, end: Int) -> Bool {
   (lanes[lane] >= start) & (lanes[lane] < end)

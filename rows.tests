@@ -20,12 +20,8 @@ test "the widest rivals that count as narrow give the plain answers" (side: Side
 
   // The lanes that aren't in use hold any numbers at all.
   rivals = Rivals {
-    values: arrays.filled_by(
-      lane => any_number(if lane < count { value_bits } else { 62 }, edit rng)
-    ),
-    rates: arrays.filled_by(
-      lane => any_number(if lane < count { rate_bits } else { 62 }, edit rng)
-    ),
+    values: row_of(lane => any_number(if lane < count { value_bits } else { 62 }, edit rng)),
+    rates: row_of(lane => any_number(if lane < count { rate_bits } else { 62 }, edit rng)),
   }
 
   contenders = List.filled_by(count, lane => {

@@ -12,7 +12,6 @@
 part tournament/advancing, tournament/forecast, tournament/playing, tournament/prefetching
 part tournament/ranges, tournament/rivals, tournament/setting, tournament/soundness
 
-import hint
 import masks
 import cpu/simd512
 

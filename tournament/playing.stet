@@ -59,7 +59,6 @@ inline fn Tournament.play_rows(
 }
 
 fn Tournament.play_plainly(edit self, contest: Contest) -> Bool {
-  hint.no_inline()
   highest = @plain_best(contest, :max, 0, @rival_count(contest))
   lowest = @plain_best(contest, :min, 0, @rival_count(contest))
   high_challenge = @plain_challenge(contest, :max, highest, Challenge {})

@@ -77,7 +77,6 @@ inline fn Tournament.each_piece(self, range: Span, visit: fn(Contest, Int, Int))
 }
 
 fn Tournament.plain_sum_of_lanes(self, contest: Contest, start: Int, end: Int) -> Sum {
-  hint.no_inline()
   var sum = Sum {}
   if contest.level == 0 {
     @each_rival(contest, :max, start, end, (_, entry) => {

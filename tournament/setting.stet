@@ -5,36 +5,47 @@ part of tournament
 pub simd fn Tournament.set(edit self, position: Position, entry: Entry) {
   simd512.enable()
   if @is_large() { @prefetch_path(position) }
+
   [highest, lowest] = @extremes()
   @is_narrow = Scale.of([highest, lowest, entry]).is_narrow(@entries.size)
 
   block = @contest_of(position)
-  replaced = @entries[position].after(block.now)
-  was_highest = @is_large() and replaced.value == highest.value
-  was_lowest = @is_large() and replaced.value == lowest.value
-  @entries[position] = entry.before(block.now)
-  change = Sum { value: i128(entry.value) - replaced.value, rate: i128(entry.rate) - replaced.rate }
+  replaced = replace(edit @entries[position], entry.before(block.now)).after(block.now)
+  @mend_sums(block, replaced, entry)
+  @mend_best_rates(block, replaced, entry)
+  @mend_winners(block)
+
+  // A caller that replaces a leader is likely to replace the next one too.
+  if @is_large() {
+    if replaced.value == highest.value { @prefetch_path(@leader(:max).position) }
+    if replaced.value == lowest.value { @prefetch_path(@leader(:min).position) }
+  }
+}
+
+inline fn Tournament.mend_sums(edit self, block: Contest, before: Entry, after: Entry) {
+  change = Sum { value: i128(after.value) - before.value, rate: i128(after.rate) - before.rate }
   var contest = block
   loop {
     @add_to_sum(contest, change)
-    contest = @above(contest) else break
+    contest = @above(contest) else return
   }
+}
 
-  // A rate that's strictly between the best two doesn't affect them.
-  is_extreme = (max(entry.rate, replaced.rate) >= @best_rate(block, :max))
-    | (min(entry.rate, replaced.rate) <= @best_rate(block, :min))
-  contest = block
-  while is_extreme and @record_best_rates(contest) { contest = @above(contest) else break }
+inline fn Tournament.mend_best_rates(edit self, block: Contest, before: Entry, after: Entry) {
+  // Rates that are strictly between the best two don't affect them.
+  is_below_highest = max(before.rate, after.rate) < @best_rate(block, :max)
+  is_above_lowest = min(before.rate, after.rate) > @best_rate(block, :min)
+  if is_below_highest & is_above_lowest { return }
 
-  var has_new_rival = true
-  contest = block
+  var contest = block
+  while @record_best_rates(contest) { contest = @above(contest) else return }
+}
+
+inline fn Tournament.mend_winners(edit self, block: Contest) {
+  var contest = block, has_new_rival = true
   loop {
     has_new_rival = has_new_rival and @play(contest)
     @record_expiry(contest)
-    contest = @above(contest) else break
+    contest = @above(contest) else return
   }
-
-  // A caller that replaces a leader is likely to replace the next one too.
-  if was_highest { @prefetch_path(@leader(:max).position) }
-  if was_lowest { @prefetch_path(@leader(:min).position) }
 }
