@@ -10,7 +10,7 @@
 3. An advance is refused exactly when a value would overflow, and then nothing has changed.
 4. A total is the exact sum of its range, however large.
 5. The leader changes exactly when I'm told that it will: no sooner, no later, and never if I'm told never.
-6. An advance redoes only the contests that expire and those at the ends of its range. It doesn't touch every entry.
+6. An advance redoes only the contests that expire and those at the ends of its range. It doesn't touch every entry, and any looking ahead that it does is in proportion to what it redid.
 
 ## Other rules
 - `next_change` gives the exact wait even if a value would overflow first. The advance by that wait is then refused.

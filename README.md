@@ -25,6 +25,7 @@ A side is `:max` or `:min`. A range runs from `start` up to, but not including, 
 | Call | What it does |
 |-|-|
 | `DriftingArray.new(entries)` | Makes an array from Int values and rates. Its `size` never changes. |
+| `DriftingArray.from_list(entries)` | The same, but it keeps the List that it's given. Use it for a large list that you've finished with, to save a copy. |
 | `get(position)` | Returns the entry's current value, and its rate. |
 | `set(position, entry)` | Gives the position a new value and rate, starting now. |
 | `advance(ticks)`, `advance_in(start, end, ticks)` | Adds rate × ticks to each value. If one wouldn't fit in an Int, it fails with `Overflow { position }` and changes nothing. |
@@ -35,32 +36,55 @@ A side is `:max` or `:min`. A range runs from `start` up to, but not including, 
 Ticks run from 0 to 2^64, so that any wait from `next_change` can be passed to `advance`, and an Int will do too. Ticks outside those limits, or a position or range outside the array, are checked on every call and panic, as a bad index does.
 
 ## Speed
-The entries play a knockout tournament, and each contest records how long its result will hold. An advance redoes only the contests that expire, those above them, and those that the ends of its range cut through.
+The entries play a tournament in which each contest is among 32 rivals, and records how long its result will hold. An advance redoes only the contests that expire, those above them, and those that the ends of its range cut through.
 
-These times are from bench/main.stet, with a million random entries, which take about 225 MB.
+A million entries take 19 MB, of which 16 MB is the entries themselves. `new` copies them, so its peak is 35 MB. Even a tiny array takes about 4 KB.
+
+These times are from bench/main.stet, with a million random entries, on a busy machine with AVX-512. With only AVX2 the loads below take 1.6 to 2.5 times as long.
 
 | Call | Its work | Time |
 |-|-|-:|
-| `new` | n | 120 ms |
-| `advance` by one tick | constant, plus log n for each contest that expires | 30 ns |
-| `advance_in` by one tick | log n, plus the same | 7 µs |
-| `advance`, so far that nearly every contest expires | n, which is the most that an advance takes | 90 ms |
-| `get`, `set`, `leader_in`, `total_in` | log n | 2 to 5 µs |
-| `leader`, `total` | constant | |
-| `next_change` | log n for each contest that it opens, and it opens only those that an advance to the change would redo | 25 µs |
+| `new` | n | 6 to 20 ms |
+| `advance` by one tick | constant, plus log n for each contest that expires | 15 ns |
+| `advance_in` by one tick | log n, plus the same | 700 ns |
+| `advance`, so far that nearly every contest expires | n, which is the most that an advance takes | 7 ms |
+| `get` | log n | 40 ns |
+| `set`, `leader_in`, `total_in` | log n | 250 ns |
+| `leader` | log n, which is four small reads here | |
+| `total` | constant | |
+| `next_change`, after an edit | log n for each contest that it opens, and it opens only contests that expire before the change | 3 µs |
 
-`next_change` doesn't remember its answer, and on unlucky data it opens most of the contests. So ask once, and not at every tick.
+While the array only advances as a whole, it keeps the answer to `next_change` ready. After a change of leader, each advance does a share of the next search, in proportion to its own work. A `set`, or an advance of part of the array, drops the answer until there have been 17 whole advances in a row. Until then each `next_change` searches again, and on unlucky data it opens most of the contests.
+
+bench/loads.stet times three whole uses, with the array's making counted.
+
+| Load | A million entries | A thousand |
+|-|-:|-:|
+| A queue of jobs, for a million rounds | 790 ms | 210 ms |
+| Stocks that run down a range at a time, for half a million rounds | 510 ms | 140 ms |
+| Stocks that all run out together, for 1,100 rounds | 50 ms | 0.1 ms |
+
+Contests are played in vectors while the bits of the largest value and of the largest rate add up to no more than about 54, and the total is sure to fit in an Int. Wider numbers get the same answers from plain loops, which are about four times as slow.
 
 ## What's proved
 These hold for any size, values, rates and sequence of calls.
-- `new` and `set` store what they're given, and `get` returns the current entry. `set` leaves the other entries alone.
-- A range's leader is its highest or lowest entry, and the first of any that tie. Only an empty range has none.
-- An advance moves each entry in its range by exactly rate × ticks, and changes no other value and no rate.
-- An advance is refused exactly when a value in its range wouldn't fit in an Int. It then names the lowest such position, and changes nothing.
-- Many small advances of a range all succeed exactly when one advance by their sum would, and then give the same values (proved.stet).
-- A total is the exact sum of its range.
-- If the whole array advances together, the leader stays for fewer ticks than `next_change` returns, and has been passed from then on. If that returns none, the leader stays forever.
-- Every call with valid arguments ends, and doesn't panic, unless it runs out of memory or stack. The recursion is only log n deep, though that isn't proved.
+- An array has as many entries as it was made from, and no call changes its size.
+- Only an empty range has no leader.
+- An advance that's refused changes nothing.
+
+So is the arithmetic on one or two entries: where a value will be after some ticks, how long it can go without overflowing, and when one entry overtakes another. The vector code has its own arithmetic for overtaking, which is only tested.
 
 ## What's only tested
-How much work a call does isn't proved. tournament.tests counts the contests that an advance redoes, and test/million.stet makes more calls on large arrays than a scan could keep up with. The answers are also compared with a plain list's, in tests/model.tests.
+The rest of the rules were proved of an earlier, slower design. They're still stated as claims in drifting.stet and proved.stet, but are now only checked on the calls that the tests make.
+- `new`, `from_list` and `set` store what they're given, and `get` returns the current entry. `set` leaves the other entries alone.
+- A range's leader is its highest or lowest entry, and the first of any that tie.
+- An advance moves each entry in its range by exactly rate × ticks, and changes no other value and no rate.
+- An advance is refused exactly when a value in its range wouldn't fit in an Int, and names the lowest such position.
+- Many small advances of a range all succeed exactly when one advance by their sum would, and then give the same values.
+- A total is the exact sum of its range.
+- If the whole array advances together, the leader stays for fewer ticks than `next_change` returns, and has been passed from then on. If that returns none, the leader stays forever.
+- Every call with valid arguments ends, and doesn't panic.
+
+The answers are also compared with a plain list's, in tests/model.tests, and with the real vector instructions in test/mixed.stet.
+
+How much work a call does isn't proved either. tournament.tests counts the contests that an advance redoes, outlook.tests counts those that it looks ahead to, and test/million.stet makes more calls on large arrays than a scan could keep up with.

@@ -1,5 +1,5 @@
-// This file is only here for its claims, which are about several calls. It has no "pub module"
-// line, so the package's users can't import it.
+// This file is only here for its claims, which are about several calls, and are only tested for
+// now. It has no "pub module" line, so the package's users can't import it.
 import ./drifting { DriftingArray, Entry, Side, Ticks }
 
 // However a time is cut into parts, advancing by each in turn succeeds exactly when one advance by
