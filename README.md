@@ -52,9 +52,9 @@ These times are from bench/main.stet, with a million random entries, on a busy m
 | `set`, `leader_in`, `total_in` | log n | 250 ns |
 | `leader` | log n, which is four small reads here | |
 | `total` | constant | |
-| `next_change`, after an edit | log n for each contest that it opens, and it opens only contests that expire before the change | 3 µs |
+| `next_change`, after an edit | log n for each contest that it opens, and it skips those that outlast a change that it has already found | 3 µs |
 
-While the array only advances as a whole, it keeps the answer to `next_change` ready. After a change of leader, each advance does a share of the next search, in proportion to its own work. A `set`, or an advance of part of the array, drops the answer until there have been 17 whole advances in a row. Until then each `next_change` searches again, and on unlucky data it opens most of the contests.
+While the array only advances as a whole, it keeps the answer to `next_change` ready. After a change of leader, each advance does a share of the next search, in proportion to its own work. A `set`, or an advance of part of the array, drops the answer, and the looking ahead starts again after 17 whole advances in a row. Until then each `next_change` searches again, and on unlucky data it opens most of the contests.
 
 bench/loads.stet times three whole uses, with the array's making counted.
 
