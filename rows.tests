@@ -29,9 +29,10 @@ test "the widest rivals that count as narrow give the plain answers" (side: Side
   })
 
   winner = try contenders.first_where(a => not contenders.any(b => side.beats(b, a)))
-  best_key = highest(rivals.keys(side), 0, count)
+  best_key = rivals.best_key(side, 0, count)
   expect lane_of_key(best_key) == winner.position and value_of_key(side, best_key) == winner.value
-  challenge = first_challenge(rivals.chase(side, count, best_key, winner.rate))
+  scale: ProofOnly<Scale> = proof_only(Scale { value_bits, rate_bits })
+  challenge = first_challenge(rivals.chase(side, count, winner, best_key, scale), scale)
   shortest = contenders.filter_map(rival => side.lead_lasts(winner, rival)).min()
   expect challenge.is_coming == (shortest is not none)
   expect challenge.lead_lasts == (shortest else longest_wait)

@@ -38,6 +38,8 @@ pub type Tournament {
   final_level: Level,
   // If this is false, no contest is played in vectors.
   is_narrow: Bool,
+  // While it's narrow, this is the scale that showed it to be.
+  scale: ProofOnly<Scale>,
   // The number of contests that advances have reached, modulo 2^64.
   pub readonly redone: u64 = 0,
 }
@@ -64,7 +66,7 @@ inline fn Contest.start_of(self, lane: Int) -> Int {
 fn Contest.lane_of(self, position: Int) -> Lane { (position >> (lane_bits * @level)) & (width - 1) }
 
 pub simd fn Tournament.of(take entries: List<Entry>) -> Tournament {
-  is_narrow = Scale.of(entries).is_narrow(entries.size)
+  scale = Scale.of(entries)
   var level_starts: [Size; most_levels] = [0; most_levels]
   var final_level = 0, contests = entries.size.ceil_div(width)
   while contests > 1 {
@@ -74,7 +76,16 @@ pub simd fn Tournament.of(take entries: List<Entry>) -> Tournament {
   }
 
   results = List.filled(level_starts[final_level] + contests, Results {})
-  var tournament = Tournament { entries, results, level_starts, final_level, is_narrow }
+  is_narrow = scale.is_narrow(entries.size)
+  var tournament = Tournament {
+    entries,
+    results,
+    level_starts,
+    final_level,
+    is_narrow,
+    scale: proof_only(scale),
+  }
+
   if contests > 0 { tournament.play_from_scratch(tournament.final()) }
   tournament
 }

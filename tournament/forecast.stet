@@ -102,12 +102,13 @@ inline fn Search.race(edit self, side: Side, tournament: Tournament, contest: Co
     chase = tournament.rivals(contest, side).chase(
       side,
       tournament.rival_count(contest),
+      leader,
       key(side, leader.value, leader.position),
-      leader.rate,
+      tournament.scale,
     )
     horizon = @horizon(tournament)
-    if masks.bitmask_x32(lane => chase.ends_within(lane, horizon)) == 0 { return }
-    rows.first_challenge(chase)
+    if masks.bitmask_x32(lane => chase.ends_within(lane, horizon, tournament.scale)) == 0 { return }
+    rows.first_challenge(chase, tournament.scale)
   } else {
     tournament.plain_challenge(contest, side, leader, Challenge {})
   }
@@ -137,9 +138,12 @@ inline fn Search.suspects(self, side: Side, tournament: Tournament, contest: Con
   // This is safe_for's test, in every lane at once.
   below = tournament.results[tournament.home_below(contest)]
   fastest = Rivals { ..tournament.winners_below(contest, side), rates: below.best_rates[Int(side)] }
-  chase = fastest.chase(side, count, key(side, leader.value, leader.position), leader.rate)
+  chase =
+    fastest.chase(side, count, leader, key(side, leader.value, leader.position), tournament.scale)
   (holds_for, horizon) = (below.holds_for(contest.now), @horizon(tournament))
-  masks.bitmask_x32(lane => (holds_for[lane] < u64(horizon)) & chase.ends_within(lane, horizon))
+  masks.bitmask_x32(
+    lane => (holds_for[lane] < u64(horizon)) & chase.ends_within(lane, horizon, tournament.scale)
+  )
 }
 
 // How many ticks ahead it's still worth looking, in a narrow tournament. A rival that gains at all

@@ -45,16 +45,15 @@ inline fn Tournament.play_rows(
   lows: Rivals,
   count: Int,
 ) -> Bool {
-  high_key = rows.highest(highs.keys(:max), 0, count)
-  low_key = rows.highest(lows.keys(:min), 0, count)
+  (high_key, low_key) = (highs.best_key(:max, 0, count), lows.best_key(:min, 0, count))
   (highest, lowest) = (@rival_with(contest, :max, high_key), @rival_with(contest, :min, low_key))
 
   // The winners are recorded first, so that the processor can start on the contest above while it's
   // still working out the challenge.
   has_new_winner = @record_winners(contest, highest, lowest)
-  high_chase = highs.chase(:max, count, high_key, highest.rate)
-  low_chase = lows.chase(:min, count, low_key, lowest.rate)
-  @record_challenge(contest, rows.first_challenge(high_chase.or_sooner(low_chase)))
+  high_chase = highs.chase(:max, count, highest, high_key, @scale)
+  low_chase = lows.chase(:min, count, lowest, low_key, @scale)
+  @record_challenge(contest, rows.first_challenge(high_chase.or_sooner(low_chase, @scale), @scale))
   has_new_winner
 }
 

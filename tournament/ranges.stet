@@ -15,7 +15,7 @@ inline fn Tournament.best_in(self, side: Side, range: Span) -> Contender {
   var leader = Contender { position: (1 << 56) - 1, value: side.worst(), rate: 0 }, level = 0
   @each_piece(range, (contest, start, end) => {
     best = if @has_rows(contest) {
-      @rival_with(contest, side, rows.highest(@rivals(contest, side).keys(side), start, end))
+      @rival_with(contest, side, @rivals(contest, side).best_key(side, start, end))
     } else {
       @plain_best(contest, side, start, end)
     }
