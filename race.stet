@@ -90,6 +90,10 @@ internal spec fn Side.ranks_above(self, a: Int, a_position: Int, b: Int, b_posit
   @prefers(a, b) or (a == b and a_position < b_position)
 }
 
+internal spec fn placed(entry: Entry, position: Position) -> Contender {
+  Contender { position, value: entry.value, rate: entry.rate }
+}
+
 internal spec fn Contender.value_after(self, ticks: Int) -> Int { @value + @rate * ticks }
 
 internal spec fn Side.beats_after(self, a: Contender, b: Contender, ticks: Int) -> Bool {

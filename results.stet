@@ -4,7 +4,7 @@
 // What the contest above reads from all of them at once is kept in rows, with a lane for each.
 
 import ./entry { Entry }
-import ./race { Contender, Side }
+import ./race { Contender, Side, placed }
 
 pub const lane_bits = 5
 pub const width = 1 << lane_bits
@@ -21,13 +21,15 @@ pub const longest_wait = u64.max_value()
 // The winners for one side, as they would have been at time 0.
 pub data Winners { values: [Int; width] = [0; width], rates: [Int; width] = [0; width] }
 
+type Distance = u16 where it < width
+
 // Which of a contest's rivals matter.
 pub data Lanes {
   // The winner's, for each side.
   winners: [u8; 2] = [0; 2],
   // The `distance` of the challenge that ends the reign, whichever side it's on. A u8 would do, but
   // this makes Results a whole number of cache lines.
-  challenger: u16 = 0,
+  challenger: Distance = 0,
 }
 
 // The bits of a contest's sums that are above the low 64.
@@ -145,4 +147,62 @@ pub inline fn Results.prefetch_lane(self, lane: Lane) {
   @total_rates.prefetch(lane)
   @highs.prefetch(lane)
   for side in 0..2 { @best_rates[side].prefetch(lane) }
+}
+
+// What one lane's records say at some time on its clock. These are only for claims.
+
+pub spec data Race {
+  highest: Contender = Contender { position: 0, value: 0, rate: 0 },
+  lowest: Contender = Contender { position: 0, value: 0, rate: 0 },
+  reign_left: u64 = 0,
+  holds_for: u64 = 0,
+}
+
+pub spec data Books {
+  total: Int = 0,
+  total_rate: Int = 0,
+  // The ticks since the total was taken.
+  age: u64 = 0,
+  highest_rate: Int = 0,
+  lowest_rate: Int = 0,
+}
+
+pub spec fn Race.winner(self, side: Side) -> Contender {
+  if side == :max { @highest } else { @lowest }
+}
+
+pub spec fn Books.best_rate(self, side: Side) -> Int {
+  if side == :max { @highest_rate } else { @lowest_rate }
+}
+
+pub spec fn Results.race(self, lane: Lane, now: Time) -> Race {
+  Race {
+    highest: placed(@winning_entry(lane, :max, now), @lanes[lane].winners[Int(Side.max)]),
+    lowest: placed(@winning_entry(lane, :min, now), @lanes[lane].winners[Int(Side.min)]),
+    reign_left: @reign_ends[lane] -% now,
+    holds_for: @expiries[lane] -% now,
+  }
+}
+
+pub spec fn Results.books(self, lane: Lane, now: Time) -> Books {
+  total_rate = joined(@highs[lane].total_rate, @total_rates[lane])
+  age = now -% @totaled_at[lane]
+  Books {
+    total: joined(@highs[lane].total, @totals[lane]) + total_rate * age,
+    total_rate,
+    age,
+    highest_rate: @best_rates[Int(Side.max)][lane],
+    lowest_rate: @best_rates[Int(Side.min)][lane],
+  }
+}
+
+// Whether it has the same clocks as before, and the same records in all lanes but one.
+pub spec fn Results.has_other_lanes_of(self, before: Results, changed: Lane) -> Bool {
+  @offsets == before.offsets and every lane in 0..width {
+    every now: Time {
+      lane == changed
+        or @race(lane, now) == before.race(lane, now)
+          and @books(lane, now) == before.books(lane, now)
+    }
+  }
 }

@@ -11,15 +11,21 @@
 
 part tournament/advancing, tournament/forecast, tournament/playing, tournament/prefetching
 part tournament/ranges, tournament/rivals, tournament/setting, tournament/soundness
+part tournament/views, proofs/layout
 
 import masks
 import cpu/simd512
 
 import ./entry { Entry, Ticks }
-import ./race { Contender, Position, Side }
-import ./results { Lane, Results, Sum, Time, lane_bits, longest_wait, width }
+import ./node {
+  Node, children_tile, compare_with_edge, edge, edge_is_shift, index_is_shift, index_over,
+  nodes_nest, spanned_by, spanned_by_child,
+}
+import ./race { Contender, Position, Side, placed }
+import ./results { Books, Lane, Race, Results, Sum, Time, lane_bits, longest_wait, width }
 import ./rows { Challenge, Rivals, each_lane, is_between, key, lane_of_key, value_of_key }
 import ./scale { Scale }
+import ./snapshot { Snapshot }
 
 // The positions from start up to, but not including, end.
 pub data Span { start: Size, end: Size }
@@ -43,6 +49,7 @@ pub type Tournament {
   // The number of contests that advances have reached, modulo 2^64.
   pub readonly redone: u64 = 0,
 }
+  claim is_laid_out(@entries.size, @results.size, @level_starts, @final_level)
 
 // Names a contest, and gives the time on its clock.
 data Contest {
@@ -59,17 +66,44 @@ fn Contest.lane(self) -> Lane { @index & (width - 1) }
 
 // The position at which a lane's entries start. The lane may be one past the last.
 inline fn Contest.start_of(self, lane: Int) -> Int {
+  proved require 0 <= lane <= width, @index >= 0, @node().start() < 1 << 56
+  claim result == @node().child(lane).start() and result < 1 << 61
+
+  proof edge_is_shift(@level - 1, @index * width + lane)
+  proof edge_is_shift(@level, @index)
+  prove (@index * width + lane) * (1 << (lane_bits * @level)) < 1 << 61 by { cases @level }
   (@index * width + lane) << (lane_bits * @level)
 }
 
 // The lane whose entries include a position.
-fn Contest.lane_of(self, position: Int) -> Lane { (position >> (lane_bits * @level)) & (width - 1) }
+fn Contest.lane_of(self, position: Int) -> Lane {
+  proved require 0 <= position < 1 << 56, @node().spans(position)
+  claim result == @node().lane_over(position) and @node().child(result).spans(position)
+
+  proof index_is_shift(position, @level - 1)
+  proof spanned_by_child(@node(), position)
+  (position >> (lane_bits * @level)) & (width - 1)
+}
 
 pub simd fn Tournament.of(take entries: List<Entry>) -> Tournament {
   scale = Scale.of(entries)
   var level_starts: [Size; most_levels] = [0; most_levels]
   var final_level = 0, contests = entries.size.ceil_div(width)
   while contests > 1 {
+    invariant 0 <= final_level < most_levels and level_starts[0] == 0
+    invariant contests
+      == if entries.size == 0 { 0 } else { index_over(entries.size - 1, final_level) + 1 }
+    invariant final_level == 0
+      or entries.size > 0 and index_over(entries.size - 1, final_level - 1) > 0
+    invariant level_starts[final_level] + contests <= entries.size
+    invariant every high in 0..=final_level {
+      every low in 0..high {
+        level_starts[low] + index_over(entries.size - 1, low) / width < level_starts[high]
+      }
+    }
+
+    proof index_is_shift(entries.size - 1, final_level)
+    proof unfold index_over(entries.size - 1, final_level + 1)
     contests = contests.ceil_div(width)
     level_starts[final_level + 1] = level_starts[final_level] + contests
     final_level += 1
@@ -91,6 +125,10 @@ pub simd fn Tournament.of(take entries: List<Entry>) -> Tournament {
 }
 
 pub fn Tournament.get(self, position: Position) -> Entry {
+  proved require position < @size()
+  claim result == @snapshot().at(position)
+
+  proof has_entry(self, position)
   @entries[position].after(@contest_of(position).now)
 }
 
@@ -101,24 +139,48 @@ pub inline fn Tournament.leader(self, side: Side) -> Contender {
 pub fn Tournament.total(self) -> i128 { @sum(@final()).value }
 
 inline fn Tournament.final(self) -> Contest {
+  proved require @size() > 0
+  claim @is_at(result) and result.node() == @root()
+
+  proof root_spans_all(self)
   home = @results.size - 1
   Contest { level: @final_level, index: 0, home, now: @results[home].offsets[0] }
 }
 
 // The index of the Results of the contests below one.
 inline fn Tournament.home_below(self, contest: Contest) -> Int {
+  proved require @has(contest.node()), contest.level > 0
+  claim result == @level_starts[contest.level - 1] + contest.index and 0 <= result < @results.size
+
+  proof has_lanes(self, contest.node())
+  proof has_child(self, contest.node(), 0)
   @level_starts[contest.level - 1] + contest.index
 }
 
 inline fn Tournament.below(self, contest: Contest, lane: Lane) -> Contest {
+  proved require @is_at(contest), contest.level > 0, lane < @lanes_of(contest.node())
+  claim @is_at(result) and result.node() == contest.node().child(lane)
+
+  proof has_child(self, contest.node(), lane)
   home = @home_below(contest)
   now = contest.now +% @results[home].offsets[lane]
   Contest { level: contest.level - 1, index: contest.index * width + lane, home, now }
 }
 
 inline fn Tournament.above(self, contest: Contest) -> Contest? {
+  proved require @is_at(contest)
+  claim if result is some(above) {
+    @is_at(above) and above.node() == contest.node().parent()
+  } else {
+    contest.node() == @root()
+  }
+
+  proof is_placed(self, contest.node())
   if contest.level == @final_level { return none }
 
+  proof has_parent(self, contest.node())
+  proof has_child(self, contest.node().parent(), contest.lane())
+  proof is_placed(self, contest.node().parent())
   (level, index) = (contest.level + 1, contest.index >> lane_bits)
   now = contest.now -% @results[contest.home].offsets[contest.lane()]
   Contest { level, index, home: @level_starts[level] + (index >> lane_bits), now }
@@ -126,14 +188,29 @@ inline fn Tournament.above(self, contest: Contest) -> Contest? {
 
 // The contest at level 0 that has a position.
 inline fn Tournament.contest_of(self, position: Position) -> Contest {
+  proved require position < @size()
+  claim @is_at(result) and result.node() == Node.of_entry(position).parent()
+
+  proof root_spans_all(self)
   var contest = @final()
-  while contest.level > 0 { contest = @below(contest, contest.lane_of(position)) }
+  while contest.level > 0 {
+    invariant @is_at(contest) and contest.node().spans(position)
+    decreases contest.level
+
+    proof has_lanes(self, contest.node())
+    contest = @below(contest, contest.lane_of(position))
+  }
+
+  proof children_tile(contest.node())
   contest
 }
 
 // Inside a contest, a rival's lane stands for its position, since that settles ties in the same
 // way.
 inline fn Tournament.winner(self, contest: Contest, side: Side) -> Contender {
+  proved require @is_at(contest)
+  claim result == @race(contest.node()).winner(side) by { is_recorded(self, contest) }
+
   results = @results[contest.home]
   Entry { value, rate } = results.winning_entry(contest.lane(), side, contest.now)
   Contender { position: results.lanes[contest.lane()].winners[Int(side)], value, rate }
@@ -152,16 +229,25 @@ inline fn Tournament.winning_position(self, level: Int, rival: Int, side: Side) 
 
 // The highest rate among a contest's entries for :max, and the lowest for :min.
 inline fn Tournament.best_rate(self, contest: Contest, side: Side) -> Int {
+  proved require @is_at(contest)
+  claim result == @books(contest.node()).best_rate(side) by { is_recorded(self, contest) }
+
   @results[contest.home].best_rates[Int(side)][contest.lane()]
 }
 
 // The ticks that can pass before one of a contest's rivals overtakes a winner.
 inline fn Tournament.reign_left(self, contest: Contest) -> u64 {
+  proved require @is_at(contest)
+  claim result == @race(contest.node()).reign_left by { is_recorded(self, contest) }
+
   @results[contest.home].reign_ends[contest.lane()] -% contest.now
 }
 
 // The ticks that can pass before a contest, or any below it, has a new winner.
 inline fn Tournament.holds_for(self, contest: Contest) -> u64 {
+  proved require @is_at(contest)
+  claim result == @race(contest.node()).holds_for by { is_recorded(self, contest) }
+
   @results[contest.home].expiries[contest.lane()] -% contest.now
 }
 

@@ -4,6 +4,11 @@ part of tournament
 
 // Only the last contest of a level can be short of rivals.
 inline fn Tournament.rival_count(self, contest: Contest) -> Int {
+  proved require @has(contest.node())
+  claim result == @lanes_of(contest.node()) and 1 <= result <= width
+
+  proof has_lanes(self, contest.node())
+  proof index_is_shift(@size() - 1, contest.level - 1)
   min(width, ((@entries.size - 1) >> (lane_bits * contest.level)) + 1 - contest.index * width)
 }
 
@@ -13,6 +18,10 @@ inline fn Tournament.has_rows(self, contest: Contest) -> Bool {
 }
 
 inline fn Tournament.block(self, contest: Contest) -> Rivals {
+  proved require @is_at(contest), contest.level == 0, @lanes_of(contest.node()) == width
+  claim @has_rivals(contest.node(), :max, result)
+
+  proof has_block(self, contest.node())
   block = @entries.chunk(contest.index, width)
   var values = [0; width], rates = [0; width]
   for lane in 0..width {
@@ -27,6 +36,10 @@ inline fn Tournament.block(self, contest: Contest) -> Rivals {
 }
 
 inline fn Tournament.winners_below(self, contest: Contest, side: Side) -> Rivals {
+  proved require @is_at(contest), contest.level > 0
+  claim @has_rivals(contest.node(), side, result)
+
+  proof has_children(self, contest.node())
   below = @results[@home_below(contest)]
   times = below.times(contest.now)
   var values = [0; width], rates = [0; width]
@@ -39,14 +52,21 @@ inline fn Tournament.winners_below(self, contest: Contest, side: Side) -> Rivals
 }
 
 inline fn Tournament.rivals(self, contest: Contest, side: Side) -> Rivals {
+  proved require @is_at(contest), @has_rows(contest)
+  claim @has_rivals(contest.node(), side, result)
+
   if contest.level == 0 { @block(contest) } else { @winners_below(contest, side) }
 }
 
 inline fn Tournament.rival(self, contest: Contest, side: Side, lane: Lane) -> Contender {
+  proved require @is_at(contest), lane < @lanes_of(contest.node())
+  claim result == placed(@rival_in(contest.node(), side, lane), lane)
+
   if contest.level > 0 {
     return Contender { ..@winner(@below(contest, lane), side), position: lane }
   }
 
+  proof has_block(self, contest.node())
   Entry { value, rate } = @entries[contest.index * width + lane].after(contest.now)
   Contender { position: lane, value, rate }
 }
