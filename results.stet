@@ -155,6 +155,7 @@ pub spec data Race {
   highest: Contender = Contender { position: 0, value: 0, rate: 0 },
   lowest: Contender = Contender { position: 0, value: 0, rate: 0 },
   reign_left: u64 = 0,
+  challenger: Lane = 0,
   holds_for: u64 = 0,
 }
 
@@ -171,6 +172,11 @@ pub spec fn Race.winner(self, side: Side) -> Contender {
   if side == :max { @highest } else { @lowest }
 }
 
+// Whether the winners' values and rates are the same, which is all that the contest above can tell.
+pub spec fn Race.has_entries_of(self, other: Race) -> Bool {
+  @highest.entry() == other.highest.entry() and @lowest.entry() == other.lowest.entry()
+}
+
 pub spec fn Books.best_rate(self, side: Side) -> Int {
   if side == :max { @highest_rate } else { @lowest_rate }
 }
@@ -180,6 +186,7 @@ pub spec fn Results.race(self, lane: Lane, now: Time) -> Race {
     highest: placed(@winning_entry(lane, :max, now), @lanes[lane].winners[Int(Side.max)]),
     lowest: placed(@winning_entry(lane, :min, now), @lanes[lane].winners[Int(Side.min)]),
     reign_left: @reign_ends[lane] -% now,
+    challenger: @lanes[lane].challenger,
     holds_for: @expiries[lane] -% now,
   }
 }

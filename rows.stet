@@ -130,7 +130,7 @@ pub inline fn Rivals.best_key(self, side: Side, start: Int, end: Int) -> Int {
 
 // How far each rival's key is behind a leader's, and how much its value gains in a tick. A gap is
 // above 0. Without its low `key_bits`, it's the most that the rival can gain without leading.
-pub type Chase<n> { gaps: [Int; n], gains: [Int; n] }
+pub type Chase<n> { pub readonly gaps: [Int; n], pub readonly gains: [Int; n] }
 
 // The rivals from `count` on never gain.
 pub inline fn Rivals.chase(
@@ -149,6 +149,10 @@ pub inline fn Rivals.chase(
   }
 
   claim result.is_within(scale)
+  claim every lane in 0..count {
+    (leader.position + distance_of(result.gaps[lane])) % width == lane
+  }
+
   claim every lane in 0..width {
     every ticks: i128 {
       result.ends_after(lane, ticks)
@@ -192,6 +196,9 @@ pub inline fn Chase.or_sooner<n>(self, other: Chase<n>, scale: ProofOnly<Scale>)
   proved require scale.suits_lanes(), @is_within(scale), other.is_within(scale)
   claim result.is_within(scale)
   claim every ticks: i128 { result.ends(ticks) == (@ends(ticks) or other.ends(ticks)) }
+  claim every challenge: Challenge {
+    if result.makes(challenge) { @makes(challenge) or other.makes(challenge) }
+  }
 
   var gaps = [0; n], gains = [0; n]
   for k in 0..n {
@@ -228,6 +235,9 @@ inline fn sooner_half<n>(chase: Chase<n + n>, scale: ProofOnly<Scale>) -> Chase<
   proved require scale.suits_lanes(), chase.is_within(scale)
   claim result.is_within(scale)
   claim every ticks: i128 { result.ends(ticks) == chase.ends(ticks) }
+  claim every challenge: Challenge {
+    if result.makes(challenge) { chase.makes(challenge) }
+  }
 
   var gaps = [0; n], gains = [0; n], other_gaps = [0; n], other_gains = [0; n]
   for k in 0..n {
@@ -261,7 +271,7 @@ pub data Challenge {
 
 pub inline fn first_challenge(chase: Chase<width>, scale: ProofOnly<Scale>) -> Challenge {
   proved require scale.suits_lanes(), chase.is_within(scale)
-  claim result.is_coming or result.lead_lasts == longest_wait
+  claim if result.is_coming { chase.makes(result) } else { result == Challenge {} }
   claim every ticks: i128 { result.comes_within(ticks) == chase.ends(ticks) }
 
   eight = sooner_half<8>(sooner_half<16>(chase, scale), scale)
@@ -272,7 +282,7 @@ pub inline fn first_challenge(chase: Chase<width>, scale: ProofOnly<Scale>) -> C
 
 inline fn Challenge.of(gap: Int, gain: Int) -> Challenge {
   proved require gap > 0
-  claim result.is_coming or result.lead_lasts == longest_wait
+  claim if result.is_coming { result.is_from(gap, gain) } else { result == Challenge {} }
   claim every ticks: i128 { result.comes_within(ticks) == closes(gap, gain, ticks) }
 
   // Whether any rival gains is hard to predict, and slow to find out, so this doesn't branch.
@@ -320,6 +330,17 @@ pub spec fn Chase.is_within<n>(self, scale: Scale) -> Bool {
 
 // Whether the leader has been beaten after some ticks.
 pub spec fn Challenge.comes_within(self, ticks: Int) -> Bool { @is_coming and ticks > @lead_lasts }
+
+pub spec fn distance_of(gap: Int) -> Int { gap / 2 % width }
+
+pub spec fn Challenge.is_from(self, gap: Int, gain: Int) -> Bool {
+  @distance == distance_of(gap) and closes(gap, gain, @lead_lasts + 1)
+}
+
+// Whether one of its rivals really does make a challenge.
+pub spec fn Chase.makes<n>(self, challenge: Challenge) -> Bool {
+  any lane in 0..n { challenge.is_from(@gaps[lane], @gains[lane]) }
+}
 
 // This is why no product of narrow numbers wraps.
 proof fn product_fits(scale: Scale, gain: Int, gap: Int) {

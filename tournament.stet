@@ -17,11 +17,12 @@ import masks
 import cpu/simd512
 
 import ./entry { Entry, Ticks }
+import ./field { Field, chase_is_of_field, first_challenge_settles }
 import ./node {
   Node, children_tile, compare_with_edge, edge, edge_is_shift, index_is_shift, index_over,
   nodes_nest, spanned_by, spanned_by_child,
 }
-import ./race { Contender, Position, Side, placed }
+import ./race { Contender, Position, Side, lead_is_exact, placed }
 import ./results { Books, Lane, Race, Results, Sum, Time, lane_bits, longest_wait, width }
 import ./rows { Challenge, Rivals, each_lane, is_between, key, lane_of_key, value_of_key }
 import ./scale { Scale }

@@ -195,6 +195,19 @@ proof fn records_are_kept(t: Tournament, before: Tournament) {
   }
 }
 
+proof fn field_is_kept(t: Tournament, before: Tournament, node: Node) {
+  require t.has_shape_of(before)
+  require every lane in 0..t.lanes_of(node) {
+    t.rival_in(node, :max, lane) == before.rival_in(node, :max, lane)
+      and t.rival_in(node, :min, lane) == before.rival_in(node, :min, lane)
+  }
+
+  claim t.field(node) == before.field(node)
+
+  unfold t.field(node)
+  unfold before.field(node)
+}
+
 // A write to one contest's lane is all that changes in the views.
 proof fn wrote_lane(t: Tournament, before: Tournament, contest: Contest) {
   require t.is_like(before), t.entries == before.entries, before.is_at(contest)
@@ -204,6 +217,7 @@ proof fn wrote_lane(t: Tournament, before: Tournament, contest: Contest) {
 
   require t.results[contest.home].has_other_lanes_of(before.results[contest.home], contest.lane())
   claim t.only_rewrote(before, contest.node()) and t.is_at(contest)
+  claim t.field(contest.node()) == before.field(contest.node())
   claim t.race(contest.node()) == t.results[contest.home].race(contest.lane(), contest.now)
   claim t.books(contest.node()) == t.results[contest.home].books(contest.lane(), contest.now)
 
@@ -220,4 +234,7 @@ proof fn wrote_lane(t: Tournament, before: Tournament, contest: Contest) {
     unfold before.race(node)
     unfold before.books(node)
   }
+
+  has_lanes(t, contest.node())
+  field_is_kept(t, before, contest.node())
 }

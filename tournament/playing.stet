@@ -24,6 +24,9 @@ simd fn Tournament.play_from_scratch(edit self, contest: Contest) {
 
 // Records a contest's winners and when their reign ends. Returns whether either winner is new.
 inline fn Tournament.play(edit self, contest: Contest) -> Bool {
+  proved require @is_at(contest), @suits_vectors(contest.node())
+  claim @has_played(old self, contest.node(), result)
+
   count = @rival_count(contest)
   if not @has_rows(contest) {
     @play_plainly(contest)
@@ -45,24 +48,43 @@ inline fn Tournament.play_rows(
   lows: Rivals,
   count: Int,
 ) -> Bool {
+  spec field = (old self).field(contest.node())
+
+  proved require @is_at(contest), @is_narrow, @suits_vectors(contest.node())
+  proved require count == field.count(), field.is_in_rows(:max, highs), field.is_in_rows(:min, lows)
+  claim @has_played(old self, contest.node(), result)
+
+  proof has_lanes(self, contest.node())
   (high_key, low_key) = (highs.best_key(:max, 0, count), lows.best_key(:min, 0, count))
   (highest, lowest) = (@rival_with(contest, :max, high_key), @rival_with(contest, :min, low_key))
+  prove field.is_best(:max, highest, 0, count) and field.is_best(:min, lowest, 0, count)
 
   // The winners are recorded first, so that the processor can start on the contest above while it's
   // still working out the challenge.
   has_new_winner = @record_winners(contest, highest, lowest)
   high_chase = highs.chase(:max, count, highest, high_key, @scale)
   low_chase = lows.chase(:min, count, lowest, low_key, @scale)
-  @record_challenge(contest, rows.first_challenge(high_chase.or_sooner(low_chase, @scale), @scale))
+  proof chase_is_of_field(high_chase, field, :max, highest, highs)
+  proof chase_is_of_field(low_chase, field, :min, lowest, lows)
+  challenge = rows.first_challenge(high_chase.or_sooner(low_chase, @scale), @scale)
+  @record_challenge(contest, challenge)
+  proof first_challenge_settles(field, @race(contest.node()), challenge)
   has_new_winner
 }
 
 fn Tournament.play_plainly(edit self, contest: Contest) -> Bool {
+  proved require @is_at(contest)
+  claim @has_played(old self, contest.node(), result)
+
   highest = @plain_best(contest, :max, 0, @rival_count(contest))
   lowest = @plain_best(contest, :min, 0, @rival_count(contest))
   high_challenge = @plain_challenge(contest, :max, highest, Challenge {})
-  @record_challenge(contest, @plain_challenge(contest, :min, lowest, high_challenge))
-  @record_winners(contest, highest, lowest)
+  challenge = @plain_challenge(contest, :min, lowest, high_challenge)
+  prove @field(contest.node()).is_first_challenge(highest, lowest, challenge)
+  @record_challenge(contest, challenge)
+  has_new_winner = @record_winners(contest, highest, lowest)
+  proof first_challenge_settles(@field(contest.node()), @race(contest.node()), challenge)
+  has_new_winner
 }
 
 inline fn Tournament.record_winners(
@@ -71,6 +93,20 @@ inline fn Tournament.record_winners(
   highest: Contender,
   lowest: Contender,
 ) -> Bool {
+  spec race = (old self).race(contest.node())
+
+  proved require @is_at(contest), highest.position < width, lowest.position < width
+  claim @only_replayed(old self, contest.node())
+      and @race(contest.node()) == Race { ..race, highest, lowest } by {
+    is_recorded(old self, contest)
+    wrote_lane(self, old self, contest)
+  }
+
+  claim result or @race(contest.node()).has_entries_of(race) by {
+    is_recorded(old self, contest)
+    wrote_lane(self, old self, contest)
+  }
+
   edit results = @results[contest.home]
   results.record_winner(contest.lane(), :max, contest.now, highest)
     | results.record_winner(contest.lane(), :min, contest.now, lowest)
@@ -83,8 +119,22 @@ inline fn Tournament.plain_best(
   start: Int,
   end: Int,
 ) -> Contender {
+  spec field = @field(contest.node())
+
+  proved require @is_at(contest), 0 <= start < end <= @lanes_of(contest.node())
+  claim field.is_best(side, result, start, end)
+
   var best_lane = start, best_value = side.worst()
   @each_rival(contest, side, start, end, (lane, rival) => {
+    invariant if lane == start {
+      best_lane == start and best_value == side.worst()
+    } else {
+      best_value == field.rival(side, best_lane).value
+        and start <= best_lane < lane
+        and field.trails(side, field.rival(side, best_lane), start, lane)
+    }
+
+    prove rival == field.rival(side, lane).entry()
     is_better = side.is_better(rival.value, best_value)
     best_lane = if is_better { lane } else { best_lane }
     best_value = if is_better { rival.value } else { best_value }
@@ -101,8 +151,28 @@ inline fn Tournament.plain_challenge(
   leader: Contender,
   known: Challenge,
 ) -> Challenge {
+  spec field = @field(contest.node())
+
+  proved require @is_at(contest), field.trails(side, leader, 0, field.count())
+  claim every ticks: i128 {
+    result.comes_within(ticks)
+      == (known.comes_within(ticks) or field.passes(side, leader, field.count(), ticks))
+  }
+
+  claim result == known
+    or result.is_coming and field.challenges(side, leader, result.distance, result.lead_lasts)
+
   var first = known
   @each_rival(contest, side, 0, @rival_count(contest), (lane, entry) => {
+    invariant every ticks: i128 {
+      first.comes_within(ticks)
+        == (known.comes_within(ticks) or field.passes(side, leader, lane, ticks))
+    }
+
+    invariant first == known
+      or first.is_coming and field.challenges(side, leader, first.distance, first.lead_lasts)
+
+    prove placed(entry, lane) == field.rival(side, lane)
     first = sooner_challenge(first, side, leader, Contender {
       position: lane,
       value: entry.value,
@@ -120,6 +190,19 @@ inline fn sooner_challenge(
   leader: Contender,
   rival: Contender,
 ) -> Challenge {
+  proved require not side.beats_after(rival, leader, 0)
+  claim every ticks: i128 {
+    result.comes_within(ticks)
+      == (known.comes_within(ticks) or ticks >= 0 and side.beats_after(rival, leader, ticks))
+  } by {
+    if ticks >= 0 { lead_is_exact(side, leader, rival, ticks) }
+  }
+
+  claim result == known
+    or result.is_coming
+      and (leader.position + result.distance) % width == rival.position % width
+      and side.beats_after(rival, leader, result.lead_lasts + 1)
+
   // Most rivals are too slow, and multiplying shows that sooner than dividing does.
   if known.is_coming and not side.passes_within(leader, rival, known.lead_lasts) { return known }
 
@@ -144,6 +227,16 @@ inline fn Tournament.admit(edit self, contest: Contest, side: Side, lane: Lane) 
 }
 
 inline fn Tournament.record_challenge(edit self, contest: Contest, challenge: Challenge) {
+  spec race = (old self).race(contest.node())
+
+  proved require @is_at(contest)
+  claim @only_replayed(old self, contest.node())
+      and @race(contest.node())
+        == Race { ..race, reign_left: challenge.lead_lasts, challenger: challenge.distance } by {
+    is_recorded(old self, contest)
+    wrote_lane(self, old self, contest)
+  }
+
   edit results = @results[contest.home]
   results.reign_ends[contest.lane()] = contest.now +% challenge.lead_lasts
   results.lanes[contest.lane()].challenger = u16(challenge.distance)

@@ -19,7 +19,7 @@ inline fn Tournament.has_rows(self, contest: Contest) -> Bool {
 
 inline fn Tournament.block(self, contest: Contest) -> Rivals {
   proved require @is_at(contest), contest.level == 0, @lanes_of(contest.node()) == width
-  claim @has_rivals(contest.node(), :max, result)
+  claim every side: Side { @field(contest.node()).is_in_rows(side, result) }
 
   proof has_block(self, contest.node())
   block = @entries.chunk(contest.index, width)
@@ -37,7 +37,7 @@ inline fn Tournament.block(self, contest: Contest) -> Rivals {
 
 inline fn Tournament.winners_below(self, contest: Contest, side: Side) -> Rivals {
   proved require @is_at(contest), contest.level > 0
-  claim @has_rivals(contest.node(), side, result)
+  claim @field(contest.node()).is_in_rows(side, result)
 
   proof has_children(self, contest.node())
   below = @results[@home_below(contest)]
@@ -53,14 +53,14 @@ inline fn Tournament.winners_below(self, contest: Contest, side: Side) -> Rivals
 
 inline fn Tournament.rivals(self, contest: Contest, side: Side) -> Rivals {
   proved require @is_at(contest), @has_rows(contest)
-  claim @has_rivals(contest.node(), side, result)
+  claim @field(contest.node()).is_in_rows(side, result)
 
   if contest.level == 0 { @block(contest) } else { @winners_below(contest, side) }
 }
 
 inline fn Tournament.rival(self, contest: Contest, side: Side, lane: Lane) -> Contender {
   proved require @is_at(contest), lane < @lanes_of(contest.node())
-  claim result == placed(@rival_in(contest.node(), side, lane), lane)
+  claim result == @field(contest.node()).rival(side, lane)
 
   if contest.level > 0 {
     return Contender { ..@winner(@below(contest, lane), side), position: lane }
@@ -72,6 +72,11 @@ inline fn Tournament.rival(self, contest: Contest, side: Side, lane: Lane) -> Co
 }
 
 inline fn Tournament.rival_with(self, contest: Contest, side: Side, its_key: Int) -> Contender {
+  spec rival = @field(contest.node()).rival(side, lane_of_key(its_key))
+
+  proved require @is_at(contest), lane_of_key(its_key) < @lanes_of(contest.node())
+  claim if value_of_key(side, its_key) == rival.value { result == rival }
+
   Contender { ..@rival(contest, side, lane_of_key(its_key)), value: value_of_key(side, its_key) }
 }
 
@@ -82,14 +87,17 @@ inline fn Tournament.each_rival(
   side: Side,
   start: Int,
   end: Int,
-  visit: fn(Lane, Entry),
+  visit: fn(Int, Entry),
 ) {
   require 0 <= start, end <= width
+  proved require @is_at(contest), end <= @lanes_of(contest.node())
 
   if contest.level == 0 {
+    proof has_block(self, contest.node())
     block = @entries[contest.index * width..]
     for lane in start..end { visit(lane, block[lane].after(contest.now)) }
   } else {
+    proof has_children(self, contest.node())
     below = @results[@home_below(contest)]
     for lane in start..end {
       visit(lane, below.winning_entry(lane, side, contest.now +% below.offsets[lane]))

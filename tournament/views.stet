@@ -104,12 +104,25 @@ spec fn Tournament.rival_in(self, node: Node, side: Side, lane: Int) -> Entry {
   }
 }
 
-// Whether some rows have a contest's rivals.
-spec fn Tournament.has_rivals(self, node: Node, side: Side, rivals: Rivals) -> Bool {
-  every lane in 0..@lanes_of(node) {
-    rivals.values[lane] == @rival_in(node, side, lane).value
-      and rivals.rates[lane] == @rival_in(node, side, lane).rate
+spec fn Tournament.field(self, node: Node) -> Field {
+  opaque
+
+  claim result.count() == max(@lanes_of(node), 0)
+  claim every side: Side {
+    every lane in 0..@lanes_of(node) {
+      result.rival(side, lane) == placed(@rival_in(node, side, lane), lane)
+    }
   }
+
+  Field {
+    lanes: range_list(0, @lanes_of(node))
+      .map(lane => { (@rival_in(node, :max, lane), @rival_in(node, :min, lane)) }),
+  }
+}
+
+// If it's played in vectors, its rivals are narrow enough for that.
+spec fn Tournament.suits_vectors(self, node: Node) -> Bool {
+  not @is_narrow or @scale.suits_lanes() and @field(node).is_within(@scale)
 }
 
 spec fn Contest.node(self) -> Node { Node { level: @level, index: @index } }
@@ -167,7 +180,16 @@ spec fn Tournament.only_rewrote(self, before: Tournament, changed: Node) -> Bool
   }
 }
 
+// Nothing has changed but that one contest has been played.
+spec fn Tournament.has_played(self, before: Tournament, node: Node, has_new_winner: Bool) -> Bool {
+  @only_replayed(before, node)
+    and @field(node).is_settled(@race(node))
+    and (has_new_winner or @race(node).has_entries_of(before.race(node)))
+}
+
 // Nothing has changed but one contest's race.
 spec fn Tournament.only_replayed(self, before: Tournament, changed: Node) -> Bool {
-  @only_rewrote(before, changed) and @books(changed) == before.books(changed)
+  @only_rewrote(before, changed)
+    and @books(changed) == before.books(changed)
+    and @field(changed) == before.field(changed)
 }
