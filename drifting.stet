@@ -24,7 +24,9 @@ Overflow is Shown {
 }
 
 pub type DriftingArray { tournament: Tournament, outlook: Outlook, pub readonly size: Size }
-  tested claim @tournament.is_sound(@size) and @outlook.is_sound(@tournament, @size)
+  tested claim @tournament.size() == @size
+    and @tournament.is_sound()
+    and @outlook.is_sound(@tournament, @size)
 
 pub fn DriftingArray.new(entries: [Entry]) -> DriftingArray {
   claim result.size == entries.size

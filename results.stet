@@ -3,7 +3,7 @@
 //
 // What the contest above reads from all of them at once is kept in rows, with a lane for each.
 
-import ./entry { Entry }
+import ./entry { Entry, fits }
 import ./race { Contender, Side, placed }
 
 pub const lane_bits = 5
@@ -56,6 +56,8 @@ pub data Results {
 pub data Sum { value: i128 = 0, rate: i128 = 0 }
 
 pub fn Sum.plus(self, other: Sum) -> Sum {
+  proved require is_small(@value), is_small(@rate), is_small(other.value), is_small(other.rate)
+
   Sum { value: @value + other.value, rate: @rate + other.rate }
 }
 
@@ -81,17 +83,28 @@ pub inline fn Results.record_winner(
 
 fn joined(high: Int, low: Int) -> i128 { (i128(high) << 64) + u64.wrap(low) }
 
-fn halves(sum: i128) -> (Int, Int) { (Int(sum >> 64), Int.wrap(sum)) }
+fn halves(sum: i128) -> (Int, Int) {
+  claim joined(result.0, result.1) == sum
+
+  (Int(sum >> 64), Int.wrap(sum))
+}
 
 // The clock can't have gone all the way round since the total was taken, unless every rate is 0,
 // because a value would have overflowed.
 pub inline fn Results.sum(self, lane: Lane, now: Time) -> Sum {
+  proved require @books(lane, now).is_small()
+  claim result.value == @books(lane, now).total and result.rate == @books(lane, now).total_rate
+
   total = joined(@highs[lane].total, @totals[lane])
   rate = joined(@highs[lane].total_rate, @total_rates[lane])
   Sum { value: total + rate * (now -% @totaled_at[lane]), rate }
 }
 
 pub inline fn Results.add_to_sum(edit self, lane: Lane, now: Time, change: Sum) {
+  proved require @books(lane, now).is_small(), is_small(change.value), is_small(change.rate)
+  claim @has_other_lanes_of(old self, lane) and @race(lane, now) == (old self).race(lane, now)
+  claim @books(lane, now) == (old self).books(lane, now).plus(change)
+
   sum = @sum(lane, now).plus(change)
   @totaled_at[lane] = now
   (@highs[lane].total, @totals[lane]) = halves(sum.value)
@@ -107,9 +120,19 @@ pub inline fn Results.times(self, now: Time) -> [Time; width] {
 
 // Returns each contest's total, if they're all known to fit in an Int.
 pub inline fn Results.narrow_totals(self, now: Time) -> [Int; width] {
+  claim every lane in 0..width {
+    books = @books(lane, now +% @offsets[lane])
+    if fits(books.total) and fits(books.total_rate) { result[lane] == books.total }
+  }
+
   times = @times(now)
   var totals = [0; width]
   for lane in 0..width {
+    invariant every k in 0..lane {
+      books = @books(k, now +% @offsets[k])
+      if fits(books.total) and fits(books.total_rate) { totals[k] == books.total }
+    }
+
     total = Entry { value: @totals[lane], rate: @total_rates[lane] }
     totals[lane] = total.after(times[lane] -% @totaled_at[lane]).value
   }
@@ -179,6 +202,17 @@ pub spec fn Race.has_entries_of(self, other: Race) -> Bool {
 
 pub spec fn Books.best_rate(self, side: Side) -> Int {
   if side == :max { @highest_rate } else { @lowest_rate }
+}
+
+// Whether a sum is far from overflowing an i128, as any is that an array can have.
+pub spec fn is_small(sum: Int) -> Bool { -(1 << 121) <= sum <= 1 << 121 }
+
+pub spec fn Books.is_small(self) -> Bool {
+  is_small(@total) and is_small(@total_rate) and is_small(@total_rate * @age)
+}
+
+pub spec fn Books.plus(self, change: Sum) -> Books {
+  Books { ..self, total: @total + change.value, total_rate: @total_rate + change.rate, age: 0 }
 }
 
 pub spec fn Results.race(self, lane: Lane, now: Time) -> Race {

@@ -11,22 +11,22 @@
 
 part tournament/advancing, tournament/forecast, tournament/playing, tournament/prefetching
 part tournament/ranges, tournament/rivals, tournament/setting, tournament/soundness
-part tournament/views, proofs/layout
+part tournament/views, proofs/layout, proofs/totals
 
 import masks
 import cpu/simd512
 
-import ./entry { Entry, Ticks }
+import ./entry { Entry, Ticks, fits }
 import ./field { Field, chase_is_of_field, first_challenge_settles }
 import ./node {
   Node, children_tile, compare_with_edge, edge, edge_is_shift, index_is_shift, index_over,
   nodes_nest, spanned_by, spanned_by_child,
 }
 import ./race { Contender, Position, Side, lead_is_exact, placed }
-import ./results { Books, Lane, Race, Results, Sum, Time, lane_bits, longest_wait, width }
-import ./rows { Challenge, Rivals, each_lane, is_between, key, lane_of_key, value_of_key }
+import ./results { Books, Lane, Race, Results, Sum, Time, is_small, lane_bits, longest_wait, width }
+import ./rows { Challenge, Rivals, Row, each_lane, is_between, key, lane_of_key, value_of_key }
 import ./scale { Scale }
-import ./snapshot { Snapshot }
+import ./snapshot { Snapshot, narrow_totals_fit, totals_are_bounded, totals_grow, totals_split }
 
 // The positions from start up to, but not including, end.
 pub data Span { start: Size, end: Size }
@@ -137,7 +137,14 @@ pub inline fn Tournament.leader(self, side: Side) -> Contender {
   Contender { ..@winner(@final(), side), position: @winning_position(@final_level + 1, 0, side) }
 }
 
-pub fn Tournament.total(self) -> i128 { @sum(@final()).value }
+pub fn Tournament.total(self) -> i128 {
+  proved require @size() > 0, @is_sound()
+  claim result == @snapshot().total(0, @size())
+
+  proof root_spans_all(self)
+  proof unfold @is_totaled(@root())
+  @sum(@final()).value
+}
 
 inline fn Tournament.final(self) -> Contest {
   proved require @size() > 0
@@ -253,6 +260,11 @@ inline fn Tournament.holds_for(self, contest: Contest) -> u64 {
 }
 
 inline fn Tournament.sum(self, contest: Contest) -> Sum {
+  proved require @is_at(contest), @is_totaled(contest.node())
+  claim result.value == @books(contest.node()).total
+
+  proof is_recorded(self, contest)
+  proof books_are_small(self, contest.node())
   @results[contest.home].sum(contest.lane(), contest.now)
 }
 

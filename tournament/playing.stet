@@ -276,5 +276,18 @@ inline fn Tournament.record_best_rates(edit self, contest: Contest) -> Bool {
 }
 
 inline fn Tournament.add_to_sum(edit self, contest: Contest, change: Sum) {
+  spec node = contest.node()
+
+  proved require @is_at(contest),
+    @books(node).is_small(),
+    is_small(change.value),
+    is_small(change.rate)
+  claim @only_rewrote(old self, node)
+      and @race(node) == (old self).race(node)
+      and @books(node) == (old self).books(node).plus(change) by {
+    wrote_lane(self, old self, contest)
+  }
+
+  proof is_recorded(self, contest)
   @results[contest.home].add_to_sum(contest.lane(), contest.now, change)
 }

@@ -38,17 +38,47 @@ pub simd fn Tournament.total_in(self, range: Span) -> i128 {
 }
 
 inline fn Tournament.total_of_lanes(self, contest: Contest, start: Int, end: Int) -> i128 {
-  if not @has_rows(contest) { return @plain_sum_of_lanes(contest, start, end).value }
-  if contest.level == 0 { return rows.sum(@block(contest).values, start, end) }
+  proved require @can_add_up(contest, start, end)
+  claim result == @total_in_lanes(contest.node(), start, end) and is_small(result)
 
-  rows.sum(@results[@home_below(contest)].narrow_totals(contest.now), start, end)
+  proof lanes_are_bounded(self, contest.node(), start, end)
+  if not @has_rows(contest) { return @plain_sum_of_lanes(contest, start, end).value }
+  if contest.level == 0 {
+    values = @block(contest).values
+    proof totals_add_up(self, contest.node(), values, start, end)
+    return rows.sum(values, start, end)
+  }
+
+  totals = @results[@home_below(contest)].narrow_totals(contest.now)
+  proof {
+    has_children(self, contest.node())
+    totals_below_fit(self, contest.node())
+    totals_add_up(self, contest.node(), totals, start, end)
+  }
+
+  rows.sum(totals, start, end)
 }
 
 inline fn Tournament.rate_of_lanes(self, contest: Contest, start: Int, end: Int) -> i128 {
-  if not @has_rows(contest) { return @plain_sum_of_lanes(contest, start, end).rate }
-  if contest.level == 0 { return rows.sum(@block(contest).rates, start, end) }
+  proved require @can_add_up(contest, start, end)
+  claim result == @rate_in_lanes(contest.node(), start, end) and is_small(result)
 
-  rows.sum(@results[@home_below(contest)].total_rates, start, end)
+  proof lanes_are_bounded(self, contest.node(), start, end)
+  if not @has_rows(contest) { return @plain_sum_of_lanes(contest, start, end).rate }
+  if contest.level == 0 {
+    rates = @block(contest).rates
+    proof rates_add_up(self, contest.node(), rates, start, end)
+    return rows.sum(rates, start, end)
+  }
+
+  rates = @results[@home_below(contest)].total_rates
+  proof {
+    has_children(self, contest.node())
+    totals_below_fit(self, contest.node())
+    rates_add_up(self, contest.node(), rates, start, end)
+  }
+
+  rows.sum(rates, start, end)
 }
 
 // Cuts a range into pieces, at most two from each level, and each a run of one contest's lanes.
@@ -77,14 +107,32 @@ inline fn Tournament.each_piece(self, range: Span, visit: fn(Contest, Int, Int))
 }
 
 fn Tournament.plain_sum_of_lanes(self, contest: Contest, start: Int, end: Int) -> Sum {
+  spec node = contest.node()
+
+  proved require @can_add_up(contest, start, end)
+  claim @adds_up_to(node, start, end, result)
+
   var sum = Sum {}
   if contest.level == 0 {
-    @each_rival(contest, :max, start, end, (_, entry) => {
+    @each_rival(contest, :max, start, end, (_lane, entry) => {
+      invariant @adds_up_to(node, start, _lane, sum)
+
+      proof lanes_are_bounded(self, node, start, _lane)
+      proof lane_adds(self, node, start, _lane)
       sum = sum.plus(Sum { value: entry.value, rate: entry.rate })
     })
   } else {
     below = @results[@home_below(contest)]
     for lane in start..end {
+      invariant @adds_up_to(node, start, lane, sum)
+
+      proof {
+        has_child(self, node, lane)
+        books_are_small(self, node.child(lane))
+        lanes_are_bounded(self, node, start, lane)
+        lane_adds(self, node, start, lane)
+      }
+
       sum = sum.plus(below.sum(lane, contest.now +% below.offsets[lane]))
     }
   }

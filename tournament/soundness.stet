@@ -1,95 +1,81 @@
-// What a tournament stands for, and what it takes for its records to be right.
+// What it takes for a tournament's records to be right.
 
 part of tournament
 
 // An entry as it is now, which depends on no contest's results.
 pub spec fn Tournament.entry_at(self, position: Position) -> Entry {
-  @entries[position].after(@time_at(0, position / width))
+  @entries[position].after(@time(Node.of_entry(position).parent()))
 }
 
-// A clock shows the sum of its own offset and those above it.
-spec fn Tournament.time_at(self, level: Level, index: Size) -> Time {
-  decreases most_levels - level
-
-  offset = @results[@level_starts[level] + index / width].offsets[index % width]
-  if level >= @final_level { offset } else { offset +% @time_at(level + 1, index / width) }
-}
-
-pub spec fn Tournament.is_sound(self, size: Size) -> Bool {
-  if size != @entries.size { return false }
-  if @entries.is_empty() { return @results.is_empty() }
-
-  @final_level == levels_above(@entries.size)
-    and @level_starts[0] == 0
-    and @results.size == @level_starts[@final_level] + 1
-    and (every level in 0..@final_level {
-      @level_starts[level + 1]
-        == @level_starts[level] + ((@entries.size - 1) >> (lane_bits * (level + 2))) + 1
-    })
-    and @is_sound_from(@final())
-    and (not @is_narrow or Scale.of(@extremes()).is_narrow(size))
-}
-
-// The level of the final among so many rivals.
-spec fn levels_above(rivals: Int) -> Int {
-  decreases max(rivals, 0)
-
-  if rivals <= width { 0 } else { 1 + levels_above((rivals + width - 1) / width) }
-}
-
-spec fn Tournament.is_sound_from(self, contest: Contest) -> Bool {
-  decreases contest.level
-
-  count = @rival_count(contest)
-  @is_decided(contest, :max)
-    and @is_decided(contest, :min)
-    and @is_challenged(contest)
-    and @holds_for(contest) <= @reign_left(contest)
-    and @sum(contest).value == range_list(0, count).sum(lane => @sum_in_lane(contest, lane).value)
-    and @sum(contest).rate == range_list(0, count).sum(lane => @sum_in_lane(contest, lane).rate)
-    and (contest.level == 0 or every lane in 0..count {
-      below = @below(contest, lane)
-      @holds_for(contest) <= @holds_for(below) and @is_sound_from(below)
-    })
-}
-
-// The winner is a rival that no other beats until the reign ends, and the best rate is the best.
-spec fn Tournament.is_decided(self, contest: Contest, side: Side) -> Bool {
-  count = @rival_count(contest)
-  winner = @winner(contest, side)
-  best_rate = @best_rate(contest, side)
-  (any lane in 0..count { @rival(contest, side, lane) == winner })
-    and (any lane in 0..count { @best_rate_in_lane(contest, side, lane) == best_rate })
-    and every lane in 0..count {
-      rival = @rival(contest, side, lane)
-      not side.beats_after(rival, winner, 0)
-        and not side.beats_after(rival, winner, @reign_left(contest))
-        and not side.prefers(@best_rate_in_lane(contest, side, lane), best_rate)
-    }
-}
-
-// A reign that has a challenger ends no sooner than it has to.
-spec fn Tournament.is_challenged(self, contest: Contest) -> Bool {
-  distance: Int = @results[contest.home].lanes[contest.lane()].challenger
-  distance == 0 or any side: Side {
-    winner = @winner(contest, side)
-    lane = (winner.position + distance) % width
-    lane < @rival_count(contest)
-      and side.beats_after(@rival(contest, side, lane), winner, @reign_left(contest) + 1)
+pub spec fn Tournament.is_sound(self) -> Bool {
+  @is_scaled() and every node: Node {
+    if @has(node) { @is_sound_at(node) }
   }
 }
 
-spec fn Tournament.best_rate_in_lane(self, contest: Contest, side: Side, lane: Lane) -> Int {
-  if contest.level > 0 {
-    @best_rate(@below(contest, lane), side)
-  } else {
-    @rival(contest, side, lane).rate
+// If it's played in vectors, all of its numbers are narrow enough for that.
+spec fn Tournament.is_scaled(self) -> Bool {
+  not @is_narrow
+    or @scale.suits_lanes() and @scale.suits_totals(@size()) and @snapshot().is_within(@scale)
+}
+
+spec fn Tournament.is_sound_at(self, node: Node) -> Bool {
+  @is_played(node, 0) and @has_best_rates(node) and @is_totaled(node)
+}
+
+// A contest's race is right, and it expires no later than its reign ends or a contest below it
+// expires. In the middle of an advance, its clock may have moved on by some ticks that it hasn't
+// caught up with. Its race is then still right unless the reign ended during those.
+spec fn Tournament.is_played(self, node: Node, lag: u64) -> Bool {
+  opaque
+
+  race = @race(node)
+  (has_run_out(race.reign_left, lag) or @field(node).is_settled(race))
+    and race.holds_for +% lag <= race.reign_left +% lag
+    and (node.level == 0 or every lane in 0..@lanes_of(node) {
+      race.holds_for +% lag <= @race(node.child(lane)).holds_for +% lag
+    })
+}
+
+spec fn Tournament.all_played(self, top: Node, lag: u64) -> Bool {
+  every node: Node {
+    if @has(node) and node.is_within(top) { @is_played(node, lag) }
   }
 }
 
-spec fn Tournament.sum_in_lane(self, contest: Contest, lane: Lane) -> Sum {
-  if contest.level > 0 { return @sum(@below(contest, lane)) }
+spec fn Tournament.has_best_rates(self, node: Node) -> Bool {
+  opaque
 
-  entry = @rival(contest, :max, lane)
-  Sum { value: entry.value, rate: entry.rate }
+  @has_best_rate(node, :max) and @has_best_rate(node, :min)
+}
+
+spec fn Tournament.has_best_rate(self, node: Node, side: Side) -> Bool {
+  best = @books(node).best_rate(side)
+  (any lane in 0..@lanes_of(node) { @best_rate_in(node, side, lane) == best })
+    and every lane in 0..@lanes_of(node) { not side.prefers(@best_rate_in(node, side, lane), best) }
+}
+
+spec fn Tournament.best_rate_in(self, node: Node, side: Side, lane: Int) -> Int {
+  child = node.child(lane)
+  if node.level == 0 { @snapshot().at(child.index).rate } else { @books(child).best_rate(side) }
+}
+
+// A contest's sums are those of its entries, and each value fitted in an Int when they were taken.
+// That's why its clock can't have gone all the way round since, unless nothing moves.
+spec fn Tournament.is_totaled(self, node: Node) -> Bool {
+  opaque
+
+  (books, now, start, end) = (@books(node), @snapshot(), node.start(), @end_of(node))
+  books.total == now.total(start, end)
+    and books.total_rate == now.total_rate(start, end)
+    and now.all_fit(start, end, 0 - books.age)
+}
+
+// Where the entries in one of a contest's lanes start.
+spec fn Tournament.edge_of(self, node: Node, lane: Int) -> Int {
+  min(node.child(lane).start(), @size())
+}
+
+spec fn Tournament.has_totals_below(self, node: Node) -> Bool {
+  node.level == 0 or every lane in 0..@lanes_of(node) { @is_totaled(node.child(lane)) }
 }
