@@ -27,6 +27,8 @@ pub spec fn Node.is_within(self, other: Node) -> Bool {
   @level <= other.level and other.spans(@start())
 }
 
+pub spec fn Node.is_below(self, other: Node) -> Bool { @level < other.level and @is_within(other) }
+
 pub spec fn edge(level: Int, index: Int) -> Int {
   opaque
 

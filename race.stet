@@ -106,3 +106,12 @@ pub proof fn lead_is_exact(side: Side, leader: Contender, rival: Contender, tick
   claim side.beats_after(rival, leader, ticks)
     == (side.lead_lasts(leader, rival) is some(last) and ticks > last)
 }
+
+// Entries move in straight lines, so one that's behind at two times is behind between them.
+pub proof fn stays_behind(side: Side, rival: Contender, leader: Contender, ticks: Int, until: Int) {
+  claim if 0 <= ticks <= until
+      and not side.beats_after(rival, leader, 0)
+      and not side.beats_after(rival, leader, until) {
+    not side.beats_after(rival, leader, ticks)
+  }
+}

@@ -143,6 +143,8 @@ pub inline fn Results.narrow_totals(self, now: Time) -> [Int; width] {
 // The ticks until each contest's expiry. A lane that isn't in use is like a contest that never
 // ends.
 pub inline fn Results.holds_for(self, now: Time) -> [u64; width] {
+  claim every lane in 0..width { result[lane] == @race(lane, now +% @offsets[lane]).holds_for }
+
   times = @times(now)
   var ticks = [u64(0); width]
   for lane in 0..width { ticks[lane] = @expiries[lane] -% times[lane] }
@@ -210,6 +212,16 @@ pub spec fn is_small(sum: Int) -> Bool { -(1 << 121) <= sum <= 1 << 121 }
 pub spec fn Books.is_small(self) -> Bool {
   is_small(@total) and is_small(@total_rate) and is_small(@total_rate * @age)
 }
+
+pub spec fn Books.has_sums_of(self, other: Books) -> Bool {
+  @total == other.total and @total_rate == other.total_rate and @age == other.age
+}
+
+pub spec fn Books.has_rates_of(self, other: Books) -> Bool {
+  @highest_rate == other.highest_rate and @lowest_rate == other.lowest_rate
+}
+
+pub spec fn Books.has_no_sums(self) -> Bool { @total == 0 and @total_rate == 0 }
 
 pub spec fn Books.plus(self, change: Sum) -> Books {
   Books { ..self, total: @total + change.value, total_rate: @total_rate + change.rate, age: 0 }

@@ -11,7 +11,7 @@
 
 part tournament/advancing, tournament/forecast, tournament/playing, tournament/prefetching
 part tournament/ranges, tournament/rivals, tournament/setting, tournament/soundness
-part tournament/views, proofs/layout, proofs/totals
+part tournament/views, proofs/frames, proofs/layout, proofs/totals, proofs/winners
 
 import masks
 import cpu/simd512
@@ -22,11 +22,13 @@ import ./node {
   Node, children_tile, compare_with_edge, edge, edge_is_shift, index_is_shift, index_over,
   nodes_nest, spanned_by, spanned_by_child,
 }
-import ./race { Contender, Position, Side, lead_is_exact, placed }
+import ./race { Contender, Position, Side, lead_is_exact, placed, stays_behind }
 import ./results { Books, Lane, Race, Results, Sum, Time, is_small, lane_bits, longest_wait, width }
 import ./rows { Challenge, Rivals, Row, each_lane, is_between, key, lane_of_key, value_of_key }
 import ./scale { Scale }
-import ./snapshot { Snapshot, narrow_totals_fit, totals_are_bounded, totals_grow, totals_split }
+import ./snapshot {
+  Snapshot, narrow_totals_fit, totals_are_bounded, totals_grow, totals_move, totals_split,
+}
 
 // The positions from start up to, but not including, end.
 pub data Span { start: Size, end: Size }
@@ -87,6 +89,9 @@ fn Contest.lane_of(self, position: Int) -> Lane {
 }
 
 pub simd fn Tournament.of(take entries: List<Entry>) -> Tournament {
+  claim result.is_sound() and result.size() == entries.size
+  claim every position in 0..entries.size { result.snapshot().at(position) == entries[position] }
+
   scale = Scale.of(entries)
   var level_starts: [Size; most_levels] = [0; most_levels]
   var final_level = 0, contests = entries.size.ceil_div(width)
@@ -121,7 +126,12 @@ pub simd fn Tournament.of(take entries: List<Entry>) -> Tournament {
     scale: proof_only(scale),
   }
 
-  if contests > 0 { tournament.play_from_scratch(tournament.final()) }
+  proof is_blank(tournament)
+  if contests > 0 {
+    proof root_spans_all(tournament)
+    tournament.play_from_scratch(tournament.final())
+  }
+
   tournament
 }
 

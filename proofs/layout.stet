@@ -238,3 +238,22 @@ proof fn wrote_lane(t: Tournament, before: Tournament, contest: Contest) {
   has_lanes(t, contest.node())
   field_is_kept(t, before, contest.node())
 }
+
+// What the views are before any contest has been played.
+proof fn is_blank(t: Tournament) {
+  require every home in 0..t.results.size { t.results[home] == Results {} }
+  claim every node: Node { t.books(node).has_no_sums() } by { unfold t.books(node) }
+  claim every position in 0..t.size() { t.snapshot().at(position) == t.entries[position] } by {
+    has_entry(t, position)
+    clock_is_zero(t, Node.of_entry(position).parent())
+  }
+}
+
+proof fn clock_is_zero(t: Tournament, node: Node) {
+  require every home in 0..t.results.size { t.results[home] == Results {} }
+  decreases max(t.final_level - node.level, 0)
+  claim t.time(node) == 0
+
+  if node.level < t.final_level { clock_is_zero(t, node.parent()) }
+  unfold t.time(node)
+}

@@ -4,22 +4,61 @@ part of tournament
 
 // Plays a contest and all those below it for the first time.
 simd fn Tournament.play_from_scratch(edit self, contest: Contest) {
+  spec top = contest.node()
+
   decreases contest.level
+  proved require @is_at(contest), @is_scaled()
+  proved require every node: Node {
+    if @has(node) and node.is_within(top) { @books(node).has_no_sums() }
+  }
+
+  claim @has_stood_still(old self) and @only_changed(old self, top) and @all_sound(top)
 
   simd512.enable()
   count = @rival_count(contest)
+  proof has_lanes(self, top)
   if contest.level > 0 {
-    // allow(deep-input): there are at most 12 levels.
-    for lane in 0..count { @play_from_scratch(@below(contest, lane)) }
+    for lane in 0..count {
+      invariant @has_stood_still(old self)
+      invariant every node: Node {
+        if @has(node) {
+          if node.is_below(top) and node.start() < top.child(lane).start() {
+            @is_sound_at(node)
+          } else {
+            @has_node_of(old self, node)
+          }
+        }
+      }
+
+      spec before = self
+
+      // allow(deep-input): there are at most 12 levels.
+      @play_from_scratch(@below(contest, lane))
+      proof neighbors_are_kept(self, before, top.child(lane))
+    }
   }
 
+  spec unplayed = self
+  prove @all_sound_below(top)
+  proof rivals_are_narrow(self, top)
   _ = @play(contest)
   @record_expiry(contest)
+  spec played = self
   _ = @record_best_rates(contest)
+  spec rated = self
+  proof below_is_kept(self, unplayed, top)
   @add_to_sum(contest, Sum {
     value: @total_of_lanes(contest, 0, count),
     rate: @rate_of_lanes(contest, 0, count),
   })
+
+  proof {
+    below_is_kept(self, unplayed, top)
+    races_are_kept(self, played, top)
+    rates_are_kept(self, rated, top)
+    unfold @is_totaled(top)
+    prove @is_sound_at(top)
+  }
 }
 
 // Records a contest's winners and when their reign ends. Returns whether either winner is new.
@@ -243,36 +282,99 @@ inline fn Tournament.record_challenge(edit self, contest: Contest, challenge: Ch
 }
 
 inline fn Tournament.record_expiry(edit self, contest: Contest) {
+  spec node = contest.node()
+
+  proved require @is_at(contest), @field(node).is_settled(@race(node))
+  claim @only_replayed(old self, node) and @is_played(node, 0)
+  claim @race(node).has_entries_of((old self).race(node))
+
   var holds_for = longest_wait
   if contest.level > 0 {
     below = @results[@home_below(contest)].holds_for(contest.now)
-    for lane in 0..width { holds_for = min(holds_for, below[lane]) }
+    for lane in 0..width {
+      invariant every k in 0..lane { holds_for <= below[k] }
+
+      holds_for = min(holds_for, below[lane])
+    }
+
+    proof has_children(self, node)
+    prove every lane in 0..@lanes_of(node) { holds_for <= @race(node.child(lane)).holds_for }
   }
 
   holds_for = min(holds_for, @reign_left(contest))
   @results[contest.home].expiries[contest.lane()] = contest.now +% holds_for
+  proof {
+    is_recorded(old self, contest)
+    wrote_lane(self, old self, contest)
+    prove @race(node) == Race { ..(old self).race(node), holds_for }
+    has_lanes(self, node)
+    unfold @is_played(node, 0)
+    unfold @field(node).is_settled(@race(node))
+    unfold @field(node).is_settled((old self).race(node))
+  }
 }
 
 // Returns whether either of them has changed.
 inline fn Tournament.record_best_rates(edit self, contest: Contest) -> Bool {
-  count = @rival_count(contest)
-  var highest = Int.min_value(), lowest = Int.max_value()
-  if contest.level > 0 {
-    below = @results[@home_below(contest)].best_rates
-    (highest, lowest) =
-      (rows.best(:max, below[Int(Side.max)], count), rows.best(:min, below[Int(Side.min)], count))
-  } else if count == width {
-    rates = @block(contest).rates
-    (highest, lowest) = (rows.best(:max, rates, width), rows.best(:min, rates, width))
-  } else {
-    for entry in @entries[contest.start_of(0)..] {
-      (highest, lowest) = (max(highest, entry.rate), min(lowest, entry.rate))
-    }
+  spec node = contest.node()
+
+  proved require @is_at(contest)
+  claim @only_rewrote(old self, node) and @has_best_rates(node)
+  claim @race(node) == (old self).race(node) and @books(node).has_sums_of((old self).books(node))
+  claim result or @books(node) == (old self).books(node)
+
+  (highest, lowest) = @find_best_rates(contest)
+  edit best_rates = @results[contest.home].best_rates
+  has_changed = (replace(edit best_rates[Int(Side.max)][contest.lane()], highest) != highest)
+    | (replace(edit best_rates[Int(Side.min)][contest.lane()], lowest) != lowest)
+  proof {
+    is_recorded(old self, contest)
+    wrote_lane(self, old self, contest)
+    has_lanes(self, node)
+    prove @is_best_rate(node, :max, highest) and @is_best_rate(node, :min, lowest)
+    unfold @has_best_rates(node)
   }
 
-  edit best_rates = @results[contest.home].best_rates
-  (replace(edit best_rates[Int(Side.max)][contest.lane()], highest) != highest)
-    | (replace(edit best_rates[Int(Side.min)][contest.lane()], lowest) != lowest)
+  has_changed
+}
+
+inline fn Tournament.find_best_rates(self, contest: Contest) -> (Int, Int) {
+  spec node = contest.node()
+
+  proved require @is_at(contest)
+  claim @is_best_rate(node, :max, result.0) and @is_best_rate(node, :min, result.1)
+
+  count = @rival_count(contest)
+  if contest.level > 0 {
+    proof has_children(self, node)
+    below = @results[@home_below(contest)].best_rates
+    return (
+      rows.best(:max, below[Int(Side.max)], count),
+      rows.best(:min, below[Int(Side.min)], count),
+    )
+  }
+
+  if count == width {
+    rates = @block(contest).rates
+    prove every lane in 0..width { rates[lane] == @field(node).rival(:max, lane).rate }
+    return (rows.best(:max, rates, width), rows.best(:min, rates, width))
+  }
+
+  var highest = Int.min_value(), lowest = Int.max_value()
+  @each_rival(contest, :max, 0, count, (_lane, entry) => {
+    invariant every k in 0.._lane { lowest <= @best_rate_in(node, :max, k) <= highest }
+    invariant if _lane == 0 {
+      highest == Int.min_value() and lowest == Int.max_value()
+    } else {
+      (any k in 0.._lane { @best_rate_in(node, :max, k) == highest })
+        and any k in 0.._lane { @best_rate_in(node, :max, k) == lowest }
+    }
+
+    prove entry.rate == @best_rate_in(node, :max, _lane)
+    (highest, lowest) = (max(highest, entry.rate), min(lowest, entry.rate))
+  })
+
+  (highest, lowest)
 }
 
 inline fn Tournament.add_to_sum(edit self, contest: Contest, change: Sum) {

@@ -23,6 +23,18 @@ spec fn Tournament.is_sound_at(self, node: Node) -> Bool {
   @is_played(node, 0) and @has_best_rates(node) and @is_totaled(node)
 }
 
+spec fn Tournament.all_sound(self, top: Node) -> Bool {
+  every node: Node {
+    if @has(node) and node.is_within(top) { @is_sound_at(node) }
+  }
+}
+
+spec fn Tournament.all_sound_below(self, top: Node) -> Bool {
+  every node: Node {
+    if @has(node) and node.is_below(top) { @is_sound_at(node) }
+  }
+}
+
 // A contest's race is right, and it expires no later than its reign ends or a contest below it
 // expires. In the middle of an advance, its clock may have moved on by some ticks that it hasn't
 // caught up with. Its race is then still right unless the reign ended during those.
@@ -46,11 +58,11 @@ spec fn Tournament.all_played(self, top: Node, lag: u64) -> Bool {
 spec fn Tournament.has_best_rates(self, node: Node) -> Bool {
   opaque
 
-  @has_best_rate(node, :max) and @has_best_rate(node, :min)
+  @is_best_rate(node, :max, @books(node).highest_rate)
+    and @is_best_rate(node, :min, @books(node).lowest_rate)
 }
 
-spec fn Tournament.has_best_rate(self, node: Node, side: Side) -> Bool {
-  best = @books(node).best_rate(side)
+spec fn Tournament.is_best_rate(self, node: Node, side: Side, best: Int) -> Bool {
   (any lane in 0..@lanes_of(node) { @best_rate_in(node, side, lane) == best })
     and every lane in 0..@lanes_of(node) { not side.prefers(@best_rate_in(node, side, lane), best) }
 }

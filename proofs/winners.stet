@@ -1,0 +1,99 @@
+// Shows that a contest's winner is the leader of all the entries below it, until it expires.
+
+part of tournament
+
+// The position of the entry that a contest's winner is.
+spec fn Tournament.position_of(self, node: Node, side: Side) -> Int {
+  opaque
+
+  decreases max(node.level + 1, 0)
+  claim if node.level < 0 { result == node.index }
+
+  if node.level < 0 { return node.index }
+
+  @position_of(node.child(@race(node).winner(side).position), side)
+}
+
+spec fn Tournament.all_played_below(self, top: Node) -> Bool {
+  every node: Node {
+    if @has(node) and node.is_below(top) { @is_played(node, 0) }
+  }
+}
+
+proof fn is_decided(t: Tournament, node: Node, side: Side) {
+  spec race = t.race(node)
+
+  require t.has(node), t.all_played(node, 0)
+
+  claim t.field(node).is_decided(race, side) and race.holds_for <= race.reign_left
+  claim node.level == 0
+    or every lane in 0..t.lanes_of(node) { race.holds_for <= t.race(node.child(lane)).holds_for }
+
+  prove t.is_played(node, 0)
+  unfold t.is_played(node, 0)
+  unfold t.field(node).is_settled(race)
+}
+
+proof fn winner_is_entry(t: Tournament, node: Node, side: Side) {
+  spec winner = t.race(node).winner(side)
+  spec position = t.position_of(node, side)
+
+  require t.has(node), t.all_played(node, 0)
+  decreases node.level
+
+  claim node.start() <= position < t.end_of(node) and t.snapshot().at(position) == winner.entry()
+  claim winner.position < t.lanes_of(node)
+
+  is_decided(t, node, side)
+  has_lanes(t, node)
+  prove t.field(node).bears_out(t.race(node), side, winner.position)
+  unfold t.position_of(node, side)
+  if node.level > 0 { winner_is_entry(t, node.child(winner.position), side) }
+}
+
+proof fn rival_is_entry(t: Tournament, node: Node, side: Side, lane: Int) {
+  spec position = t.position_of(node.child(lane), side)
+
+  require t.has(node), t.all_played_below(node), 0 <= lane < t.lanes_of(node)
+
+  claim node.child(lane).spans(position) and node.start() <= position < t.end_of(node)
+  claim t.field(node).rival(side, lane) == placed(t.snapshot().at(position), lane)
+
+  has_lanes(t, node)
+  if node.level > 0 { winner_is_entry(t, node.child(lane), side) }
+}
+
+proof fn winner_leads(t: Tournament, node: Node, side: Side, position: Int, ticks: Int) {
+  require t.has(node), t.all_played(node, 0), 0 <= ticks <= t.race(node).holds_for
+  require node.start() <= position < t.end_of(node)
+  decreases node.level
+  claim not t.snapshot().beats_after(side, position, t.position_of(node, side), ticks)
+
+  (lane, winner) = (node.lane_over(position), t.race(node).winner(side))
+  spanned_by_child(node, position)
+  has_lanes(t, node)
+  is_decided(t, node, side)
+  rival_is_entry(t, node, side, lane)
+  rival_is_entry(t, node, side, winner.position)
+  unfold t.position_of(node, side)
+  prove t.field(node).bears_out(t.race(node), side, lane)
+  prove t.field(node).bears_out(t.race(node), side, winner.position)
+  stays_behind(side, t.field(node).rival(side, lane), winner, ticks, t.race(node).reign_left)
+  if node.level > 0 { winner_leads(t, node.child(lane), side, position, ticks) }
+}
+
+// Every rival is one of the entries, so it's as narrow as they are.
+proof fn rivals_are_narrow(t: Tournament, node: Node) {
+  require t.has(node), t.is_scaled(), t.all_played_below(node)
+  claim t.suits_vectors(node)
+
+  if t.is_narrow {
+    prove every side: Side {
+      every lane in 0..t.lanes_of(node) {
+        t.scale.covers(t.field(node).rival(side, lane).value, t.field(node).rival(side, lane).rate)
+      }
+    } by {
+      rival_is_entry(t, node, side, lane)
+    }
+  }
+}
