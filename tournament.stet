@@ -144,6 +144,20 @@ pub fn Tournament.get(self, position: Position) -> Entry {
 }
 
 pub inline fn Tournament.leader(self, side: Side) -> Contender {
+  proved require @size() > 0, @is_sound()
+  claim @snapshot().is_leader(result, side, 0, @size())
+  claim result.entry() == @race(@root()).winner(side).entry()
+
+  proof {
+    root_spans_all(self)
+    winner_is_entry(self, @root(), side)
+    prove every position in 0..@size() {
+      not @snapshot().beats_after(side, position, @position_of(@root(), side), 0)
+    } by {
+      winner_leads(self, @root(), side, position, 0)
+    }
+  }
+
   Contender { ..@winner(@final(), side), position: @winning_position(@final_level + 1, 0, side) }
 }
 
@@ -236,8 +250,25 @@ inline fn Tournament.winner(self, contest: Contest, side: Side) -> Contender {
 
 // Follows the winners down to an entry, from one of the rivals that play at a level.
 inline fn Tournament.winning_position(self, level: Int, rival: Int, side: Side) -> Position {
+  proved require @is_sound(), 0 <= level <= @final_level + 1
+  proved require rival >= 0, edge(level - 1, rival) < @size()
+  claim result == @position_of(Node { level: level - 1, index: rival }, side)
+
   var index = rival
   for below in reverse 0..level {
+    invariant index >= 0 and edge(below - 1, index) < @size()
+    invariant @position_of(Node { level: below - 1, index }, side)
+      == @position_of(Node { level: level - 1, index: rival }, side)
+
+    spec node = Node { level: below, index }
+    proof {
+      is_placed(self, node)
+      has_lanes(self, node)
+      is_decided(self, node, side)
+      unfold @race(node)
+      unfold @position_of(node, side)
+    }
+
     lanes = @results[@level_starts[below] + (index >> lane_bits)].lanes[index & (width - 1)]
     index = index * width + lanes.winners[Int(side)]
   }

@@ -82,6 +82,54 @@ proof fn winner_leads(t: Tournament, node: Node, side: Side, position: Int, tick
   if node.level > 0 { winner_leads(t, node.child(lane), side, position, ticks) }
 }
 
+// An entry stays behind its lane's rival until that rival's contest expires.
+proof fn trails_its_rival(t: Tournament, node: Node, side: Side, position: Int, ticks: Int) {
+  spec lane = node.lane_over(position)
+  spec rival = t.position_of(node.child(lane), side)
+
+  require t.has(node), t.all_played_below(node), node.start() <= position < t.end_of(node)
+
+  claim 0 <= lane < t.lanes_of(node) and node.child(lane).spans(position)
+  claim node.child(lane).spans(rival) and node.start() <= rival < t.end_of(node)
+  claim t.field(node).rival(side, lane) == placed(t.snapshot().at(rival), lane)
+  claim if node.level == 0 or 0 <= ticks <= t.race(node.child(lane)).holds_for {
+    not t.snapshot().beats_after(side, position, rival, ticks)
+  }
+
+  spanned_by_child(node, position)
+  has_lanes(t, node)
+  rival_is_entry(t, node, side, lane)
+  if node.level > 0 and 0 <= ticks <= t.race(node.child(lane)).holds_for {
+    winner_leads(t, node.child(lane), side, position, ticks)
+  }
+}
+
+proof fn best_rival_leads(
+  t: Tournament,
+  node: Node,
+  side: Side,
+  best: Contender,
+  start: Int,
+  end: Int,
+) {
+  spec leader = t.position_of(node.child(best.position), side)
+  spec from = t.edge_of(node, start)
+  spec to = t.edge_of(node, end)
+
+  require t.has(node), t.all_played_below(node), 0 <= start, end <= t.lanes_of(node)
+  require t.field(node).is_best(side, best, start, end)
+
+  claim 0 <= from <= node.child(best.position).start() <= leader < to
+  claim t.snapshot().is_leader(placed(best.entry(), leader), side, from, to)
+
+  has_lanes(t, node)
+  rival_is_entry(t, node, side, best.position)
+  prove every position in from..to { not t.snapshot().beats_after(side, position, leader, 0) } by {
+    trails_its_rival(t, node, side, position, 0)
+    prove start <= node.lane_over(position) < end
+  }
+}
+
 // Every rival is one of the entries, so it's as narrow as they are.
 proof fn rivals_are_narrow(t: Tournament, node: Node) {
   require t.has(node), t.is_scaled(), t.all_played_below(node)

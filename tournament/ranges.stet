@@ -2,7 +2,88 @@
 
 part of tournament
 
+// An answer about a range, which is built up a piece at a time.
+trait Summary {
+  // Whether it's the answer for these positions.
+  spec is_of(self, tournament: Tournament, start: Int, end: Int) -> Bool
+
+  // Takes in a run of a contest's lanes, whose entries are next to those that it has.
+  extend(edit self, tournament: Tournament, contest: Contest, start: Int, end: Int)
+    proved require tournament.is_sound(), tournament.has_piece(contest, start, end)
+    claim is_extended(self, old self, tournament, contest.node(), start, end)
+}
+
+// Until the end, the leader's position is just where a rival's entries start. That rival plays at
+// this level.
+data BestSoFar { side: Side, leader: Contender, level: Level }
+
+// This loses to any entry.
+fn nobody(side: Side) -> Contender {
+  Contender { position: (1 << 56) - 1, value: side.worst(), rate: 0 }
+}
+
+BestSoFar is Summary {
+  spec fn is_of(self, tournament: Tournament, start: Int, end: Int) -> Bool {
+    opaque
+
+    if start == end { return @leader == nobody(@side) }
+
+    rival = Node.over(@leader.position, @level - 1)
+    position = tournament.position_of(rival, @side)
+    start <= @leader.position <= position < end <= tournament.size()
+      and @level <= tournament.final_level
+      and tournament.snapshot().is_leader(placed(@leader.entry(), position), @side, start, end)
+  }
+
+  inline fn extend(edit self, tournament: Tournament, contest: Contest, start: Int, end: Int) {
+    proof rivals_are_narrow(tournament, contest.node())
+    best = if tournament.has_rows(contest) {
+      best_key = tournament.rivals(contest, @side).best_key(@side, start, end)
+      tournament.rival_with(contest, @side, best_key)
+    } else {
+      tournament.plain_best(contest, @side, start, end)
+    }
+
+    proof best_rival_leads(tournament, contest.node(), @side, best, start, end)
+    rival = Contender { ..best, position: contest.start_of(best.position) }
+    proof spanned_by(contest.node().child(best.position), rival.position)
+    if @side.beats(rival, @leader) { (@leader, @level) = (rival, contest.level) }
+  }
+}
+
+data TotalSoFar { total: i128 = 0 }
+
+TotalSoFar is Summary {
+  spec fn is_of(self, tournament: Tournament, start: Int, end: Int) -> Bool {
+    @total == tournament.snapshot().total(start, end)
+  }
+
+  inline fn extend(edit self, tournament: Tournament, contest: Contest, start: Int, end: Int) {
+    spec now = tournament.snapshot()
+    spec node = contest.node()
+
+    proof has_lanes(tournament, node)
+    spec (from, to) = (tournament.edge_of(node, start), tournament.edge_of(node, end))
+    prove every other: Int {
+      (if other <= from {
+        now.total(other, to) == now.total(other, from) + now.total(from, to)
+      })
+        and (if other >= to {
+          now.total(from, other) == now.total(from, to) + now.total(to, other)
+        })
+    } by {
+      if other <= from { totals_split(now, other, from, to) }
+      if other >= to { totals_split(now, from, to, other) }
+    }
+
+    @total += tournament.total_of_lanes(contest, start, end)
+  }
+}
+
 pub simd fn Tournament.leader_in(self, side: Side, range: Span) -> Contender {
+  proved require @is_sound(), range.start < range.end <= @size()
+  claim @snapshot().is_leader(result, side, range.start, range.end)
+
   simd512.enable()
   match side {
     :max => @best_in(:max, range)
@@ -11,19 +92,14 @@ pub simd fn Tournament.leader_in(self, side: Side, range: Span) -> Contender {
 }
 
 inline fn Tournament.best_in(self, side: Side, range: Span) -> Contender {
-  // This loses to any entry. Until the end, a position is just where the rival's entries start.
-  var leader = Contender { position: (1 << 56) - 1, value: side.worst(), rate: 0 }, level = 0
-  @each_piece(range, (contest, start, end) => {
-    best = if @has_rows(contest) {
-      @rival_with(contest, side, @rivals(contest, side).best_key(side, start, end))
-    } else {
-      @plain_best(contest, side, start, end)
-    }
+  proved require @is_sound(), range.start < range.end <= @size()
+  claim @snapshot().is_leader(result, side, range.start, range.end)
 
-    placed = Contender { ..best, position: contest.start_of(best.position) }
-    if side.beats(placed, leader) { (leader, level) = (placed, contest.level) }
-  })
-
+  var best = BestSoFar { side, leader: nobody(side), level: 0 }
+  @summarize(range, edit best)
+  BestSoFar { leader, level, .. } = best
+  proof index_is_shift(leader.position, level - 1)
+  proof spanned_by(Node.over(leader.position, level - 1), leader.position)
   Contender {
     ..leader,
     position: @winning_position(level, leader.position >> (lane_bits * level), side),
@@ -31,10 +107,13 @@ inline fn Tournament.best_in(self, side: Side, range: Span) -> Contender {
 }
 
 pub simd fn Tournament.total_in(self, range: Span) -> i128 {
+  proved require @is_sound(), range.start < range.end <= @size()
+  claim result == @snapshot().total(range.start, range.end)
+
   simd512.enable()
-  var total: i128 = 0
-  @each_piece(range, (contest, start, end) => { total += @total_of_lanes(contest, start, end) })
-  total
+  var sum = TotalSoFar {}
+  @summarize(range, edit sum)
+  sum.total
 }
 
 inline fn Tournament.total_of_lanes(self, contest: Contest, start: Int, end: Int) -> i128 {
@@ -82,28 +161,52 @@ inline fn Tournament.rate_of_lanes(self, contest: Contest, start: Int, end: Int)
 }
 
 // Cuts a range into pieces, at most two from each level, and each a run of one contest's lanes.
-inline fn Tournament.each_piece(self, range: Span, visit: fn(Contest, Int, Int)) {
+inline fn Tournament.summarize<S: Summary>(self, range: Span, edit summary: S) {
+  proved require @is_sound(), range.start < range.end <= @size()
+  proved require every position: Int { summary.is_of(self, position, position) }
+  claim summary.is_of(self, range.start, range.end)
+
   (first, last) = (range.start, range.end - 1)
+  proof root_spans_all(self)
   var fork = @final()
   while fork.level > 0 and fork.lane_of(first) == fork.lane_of(last) {
+    invariant @is_at(fork) and fork.node().spans(first) and fork.node().spans(last)
+    decreases fork.level
+
+    proof has_lanes(self, fork.node())
     fork = @below(fork, fork.lane_of(first))
   }
 
+  proof has_lanes(self, fork.node())
   (first_lane, last_lane) = (fork.lane_of(first), fork.lane_of(last))
-  if fork.level == 0 { return visit(fork, first_lane, last_lane + 1) }
-  if first_lane + 1 < last_lane { visit(fork, first_lane + 1, last_lane) }
+  if fork.level == 0 { return summary.extend(self, fork, first_lane, last_lane + 1) }
+  if first_lane + 1 < last_lane { summary.extend(self, fork, first_lane + 1, last_lane) }
 
   // Follow both ends down, and take the lanes that are inside them.
   var left = @below(fork, first_lane), right = @below(fork, last_lane)
   while left.level > 0 {
+    invariant @is_at(left)
+      and @is_at(right)
+      and left.level == right.level
+      and left.index < right.index
+    invariant left.node().spans(first) and right.node().spans(last)
+    invariant summary.is_of(self, left.node().stop(), right.node().start())
+    decreases left.level
+
+    proof has_lanes(self, left.node())
+    proof has_lanes(self, right.node())
     (left_lane, right_lane) = (left.lane_of(first), right.lane_of(last))
-    if left_lane + 1 < width { visit(left, left_lane + 1, width) }
-    if right_lane > 0 { visit(right, 0, right_lane) }
+    if left_lane + 1 < width { summary.extend(self, left, left_lane + 1, width) }
+    prove summary.is_of(self, left.node().child(left_lane).stop(), right.node().start())
+    if right_lane > 0 { summary.extend(self, right, 0, right_lane) }
     (left, right) = (@below(left, left_lane), @below(right, right_lane))
   }
 
-  visit(left, left.lane_of(first), width)
-  visit(right, 0, right.lane_of(last) + 1)
+  proof has_lanes(self, left.node())
+  proof has_lanes(self, right.node())
+  summary.extend(self, left, left.lane_of(first), width)
+  prove summary.is_of(self, first, right.node().start())
+  summary.extend(self, right, 0, right.lane_of(last) + 1)
 }
 
 fn Tournament.plain_sum_of_lanes(self, contest: Contest, start: Int, end: Int) -> Sum {
@@ -138,4 +241,28 @@ fn Tournament.plain_sum_of_lanes(self, contest: Contest, start: Int, end: Int) -
   }
 
   sum
+}
+
+spec fn Tournament.has_piece(self, contest: Contest, start: Int, end: Int) -> Bool {
+  @is_at(contest) and 0 <= start < end <= @lanes_of(contest.node())
+}
+
+// Whether a summary of the entries on either side of a piece now has that piece too.
+spec fn is_extended<S: Summary>(
+  summary: S,
+  before: S,
+  tournament: Tournament,
+  node: Node,
+  start: Int,
+  end: Int,
+) -> Bool {
+  (from, to) = (tournament.edge_of(node, start), tournament.edge_of(node, end))
+  every other: Int {
+    (if other <= from and before.is_of(tournament, other, from) {
+      summary.is_of(tournament, other, to)
+    })
+      and (if other >= to and before.is_of(tournament, to, other) {
+        summary.is_of(tournament, from, other)
+      })
+  }
 }
