@@ -223,6 +223,8 @@ pub spec fn Books.has_rates_of(self, other: Books) -> Bool {
 
 pub spec fn Books.has_no_sums(self) -> Bool { @total == 0 and @total_rate == 0 }
 
+pub spec fn Books.is_middling(self, rate: Int) -> Bool { @lowest_rate < rate < @highest_rate }
+
 pub spec fn Books.plus(self, change: Sum) -> Books {
   Books { ..self, total: @total + change.value, total_rate: @total_rate + change.rate, age: 0 }
 }

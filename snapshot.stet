@@ -86,6 +86,25 @@ pub proof fn totals_move(now: Snapshot, before: Snapshot, start: Int, end: Int, 
   }
 }
 
+pub proof fn totals_differ_at(now: Snapshot, before: Snapshot, start: Int, end: Int, changed: Int) {
+  require start <= changed < end
+  require every position in start..end {
+    position == changed or now.at(position) == before.at(position)
+  }
+
+  claim now.total(start, end) - now.at(changed).value
+    == before.total(start, end) - before.at(changed).value
+  claim now.total_rate(start, end) - now.at(changed).rate
+    == before.total_rate(start, end) - before.at(changed).rate
+
+  totals_move(now, before, start, changed, 0)
+  totals_move(now, before, changed + 1, end, 0)
+  totals_grow(now, start, changed)
+  totals_grow(before, start, changed)
+  totals_split(now, start, changed + 1, end)
+  totals_split(before, start, changed + 1, end)
+}
+
 pub proof fn totals_are_bounded(now: Snapshot, start: Int, end: Int, ticks: Int) {
   spec most = (end - start) * (1 << 63)
 

@@ -11,7 +11,7 @@
 
 part tournament/advancing, tournament/forecast, tournament/playing, tournament/prefetching
 part tournament/ranges, tournament/rivals, tournament/setting, tournament/soundness
-part tournament/views, proofs/frames, proofs/layout, proofs/totals, proofs/winners
+part tournament/views, proofs/frames, proofs/layout, proofs/setting, proofs/totals, proofs/winners
 
 import masks
 import cpu/simd512
@@ -27,7 +27,8 @@ import ./results { Books, Lane, Race, Results, Sum, Time, is_small, lane_bits, l
 import ./rows { Challenge, Rivals, Row, each_lane, is_between, key, lane_of_key, value_of_key }
 import ./scale { Scale }
 import ./snapshot {
-  Snapshot, narrow_totals_fit, totals_are_bounded, totals_grow, totals_move, totals_split,
+  Snapshot, narrow_totals_fit, totals_are_bounded, totals_differ_at, totals_grow, totals_move,
+  totals_split,
 }
 
 // The positions from start up to, but not including, end.
@@ -311,6 +312,26 @@ inline fn Tournament.sum(self, contest: Contest) -> Sum {
 
 // The highest and the lowest value now, and the highest and the lowest rate.
 inline fn Tournament.extremes(self) -> [Entry; 2] {
+  proved require @size() > 0, @is_sound()
+  claim every position in 0..@size() {
+    entry = @snapshot().at(position)
+    result[1].value <= entry.value <= result[0].value
+      and result[1].rate <= entry.rate <= result[0].rate
+  } by {
+    winner_leads(self, @root(), :max, position, 0)
+    winner_leads(self, @root(), :min, position, 0)
+    best_rate_is_best(self, @root(), :max, position)
+    best_rate_is_best(self, @root(), :min, position)
+  }
+
+  claim if @is_narrow { result[0].value - result[1].value < 2 * @scale.value_limit() }
+
+  proof {
+    root_spans_all(self)
+    winner_is_entry(self, @root(), :max)
+    winner_is_entry(self, @root(), :min)
+  }
+
   final = @final()
   [
     Entry { value: @winner(final, :max).value, rate: @best_rate(final, :max) },

@@ -145,3 +145,17 @@ proof fn rivals_are_narrow(t: Tournament, node: Node) {
     }
   }
 }
+
+proof fn best_rate_is_best(t: Tournament, node: Node, side: Side, position: Int) {
+  require t.is_sound(), t.has(node), node.start() <= position < t.end_of(node)
+  decreases node.level
+  claim not side.prefers(t.snapshot().at(position).rate, t.books(node).best_rate(side))
+
+  lane = node.lane_over(position)
+  spanned_by_child(node, position)
+  has_lanes(t, node)
+  prove t.is_sound_at(node)
+  unfold t.has_best_rates(node)
+  prove not side.prefers(t.best_rate_in(node, side, lane), t.books(node).best_rate(side))
+  if node.level > 0 { best_rate_is_best(t, node.child(lane), side, position) }
+}
