@@ -2,7 +2,7 @@
 // claims.
 
 import ./entry { Entry, fits }
-import ./race { Contender, Side }
+import ./race { Contender, Position, Side }
 import ./scale { Scale }
 
 pub spec data Snapshot { entries: List<Entry> }
@@ -31,6 +31,21 @@ pub spec fn Snapshot.is_leader(self, leader: Contender, side: Side, start: Int, 
 // negative.
 pub spec fn Snapshot.all_fit(self, start: Int, end: Int, ticks: Int) -> Bool {
   every position in start..end { fits(@value_after(position, ticks)) }
+}
+
+// Whether this is the lowest position in a range whose value wouldn't fit, or none if they all
+// would.
+pub spec fn Snapshot.overflows_first(
+  self,
+  found: Position?,
+  start: Int,
+  end: Int,
+  ticks: Int,
+) -> Bool {
+  position = found else return @all_fit(start, end, ticks)
+  start <= position < end
+    and @all_fit(start, position, ticks)
+    and not fits(@value_after(position, ticks))
 }
 
 // Whether the entries in a range are those of another snapshot, some ticks later.

@@ -16,7 +16,7 @@ part tournament/views, proofs/frames, proofs/layout, proofs/setting, proofs/tota
 import masks
 import cpu/simd512
 
-import ./entry { Entry, Ticks, fits }
+import ./entry { Entry, Ticks, fits, fits_within_headroom }
 import ./field { Field, chase_is_of_field, first_challenge_settles }
 import ./node {
   Node, children_tile, compare_with_edge, edge, edge_is_shift, index_is_shift, index_over,

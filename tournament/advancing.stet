@@ -30,13 +30,22 @@ pub fn Tournament.advance(edit self, range: Span, ticks: Ticks) -> Position? {
 // Returns the lowest position in the range whose value would overflow. This opens only contests
 // that expire, or that have an entry which would overflow.
 fn Tournament.first_overflow(self, contest: Contest, range: Span, ticks: Ticks) -> Position? {
+  spec node = contest.node()
+
   decreases contest.level
+  proved require @is_sound(), @is_at(contest), range.end <= @size(), range.overlaps(node)
+  claim @snapshot().overflows_first(result, range.start_in(node), range.end_in(node), ticks)
 
   if @surely_fits(contest, :max, ticks) and @surely_fits(contest, :min, ticks) { return none }
 
+  proof has_lanes(self, node)
   (first, last) = contest.lanes_in(range)
-  for lane in first..=last {
+  for lane in first..last + 1 {
+    invariant @snapshot()
+      .all_fit(range.start_in(node), min(node.child(lane).start(), range.end), ticks)
+
     if contest.level == 0 {
+      proof fits_within_headroom(@snapshot().at(node.child(lane).index), ticks)
       room = @rival(contest, :max, lane).entry().headroom() else continue
       if ticks > room { return contest.start_of(lane) }
     } else {
@@ -51,6 +60,20 @@ fn Tournament.first_overflow(self, contest: Contest, range: Span, ticks: Ticks) 
 
 // Whether a contest's results show that none of its values will pass one end of an Int's range.
 fn Tournament.surely_fits(self, contest: Contest, side: Side, ticks: Ticks) -> Bool {
+  spec node = contest.node()
+
+  proved require @is_sound(), @is_at(contest)
+  claim every position in node.start()..@end_of(node) {
+    value = @snapshot().value_after(position, ticks)
+    if result {
+      if side == :max { value <= Int.max_value() } else { value >= Int.min_value() }
+    }
+  } by {
+    winner_is_entry(self, node, side)
+    winner_leads(self, node, side, position, if ticks <= @race(node).holds_for { ticks } else { 0 })
+    best_rate_is_best(self, node, side, position)
+  }
+
   winner = @winner(contest, side)
   rate = if ticks <= @holds_for(contest) { winner.rate } else { @best_rate(contest, side) }
   match side {
@@ -61,6 +84,11 @@ fn Tournament.surely_fits(self, contest: Contest, side: Side, ticks: Ticks) -> B
 
 // The first and last lanes that have entries in a range, which has to overlap the contest.
 inline fn Contest.lanes_in(self, range: Span) -> (Lane, Lane) {
+  proved require @index >= 0, range.overlaps(@node())
+  claim @node().child(result.0).spans(range.start_in(@node()))
+  claim @node().child(result.1).spans(range.end_in(@node()) - 1)
+
+  proof children_tile(@node())
   (@lane_of(max(range.start, @start_of(0))), @lane_of(min(range.end, @start_of(width)) - 1))
 }
 

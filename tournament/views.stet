@@ -125,6 +125,11 @@ spec fn Tournament.suits_vectors(self, node: Node) -> Bool {
   not @is_narrow or @scale.suits_lanes() and @field(node).is_within(@scale)
 }
 
+// The part of a range that's below a node.
+spec fn Span.start_in(self, node: Node) -> Int { max(@start, node.start()) }
+spec fn Span.end_in(self, node: Node) -> Int { min(@end, node.stop()) }
+spec fn Span.overlaps(self, node: Node) -> Bool { @start_in(node) < @end_in(node) }
+
 spec fn Contest.node(self) -> Node { Node { level: @level, index: @index } }
 
 // Whether it has this contest, and this is the time on its clock.
