@@ -2,7 +2,7 @@
 // is only for claims.
 
 import ./entry { Entry }
-import ./race { Contender, Side, placed }
+import ./race { Contender, Side, placed, stays_behind }
 import ./results { Race, width }
 import ./rows { Challenge, Chase, Rivals, distance_of }
 import ./scale { Scale }
@@ -106,6 +106,60 @@ pub spec fn Field.is_settled(self, race: Race) -> Bool {
   @is_decided(race, :max)
     and @is_decided(race, :min)
     and (race.challenger == 0 or @is_challenged(race, :max) or @is_challenged(race, :min))
+}
+
+// The same, except that it says nothing about one lane on each side, whose rival has changed. A
+// lane of -1 leaves none out.
+pub spec fn Field.is_settled_but(self, race: Race, side: Side, lane: Int, other_lane: Int) -> Bool {
+  other_side = if side == :max { Side.min } else { Side.max }
+  @is_decided_but(race, side, lane)
+    and @is_decided_but(race, other_side, other_lane)
+    and (race.challenger == 0
+      or @is_challenged_but(race, side, lane)
+      or @is_challenged_but(race, other_side, other_lane))
+}
+
+pub spec fn Field.is_decided_but(self, race: Race, side: Side, changed: Int) -> Bool {
+  race.winner(side).position < @count()
+    and every lane in 0..@count() { lane == changed or @bears_out(race, side, lane) }
+}
+
+pub spec fn Field.is_challenged_but(self, race: Race, side: Side, changed: Int) -> Bool {
+  (race.winner(side).position + race.challenger) % width == changed or @is_challenged(race, side)
+}
+
+pub spec fn Field.has_other_lanes_of(self, before: Field, changed: Int) -> Bool {
+  @count() == before.count() and every side: Side {
+    every lane in 0..@count() {
+      lane == changed or @rival(side, lane) == before.rival(side, lane)
+    }
+  }
+}
+
+pub proof fn other_lanes_stay_settled(field: Field, before: Field, race: Race, changed: Int) {
+  require before.is_settled(race), field.has_other_lanes_of(before, changed)
+  claim field.is_settled_but(race, :max, changed, changed)
+
+  unfold before.is_settled(race)
+}
+
+pub proof fn shorter_reign_is_borne_out(field: Field, race: Race, before: Race) {
+  require race.highest == before.highest,
+    race.lowest == before.lowest,
+    race.reign_left <= before.reign_left
+  claim every side: Side {
+    every lane in 0..field.count() {
+      if field.bears_out(before, side, lane) { field.bears_out(race, side, lane) }
+    }
+  } by {
+    stays_behind(
+      side,
+      field.rival(side, lane),
+      race.winner(side),
+      race.reign_left,
+      before.reign_left,
+    )
+  }
 }
 
 pub proof fn first_challenge_settles(field: Field, race: Race, challenge: Challenge) {

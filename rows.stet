@@ -28,13 +28,50 @@ pub inline fn is_between(lane: Lane, start: Int, end: Int) -> Bool {
   (lanes[lane] >= start) & (lanes[lane] < end)
 }
 
-// Visits the lanes whose bits are set, in order.
-pub inline fn each_lane(bits: u64, visit: fn(Lane)) {
-  var left = bits
-  while left != 0 {
-    visit(masks.first_set_bit(left))
-    left = masks.clear_first_set_bit(left)
+// Some lanes, as a bit for each.
+pub type LaneSet { pub readonly bits: u64 }
+
+pub fn LaneSet.empty() -> LaneSet {
+  claim every lane: Int { not result.has(lane) }
+
+  LaneSet { bits: 0 }
+}
+
+pub inline fn LaneSet.add(edit self, lane: Lane) {
+  claim every other: Int { @has(other) == ((old self).has(other) or other == lane) }
+
+  proof set_bit_if(@bits, lane, true)
+  @bits |= u64(1) << lane
+}
+
+// The lanes from start up to end that pass a test.
+pub inline fn LaneSet.of(start: Int, end: Int, is_in: fn(Lane) -> Bool) -> LaneSet {
+  proved require 0 <= start <= end <= width
+  claim every lane: Int { result.has(lane) == (start <= lane < end and is_in(lane)) }
+
+  range = (u64(1) << end) - (u64(1) << start)
+  prove every lane in 0..64 { has_bit(range, lane) == (start <= lane < end) } by bits
+  LaneSet { bits: masks.bitmask_x32(lane => is_in(lane)) & range }
+}
+
+// Removes the first lane, and returns it.
+pub inline fn LaneSet.take_first(edit self) -> Lane? {
+  proved require every lane: Int {
+    if @has(lane) { lane < width }
   }
+
+  claim if result is some(lane) {
+    (old self).has(lane) and @is_without(old self, lane) and @bits < old @bits
+  } else {
+    self == old self and every lane: Int { not @has(lane) }
+  }
+
+  if @bits == 0 { return none }
+
+  lane = masks.first_set_bit(@bits)
+  prove @has(lane)
+  @bits = masks.clear_first_set_bit(@bits)
+  lane
 }
 
 pub inline fn sum(row: Row, start: Int, end: Int) -> Int {
@@ -295,6 +332,16 @@ inline fn Challenge.of(gap: Int, gain: Int) -> Challenge {
 }
 
 // The claims are written in terms of these definitions, whose arithmetic is exact.
+
+pub spec fn LaneSet.has(self, lane: Int) -> Bool {
+  opaque
+
+  has_bit(@bits, lane)
+}
+
+pub spec fn LaneSet.is_without(self, before: LaneSet, removed: Int) -> Bool {
+  every lane: Int { @has(lane) == (before.has(lane) and lane != removed) }
+}
 
 pub spec fn has_key(value: Int) -> Bool { -(1 << 55) <= value <= 1 << 55 }
 

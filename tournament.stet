@@ -11,20 +11,29 @@
 
 part tournament/advancing, tournament/forecast, tournament/playing, tournament/prefetching
 part tournament/ranges, tournament/rivals, tournament/setting, tournament/soundness
-part tournament/views, proofs/frames, proofs/layout, proofs/setting, proofs/totals, proofs/winners
+part tournament/views
+part proofs/catching_up
+part proofs/frames
+part proofs/layout
+part proofs/setting
+part proofs/totals
+part proofs/winners
 
 import masks
 import cpu/simd512
 
 import ./entry { Entry, Ticks, fits, fits_within_headroom }
-import ./field { Field, chase_is_of_field, first_challenge_settles }
+import ./field {
+  Field, chase_is_of_field, first_challenge_settles, other_lanes_stay_settled,
+  shorter_reign_is_borne_out,
+}
 import ./node {
   Node, children_tile, compare_with_edge, edge, edge_is_shift, index_is_shift, index_over,
   nodes_nest, spanned_by, spanned_by_child,
 }
 import ./race { Contender, Position, Side, lead_is_exact, placed, stays_behind }
 import ./results { Books, Lane, Race, Results, Sum, Time, is_small, lane_bits, longest_wait, width }
-import ./rows { Challenge, Rivals, Row, each_lane, is_between, key, lane_of_key, value_of_key }
+import ./rows { Challenge, LaneSet, Rivals, Row, is_between, key, lane_of_key, value_of_key }
 import ./scale { Scale }
 import ./snapshot {
   Snapshot, narrow_totals_fit, totals_are_bounded, totals_differ_at, totals_grow, totals_move,

@@ -27,6 +27,12 @@ spec fn Tournament.is_played_as(self, before: Tournament, node: Node) -> Bool {
   every lag: u64 { @is_played(node, lag) == before.is_played(node, lag) }
 }
 
+spec fn Tournament.is_sound_as(self, before: Tournament, node: Node) -> Bool {
+  @is_played_as(before, node)
+    and @has_best_rates(node) == before.has_best_rates(node)
+    and @is_totaled(node) == before.is_totaled(node)
+}
+
 proof fn race_is_local(t: Tournament, before: Tournament, node: Node) {
   require t.has_shape_of(before), t.has(node), t.race(node) == before.race(node)
   require if node.level == 0 {
@@ -122,9 +128,7 @@ proof fn neighbors_are_kept(t: Tournament, before: Tournament, top: Node) {
   require t.only_changed(before, top)
   claim every node: Node {
     if t.has(node) and node.level <= top.level and not node.is_within(top) {
-      t.is_played_as(before, node)
-        and t.has_best_rates(node) == before.has_best_rates(node)
-        and t.is_totaled(node) == before.is_totaled(node)
+      t.is_sound_as(before, node)
     }
   } by {
     nodes_nest(node, top)
@@ -141,8 +145,7 @@ proof fn node_is_kept(t: Tournament, before: Tournament, top: Node) {
     }
   }
 
-  claim t.is_played_as(before, top) and t.has_best_rates(top) == before.has_best_rates(top)
-  claim t.is_totaled(top) == before.is_totaled(top)
+  claim t.is_sound_as(before, top)
 
   has_lanes(t, top)
   race_is_local(t, before, top)
@@ -154,12 +157,27 @@ proof fn node_is_kept(t: Tournament, before: Tournament, top: Node) {
 proof fn below_is_kept(t: Tournament, before: Tournament, top: Node) {
   require t.only_rewrote(before, top)
   claim every node: Node {
-    if t.has(node) and node.level < top.level {
-      t.is_played_as(before, node)
-        and t.has_best_rates(node) == before.has_best_rates(node)
-        and t.is_totaled(node) == before.is_totaled(node)
-    }
+    if t.has(node) and node.level < top.level { t.is_sound_as(before, node) }
   } by {
     node_is_kept(t, before, node)
+  }
+}
+
+// Only its lists matter to the views, and to whether a contest is sound.
+proof fn all_is_kept(t: Tournament, before: Tournament) {
+  require t.has_shape_of(before), t.results == before.results, t.entries == before.entries
+  claim t.has_views_of(before)
+
+  records_are_kept(t, before)
+  prove every node: Node {
+    if t.has(node) { t.is_sound_as(before, node) }
+  } by {
+    node_is_kept(t, before, node)
+  }
+}
+
+spec fn Tournament.has_views_of(self, before: Tournament) -> Bool {
+  @has_shape_of(before) and @snapshot() == before.snapshot() and every node: Node {
+    if @has(node) { @has_node_of(before, node) and @is_sound_as(before, node) }
   }
 }

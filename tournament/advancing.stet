@@ -126,9 +126,8 @@ simd fn Tournament.advance_part(edit self, contest: Contest, range: Span, ticks:
       offsets[lane] +%= if is_between(lane, start, end) { ticks } else { 0 }
     }
 
-    each_lane(@expired(contest, start, end, ticks), lane => {
-      _ = @catch_up(@below(contest, lane), ticks)
-    })
+    var late = @expired(contest, start, end, ticks)
+    while late.take_first() is some(lane) { _ = @catch_up(@below(contest, lane), ticks) }
   }
 
   rate += @rate_of_lanes(contest, start, end)
@@ -172,34 +171,90 @@ inline fn Tournament.advance_entries(
 // Redoes a contest whose clock has just moved on by some ticks, and so passed its expiry. Returns
 // whether it has a new winner.
 simd fn Tournament.catch_up(edit self, contest: Contest, ticks: u64) -> Bool {
+  spec top = contest.node()
+
   decreases contest.level
+  proved require @is_at(contest), @is_scaled(), @all_played(top, ticks)
+  claim @only_caught_up(old self, top) and @all_played(top, 0)
+  claim result or @race(top).has_entries_of((old self).race(top))
 
   simd512.enable()
-  @redone +%= 1
+  @count_redone()
   if @is_large() and contest.level == 1 { @results[contest.index].prefetch_rows() }
 
   var is_stale = has_run_out(@reign_left(contest), ticks)
+  proof has_lanes(self, top)
+  prove @is_played(top, ticks)
+  proof unfold @is_played(top, ticks)
   if contest.level > 0 {
-    each_lane(@expired(contest, 0, @rival_count(contest), ticks), lane => {
+    var late = @expired(contest, 0, @rival_count(contest), ticks)
+    proof only_expired_lag(self, top, 0, @lanes_of(top), late, ticks)
+    spec var was_late = late
+    while late.take_first() is some(lane) {
+      invariant @only_caught_up(old self, top) and @lags_in(top, late, ticks) and was_late == late
+      invariant @race(top).has_entries_of((old self).race(top))
+      invariant is_stale or @field(top).is_settled(@race(top))
+      decreases late.bits
+
+      spec before = self
+
       // allow(deep-input): there are at most 12 levels.
-      if @catch_up(@below(contest, lane), ticks) and not is_stale {
-        is_stale = not (@admit(contest, :max, lane) and @admit(contest, :min, lane))
+      has_new_rival = @catch_up(@below(contest, lane), ticks)
+      proof one_lane_caught_up(self, before, top, lane, was_late, late, ticks)
+      if has_new_rival and not is_stale {
+        spec caught_up = self
+        proof other_lanes_stay_settled(@field(top), before.field(top), @race(top), lane)
+        is_stale = not @admit_both(contest, lane)
+        proof below_is_kept(self, caught_up, top)
       }
-    })
+
+      spec was_late = late
+    }
+
+    proof no_lane_lags(self, top, late, ticks)
   }
 
+  spec unplayed = self
+  proof rivals_are_narrow(self, top)
   has_new_winner = is_stale and @play(contest)
   @record_expiry(contest)
+  proof below_is_kept(self, unplayed, top)
   has_new_winner
+}
+
+inline fn Tournament.admit_both(edit self, contest: Contest, lane: Lane) -> Bool {
+  spec node = contest.node()
+
+  proved require @is_at(contest), lane < @lanes_of(node)
+  proved require @field(node).is_settled_but(@race(node), :max, lane, lane)
+  claim @only_replayed(old self, node) and @race(node).has_entries_of((old self).race(node))
+  claim if result { @field(node).is_settled(@race(node)) }
+
+  if not @admit(contest, :max, lane) { return false }
+  prove @field(node).is_settled_but(@race(node), :max, -1, lane)
+  prove @field(node).is_settled_but(@race(node), :min, lane, -1)
+  if not @admit(contest, :min, lane) { return false }
+  prove @field(node).is_settled_but(@race(node), :min, -1, -1)
+  proof unfold @field(node).is_settled(@race(node))
+  true
+}
+
+inline fn Tournament.count_redone(edit self) {
+  claim @is_like(old self) and @has_views_of(old self) by { all_is_kept(self, old self) }
+
+  @redone +%= 1
 }
 
 // Whether the time that's left has gone below 0 in the last few ticks, and so round the clock.
 inline fn has_run_out(left: u64, ticks: u64) -> Bool { left +% ticks < ticks }
 
-// Returns a bit for each that has expired of some contests below one, whose clocks have all just
-// moved on by some ticks.
-inline fn Tournament.expired(self, contest: Contest, start: Int, end: Int, ticks: u64) -> u64 {
+// Returns the lanes that have expired of some contests below one, whose clocks have all just moved
+// on by some ticks.
+inline fn Tournament.expired(self, contest: Contest, start: Int, end: Int, ticks: u64) -> LaneSet {
+  proved require @is_at(contest), contest.level > 0, 0 <= start <= end <= @lanes_of(contest.node())
+  claim @has_expired(contest.node(), start, end, ticks, result)
+
+  proof has_children(self, contest.node())
   holds_for = @results[@home_below(contest)].holds_for(contest.now)
-  masks.bitmask_x32(lane => has_run_out(holds_for[lane], ticks))
-    & ((u64(1) << end) - (u64(1) << start))
+  LaneSet.of(start, end, lane => has_run_out(holds_for[lane], ticks))
 }

@@ -82,7 +82,8 @@ inline fn Search.open_for(edit self, side: Side, tournament: Tournament, contest
   if contest.level == 0 { return }
 
   leader = @leader_in(side, tournament, contest)
-  each_lane(@suspects(side, tournament, contest), lane => {
+  var suspects = @suspects(side, tournament, contest)
+  while suspects.take_first() is some(lane) {
     below = tournament.below(contest, lane)
     if below.level == 0 {
       // It takes longer to queue a block than to look at it.
@@ -91,7 +92,7 @@ inline fn Search.open_for(edit self, side: Side, tournament: Tournament, contest
       back_then = Contest { ..below, now: below.now -% @age }
       @threats.push(Threat { contest: back_then, safe_for: ticks + @age }, is_sooner)
     }
-  })
+  }
 }
 
 // Takes note if one of a contest's rivals beats the leader sooner than any seen so far.
@@ -118,17 +119,17 @@ inline fn Search.race(edit self, side: Side, tournament: Tournament, contest: Co
   }
 }
 
-// Returns a bit for each contest below this one that could hide a shorter lead.
-inline fn Search.suspects(self, side: Side, tournament: Tournament, contest: Contest) -> u64 {
+// Returns the lanes of the contests below this one that could hide a shorter lead.
+inline fn Search.suspects(self, side: Side, tournament: Tournament, contest: Contest) -> LaneSet {
   (leader, count) = (@leader_in(side, tournament, contest), tournament.rival_count(contest))
   if not tournament.is_narrow {
-    var found: u64 = 0
+    var found = LaneSet.empty()
     for lane in 0..count {
       below = tournament.below(contest, lane)
       if tournament.holds_for(below) < @shortest - @age
           and tournament.safe_for(below, side, leader) is some(ticks)
           and ticks < @shortest - @age {
-        found |= u64(1) << lane
+        found.add(lane)
       }
     }
 
@@ -141,8 +142,10 @@ inline fn Search.suspects(self, side: Side, tournament: Tournament, contest: Con
   chase =
     fastest.chase(side, count, leader, key(side, leader.value, leader.position), tournament.scale)
   (holds_for, horizon) = (below.holds_for(contest.now), @horizon(tournament))
-  masks.bitmask_x32(
-    lane => (holds_for[lane] < u64(horizon)) & chase.ends_within(lane, horizon, tournament.scale)
+  LaneSet.of(
+    0,
+    width,
+    lane => (holds_for[lane] < u64(horizon)) & chase.ends_within(lane, horizon, tournament.scale),
   )
 }
 

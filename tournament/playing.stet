@@ -255,13 +255,34 @@ inline fn sooner_challenge(
 // Takes in a lane's new rival without playing the contest again, which is possible unless it leads,
 // or the lane was the winner's or the challenger's. Returns whether it was.
 inline fn Tournament.admit(edit self, contest: Contest, side: Side, lane: Lane) -> Bool {
+  spec node = contest.node()
+  spec field = (old self).field(node)
+  spec race = (old self).race(node)
+
+  proved require @is_at(contest), lane < @lanes_of(node)
+  claim @only_replayed(old self, node) and @race(node).has_entries_of(race)
+  claim every other: Int {
+    if result and field.is_settled_but(race, side, lane, other) {
+      field.is_settled_but(@race(node), side, -1, other)
+    }
+  }
+
+  proof is_recorded(self, contest)
   (winner, rival) = (@winner(contest, side), @rival(contest, side, lane))
   distance = (lane - winner.position) & (width - 1)
   challenger = Int(@results[contest.home].lanes[contest.lane()].challenger)
   if (distance == 0) | (distance == challenger) | side.beats(rival, winner) { return false }
 
   known = Challenge { lead_lasts: @reign_left(contest), distance: challenger, is_coming: true }
-  @record_challenge(contest, sooner_challenge(known, side, winner, rival))
+  challenge = sooner_challenge(known, side, winner, rival)
+  @record_challenge(contest, challenge)
+  proof {
+    prove not challenge.comes_within(i128(challenge.lead_lasts))
+    shorter_reign_is_borne_out(field, @race(node), race)
+    prove field.bears_out(@race(node), side, lane)
+    prove challenge == known or field.is_challenged(@race(node), side)
+  }
+
   true
 }
 
