@@ -49,3 +49,8 @@ pub proof fn fits_within_headroom(entry: Entry, ticks: Int) {
   claim fits(entry.value + entry.rate * ticks)
     == (entry.headroom() is none or entry.headroom() is some(last) and ticks <= last)
 }
+
+// This holds modulo 2^64, whether or not the value fits on the way.
+pub proof fn ticks_add_up(entry: Entry, first: u64, second: u64) {
+  claim entry.after(first +% second) == entry.after(first).after(second)
+}

@@ -162,6 +162,39 @@ pub proof fn shorter_reign_is_borne_out(field: Field, race: Race, before: Race) 
   }
 }
 
+pub spec fn Field.is_after(self, before: Field, ticks: Int) -> Bool {
+  @count() == before.count() and every side: Side {
+    every lane in 0..@count() { @rival(side, lane).is_after(before.rival(side, lane), ticks) }
+  }
+}
+
+pub proof fn settled_until_reign_ends(field: Field, before: Field, race: Race, ticks: u64) {
+  require before.is_settled(race), field.is_after(before, ticks), field.count() <= width
+  claim if ticks <= race.reign_left { field.is_settled(race.after(ticks)) }
+
+  later = race.after(ticks)
+  unfold before.is_settled(race)
+  if ticks <= race.reign_left {
+    prove every side: Side { later.winner(side).is_after(race.winner(side), ticks) } by {
+      prove before.bears_out(race, side, race.winner(side).position)
+      prove field.rival(side, race.winner(side).position).is_after(race.winner(side), ticks)
+    }
+
+    prove every side: Side {
+      every lane in 0..field.count() { field.bears_out(later, side, lane) }
+    } by {
+      prove before.bears_out(race, side, lane)
+      stays_behind(side, before.rival(side, lane), race.winner(side), ticks, race.reign_left)
+    }
+
+    prove every side: Side {
+      if before.is_challenged(race, side) { field.is_challenged(later, side) }
+    }
+
+    unfold field.is_settled(later)
+  }
+}
+
 pub proof fn first_challenge_settles(field: Field, race: Race, challenge: Challenge) {
   require field.is_best(:max, race.highest, 0, field.count())
   require field.is_best(:min, race.lowest, 0, field.count())

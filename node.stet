@@ -29,6 +29,11 @@ pub spec fn Node.is_within(self, other: Node) -> Bool {
 
 pub spec fn Node.is_below(self, other: Node) -> Bool { @level < other.level and @is_within(other) }
 
+// Whether a node is in some of the lanes of one above it.
+pub spec fn Node.is_in_lanes(self, above: Node, start: Int, end: Int) -> Bool {
+  @level < above.level and above.child(start).start() <= @start() < above.child(end).start()
+}
+
 pub spec fn edge(level: Int, index: Int) -> Int {
   opaque
 

@@ -96,6 +96,10 @@ internal spec fn placed(entry: Entry, position: Position) -> Contender {
 
 internal spec fn Contender.value_after(self, ticks: Int) -> Int { @value + @rate * ticks }
 
+internal spec fn Contender.is_after(self, before: Contender, ticks: Int) -> Bool {
+  @position == before.position and @value == before.value_after(ticks) and @rate == before.rate
+}
+
 internal spec fn Side.beats_after(self, a: Contender, b: Contender, ticks: Int) -> Bool {
   @ranks_above(a.value_after(ticks), a.position, b.value_after(ticks), b.position)
 }

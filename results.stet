@@ -3,7 +3,7 @@
 //
 // What the contest above reads from all of them at once is kept in rows, with a lane for each.
 
-import ./entry { Entry, fits }
+import ./entry { Entry, fits, ticks_add_up }
 import ./race { Contender, Side, placed }
 
 pub const lane_bits = 5
@@ -260,4 +260,32 @@ pub spec fn Results.has_other_lanes_of(self, before: Results, changed: Lane) -> 
           and @books(lane, now) == before.books(lane, now)
     }
   }
+}
+
+// What the same records say some ticks later.
+
+pub spec fn Race.after(self, ticks: u64) -> Race {
+  Race {
+    highest: placed(@highest.entry().after(ticks), @highest.position),
+    lowest: placed(@lowest.entry().after(ticks), @lowest.position),
+    reign_left: @reign_left -% ticks,
+    challenger: @challenger,
+    holds_for: @holds_for -% ticks,
+  }
+}
+
+pub spec fn Books.is_after(self, before: Books, ticks: u64) -> Bool {
+  @age == before.age +% ticks
+    and @total == before.total + before.total_rate * (@age - before.age)
+    and @total_rate == before.total_rate
+    and @has_rates_of(before)
+}
+
+pub proof fn records_move(results: Results, lane: Lane, now: Time, ticks: u64) {
+  claim results.race(lane, now +% ticks) == results.race(lane, now).after(ticks)
+  claim results.books(lane, now +% ticks).is_after(results.books(lane, now), ticks)
+
+  [highs, lows] = results.winners
+  ticks_add_up(Entry { value: highs.values[lane], rate: highs.rates[lane] }, now, ticks)
+  ticks_add_up(Entry { value: lows.values[lane], rate: lows.rates[lane] }, now, ticks)
 }

@@ -56,6 +56,22 @@ pub spec fn Snapshot.has_moved(self, before: Snapshot, start: Int, end: Int, tic
   }
 }
 
+// The same, and the other entries haven't changed.
+pub spec fn Snapshot.has_advanced(
+  self,
+  before: Snapshot,
+  start: Int,
+  end: Int,
+  ticks: Int,
+) -> Bool {
+  @entries.size == before.entries.size and every position: Int {
+    (now, was) = (@at(position), before.at(position))
+    now.rate == was.rate
+      and now.value
+        == if start <= position < end { before.value_after(position, ticks) } else { was.value }
+  }
+}
+
 pub spec fn Snapshot.is_within(self, scale: Scale) -> Bool {
   every position: Int { scale.covers(@at(position).value, @at(position).rate) }
 }

@@ -12,27 +12,25 @@
 part tournament/advancing, tournament/forecast, tournament/playing, tournament/prefetching
 part tournament/ranges, tournament/rivals, tournament/setting, tournament/soundness
 part tournament/views
-part proofs/catching_up
-part proofs/frames
-part proofs/layout
-part proofs/setting
-part proofs/totals
-part proofs/winners
+part proofs/catching_up, proofs/clocks, proofs/frames, proofs/layout
+part proofs/setting, proofs/totals, proofs/winners
 
 import masks
 import cpu/simd512
 
-import ./entry { Entry, Ticks, fits, fits_within_headroom }
+import ./entry { Entry, Ticks, fits, fits_within_headroom, ticks_add_up }
 import ./field {
   Field, chase_is_of_field, first_challenge_settles, other_lanes_stay_settled,
-  shorter_reign_is_borne_out,
+  settled_until_reign_ends, shorter_reign_is_borne_out,
 }
 import ./node {
   Node, children_tile, compare_with_edge, edge, edge_is_shift, index_is_shift, index_over,
   nodes_nest, spanned_by, spanned_by_child,
 }
 import ./race { Contender, Position, Side, lead_is_exact, placed, stays_behind }
-import ./results { Books, Lane, Race, Results, Sum, Time, is_small, lane_bits, longest_wait, width }
+import ./results {
+  Books, Lane, Race, Results, Sum, Time, is_small, lane_bits, longest_wait, records_move, width,
+}
 import ./rows { Challenge, LaneSet, Rivals, Row, is_between, key, lane_of_key, value_of_key }
 import ./scale { Scale }
 import ./snapshot {
