@@ -161,3 +161,31 @@ pub proof fn narrow_totals_fit(now: Snapshot, scale: Scale, start: Int, end: Int
   sum_bounds(range_list(start, end), position => now.at(position).rate, -rates, rates)
   prove (end - start) * values <= size * values and (end - start) * rates <= size * rates
 }
+
+pub proof fn rates_stay(now: Snapshot, before: Snapshot, start: Int, end: Int) {
+  require every position in start..end { now.at(position).rate == before.at(position).rate }
+  claim now.total_rate(start, end) == before.total_rate(start, end)
+}
+
+// What advancing the middle of a range does to its totals.
+pub proof fn totals_advance(
+  now: Snapshot,
+  before: Snapshot,
+  start: Int,
+  from: Int,
+  to: Int,
+  end: Int,
+  ticks: u64,
+) {
+  require start <= from <= to <= end, now.has_advanced(before, from, to, ticks)
+  claim now.total(start, end) == before.total(start, end) + before.total_rate(from, to) * ticks
+  claim now.total_rate(start, end) == before.total_rate(start, end)
+
+  totals_move(now, before, start, from, 0)
+  totals_move(now, before, from, to, ticks)
+  totals_move(now, before, to, end, 0)
+  totals_split(now, start, from, end)
+  totals_split(now, from, to, end)
+  totals_split(before, start, from, end)
+  totals_split(before, from, to, end)
+}

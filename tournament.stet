@@ -12,7 +12,7 @@
 part tournament/advancing, tournament/forecast, tournament/playing, tournament/prefetching
 part tournament/ranges, tournament/rivals, tournament/setting, tournament/soundness
 part tournament/views
-part proofs/catching_up, proofs/clocks, proofs/frames, proofs/layout
+part proofs/advancing, proofs/catching_up, proofs/clocks, proofs/frames, proofs/layout
 part proofs/setting, proofs/totals, proofs/winners
 
 import masks
@@ -34,8 +34,8 @@ import ./results {
 import ./rows { Challenge, LaneSet, Rivals, Row, is_between, key, lane_of_key, value_of_key }
 import ./scale { Scale }
 import ./snapshot {
-  Snapshot, narrow_totals_fit, totals_are_bounded, totals_differ_at, totals_grow, totals_move,
-  totals_split,
+  Snapshot, narrow_totals_fit, rates_stay, totals_advance, totals_are_bounded, totals_differ_at,
+  totals_grow, totals_move, totals_split,
 }
 
 // The positions from start up to, but not including, end.

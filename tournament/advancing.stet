@@ -4,15 +4,33 @@ part of tournament
 
 // If a value would overflow, this changes nothing, and returns the lowest such position.
 pub fn Tournament.advance(edit self, range: Span, ticks: Ticks) -> Position? {
-  claim if result is not none { identical(self, old self) }
+  spec was = (old self).snapshot()
+
+  proved require @is_sound(), range.start < range.end <= @size()
+  claim @is_sound() and @size() == (old self).size()
+  claim was.overflows_first(result, range.start, range.end, ticks)
+  claim if result is none {
+    @snapshot().has_advanced(was, range.start, range.end, ticks)
+  } else {
+    identical(self, old self)
+  }
+
+  claim if result is none and range.end - range.start == @size() and ticks < 1 << 64 {
+    @has_clocks_after(old self, u64(ticks))
+  }
+
+  proof root_spans_all(self)
 
   // Only entries that never move can take 2^64 ticks without overflowing.
   short_ticks = u64.of(ticks) else return @first_overflow(@final(), range, ticks)
 
-  is_narrow = Scale.of(@extremes()).through(short_ticks).is_narrow(@entries.size)
+  scale = @scale_through(short_ticks)
+  is_narrow = scale.is_narrow(@entries.size)
   if not is_narrow and @first_overflow(@final(), range, ticks) is some(position) { return position }
 
-  @is_narrow = is_narrow
+  (@is_narrow, @scale) = (is_narrow, proof_only(scale))
+  proof all_is_kept(self, old self)
+  prove @can_advance(range.start, range.end, short_ticks)
   if range.end - range.start == @entries.size {
     @advance_all(short_ticks)
   } else {
@@ -25,6 +43,22 @@ pub fn Tournament.advance(edit self, range: Span, ticks: Ticks) -> Position? {
   }
 
   none
+}
+
+// A scale that has every entry, both now and after some ticks.
+inline fn Tournament.scale_through(self, ticks: u64) -> Scale {
+  proved require @is_sound(), @size() > 0
+  claim @snapshot().is_within(result)
+  claim every position: Int {
+    result.covers(@snapshot().value_after(position, ticks), @snapshot().at(position).rate)
+  }
+
+  extremes = @extremes()
+  scale = Scale.of(extremes)
+  prove scale.covers(extremes[0].value, extremes[0].rate)
+    and scale.covers(extremes[1].value, extremes[1].rate)
+  prove @snapshot().is_within(scale)
+  scale.through(ticks)
 }
 
 // Returns the lowest position in the range whose value would overflow. This opens only contests
@@ -93,48 +127,174 @@ inline fn Contest.lanes_in(self, range: Span) -> (Lane, Lane) {
 }
 
 fn Tournament.advance_all(edit self, ticks: u64) {
+  proved require @is_sound(), @size() > 0, @can_advance(0, @size(), ticks)
+  claim @is_sound() and @has_clocks_after(old self, ticks)
+  claim @snapshot().has_advanced((old self).snapshot(), 0, @size(), ticks)
+
+  proof root_spans_all(self)
   final = @final()
   later = Contest { ..final, now: final.now +% ticks }
   @results[final.home].offsets[0] = later.now
-  if ticks > @holds_for(final) { _ = @catch_up(later, ticks) }
+  spec shifted = self
+  proof {
+    children_tile(@root().parent())
+    views_move(self, old self, @root().parent(), 0, 1, ticks)
+    shifted_lanes_lag(self, old self, @root().parent(), 0, 1, ticks)
+    stays_scaled(self, old self, 0, @size(), ticks)
+    prove @all_played(@root(), ticks)
+    unexpired_is_played(self, @root(), ticks)
+  }
+
+  if has_run_out(@holds_for(later), ticks) { _ = @catch_up(later, ticks) }
+  proof books_are_kept(self, shifted)
 }
 
 // Advances a contest's entries that are in the range, and returns the sum of their rates.
 simd fn Tournament.advance_part(edit self, contest: Contest, range: Span, ticks: u64) -> i128 {
+  spec top = contest.node()
+  spec from = range.start_in(top)
+  spec to = range.end_in(top)
+  spec was = (old self).snapshot()
+
   decreases contest.level
+  proved require @is_at(contest), @all_sound(top), range.end <= @size(), range.overlaps(top)
+  proved require @can_advance(from, to, ticks)
+  claim @has_advanced_within(old self, top, from, to, ticks)
+  claim result == was.total_rate(from, to) and -(1 << 119) <= result <= 1 << 119
 
   simd512.enable()
-  @redone +%= 1
+  @count_redone()
+  proof has_lanes(self, top)
   (first, last) = contest.lanes_in(range)
   var start: Int = first, end: Int = last + 1, rate: i128 = 0
+
+  // The entries between these are in the lanes from start up to end.
+  spec var inner_from = from
+  spec var inner_to = to
+  if contest.level > 0 {
+    // allow(deep-input): there are at most 12 levels.
+    if range.start > contest.start_of(first) {
+      spec before = self
+      rate += @advance_part(@below(contest, first), range, ticks)
+      start += 1
+      spec inner_from = range.end_in(top.child(first))
+      proof child_has_advanced(self, before, top, first, from, inner_from, ticks)
+    }
+
+    prove @has_advanced_below(old self, top, from, inner_from, ticks)
+    if start < end and range.end < min(contest.start_of(end), @entries.size) {
+      spec before = self
+      spec inner_to = top.child(last).start()
+      proof rates_stay(@snapshot(), was, inner_to, to)
+      rate += @advance_part(@below(contest, last), range, ticks)
+      end -= 1
+      proof child_has_advanced(self, before, top, last, inner_to, to, ticks)
+    }
+  }
+
+  prove @only_changed_below(old self, top)
+  prove from <= inner_from <= inner_to <= to
+  prove rate == was.total_rate(from, inner_from) + was.total_rate(inner_to, to)
+  prove if start == end {
+    inner_from == inner_to
+  } else {
+    inner_from == @edge_of(top, start) and inner_to == @edge_of(top, end)
+  }
+
+  prove every position: Int {
+    has_moved = from <= position < inner_from or inner_to <= position < to
+    @snapshot().at(position).rate == was.at(position).rate
+      and @snapshot().at(position).value
+        == if has_moved { was.value_after(position, ticks) } else { was.at(position).value }
+  }
+
   if contest.level == 0 {
     @advance_entries(contest, start, end, ticks)
   } else {
-    // allow(deep-input): there are at most 12 levels.
-    if range.start > contest.start_of(first) {
-      rate += @advance_part(@below(contest, first), range, ticks)
-      start += 1
-    }
+    @advance_lanes(contest, start, end, ticks)
+  }
 
-    if start < end and range.end < min(contest.start_of(end), @entries.size) {
-      rate += @advance_part(@below(contest, last), range, ticks)
-      end -= 1
-    }
-
-    edit offsets = @results[@home_below(contest)].offsets
-    for lane in 0..width {
-      offsets[lane] +%= if is_between(lane, start, end) { ticks } else { 0 }
-    }
-
-    var late = @expired(contest, start, end, ticks)
-    while late.take_first() is some(lane) { _ = @catch_up(@below(contest, lane), ticks) }
+  prove @has_advanced_below(old self, top, from, to, ticks)
+  proof {
+    rates_stay(@snapshot(), was, inner_from, inner_to)
+    totals_split(was, from, inner_from, to)
+    totals_split(was, inner_from, inner_to, to)
+    totals_are_bounded(was, from, to, ticks)
   }
 
   rate += @rate_of_lanes(contest, start, end)
-  @add_to_sum(contest, Sum { value: rate * ticks })
+  spec advanced = self
+  proof books_are_small(old self, top)
+  @take_in_gain(contest, rate * ticks)
+  proof gain_is_taken_in(self, advanced, old self, top, from, to, ticks)
+  rate
+}
+
+// Brings a contest's own records up to date, once the entries below it have gained so much in all.
+inline fn Tournament.take_in_gain(edit self, contest: Contest, gain: i128) {
+  spec top = contest.node()
+
+  proved require @is_at(contest),
+    @is_scaled(),
+    @all_sound_below(top),
+    @books(top).is_small(),
+    is_small(gain)
+  claim @only_rewrote(old self, top) and @is_played(top, 0)
+  claim @books(top) == (old self).books(top).plus(Sum { value: gain })
+
+  @add_to_sum(contest, Sum { value: gain })
+  proof below_is_kept(self, old self, top)
+  proof rivals_are_narrow(self, top)
   _ = @play(contest)
   @record_expiry(contest)
-  rate
+}
+
+// Advances all of the entries in some lanes, by their contests' clocks.
+inline fn Tournament.advance_lanes(edit self, contest: Contest, start: Int, end: Int, ticks: u64) {
+  spec top = contest.node()
+  spec from = (old self).edge_of(top, start)
+  spec to = (old self).edge_of(top, end)
+
+  proved require @is_at(contest), contest.level > 0, 0 <= start <= end <= @lanes_of(top)
+  proved require @all_sound_below(top), @can_advance(from, to, ticks)
+  claim @has_advanced_below(old self, top, from, to, ticks)
+
+  proof has_lanes(self, top)
+  @add_to_offsets(contest, start, end, ticks)
+  spec shifted = self
+  proof {
+    views_move(self, old self, top, start, end, ticks)
+    shifted_lanes_lag(self, old self, top, start, end, ticks)
+    stays_scaled(self, old self, from, to, ticks)
+    prove @only_changed(old self, top) and @has_node_of(old self, top) and @has_rates_of(old self)
+  }
+
+  var late = @expired(contest, start, end, ticks)
+  proof only_expired_lag(self, top, start, end, late, ticks)
+  spec var was_late = late
+  while late.take_first() is some(lane) {
+    invariant @only_caught_up(shifted, top) and @race(top) == shifted.race(top)
+    invariant @lags_in(top, late, ticks) and was_late == late
+    decreases late.bits
+
+    spec before = self
+    _ = @catch_up(@below(contest, lane), ticks)
+    proof one_lane_caught_up(self, before, top, lane, was_late, late, ticks)
+    spec was_late = late
+  }
+
+  proof no_lane_lags(self, top, late, ticks)
+  proof books_are_kept(self, shifted)
+}
+
+inline fn Tournament.add_to_offsets(edit self, contest: Contest, start: Int, end: Int, ticks: u64) {
+  proved require @is_at(contest), contest.level > 0
+  claim @has_added_to_offsets(old self, contest.node(), start, end, ticks)
+
+  edit offsets = @results[@home_below(contest)].offsets
+  for lane in 0..width {
+    offsets[lane] +%= if is_between(lane, start, end) { ticks } else { 0 }
+  }
 }
 
 inline fn Tournament.advance_entries(
@@ -144,6 +304,17 @@ inline fn Tournament.advance_entries(
   end: Int,
   ticks: u64,
 ) {
+  spec node = contest.node()
+  spec from = (old self).edge_of(node, start)
+  spec to = (old self).edge_of(node, end)
+
+  proved require @is_at(contest), contest.level == 0, 0 <= start <= end <= @lanes_of(node)
+  proved require @can_advance(from, to, ticks)
+  claim @has_advanced_below(old self, node, from, to, ticks) by {
+    block_has_advanced(self, old self, node, start, end, ticks)
+  }
+
+  proof has_block(self, node)
   if not @has_rows(contest) {
     for edit entry in @entries[contest.start_of(start)..contest.start_of(end)] {
       entry = entry.after(ticks)
@@ -152,7 +323,16 @@ inline fn Tournament.advance_entries(
     return
   }
 
-  edit block = @entries.chunk(contest.index, width)
+  advance_block(edit @entries.chunk(contest.index, width), start, end, ticks)
+}
+
+inline fn advance_block(edit block: [Entry], start: Int, end: Int, ticks: u64) {
+  require block.size == width
+  claim every lane in 0..width {
+    block[lane]
+      == if start <= lane < end { (old block)[lane].after(ticks) } else { (old block)[lane] }
+  }
+
   var values = [0; width], rates = [0; width]
   for lane in 0..width {
     (values[lane], rates[lane]) = (block[lane].value, block[lane].rate)

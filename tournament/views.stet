@@ -159,6 +159,12 @@ spec fn Tournament.has_clocks_of(self, before: Tournament) -> Bool {
   }
 }
 
+pub spec fn Tournament.has_clocks_after(self, before: Tournament, ticks: u64) -> Bool {
+  @has_shape_of(before) and every node: Node {
+    if @has(node) { @time(node) == before.time(node) +% ticks }
+  }
+}
+
 // No time has passed, and no entry has changed.
 spec fn Tournament.has_stood_still(self, before: Tournament) -> Bool {
   @is_like(before) and @has_clocks_of(before) and @snapshot() == before.snapshot()
