@@ -31,7 +31,7 @@ test "after a change of leader, the next search is spread over many advances" {
   expect highest_search(outlook).is_finished() and outlook.lead_lasts(tournament, :max) == 99
 
   advance(edit tournament, edit outlook, 100)
-  var advances = 0, opened = 0
+  var advances = 0, opened: u64 = 0
   while not highest_search(outlook).is_finished() {
     expect highest_search(outlook).contests_opened - opened <= 2 * 33
     expect outlook.lead_lasts(tournament, :max) == u64(9910 - advances)

@@ -184,13 +184,15 @@ pub spec data Race {
   holds_for: u64 = 0,
 }
 
+type Rate = Int where Int.min_value() <= it <= Int.max_value()
+
 pub spec data Books {
   total: Int = 0,
   total_rate: Int = 0,
   // The ticks since the total was taken.
   age: u64 = 0,
-  highest_rate: Int = 0,
-  lowest_rate: Int = 0,
+  highest_rate: Rate = 0,
+  lowest_rate: Rate = 0,
 }
 
 pub spec fn Race.winner(self, side: Side) -> Contender {
@@ -202,7 +204,7 @@ pub spec fn Race.has_entries_of(self, other: Race) -> Bool {
   @highest.entry() == other.highest.entry() and @lowest.entry() == other.lowest.entry()
 }
 
-pub spec fn Books.best_rate(self, side: Side) -> Int {
+pub spec fn Books.best_rate(self, side: Side) -> Rate {
   if side == :max { @highest_rate } else { @lowest_rate }
 }
 

@@ -54,6 +54,14 @@ pub inline fn LaneSet.of(start: Int, end: Int, is_in: fn(Lane) -> Bool) -> LaneS
   LaneSet { bits: masks.bitmask_x32(lane => is_in(lane)) & range }
 }
 
+pub fn LaneSet.is_empty(self) -> Bool {
+  claim if result {
+    every lane: Int { not @has(lane) }
+  }
+
+  @bits == 0
+}
+
 // Removes the first lane, and returns it.
 pub inline fn LaneSet.take_first(edit self) -> Lane? {
   proved require every lane: Int {
@@ -61,7 +69,12 @@ pub inline fn LaneSet.take_first(edit self) -> Lane? {
   }
 
   claim if result is some(lane) {
-    (old self).has(lane) and @is_without(old self, lane) and @bits < old @bits
+    (every other: Int {
+      if @has(other) { other > lane }
+    })
+      and (old self).has(lane)
+      and @is_without(old self, lane)
+      and @bits < old @bits
   } else {
     self == old self and every lane: Int { not @has(lane) }
   }

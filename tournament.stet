@@ -13,9 +13,8 @@ part tournament/advancing, tournament/forecast, tournament/playing, tournament/p
 part tournament/ranges, tournament/rivals, tournament/setting, tournament/soundness
 part tournament/views
 part proofs/advancing, proofs/catching_up, proofs/clocks, proofs/frames, proofs/layout
-part proofs/setting, proofs/totals, proofs/winners
+part proofs/searching, proofs/setting, proofs/totals, proofs/winners
 
-import masks
 import cpu/simd512
 
 import ./entry { Entry, Ticks, fits, fits_within_headroom, ticks_add_up }
@@ -23,6 +22,7 @@ import ./field {
   Field, chase_is_of_field, first_challenge_settles, other_lanes_stay_settled,
   settled_until_reign_ends, shorter_reign_is_borne_out,
 }
+import ./lead { Lead, endless, lead_grows_older, lead_over_is_exact, new_lead_is_held }
 import ./node {
   Node, children_tile, compare_with_edge, edge, edge_is_shift, index_is_shift, index_over,
   nodes_nest, spanned_by, spanned_by_child,

@@ -6,9 +6,6 @@
 
 part of tournament
 
-// This is longer than any lead that ends.
-const endless: i128 = 1 << 64
-
 // None of this contest's entries beats the leader within some ticks.
 data Threat { contest: Contest, safe_for: u64 }
 
@@ -25,7 +22,8 @@ pub type Search {
   shortest: i128 = endless,
   // The contests that could hide a shorter one.
   threats: Heap<Threat> = Heap(),
-  pub readonly contests_opened: Int = 0,
+  // This is modulo 2^64.
+  pub readonly contests_opened: u64 = 0,
 }
 
 pub fn Search.begin(tournament: Tournament, side: Side) -> Search {
@@ -38,9 +36,9 @@ pub fn Search.begin(tournament: Tournament, side: Side) -> Search {
 pub fn Search.is_finished(self) -> Bool { (@threats.peek() else return true).safe_for >= @shortest }
 
 // Goes on until it has finished, or has opened some more contests. It may open up to 32 too many.
-pub fn Search.run(edit self, tournament: Tournament, contests: Int) {
+pub fn Search.run(edit self, tournament: Tournament, contests: i128) {
   opened_before = @contests_opened
-  while not @is_finished() and @contests_opened - opened_before < contests {
+  while not @is_finished() and @contests_opened -% opened_before < contests {
     threat = @threats.pop(is_sooner) else panic("a search with no threats has finished")
     @open(tournament, Contest { ..threat.contest, now: threat.contest.now +% @age })
   }
@@ -97,10 +95,19 @@ inline fn Search.open_for(edit self, side: Side, tournament: Tournament, contest
 
 // Takes note if one of a contest's rivals beats the leader sooner than any seen so far.
 inline fn Search.race(edit self, side: Side, tournament: Tournament, contest: Contest) {
-  @contests_opened += 1
+  spec node = contest.node()
+
+  proved require @is_tracking(tournament), side == @side, tournament.is_at(contest)
+  claim @is_tracking(tournament) and @has_raced(tournament, node)
+  claim @is_same_search(old self) and identical(@threats, old @threats)
+
+  @contests_opened +%= 1
   leader = @leader_in(side, tournament, contest)
+  proof rivals_pass(self, tournament, node, leader, 0)
+  proof rivals_are_narrow(tournament, node)
   challenge = if tournament.has_rows(contest) {
-    chase = tournament.rivals(contest, side).chase(
+    rivals = tournament.rivals(contest, side)
+    chase = rivals.chase(
       side,
       tournament.rival_count(contest),
       leader,
@@ -108,12 +115,23 @@ inline fn Search.race(edit self, side: Side, tournament: Tournament, contest: Co
       tournament.scale,
     )
     horizon = @horizon(tournament)
-    if masks.bitmask_x32(lane => chase.ends_within(lane, horizon, tournament.scale)) == 0 { return }
+    proof chase_is_of_field(chase, tournament.field(node), side, leader, rivals)
+    proof rivals_pass(self, tournament, node, leader, horizon)
+    passing = LaneSet.of(0, width, lane => chase.ends_within(lane, horizon, tournament.scale))
+    if passing.is_empty() {
+      prove every lane in 0..width { not chase.ends_after(lane, horizon) } by {
+        prove not passing.has(lane)
+      }
+
+      return
+    }
+
     rows.first_challenge(chase, tournament.scale)
   } else {
     tournament.plain_challenge(contest, side, leader, Challenge {})
   }
 
+  proof challenge_is_shortest(self, tournament, node, leader, challenge)
   if challenge.is_coming {
     @shortest = min(@shortest, i128(challenge.lead_lasts) + @age)
   }
@@ -153,7 +171,21 @@ inline fn Search.suspects(self, side: Side, tournament: Tournament, contest: Con
 // gains at least 1 in a tick, so no lead that ends outlasts the spread of the values. Looking no
 // further than that keeps the products within 64 bits.
 inline fn Search.horizon(self, tournament: Tournament) -> Int {
+  spec lead = @lead(tournament)
+
+  proved require @is_tracking(tournament), tournament.is_narrow
+  claim 0 <= result <= 2 * tournament.scale.value_limit() and result <= @shortest - @age
+  claim every position in 0..tournament.size() {
+    if lead.over(position) < @shortest { lead.over(position) < @age + result }
+  }
+
   [highest, lowest] = tournament.extremes()
+  prove every position in 0..tournament.size() {
+    lead.over(position) == endless or lead.over(position) <= @age + highest.value - lowest.value
+  } by {
+    lead_over_is_exact(lead, position, highest.value - lowest.value + 1)
+  }
+
   Int(min(@shortest - @age, highest.value - lowest.value + 1))
 }
 
@@ -166,6 +198,20 @@ inline fn Search.leader_in(
   tournament: Tournament,
   contest: Contest,
 ) -> Contender {
+  proved require @is_tracking(tournament), side == @side, tournament.is_at(contest)
+  claim @stands_in(tournament, contest.node(), result)
+
+  proof {
+    leader_is_the_winner(self, tournament)
+    index_is_shift(@leader, contest.level - 1)
+    prove every lane in 0..tournament.lanes_of(contest.node()) {
+      (lane < contest.node().lane_over(@leader))
+        == (tournament.position_of(contest.node().child(lane), side) < @leader)
+    } by {
+      leader_takes_its_lane(self, tournament, contest.node(), lane)
+    }
+  }
+
   lane = (@leader >> (lane_bits * contest.level)) - contest.index * width
   Contender { ..tournament.winner(tournament.final(), side), position: lane.clamp(0, width) }
 }

@@ -1,0 +1,75 @@
+// How long a leader stays ahead of each other entry. This is only for claims.
+
+import ./race { Side }
+import ./snapshot { Snapshot }
+
+// This is longer than any lead that ends.
+pub const endless: i128 = 1 << 64
+
+// A leader, some ticks after a search began.
+pub spec data Lead { now: Snapshot, side: Side, leader: Int, age: u64 }
+
+pub spec fn Lead.is_passed_by(self, position: Int, ticks: Int) -> Bool {
+  @now.beats_after(@side, position, @leader, ticks)
+}
+
+pub spec fn Lead.gain_of(self, position: Int) -> Int {
+  @side.margin(@now.at(position).rate, @now.at(@leader).rate)
+}
+
+// The last tick at which the leader is ahead of an entry, counting from when the search began.
+pub spec fn Lead.over(self, position: Int) -> Int {
+  opaque
+
+  gap = @side.margin(@now.at(@leader).value, @now.at(position).value)
+  slack = gap - if position < @leader { 1 } else { 0 }
+  if @gain_of(position) > 0 { @age + slack / @gain_of(position) } else { endless }
+}
+
+// The leader is ahead of this entry now, and its lead is only endless if it really never ends.
+pub spec fn Lead.is_held_over(self, position: Int) -> Bool {
+  opaque
+
+  not @is_passed_by(position, 0) and (@gain_of(position) <= 0 or @over(position) < endless)
+}
+
+pub spec fn Lead.is_held(self) -> Bool {
+  0 <= @leader < @now.entries.size
+    and every position in 0..@now.entries.size { @is_held_over(position) }
+}
+
+pub proof fn lead_over_is_exact(lead: Lead, position: Int, ticks: Int) {
+  require lead.is_held_over(position), ticks >= 0
+  claim lead.age <= lead.over(position) <= endless
+  claim lead.is_passed_by(position, ticks)
+    == (lead.over(position) < endless and lead.over(position) < lead.age + ticks)
+
+  unfold lead.is_held_over(position)
+  unfold lead.over(position)
+}
+
+pub proof fn new_lead_is_held(lead: Lead, position: Int) {
+  require lead.age == 0, not lead.is_passed_by(position, 0)
+  claim lead.is_held_over(position)
+
+  unfold lead.is_held_over(position)
+  unfold lead.over(position)
+}
+
+// An advance of the whole array changes no entry's course.
+pub proof fn lead_grows_older(lead: Lead, before: Lead, position: Int, ticks: u64) {
+  spec size = before.now.entries.size
+
+  require lead.side == before.side, lead.leader == before.leader, lead.age == before.age + ticks
+  require lead.now.has_moved(before.now, 0, size, ticks),
+    0 <= position < size,
+    0 <= lead.leader < size
+  require before.is_held_over(position), not lead.is_passed_by(position, 0)
+
+  claim lead.is_held_over(position) and lead.over(position) == before.over(position)
+
+  unfold before.is_held_over(position)
+  unfold lead.is_held_over(position)
+  unfold before.over(position)
+  unfold lead.over(position)
+}
