@@ -13,7 +13,7 @@ part tournament/advancing, tournament/forecast, tournament/playing, tournament/p
 part tournament/ranges, tournament/rivals, tournament/setting, tournament/soundness
 part tournament/views
 part proofs/advancing, proofs/catching_up, proofs/clocks, proofs/frames, proofs/layout
-part proofs/searching, proofs/setting, proofs/totals, proofs/winners
+part proofs/searching, proofs/setting, proofs/threats, proofs/totals, proofs/winners
 
 import cpu/simd512
 

@@ -67,6 +67,10 @@ pub inline fn Search.grow_older(edit self, tournament: Tournament, ticks: u64) {
 }
 
 simd fn Search.open(edit self, tournament: Tournament, contest: Contest) {
+  proved require @is_tracking(tournament), @has_threats_in(tournament), tournament.is_at(contest)
+  claim @has_opened(old self, tournament, contest.node())
+  claim @work_left() < (old self).work_left() + weight(contest.level)
+
   simd512.enable()
   match @side {
     :max => @open_for(:max, tournament, contest)
@@ -76,21 +80,114 @@ simd fn Search.open(edit self, tournament: Tournament, contest: Contest) {
 
 // Races a contest's rivals against the leader, and queues the contests below that are threats.
 inline fn Search.open_for(edit self, side: Side, tournament: Tournament, contest: Contest) {
+  spec node = contest.node()
+
+  proved require @is_tracking(tournament), @has_threats_in(tournament), tournament.is_at(contest)
+  proved require side == @side
+  claim @has_opened(old self, tournament, node)
+  claim @work_left() < (old self).work_left() + weight(contest.level)
+
   @race(side, tournament, contest)
-  if contest.level == 0 { return }
+  if contest.level == 0 {
+    proof raced_block_is_opened(self, tournament, node)
+    return
+  }
 
   leader = @leader_in(side, tournament, contest)
-  var suspects = @suspects(side, tournament, contest)
+  var suspects = @suspects(side, tournament, contest, leader)
+  spec var lanes_done = 0
   while suspects.take_first() is some(lane) {
-    below = tournament.below(contest, lane)
-    if below.level == 0 {
-      // It takes longer to queue a block than to look at it.
-      @race(side, tournament, below)
-    } else if tournament.safe_for(below, side, leader) is some(ticks) {
-      back_then = Contest { ..below, now: below.now -% @age }
-      @threats.push(Threat { contest: back_then, safe_for: ticks + @age }, is_sooner)
+    invariant @is_same_search(old self) and @is_tracking(tournament) and @has_threats_in(tournament)
+    invariant @has_raced(tournament, node) and 0 <= lanes_done <= width
+    invariant every suspect: Int {
+      if suspects.has(suspect) {
+        lanes_done <= suspect < tournament.lanes_of(node)
+          and tournament.threatens(node, side, Lane(suspect), leader, endless - @age)
+      }
     }
+
+    invariant every position in 0..tournament.size() {
+      if (old self).accounts_for(tournament, position)
+          or node.spans(position) and not suspects.has(node.lane_over(position)) {
+        @accounts_for(tournament, position)
+      }
+    }
+
+    invariant @work_left() <= (old self).work_left() + lanes_done * weight(contest.level - 1)
+    decreases suspects.bits
+
+    @look_into(side, tournament, contest, leader, lane)
+    prove every position in 0..tournament.size() {
+      if node.spans(position) and node.lane_over(position) == lane {
+        node.child(lane).spans(position)
+      }
+    } by {
+      spanned_by_child(node, position)
+    }
+
+    spec lanes_done = lane + 1
   }
+
+  proof unfold weight(contest.level)
+}
+
+// Races or queues the contest in one lane, whose winner has already been raced.
+inline fn Search.look_into(
+  edit self,
+  side: Side,
+  tournament: Tournament,
+  contest: Contest,
+  leader: Contender,
+  lane: Lane,
+) {
+  spec node = contest.node()
+
+  proved require @is_tracking(tournament), @has_threats_in(tournament), tournament.is_at(contest)
+  proved require side == @side, @stands_in(tournament, node, leader), @has_raced(tournament, node)
+  proved require contest.level > 0, lane < tournament.lanes_of(node)
+  proved require tournament.threatens(node, side, lane, leader, endless - @age)
+  claim @has_opened(old self, tournament, node.child(lane))
+  claim @work_left() <= (old self).work_left() + weight(contest.level - 1)
+
+  below = tournament.below(contest, lane)
+  if below.level == 0 {
+    // It takes longer to queue a block than to look at it.
+    @race(side, tournament, below)
+    proof raced_block_is_opened(self, tournament, below.node())
+    return
+  }
+
+  proof fastest_is_behind(self, tournament, node, leader, lane)
+  ticks = tournament.safe_for(contest, lane, side, leader) else never
+  back_then = Contest { ..below, now: below.now -% @age }
+  threat = Threat { contest: back_then, safe_for: ticks + @age }
+  proof has_lanes(tournament, node)
+  prove every position in below.node().start()..tournament.end_of(below.node()) {
+    @lead(tournament).over(position) >= min(@shortest, threat.safe_for)
+  } by {
+    lasts = @lead(tournament).over(position)
+    hidden_entry_threatens(self, tournament, node, leader, position, lasts - @age + 1)
+    prove node.lane_over(position) == lane
+  }
+
+  @queue(threat)
+}
+
+inline fn Search.queue(edit self, threat: Threat) {
+  proved require is_heap(@threats.items(), is_sooner)
+  claim is_heap(@threats.items(), is_sooner)
+  claim every other: Threat {
+    @threats.items().has(other) == ((old @threats).items().has(other) or other == threat)
+  }
+
+  claim @work_left() == (old self).work_left() + weight(threat.contest.level)
+
+  @threats.push(threat, is_sooner)
+  proof permutation_sum(
+    @threats.items(),
+    (old @threats).items() + [threat],
+    other => weight(other.contest.level),
+  )
 }
 
 // Takes note if one of a contest's rivals beats the leader sooner than any seen so far.
@@ -138,33 +235,71 @@ inline fn Search.race(edit self, side: Side, tournament: Tournament, contest: Co
 }
 
 // Returns the lanes of the contests below this one that could hide a shorter lead.
-inline fn Search.suspects(self, side: Side, tournament: Tournament, contest: Contest) -> LaneSet {
-  (leader, count) = (@leader_in(side, tournament, contest), tournament.rival_count(contest))
+inline fn Search.suspects(
+  self,
+  side: Side,
+  tournament: Tournament,
+  contest: Contest,
+  leader: Contender,
+) -> LaneSet {
+  spec node = contest.node()
+
+  proved require @is_tracking(tournament),
+    side == @side,
+    tournament.is_at(contest),
+    contest.level > 0
+  proved require @stands_in(tournament, node, leader), @has_raced(tournament, node)
+  claim @are_suspects(tournament, node, leader, result)
+
+  count = tournament.rival_count(contest)
+  prove every lane in 0..count {
+    fastest = tournament.fastest(node, side, Lane(lane))
+    not side.beats_after(fastest, leader, 0)
+      and (not tournament.is_narrow or tournament.scale.covers(fastest.value, fastest.rate))
+  } by {
+    fastest_is_behind(self, tournament, node, leader, Lane(lane))
+  }
+
   if not tournament.is_narrow {
     var found = LaneSet.empty()
     for lane in 0..count {
-      below = tournament.below(contest, lane)
-      if tournament.holds_for(below) < @shortest - @age
-          and tournament.safe_for(below, side, leader) is some(ticks)
+      invariant every k: Int {
+        found.has(k)
+          == (0 <= k < lane and tournament.threatens(node, side, Lane(k), leader, @shortest - @age))
+      }
+
+      if tournament.holds_for(tournament.below(contest, lane)) < @shortest - @age
+          and tournament.safe_for(contest, lane, side, leader) is some(ticks)
           and ticks < @shortest - @age {
         found.add(lane)
       }
     }
 
+    proof threats_are_suspects(self, tournament, node, leader, found, @shortest - @age)
     return found
   }
 
   // This is safe_for's test, in every lane at once.
   below = tournament.results[tournament.home_below(contest)]
   fastest = Rivals { ..tournament.winners_below(contest, side), rates: below.best_rates[Int(side)] }
+  proof has_children(tournament, node)
+  prove every lane in 0..count {
+    fastest.in_lane(lane) == tournament.fastest(node, side, Lane(lane))
+  }
+
   chase =
     fastest.chase(side, count, leader, key(side, leader.value, leader.position), tournament.scale)
   (holds_for, horizon) = (below.holds_for(contest.now), @horizon(tournament))
-  LaneSet.of(
-    0,
-    width,
-    lane => (holds_for[lane] < u64(horizon)) & chase.ends_within(lane, horizon, tournament.scale),
-  )
+  found = LaneSet.of(0, width, lane => {
+    (holds_for[lane] < u64(horizon)) & chase.ends_within(lane, horizon, tournament.scale)
+  })
+
+  prove every lane in 0..width {
+    found.has(lane) == (holds_for[lane] < horizon and chase.ends_after(lane, horizon))
+  }
+
+  proof threats_are_suspects(self, tournament, node, leader, found, horizon)
+  found
 }
 
 // How many ticks ahead it's still worth looking, in a narrow tournament. A rival that gains at all
@@ -216,13 +351,37 @@ inline fn Search.leader_in(
   Contender { ..tournament.winner(tournament.final(), side), position: lane.clamp(0, width) }
 }
 
-// Returns some ticks within which none of a contest's entries beats the leader before its winner
-// does, or none if they never will.
-inline fn Tournament.safe_for(self, contest: Contest, side: Side, leader: Contender) -> u64? {
+// Returns some ticks within which none of a lane's entries beats the leader before its winner does,
+// or none if they never will.
+inline fn Tournament.safe_for(
+  self,
+  contest: Contest,
+  lane: Lane,
+  side: Side,
+  leader: Contender,
+) -> u64? {
+  spec node = contest.node()
+
+  proved require @is_at(contest), contest.level > 0, lane < @lanes_of(node)
+  proved require not side.beats_after(@fastest(node, side, lane), leader, 0)
+  claim every limit: i128 {
+    if limit >= 0 {
+      (result is some(ticks) and ticks < limit) == @threatens(node, side, lane, leader, limit)
+    }
+  } by {
+    lead_is_exact(side, leader, @fastest(node, side, lane), limit)
+  }
+
   // No entry does better than the winner would at the best rate.
-  value = @winner(contest, side).value
-  fastest = Contender { position: contest.lane(), value, rate: @best_rate(contest, side) }
+  below = @below(contest, lane)
+  fastest = Contender {
+    position: lane,
+    value: @winner(below, side).value,
+    rate: @best_rate(below, side),
+  }
+
+  prove fastest == @fastest(node, side, lane)
 
   // Nor does any do better than the winner itself, until the contest expires.
-  max(try side.lead_lasts(leader, fastest), @holds_for(contest))
+  max(try side.lead_lasts(leader, fastest), @holds_for(below))
 }

@@ -1,0 +1,214 @@
+// Shows that every entry that could pass the leader sooner is inside some threat, and that the
+// threats run out.
+
+part of tournament
+
+pub spec fn Search.is_sound(self, t: Tournament, side: Side) -> Bool {
+  @side == side
+    and @is_tracking(t)
+    and @has_threats_in(t)
+    and every position in 0..t.size() { @accounts_for(t, position) }
+}
+
+// The threats are real contests, in the order of a heap.
+spec fn Search.has_threats_in(self, t: Tournament) -> Bool {
+  is_heap(@threats.items(), is_sooner) and every threat in @threats.items() {
+    t.is_at(Contest { ..threat.contest, now: threat.contest.now +% @age })
+  }
+}
+
+// An entry either won't pass the leader before one that's been seen, or is inside a threat.
+spec fn Search.accounts_for(self, t: Tournament, position: Int) -> Bool {
+  lasts = @lead(t).over(position)
+  lasts >= @shortest or any threat in @threats.items() { threat.hides(position, lasts) }
+}
+
+spec fn Threat.hides(self, position: Int, lasts: Int) -> Bool {
+  @contest.node().spans(position) and @safe_for <= lasts
+}
+
+// No more contests than this are left to open.
+spec fn Search.work_left(self) -> Int {
+  @threats.items().sum(threat => weight(threat.contest.level))
+}
+
+// This is more than the weight of all the contests that are just below one.
+spec fn weight(level: Int) -> Int {
+  opaque
+
+  decreases max(level, 0)
+  claim result >= 1
+
+  if level <= 0 { 1 } else { (width + 1) * weight(level - 1) }
+}
+
+proof fn best_rate_is_narrow(t: Tournament, node: Node, side: Side) {
+  require t.is_sound(), t.has(node), t.is_narrow
+  decreases node.level
+  claim t.scale.covers(0, t.books(node).best_rate(side))
+
+  has_lanes(t, node)
+  prove t.is_sound_at(node)
+  unfold t.has_best_rates(node)
+  prove every lane in 0..t.lanes_of(node) {
+    t.scale.covers(0, t.best_rate_in(node, side, lane))
+  } by {
+    if node.level > 0 { best_rate_is_narrow(t, node.child(lane), side) }
+  }
+}
+
+proof fn fastest_is_behind(
+  search: Search,
+  t: Tournament,
+  node: Node,
+  leader: Contender,
+  lane: Lane,
+) {
+  spec fastest = t.fastest(node, search.side, lane)
+
+  require search.is_tracking(t), t.has(node), search.stands_in(t, node, leader)
+  require node.level > 0, lane < t.lanes_of(node)
+
+  claim not search.side.beats_after(fastest, leader, 0)
+  claim if t.is_narrow { t.scale.covers(fastest.value, fastest.rate) }
+
+  rival_passes(search, t, node, leader, lane, 0)
+  rival_is_entry(t, node, search.side, lane)
+  has_child(t, node, lane)
+  if t.is_narrow { best_rate_is_narrow(t, node.child(lane), search.side) }
+}
+
+// An entry can only pass the leader before its lane's winner does if that lane is a threat.
+proof fn hidden_entry_threatens(
+  search: Search,
+  t: Tournament,
+  node: Node,
+  leader: Contender,
+  position: Int,
+  ticks: Int,
+) {
+  spec lane = node.lane_over(position)
+
+  require search.is_tracking(t),
+    t.has(node),
+    search.stands_in(t, node, leader),
+    search.has_raced(t, node)
+  require node.level > 0, node.start() <= position < t.end_of(node)
+
+  claim 0 <= lane < t.lanes_of(node) and node.child(lane).spans(position)
+  claim search.age <= search.lead(t).over(position)
+  claim if search.lead(t).over(position) < search.age + ticks <= search.shortest {
+    t.threatens(node, search.side, Lane(lane), leader, ticks)
+  }
+
+  (side, now) = (search.side, t.snapshot())
+  lead_over_is_exact(search.lead(t), position, 0)
+  trails_its_rival(t, node, side, position, 0)
+  if search.lead(t).over(position) < search.age + ticks <= search.shortest {
+    rival = t.position_of(node.child(lane), side)
+    lead_over_is_exact(search.lead(t), position, ticks)
+    lead_over_is_exact(search.lead(t), rival, ticks)
+    prove now.beats_after(side, position, rival, ticks)
+    trails_its_rival(t, node, side, position, ticks)
+    has_child(t, node, lane)
+    best_rate_is_best(t, node.child(lane), side, position)
+    prove not side.prefers(
+      now.at(position).rate * ticks,
+      t.books(node.child(lane)).best_rate(side) * ticks,
+    )
+  }
+}
+
+// These lanes have all the entries that pass the leader sooner than any that's been seen.
+spec fn Search.are_suspects(
+  self,
+  t: Tournament,
+  node: Node,
+  leader: Contender,
+  lanes: LaneSet,
+) -> Bool {
+  (every lane: Int {
+    if lanes.has(lane) {
+      0 <= lane < t.lanes_of(node) and t.threatens(node, @side, Lane(lane), leader, endless - @age)
+    }
+  })
+    and every position in node.start()..t.end_of(node) {
+      @lead(t).over(position) >= @shortest or lanes.has(node.lane_over(position))
+    }
+}
+
+proof fn threats_are_suspects(
+  search: Search,
+  t: Tournament,
+  node: Node,
+  leader: Contender,
+  lanes: LaneSet,
+  horizon: Int,
+) {
+  require search.is_tracking(t),
+    t.has(node),
+    search.stands_in(t, node, leader),
+    search.has_raced(t, node)
+  require node.level > 0, 0 <= horizon <= search.shortest - search.age
+  require every position in 0..t.size() {
+    if search.lead(t).over(position) < search.shortest {
+      search.lead(t).over(position) < search.age + horizon
+    }
+  }
+
+  require every lane: Int {
+    lanes.has(lane)
+      == (0 <= lane < t.lanes_of(node)
+        and t.threatens(node, search.side, Lane(lane), leader, horizon))
+  }
+
+  claim search.are_suspects(t, node, leader, lanes)
+
+  prove every lane in 0..t.lanes_of(node) {
+    if lanes.has(lane) {
+      t.threatens(node, search.side, Lane(lane), leader, endless - search.age)
+    }
+  } by {
+    fastest_is_behind(search, t, node, leader, Lane(lane))
+    stays_behind(
+      search.side,
+      t.fastest(node, search.side, Lane(lane)),
+      leader,
+      horizon,
+      endless - search.age,
+    )
+  }
+
+  prove every position in node.start()..t.end_of(node) {
+    search.lead(t).over(position) >= search.shortest or lanes.has(node.lane_over(position))
+  } by {
+    hidden_entry_threatens(search, t, node, leader, position, horizon)
+  }
+}
+
+// It accounts for all that it did before, and for every entry of one contest.
+spec fn Search.has_opened(self, before: Search, t: Tournament, node: Node) -> Bool {
+  @is_same_search(before)
+    and @is_tracking(t)
+    and @has_threats_in(t)
+    and every position in 0..t.size() {
+      if before.accounts_for(t, position) or node.spans(position) { @accounts_for(t, position) }
+    }
+}
+
+proof fn raced_block_is_opened(search: Search, t: Tournament, block: Node) {
+  require t.has(block), block.level == 0, search.has_raced(t, block)
+  claim every position in block.start()..t.end_of(block) {
+    search.lead(t).over(position) >= search.shortest
+  } by {
+    has_block(t, block)
+    prove search.lead_in_lane(t, block, position - block.start()) >= search.shortest
+  }
+}
+
+proof fn finished_search_is_exact(search: Search, t: Tournament) {
+  require search.is_sound(t, search.side), search.is_finished()
+  claim every position in 0..t.size() { search.lead(t).over(position) >= search.shortest }
+
+  heap_root_is_minimum(search.threats.items(), is_sooner)
+}
