@@ -26,7 +26,7 @@ Overflow is Shown {
 pub type DriftingArray { tournament: Tournament, outlook: Outlook, pub readonly size: Size }
   tested claim @tournament.size() == @size
     and @tournament.is_sound()
-    and @outlook.is_sound(@tournament, @size)
+    and @outlook.is_sound(@tournament)
 
 pub fn DriftingArray.new(entries: [Entry]) -> DriftingArray {
   claim result.size == entries.size
@@ -148,7 +148,12 @@ pub fn DriftingArray.advance_in(edit self, start: Int, end: Int, ticks: Ticks) f
   }
 
   if end - start == @size and u64.of(ticks) is some(short_ticks) {
-    @outlook.follow(@tournament, short_ticks, Int(@tournament.redone -% redone_before))
+    @outlook.follow(
+      @tournament,
+      short_ticks,
+      @tournament.redone -% redone_before,
+      proof_only(old @tournament),
+    )
   } else {
     @outlook.forget()
   }

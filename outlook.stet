@@ -18,32 +18,52 @@ pub data Outlook {
   advances_since_edit: Int = 0,
 }
 
-// The tournament mustn't be empty.
 pub fn Outlook.of(tournament: Tournament) -> Outlook {
-  var searches = [Search.begin(tournament, :max), Search.begin(tournament, :min)]
-  for edit search in searches { search.run(tournament, Int.max_value()) }
-  Outlook { searches }
+  proved require tournament.is_sound(), tournament.size() > 0
+  claim result.is_sound(tournament)
+
+  var highest = Search.begin(tournament, :max), lowest = Search.begin(tournament, :min)
+  highest.finish(tournament)
+  lowest.finish(tournament)
+  Outlook { searches: [highest, lowest] }
 }
 
 // The most ticks that can pass with the same leader, or none if it will never be beaten.
 pub fn Outlook.lead_lasts(self, tournament: Tournament, side: Side) -> u64? {
-  searches = @searches else return Search.begin(tournament, side).finish(tournament)
-  search = searches[Int(side)]
-  if search.is_finished() { search.lead_lasts() } else { (copy search).finish(tournament) }
+  proved require tournament.is_sound(), tournament.size() > 0, @is_sound(tournament)
+  claim tournament.snapshot().lead_lasts(side, result)
+
+  searches = @searches else return tournament.lead_lasts(side)
+  searches[Int(side)].lead_lasts(tournament)
 }
 
 // This has to be called after any change but an advance of the whole array.
 pub fn Outlook.forget(edit self) {
+  claim @searches is none
+
   @advances_since_edit = 0
   if @searches is not none { @searches = none }
 }
 
 // Keeps up with an advance of the whole array, which redid some contests.
-pub fn Outlook.follow(edit self, tournament: Tournament, ticks: u64, redone: Int) {
+pub fn Outlook.follow(
+  edit self,
+  tournament: Tournament,
+  ticks: u64,
+  redone: u64,
+  before: ProofOnly<Tournament>,
+) {
+  proved require tournament.size() > 0, tournament.is_later_than(before, ticks), @is_sound(before)
+  claim @is_sound(tournament)
+
   if edit @searches is some(searches) {
-    for edit search in searches {
-      search.grow_older(tournament, ticks)
-      if not search.is_finished() { search.run(tournament, effort * (redone + 1)) }
+    for k in 0..2 {
+      invariant searches[0].is_sound(if k > 0 { tournament } else { before }, :max)
+      invariant searches[1].is_sound(if k > 1 { tournament } else { before }, :min)
+
+      edit search = searches[k]
+      search.grow_older(tournament, ticks, before)
+      if not search.is_finished() { search.run(tournament, effort * (i128(redone) + 1)) }
     }
   } else if @advances_since_edit < patience {
     @advances_since_edit += 1
@@ -52,11 +72,8 @@ pub fn Outlook.follow(edit self, tournament: Tournament, ticks: u64, redone: Int
   }
 }
 
-// What's remembered gives the answer that a new search would.
-pub spec fn Outlook.is_sound(self, tournament: Tournament, size: Size) -> Bool {
-  if size == 0 { return @searches is none }
-
-  every side: Side {
-    @lead_lasts(tournament, side) == Search.begin(tournament, side).finish(tournament)
-  }
+// Each search that it remembers is about the tournament as it is now.
+pub spec fn Outlook.is_sound(self, tournament: Tournament) -> Bool {
+  searches = @searches else return true
+  searches[0].is_sound(tournament, :max) and searches[1].is_sound(tournament, :min)
 }

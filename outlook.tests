@@ -16,9 +16,10 @@ fn slow_to_search() -> Tournament {
 }
 
 fn advance(edit tournament: Tournament, edit outlook: Outlook, ticks: u64) {
-  before = tournament.redone
+  spec before = tournament
+  redone_before = tournament.redone
   expect tournament.advance(Span { start: 0, end: 8192 }, ticks) is none
-  outlook.follow(tournament, ticks, Int(tournament.redone - before))
+  outlook.follow(tournament, ticks, tournament.redone - redone_before, proof_only(before))
 }
 
 fn highest_search(outlook: Outlook) -> Search {

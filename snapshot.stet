@@ -27,6 +27,24 @@ pub spec fn Snapshot.is_leader(self, leader: Contender, side: Side, start: Int, 
     and every position in start..end { not @beats_after(side, position, leader.position, 0) }
 }
 
+// Whether the leader is passed after more than so many ticks and no sooner, or never if that's
+// none.
+pub spec fn Snapshot.lead_lasts(self, side: Side, last: u64?) -> Bool {
+  every leader: Contender {
+    if @is_leader(leader, side, 0, @entries.size) {
+      every ticks: i128 {
+        if ticks >= 0 {
+          @is_passed(side, leader.position, ticks) == (last is some(until) and ticks > until)
+        }
+      }
+    }
+  }
+}
+
+pub spec fn Snapshot.is_passed(self, side: Side, leader: Int, ticks: Int) -> Bool {
+  any position in 0..@entries.size { @beats_after(side, position, leader, ticks) }
+}
+
 // Whether the values in a range would all fit after some ticks, or did before them if it's
 // negative.
 pub spec fn Snapshot.all_fit(self, start: Int, end: Int, ticks: Int) -> Bool {

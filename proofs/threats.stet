@@ -206,9 +206,70 @@ proof fn raced_block_is_opened(search: Search, t: Tournament, block: Node) {
   }
 }
 
-proof fn finished_search_is_exact(search: Search, t: Tournament) {
+proof fn shortest_is_exact(search: Search, t: Tournament, last: u64?) {
   require search.is_sound(t, search.side), search.is_finished()
-  claim every position in 0..t.size() { search.lead(t).over(position) >= search.shortest }
+  require if last is some(ticks) {
+    ticks + search.age == search.shortest < endless
+  } else {
+    search.shortest == endless
+  }
 
+  claim t.snapshot().lead_lasts(search.side, last)
+
+  (lead, now) = (search.lead(t), t.snapshot())
   heap_root_is_minimum(search.threats.items(), is_sooner)
+  prove every position in 0..t.size() { lead.over(position) >= search.shortest }
+  prove every ticks: i128 {
+    if ticks >= 0 {
+      now.is_passed(search.side, search.leader, ticks) == (last is some(until) and ticks > until)
+    }
+  } by {
+    prove every position in 0..t.size() {
+      lead.is_passed_by(position, ticks)
+        == (lead.over(position) < endless and lead.over(position) < lead.age + ticks)
+    } by {
+      lead_over_is_exact(lead, position, ticks)
+    }
+  }
+
+  prove every leader: Contender {
+    if now.is_leader(leader, search.side, 0, t.size()) { leader.position == search.leader }
+  } by {
+    lead_over_is_exact(lead, leader.position, 0)
+  }
+}
+
+// Whether the whole array has advanced since, and nothing else has happened.
+pub spec fn Tournament.is_later_than(self, before: Tournament, ticks: u64) -> Bool {
+  @is_sound()
+    and @has_clocks_after(before, ticks)
+    and @snapshot().has_advanced(before.snapshot(), 0, @size(), ticks)
+}
+
+proof fn search_grows_older(
+  search: Search,
+  was: Search,
+  t: Tournament,
+  before: Tournament,
+  ticks: u64,
+) {
+  require was.is_sound(before, was.side), t.is_later_than(before, ticks)
+  require search.age == was.age + ticks, identical(search, Search { ..was, age: search.age })
+  require t.race(t.root()).winner(search.side).rate == search.leader_rate
+  claim search.is_sound(t, was.side)
+
+  (lead, winner) = (search.lead(t), t.position_of(t.root(), search.side))
+  root_leads(t, search.side)
+  lead_over_is_exact(was.lead(before), winner, 0)
+  prove winner == search.leader
+  prove every position in 0..t.size() {
+    lead.is_held_over(position)
+      and search.age <= lead.over(position) == was.lead(before).over(position)
+  } by {
+    lead_grows_older(lead, was.lead(before), position, ticks)
+    lead_over_is_exact(lead, position, 0)
+  }
+
+  prove search.is_tracking(t)
+  prove search.has_threats_in(t)
 }

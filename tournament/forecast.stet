@@ -14,7 +14,7 @@ fn is_sooner(a: Threat, b: Threat) -> Bool { a.safe_for < b.safe_for }
 // A search can be paused while the whole array advances, since that changes no entry's course. Its
 // ticks, and the clocks of its threats, are all as of when it began.
 pub type Search {
-  side: Side,
+  pub readonly side: Side,
   leader: Position,
   leader_rate: Int,
   age: u64 = 0,
@@ -27,8 +27,18 @@ pub type Search {
 }
 
 pub fn Search.begin(tournament: Tournament, side: Side) -> Search {
+  proved require tournament.is_sound(), tournament.size() > 0
+  claim result.is_sound(tournament, side)
+
   leader = tournament.leader(side)
   var search = Search { side, leader: leader.position, leader_rate: leader.rate }
+  prove every position in 0..tournament.size() {
+    search.lead(tournament).is_held_over(position)
+  } by {
+    new_lead_is_held(search.lead(tournament), position)
+  }
+
+  proof root_spans_all(tournament)
   search.open(tournament, tournament.final())
   search
 }
@@ -37,30 +47,91 @@ pub fn Search.is_finished(self) -> Bool { (@threats.peek() else return true).saf
 
 // Goes on until it has finished, or has opened some more contests. It may open up to 32 too many.
 pub fn Search.run(edit self, tournament: Tournament, contests: i128) {
+  proved require @is_sound(tournament, @side)
+  claim @is_sound(tournament, old @side)
+
   opened_before = @contests_opened
   while not @is_finished() and @contests_opened -% opened_before < contests {
-    threat = @threats.pop(is_sooner) else panic("a search with no threats has finished")
-    @open(tournament, Contest { ..threat.contest, now: threat.contest.now +% @age })
+    invariant @is_sound(tournament, old @side)
+    decreases @work_left()
+
+    @open_soonest(tournament)
   }
 }
 
-// Returns the most ticks that can pass from now with the same leader, or none if it will never be
-// beaten.
-pub fn Search.finish(take self, tournament: Tournament) -> u64? {
-  var search = self
-  search.run(tournament, Int.max_value())
-  search.lead_lasts()
+pub fn Search.finish(edit self, tournament: Tournament) {
+  proved require @is_sound(tournament, @side)
+  claim @is_sound(tournament, old @side) and @is_finished()
+
+  while not @is_finished() {
+    invariant @is_sound(tournament, old @side)
+    decreases @work_left()
+
+    @open_soonest(tournament)
+  }
 }
 
-// The same, for a search that has already finished.
-pub fn Search.lead_lasts(self) -> u64? { (try u64.of(@shortest)) - @age }
+inline fn Search.open_soonest(edit self, tournament: Tournament) {
+  proved require @is_sound(tournament, @side), not @is_finished()
+  claim @is_sound(tournament, old @side) and 0 <= @work_left() < (old self).work_left()
+
+  threat = @threats.pop(is_sooner) else panic("a search with no threats has finished")
+  proof permutation_sum(
+    @threats.items() + [threat],
+    (old @threats).items(),
+    other => weight(other.contest.level),
+  )
+  prove every other in (old @threats).items() { other == threat or @threats.items().has(other) }
+  @open(tournament, Contest { ..threat.contest, now: threat.contest.now +% @age })
+}
+
+// Returns the most ticks that can pass from now with the same leader, or none if it will never be
+// beaten. If the search hasn't finished, this finishes a copy of it.
+pub fn Search.lead_lasts(self, tournament: Tournament) -> u64? {
+  proved require @is_sound(tournament, @side)
+  claim tournament.snapshot().lead_lasts(@side, result)
+
+  if @is_finished() { return @shortest_from_now(proof_only(tournament)) }
+
+  var search = copy self
+  search.finish(tournament)
+  search.shortest_from_now(proof_only(tournament))
+}
+
+// The same, from a new search.
+pub fn Tournament.lead_lasts(self, side: Side) -> u64? {
+  proved require @is_sound(), @size() > 0
+  claim @snapshot().lead_lasts(side, result)
+
+  var search = Search.begin(self, side)
+  search.finish(self)
+  search.shortest_from_now(proof_only(self))
+}
+
+fn Search.shortest_from_now(self, tournament: ProofOnly<Tournament>) -> u64? {
+  proved require @is_sound(tournament, @side), @is_finished()
+  claim tournament.snapshot().lead_lasts(@side, result) by {
+    shortest_is_exact(self, tournament, result)
+  }
+
+  (try u64.of(@shortest)) - @age
+}
 
 // Takes note that the whole array has advanced, and starts over if there's a new leader.
-pub inline fn Search.grow_older(edit self, tournament: Tournament, ticks: u64) {
+pub inline fn Search.grow_older(
+  edit self,
+  tournament: Tournament,
+  ticks: u64,
+  before: ProofOnly<Tournament>,
+) {
+  proved require @is_sound(before, @side), tournament.is_later_than(before, ticks)
+  claim @is_sound(tournament, old @side)
+
   // Only an entry with another rate can have passed the leader.
   is_same_leader = tournament.winner(tournament.final(), @side).rate == @leader_rate
   if is_same_leader and @age.checked_add(ticks) is some(age) {
     @age = age
+    proof search_grows_older(self, old self, tournament, before, ticks)
   } else {
     self = Search.begin(tournament, @side)
   }
