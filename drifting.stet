@@ -24,13 +24,11 @@ Overflow is Shown {
 }
 
 pub type DriftingArray { tournament: Tournament, outlook: Outlook, pub readonly size: Size }
-  tested claim @tournament.size() == @size
-    and @tournament.is_sound()
-    and @outlook.is_sound(@tournament)
+  claim @tournament.size() == @size and @tournament.is_sound() and @outlook.is_sound(@tournament)
 
 pub fn DriftingArray.new(entries: [Entry]) -> DriftingArray {
   claim result.size == entries.size
-  tested claim every i, entry in entries { result.holds(i, entry) }
+  claim every i, entry in entries { result.holds(i, entry) }
 
   DriftingArray.from_list(entries)
 }
@@ -38,7 +36,7 @@ pub fn DriftingArray.new(entries: [Entry]) -> DriftingArray {
 // The same as new, but it keeps the list, which saves a copy if the caller has finished with it.
 pub fn DriftingArray.from_list(take entries: List<Entry>) -> DriftingArray {
   claim result.size == entries.size
-  tested claim every i, entry in entries { result.holds(i, entry) }
+  claim every i, entry in entries { result.holds(i, entry) }
 
   size = entries.size
   tournament = Tournament.of(entries)
@@ -49,7 +47,7 @@ pub fn DriftingArray.from_list(take entries: List<Entry>) -> DriftingArray {
 // Returns a position's current value, and its rate.
 pub fn DriftingArray.get(self, position: Int) -> Entry {
   require 0 <= position < @size
-  tested claim @holds(position, result)
+  claim @holds(position, result)
 
   @tournament.get(position)
 }
@@ -58,8 +56,8 @@ pub fn DriftingArray.get(self, position: Int) -> Entry {
 pub fn DriftingArray.set(edit self, position: Int, entry: Entry) {
   require 0 <= position < @size
   claim @size == old @size
-  tested claim @holds(position, entry)
-  tested claim every i in 0..@size { i == position or @has_moved(old self, i, 0) }
+  claim @holds(position, entry)
+  claim every i in 0..@size { i == position or @has_moved(old self, i, 0) }
 
   @tournament.set(position, entry)
   @outlook.forget()
@@ -69,7 +67,7 @@ pub fn DriftingArray.set(edit self, position: Int, entry: Entry) {
 // lowest position. An empty array has no leader.
 pub fn DriftingArray.leader(self, side: Side) -> Leader? {
   claim (result is none) == (@size == 0)
-  tested claim if result is some(leader) { @is_leader(leader, side, 0, @size) }
+  claim if result is some(leader) { @is_leader(leader, side, 0, @size) }
 
   if @size == 0 { none } else { @tournament.leader(side) }
 }
@@ -78,14 +76,14 @@ pub fn DriftingArray.leader(self, side: Side) -> Leader? {
 pub fn DriftingArray.leader_in(self, side: Side, start: Int, end: Int) -> Leader? {
   require 0 <= start <= end <= @size
   claim (result is none) == (start == end)
-  tested claim if result is some(leader) { @is_leader(leader, side, start, end) }
+  claim if result is some(leader) { @is_leader(leader, side, start, end) }
 
   if start == end { none } else { @tournament.leader_in(side, Span { start, end }) }
 }
 
 // Returns the exact sum of the values, which may be too large for an Int.
 pub fn DriftingArray.total(self) -> i128 {
-  tested claim result == range_list(0, @size).sum(i => @value_at(i))
+  claim result == range_list(0, @size).sum(i => @value_at(i))
 
   if @size == 0 { 0 } else { @tournament.total() }
 }
@@ -93,7 +91,7 @@ pub fn DriftingArray.total(self) -> i128 {
 // The same as total, for one range.
 pub fn DriftingArray.total_in(self, start: Int, end: Int) -> i128 {
   require 0 <= start <= end <= @size
-  tested claim result == range_list(start, end).sum(i => @value_at(i))
+  claim result == range_list(start, end).sum(i => @value_at(i))
 
   if start == end { 0 } else { @tournament.total_in(Span { start, end }) }
 }
@@ -101,7 +99,7 @@ pub fn DriftingArray.total_in(self, start: Int, end: Int) -> i128 {
 // Returns the fewest ticks that the whole array has to advance for another entry to lead, or none
 // if the leader will never change. The answer is exact even if a value would overflow before then.
 pub fn DriftingArray.next_change(self, side: Side) -> Ticks? {
-  tested claim if @leader(side) is some(leader) {
+  claim if @leader(side) is some(leader) {
     every ticks: i128 {
       if ticks >= 0 {
         @is_passed(leader, side, ticks) == (result is some(wait) and ticks >= wait)
@@ -116,11 +114,11 @@ pub fn DriftingArray.next_change(self, side: Side) -> Ticks? {
 
 // Adds rate × ticks to every value. If any would overflow, it fails and changes nothing.
 pub fn DriftingArray.advance(edit self, ticks: Ticks) fails Overflow {
-  tested claim succeeds == (old self).all_fit(0, @size, ticks)
-  tested claim if fails Overflow { position } { @overflows_first(position, 0, @size, ticks) }
+  claim succeeds == (old self).all_fit(0, @size, ticks)
+  claim if fails Overflow { position } { @overflows_first(position, 0, @size, ticks) }
   claim @size == old @size
   claim if fails { identical(self, old self) }
-  tested claim if succeeds {
+  claim if succeeds {
     every i in 0..@size { @has_moved(old self, i, ticks) }
   }
 
@@ -130,11 +128,11 @@ pub fn DriftingArray.advance(edit self, ticks: Ticks) fails Overflow {
 // The same as advance, for one range. Time stands still for the other entries.
 pub fn DriftingArray.advance_in(edit self, start: Int, end: Int, ticks: Ticks) fails Overflow {
   require 0 <= start <= end <= @size
-  tested claim succeeds == (old self).all_fit(start, end, ticks)
-  tested claim if fails Overflow { position } { @overflows_first(position, start, end, ticks) }
+  claim succeeds == (old self).all_fit(start, end, ticks)
+  claim if fails Overflow { position } { @overflows_first(position, start, end, ticks) }
   claim @size == old @size
   claim if fails { identical(self, old self) }
-  tested claim if succeeds {
+  claim if succeeds {
     every i in 0..@size {
       @has_moved(old self, i, if start <= i < end { ticks } else { 0 })
     }
@@ -163,11 +161,11 @@ pub fn DriftingArray.advance_in(edit self, start: Int, end: Int, ticks: Ticks) f
 // arithmetic is exact.
 
 pub spec fn DriftingArray.value_at(self, position: Int) -> Int {
-  if 0 <= position < @size { @tournament.entry_at(position).value } else { 0 }
+  @tournament.snapshot().at(position).value
 }
 
 pub spec fn DriftingArray.rate_at(self, position: Int) -> Int {
-  if 0 <= position < @size { @tournament.entry_at(position).rate } else { 0 }
+  @tournament.snapshot().at(position).rate
 }
 
 pub spec fn DriftingArray.value_after(self, position: Int, ticks: Int) -> Int {
@@ -231,5 +229,12 @@ pub spec fn DriftingArray.is_passed(self, leader: Leader, side: Side, ticks: Int
       @value_after(leader.position, ticks),
       leader.position,
     )
+  }
+}
+
+// Values move in straight lines, so any that fit at some time fit until then.
+internal proof fn fit_until(array: DriftingArray, start: Int, end: Int, ticks: Int, until: Int) {
+  claim if 0 <= ticks <= until and array.all_fit(start, end, until) {
+    array.all_fit(start, end, ticks)
   }
 }

@@ -1,15 +1,24 @@
-// This file is only here for its claims, which are about several calls, and are only tested for
-// now. It has no "pub module" line, so the package's users can't import it.
-import ./drifting { DriftingArray, Entry, Side, Ticks }
+// This file is only here for its proofs, which are about several calls. It has no "pub module"
+// line, so the package's users can't import it.
+import ./drifting { DriftingArray, Entry, Side, Ticks, fit_until }
 
 // However a time is cut into parts, advancing by each in turn succeeds exactly when one advance by
 // the whole would. It then leaves the values that `advance_in` claims for the whole.
 pub fn advance_in_parts(edit array: DriftingArray, start: Int, end: Int, parts: [Ticks]) {
   require 0 <= start <= end <= array.size
-  tested claim succeeds == (old array).all_fit(start, end, parts.sum())
-  tested claim if succeeds { has_advanced(array, old array, start, end, parts.sum()) }
+  claim succeeds == (old array).all_fit(start, end, parts.sum())
+  claim if succeeds { has_advanced(array, old array, start, end, parts.sum()) }
 
-  for part in parts { array.advance_in(start, end, part) }
+  for at, part in parts {
+    invariant has_advanced(array, old array, start, end, parts[..at].sum())
+
+    spec reached = parts[..at].sum() + part
+    prove array.all_fit(start, end, part) == (old array).all_fit(start, end, reached)
+
+    // If the whole time fits, then so does this much of it.
+    proof fit_until(old array, start, end, reached, parts.sum())
+    array.advance_in(start, end, part)
+  }
 }
 
 spec fn has_advanced(
@@ -24,7 +33,7 @@ spec fn has_advanced(
   }
 }
 
-// No call that's given positions inside the array panics.
+// Every call that's given positions inside the array comes to an end, and doesn't panic.
 pub fn make_every_call(
   edit array: DriftingArray,
   entries: [Entry],
@@ -34,6 +43,7 @@ pub fn make_every_call(
   ticks: Ticks,
 ) {
   require 0 <= start <= end <= array.size
+  claim terminates
   tested claim never panics
 
   _ = DriftingArray.new(entries)

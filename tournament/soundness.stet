@@ -2,11 +2,6 @@
 
 part of tournament
 
-// An entry as it is now, which depends on no contest's results.
-pub spec fn Tournament.entry_at(self, position: Position) -> Entry {
-  @entries[position].after(@time(Node.of_entry(position).parent()))
-}
-
 pub spec fn Tournament.is_sound(self) -> Bool {
   @is_scaled() and every node: Node {
     if @has(node) { @is_sound_at(node) }
