@@ -5,6 +5,8 @@
 
 pub module
 
+must only panic explicitly
+
 import ./entry
 import ./outlook { Outlook }
 import ./race

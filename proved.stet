@@ -44,7 +44,7 @@ pub fn make_every_call(
 ) {
   require 0 <= start <= end <= array.size
   claim terminates
-  tested claim never panics
+  claim never panics except ["deep recursion"]
 
   _ = DriftingArray.new(entries)
   _ = (array.leader(side), array.leader_in(side, start, end), array.next_change(side))

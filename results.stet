@@ -74,6 +74,8 @@ pub inline fn Results.record_winner(
   now: Time,
   winner: Contender,
 ) -> Bool {
+  proved require winner.position < width
+
   @lanes[lane].winners[Int(side)] = u8(winner.position)
   Entry { value, rate } = winner.entry().before(now)
   edit winners = @winners[Int(side)]

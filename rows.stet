@@ -44,14 +44,20 @@ pub inline fn LaneSet.add(edit self, lane: Lane) {
   @bits |= u64(1) << lane
 }
 
-// The lanes from start up to end that pass a test.
-pub inline fn LaneSet.of(start: Int, end: Int, is_in: fn(Lane) -> Bool) -> LaneSet {
+// The lanes that pass a test.
+pub inline fn LaneSet.of(is_in: fn(Lane) -> Bool) -> LaneSet {
+  claim every lane: Int { result.has(lane) == (0 <= lane < width and is_in(lane)) }
+
+  LaneSet { bits: masks.bitmask_x32(lane => is_in(lane)) }
+}
+
+pub inline fn LaneSet.between(self, start: Int, end: Int) -> LaneSet {
   proved require 0 <= start <= end <= width
-  claim every lane: Int { result.has(lane) == (start <= lane < end and is_in(lane)) }
+  claim every lane: Int { result.has(lane) == (start <= lane < end and @has(lane)) }
 
   range = (u64(1) << end) - (u64(1) << start)
   prove every lane in 0..64 { has_bit(range, lane) == (start <= lane < end) } by bits
-  LaneSet { bits: masks.bitmask_x32(lane => is_in(lane)) & range }
+  LaneSet { bits: @bits & range }
 }
 
 pub fn LaneSet.is_empty(self) -> Bool {

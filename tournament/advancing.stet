@@ -436,5 +436,5 @@ inline fn Tournament.expired(self, contest: Contest, start: Int, end: Int, ticks
 
   proof has_children(self, contest.node())
   holds_for = @results[@home_below(contest)].holds_for(contest.now)
-  LaneSet.of(start, end, lane => has_run_out(holds_for[lane], ticks))
+  LaneSet.of(lane => has_run_out(holds_for[lane], ticks)).between(start, end)
 }

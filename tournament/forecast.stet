@@ -285,7 +285,7 @@ inline fn Search.race(edit self, side: Side, tournament: Tournament, contest: Co
     horizon = @horizon(tournament)
     proof chase_is_of_field(chase, tournament.field(node), side, leader, rivals)
     proof rivals_pass(self, tournament, node, leader, horizon)
-    passing = LaneSet.of(0, width, lane => chase.ends_within(lane, horizon, tournament.scale))
+    passing = LaneSet.of(lane => chase.ends_within(lane, horizon, tournament.scale))
     if passing.is_empty() {
       prove every lane in 0..width { not chase.ends_after(lane, horizon) } by {
         prove not passing.has(lane)
@@ -361,7 +361,7 @@ inline fn Search.suspects(
   chase =
     fastest.chase(side, count, leader, key(side, leader.value, leader.position), tournament.scale)
   (holds_for, horizon) = (below.holds_for(contest.now), @horizon(tournament))
-  found = LaneSet.of(0, width, lane => {
+  found = LaneSet.of(lane => {
     (holds_for[lane] < u64(horizon)) & chase.ends_within(lane, horizon, tournament.scale)
   })
 

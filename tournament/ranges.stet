@@ -10,6 +10,10 @@ trait Summary {
   // Takes in a run of a contest's lanes, whose entries are next to those that it has.
   extend(edit self, tournament: Tournament, contest: Contest, start: Int, end: Int)
     proved require tournament.is_sound(), tournament.has_piece(contest, start, end)
+    proved require any other: Int {
+      @is_of(tournament, other, tournament.edge_of(contest.node(), start))
+        or @is_of(tournament, tournament.edge_of(contest.node(), end), other)
+    }
     claim is_extended(self, old self, tournament, contest.node(), start, end)
 }
 
@@ -55,7 +59,7 @@ data TotalSoFar { total: i128 = 0 }
 
 TotalSoFar is Summary {
   spec fn is_of(self, tournament: Tournament, start: Int, end: Int) -> Bool {
-    @total == tournament.snapshot().total(start, end)
+    0 <= start <= end <= tournament.size() and @total == tournament.snapshot().total(start, end)
   }
 
   inline fn extend(edit self, tournament: Tournament, contest: Contest, start: Int, end: Int) {
@@ -64,16 +68,20 @@ TotalSoFar is Summary {
 
     proof has_lanes(tournament, node)
     spec (from, to) = (tournament.edge_of(node, start), tournament.edge_of(node, end))
-    prove every other: Int {
-      (if other <= from {
-        now.total(other, to) == now.total(other, from) + now.total(from, to)
-      })
-        and (if other >= to {
-          now.total(from, other) == now.total(from, to) + now.total(to, other)
-        })
+    prove every other in 0..=from {
+      now.total(other, to) == now.total(other, from) + now.total(from, to)
+        and is_small(now.total(other, from))
     } by {
-      if other <= from { totals_split(now, other, from, to) }
-      if other >= to { totals_split(now, from, to, other) }
+      totals_split(now, other, from, to)
+      totals_are_bounded(now, other, from, 0)
+    }
+
+    prove every other in to..=tournament.size() {
+      now.total(from, other) == now.total(from, to) + now.total(to, other)
+        and is_small(now.total(to, other))
+    } by {
+      totals_split(now, from, to, other)
+      totals_are_bounded(now, to, other, 0)
     }
 
     @total += tournament.total_of_lanes(contest, start, end)
@@ -163,7 +171,7 @@ inline fn Tournament.rate_of_lanes(self, contest: Contest, start: Int, end: Int)
 // Cuts a range into pieces, at most two from each level, and each a run of one contest's lanes.
 inline fn Tournament.summarize<S: Summary>(self, range: Span, edit summary: S) {
   proved require @is_sound(), range.start < range.end <= @size()
-  proved require every position: Int { summary.is_of(self, position, position) }
+  proved require every position in 0..=@size() { summary.is_of(self, position, position) }
   claim summary.is_of(self, range.start, range.end)
 
   (first, last) = (range.start, range.end - 1)
@@ -179,6 +187,8 @@ inline fn Tournament.summarize<S: Summary>(self, range: Span, edit summary: S) {
 
   proof has_lanes(self, fork.node())
   (first_lane, last_lane) = (fork.lane_of(first), fork.lane_of(last))
+  spec inner = @edge_of(fork.node(), if fork.level == 0 { first_lane } else { first_lane + 1 })
+  prove summary.is_of(self, inner, inner)
   if fork.level == 0 { return summary.extend(self, fork, first_lane, last_lane + 1) }
   if first_lane + 1 < last_lane { summary.extend(self, fork, first_lane + 1, last_lane) }
 
