@@ -8,7 +8,7 @@ trait Summary {
   spec is_of(self, tournament: Tournament, start: Int, end: Int) -> Bool
 
   // Takes in a run of a contest's lanes, whose entries are next to those that it has.
-  extend(edit self, tournament: Tournament, contest: Contest, start: Int, end: Int)
+  inline extend(edit self, tournament: Tournament, contest: Contest, start: Int, end: Int)
     proved require tournament.is_sound(), tournament.has_piece(contest, start, end)
     proved require any other: Int {
       @is_of(tournament, other, tournament.edge_of(contest.node(), start))
@@ -40,14 +40,7 @@ BestSoFar is Summary {
   }
 
   inline fn extend(edit self, tournament: Tournament, contest: Contest, start: Int, end: Int) {
-    proof rivals_are_narrow(tournament, contest.node())
-    best = if tournament.has_rows(contest) {
-      best_key = tournament.rivals(contest, @side).best_key(@side, start, end)
-      tournament.rival_with(contest, @side, best_key)
-    } else {
-      tournament.plain_best(contest, @side, start, end)
-    }
-
+    best = tournament.best_of_lanes(contest, @side, start, end)
     proof best_rival_leads(tournament, contest.node(), @side, best, start, end)
     rival = Contender { ..best, position: contest.start_of(best.position) }
     proof spanned_by(contest.node().child(best.position), rival.position)
@@ -122,6 +115,39 @@ pub simd fn Tournament.total_in(self, range: Span) -> i128 {
   var sum = TotalSoFar {}
   @summarize(range, edit sum)
   sum.total
+}
+
+inline fn Tournament.best_of_lanes(
+  self,
+  contest: Contest,
+  side: Side,
+  start: Int,
+  end: Int,
+) -> Contender {
+  proved require @is_sound(), @has_piece(contest, start, end)
+  claim @field(contest.node()).is_best(side, result, start, end)
+
+  if not @has_rows(contest) { return @plain_best_of_lanes(contest, side, start, end) }
+
+  proof rivals_are_narrow(self, contest.node())
+  @rival_with(contest, side, @rivals(contest, side).best_key(side, start, end))
+}
+
+// This isn't inline, since its loops would make the compiler choose slower loads for the rows.
+fn Tournament.plain_best_of_lanes(
+  self,
+  contest: Contest,
+  side: Side,
+  start: Int,
+  end: Int,
+) -> Contender {
+  proved require @has_piece(contest, start, end)
+  claim @field(contest.node()).is_best(side, result, start, end)
+
+  match side {
+    :max => @plain_best(contest, :max, start, end)
+    :min => @plain_best(contest, :min, start, end)
+  }
 }
 
 inline fn Tournament.total_of_lanes(self, contest: Contest, start: Int, end: Int) -> i128 {
