@@ -17,13 +17,18 @@ pub spec fn Lead.gain_of(self, position: Int) -> Int {
   @side.margin(@now.at(position).rate, @now.at(@leader).rate)
 }
 
+// The most that an entry can gain without leading.
+pub spec fn Lead.slack_of(self, position: Int) -> Int {
+  gap = @side.margin(@now.at(@leader).value, @now.at(position).value)
+  if position < @leader { gap - 1 } else { gap }
+}
+
 // The last tick at which the leader is ahead of an entry, counting from when the search began.
 pub spec fn Lead.over(self, position: Int) -> Int {
   opaque
 
-  gap = @side.margin(@now.at(@leader).value, @now.at(position).value)
-  slack = gap - if position < @leader { 1 } else { 0 }
-  if @gain_of(position) > 0 { @age + slack / @gain_of(position) } else { endless }
+  gain = @gain_of(position)
+  if gain > 0 { @age + @slack_of(position) / gain } else { endless }
 }
 
 // The leader is ahead of this entry now, and its lead is only endless if it really never ends.
@@ -68,8 +73,18 @@ pub proof fn lead_grows_older(lead: Lead, before: Lead, position: Int, ticks: u6
 
   claim lead.is_held_over(position) and lead.over(position) == before.over(position)
 
+  gain = before.gain_of(position)
+  prove lead.gain_of(position) == gain
+  prove lead.slack_of(position) == before.slack_of(position) - gain * ticks
+  prove lead.slack_of(position) >= 0
+  if gain > 0 { quotient_falls(before.slack_of(position), gain, ticks) }
   unfold before.is_held_over(position)
   unfold lead.is_held_over(position)
   unfold before.over(position)
   unfold lead.over(position)
+}
+
+proof fn quotient_falls(slack: Int, gain: Int, ticks: Int) {
+  require gain > 0, ticks >= 0, slack - gain * ticks >= 0
+  claim (slack - gain * ticks) / gain == slack / gain - ticks
 }

@@ -195,7 +195,7 @@ pub proof fn totals_advance(
   end: Int,
   ticks: u64,
 ) {
-  require start <= from <= to <= end, now.has_advanced(before, from, to, ticks)
+  require 0 <= start <= from <= to <= end <= 1 << 56, now.has_advanced(before, from, to, ticks)
   claim now.total(start, end) == before.total(start, end) + before.total_rate(from, to) * ticks
   claim now.total_rate(start, end) == before.total_rate(start, end)
 

@@ -5,6 +5,7 @@ part of tournament
 
 pub spec fn Search.is_sound(self, t: Tournament, side: Side) -> Bool {
   @side == side
+    and @work_left() < most_work
     and @is_tracking(t)
     and @has_threats_in(t)
     and every position in 0..t.size() { @accounts_for(t, position) }
@@ -40,6 +41,13 @@ spec fn weight(level: Int) -> Int {
   claim result >= 1
 
   if level <= 0 { 1 } else { (width + 1) * weight(level - 1) }
+}
+
+proof fn weight_is_bounded(level: Level) {
+  claim weight(level) <= most_work by {
+    cases level
+    unfold weight(level) 12
+  }
 }
 
 proof fn best_rate_is_narrow(t: Tournament, node: Node, side: Side) {

@@ -6,6 +6,10 @@
 
 part of tournament
 
+// A search is proved to finish in fewer steps than this. A loop that counts them can be seen to end
+// without that proof, as it has to be when a program adds this package.
+const most_work = (width + 1).pow(most_levels - 1)
+
 // None of this contest's entries beats the leader within some ticks.
 data Threat { contest: Contest, safe_for: u64 }
 
@@ -19,7 +23,7 @@ pub type Search {
   leader_rate: Int,
   age: u64 = 0,
   // The shortest lead over any rival that's been seen.
-  shortest: i128 = endless,
+  shortest: Ticks = endless,
   // The contests that could hide a shorter one.
   threats: Heap<Threat> = Heap(),
   // This is modulo 2^64.
@@ -39,6 +43,7 @@ pub fn Search.begin(tournament: Tournament, side: Side) -> Search {
   }
 
   proof root_spans_all(tournament)
+  proof weight_is_bounded(tournament.final_level)
   search.open(tournament, tournament.final())
   search
 }
@@ -51,10 +56,10 @@ pub fn Search.run(edit self, tournament: Tournament, contests: i128) {
   claim @is_sound(tournament, old @side)
 
   opened_before = @contests_opened
-  while not @is_finished() and @contests_opened -% opened_before < contests {
+  for _ in 0..contests {
     invariant @is_sound(tournament, old @side)
-    decreases @work_left()
 
+    if @is_finished() or @contests_opened -% opened_before >= contests { return }
     @open_soonest(tournament)
   }
 }
@@ -63,10 +68,10 @@ pub fn Search.finish(edit self, tournament: Tournament) {
   proved require @is_sound(tournament, @side)
   claim @is_sound(tournament, old @side) and @is_finished()
 
-  while not @is_finished() {
-    invariant @is_sound(tournament, old @side)
-    decreases @work_left()
+  for _done in 0..most_work {
+    invariant @is_sound(tournament, old @side) and @work_left() < most_work - _done
 
+    if @is_finished() { return }
     @open_soonest(tournament)
   }
 }
@@ -75,7 +80,7 @@ inline fn Search.open_soonest(edit self, tournament: Tournament) {
   proved require @is_sound(tournament, @side), not @is_finished()
   claim @is_sound(tournament, old @side) and 0 <= @work_left() < (old self).work_left()
 
-  threat = @threats.pop(is_sooner) else panic("a search with no threats has finished")
+  threat = @threats.pop(is_sooner) else never
   proof permutation_sum(
     @threats.items() + [threat],
     (old @threats).items(),
@@ -229,7 +234,7 @@ inline fn Search.look_into(
   }
 
   proof fastest_is_behind(self, tournament, node, leader, lane)
-  ticks = tournament.safe_for(contest, lane, side, leader) else never
+  ticks = tournament.safe_for(contest, lane, side, leader) else return
   back_then = Contest { ..below, now: below.now -% @age }
   threat = Threat { contest: back_then, safe_for: ticks + @age }
   proof has_lanes(tournament, node)

@@ -1,0 +1,33 @@
+#!/bin/sh
+# Adds the package to a new program, as a user would. That mustn't warn of guards or loops, and the
+# program has to be able to prove a claim of its own from the package's.
+set -e
+package=$(cd "$(dirname "$0")/.." && pwd)
+folder=$(mktemp -d)
+trap 'rm -rf "$folder"' EXIT
+
+stet new "$folder" tool empty > /dev/null
+cd "$folder"
+report=$(stet add "$package" local/drifting 2>&1)
+if echo "$report" | grep -E 'unproved guard|may not terminate'; then exit 1; fi
+
+cat > src/main.stet <<'END'
+import local/drifting { DriftingArray, Entry }
+
+pub fn value_later(edit array: DriftingArray) -> Int {
+  require array.size > 0
+  claim result == 7
+  claim terminates
+  claim never panics except ["deep recursion"]
+
+  array.set(0, Entry { value: 1, rate: 2 })
+  array.advance_in(0, 1, 3) catch _ { never }
+  array.get(0).value
+}
+
+fn main() {
+  var array = DriftingArray.new([Entry { value: 50, rate: 1 }])
+  Console.print("{value_later(edit array)}")
+}
+END
+stet prove --thorough
