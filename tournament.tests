@@ -86,3 +86,100 @@ test "each of many advances redoes exactly the contests that expire" (numbers: W
 fn slow_entry(numbers: Width, edit rng: random.Rng) -> Entry {
   Entry { value: numbers.base + rng.below(2000), rate: rng.between(-5, 5) }
 }
+
+// The search for an overflow can't keep a count, since a refused advance changes nothing. So this
+// counts its calls, of which there's one for each contest that it looks at.
+fn expect_overflow_search(case: OverflowCase) {
+  tested claim Tournament.first_overflow.calls.size == case.contests_seen
+
+  var entries = ladder(if case is :narrow { :narrow } else { :wide }), range = everything
+  var ticks: Ticks = 1000
+  highest = Entry { value: Int.max_value(), rate: 0 }
+  match case {
+    :narrow | :wide => {}
+    :parked_at_the_limit => for i in 0..4096 by 32 { entries[i] = highest }
+    :last_too_high => entries[4095] = Entry { ..highest, rate: 1 }
+    :last_too_low => entries[4095] = Entry { value: Int.min_value(), rate: -1 }
+    :all_overflow => ticks = 1 << 62
+    :just_outside => {
+      (entries[0], entries[4095]) = (Entry { ..highest, rate: 1 }, Entry { ..highest, rate: 1 })
+      range = all_but_the_ends
+    }
+    :still_forever => {
+      for edit entry in entries { entry.rate = 0 }
+      ticks = 1 << 64
+    }
+  }
+
+  var tournament = Tournament.of(entries)
+  expect tournament.advance(range, ticks) == case.refused_at
+}
+
+table OverflowCase    | refused_at: Position? | contests_seen: Int {
+  narrow              | none                  | 0
+  wide                | none                  | 1
+  parked_at_the_limit | none                  | 1
+  last_too_high       | 4095                  | 1 + 4 + 32
+  last_too_low        | 4095                  | 1 + 4 + 32
+  all_overflow        | 0                     | 3
+  just_outside        | none                  | 1 + 4 + 2 * 32
+  still_forever       | none                  | 1
+}
+
+test "the search for an overflow only opens the contests that have one" (case: OverflowCase) {
+  expect_overflow_search(case)
+}
+
+// Counts the contests that a new search for the next change of the highest entry opens.
+fn contests_searched(entries: [Entry]) -> u64 {
+  tournament = Tournament.of(entries)
+  var search = Search.begin(tournament, :max)
+  search.finish(tournament)
+  search.contests_opened
+}
+
+test "if nobody gains on the leader, a search only opens the final" {
+  expect contests_searched(ladder(each(Width.all))) == 1
+}
+
+test "a search follows a hidden rival down, and opens nothing beside it" {
+  var entries = ladder(each(Width.all))
+  entries[318].rate += 1
+  expect contests_searched(entries) == 3
+}
+
+test "a search skips the contests that outlast a change that it has found" {
+  var entries = ladder(each(Width.all))
+
+  // These take 16,000 ticks to win their blocks.
+  for i in 15..4096 by 32 { entries[i].rate += 1 }
+
+  // This one already plays in the final, and takes the lead after 1,024 ticks.
+  entries[3071].rate += 1000
+  expect contests_searched(entries) == 1
+}
+
+test "a search skips the contests that expire first, but whose entries are too slow" {
+  var entries = ladder(each(Width.all))
+  for i in 30..3072 by 32 { entries[i].rate += 100 }
+  entries[3071].rate += 1000
+  expect contests_searched(entries) == 1
+}
+
+test "a search opens the soonest threat first, and then has no need for a later one" {
+  var entries = ladder(each(Width.all))
+  entries[318].rate += 1
+  entries[2100].rate += 1000
+  expect contests_searched(entries) == 3
+}
+
+test "a search of random entries opens few of their contests" {
+  base = each(Width.all).base
+  var rng = random.new(each(0..3))
+  entries = List.filled_by(32 * 1024, _ => {
+    Entry { value: base + rng.below(1_000_000_000), rate: rng.between(-1000, 1000) }
+  })
+
+  // There are 1,057 in all.
+  expect contests_searched(entries) <= 1057 / 25
+}
