@@ -139,8 +139,6 @@ pub spec fn Field.has_other_lanes_of(self, before: Field, changed: Int) -> Bool 
 pub proof fn other_lanes_stay_settled(field: Field, before: Field, race: Race, changed: Int) {
   require before.is_settled(race), field.has_other_lanes_of(before, changed)
   claim field.is_settled_but(race, :max, changed, changed)
-
-  unfold before.is_settled(race)
 }
 
 pub proof fn shorter_reign_is_borne_out(field: Field, race: Race, before: Race) {
@@ -173,12 +171,8 @@ pub proof fn settled_until_reign_ends(field: Field, before: Field, race: Race, t
   claim if ticks <= race.reign_left { field.is_settled(race.after(ticks)) }
 
   later = race.after(ticks)
-  unfold before.is_settled(race)
   if ticks <= race.reign_left {
-    prove every side: Side { later.winner(side).is_after(race.winner(side), ticks) } by {
-      prove before.bears_out(race, side, race.winner(side).position)
-      prove field.rival(side, race.winner(side).position).is_after(race.winner(side), ticks)
-    }
+    prove every side: Side { later.winner(side).is_after(race.winner(side), ticks) }
 
     prove every side: Side {
       every lane in 0..field.count() { field.bears_out(later, side, lane) }
@@ -190,8 +184,6 @@ pub proof fn settled_until_reign_ends(field: Field, before: Field, race: Race, t
     prove every side: Side {
       if before.is_challenged(race, side) { field.is_challenged(later, side) }
     }
-
-    unfold field.is_settled(later)
   }
 }
 
@@ -201,10 +193,6 @@ pub proof fn first_challenge_settles(field: Field, race: Race, challenge: Challe
   require field.is_first_challenge(race.highest, race.lowest, challenge)
   require race.reign_left == challenge.lead_lasts, race.challenger == challenge.distance
   claim field.is_settled(race)
-
-  prove not challenge.comes_within(i128(race.reign_left))
-  prove not field.passes(:max, race.highest, field.count(), race.reign_left)
-  prove not field.passes(:min, race.lowest, field.count(), race.reign_left)
 }
 
 // What's true of a chase's lanes is true of the rivals that it was made from.
@@ -236,14 +224,6 @@ pub proof fn chase_is_of_field(
   claim every challenge: Challenge {
     if chase.makes(challenge) {
       field.challenges(side, leader, challenge.distance, challenge.lead_lasts)
-    }
-  } by {
-    prove every lane in 0..width {
-      if challenge.is_from(chase.gaps[lane], chase.gains[lane]) {
-        field.challenges(side, leader, challenge.distance, challenge.lead_lasts)
-      }
-    } by {
-      prove chase.ends_after(lane, i128(challenge.lead_lasts) + 1)
     }
   }
 }

@@ -48,17 +48,11 @@ pub proof fn lead_over_is_exact(lead: Lead, position: Int, ticks: Int) {
   claim lead.age <= lead.over(position) <= endless
   claim lead.is_passed_by(position, ticks)
     == (lead.over(position) < endless and lead.over(position) < lead.age + ticks)
-
-  unfold lead.is_held_over(position)
-  unfold lead.over(position)
 }
 
 pub proof fn new_lead_is_held(lead: Lead, position: Int) {
   require lead.age == 0, not lead.is_passed_by(position, 0)
   claim lead.is_held_over(position)
-
-  unfold lead.is_held_over(position)
-  unfold lead.over(position)
 }
 
 // An advance of the whole array changes no entry's course.
@@ -73,15 +67,15 @@ pub proof fn lead_grows_older(lead: Lead, before: Lead, position: Int, ticks: u6
 
   claim lead.is_held_over(position) and lead.over(position) == before.over(position)
 
+  // The entry gains as fast as it did, and has used up that much of its slack in each tick. Without
+  // these steps, a program that adds the package may not find the proof.
   gain = before.gain_of(position)
-  prove lead.gain_of(position) == gain
-  prove lead.slack_of(position) == before.slack_of(position) - gain * ticks
-  prove lead.slack_of(position) >= 0
-  if gain > 0 { quotient_falls(before.slack_of(position), gain, ticks) }
-  unfold before.is_held_over(position)
-  unfold lead.is_held_over(position)
-  unfold before.over(position)
-  unfold lead.over(position)
+  prove lead.over(position) == before.over(position) by {
+    prove lead.gain_of(position) == gain
+    prove lead.slack_of(position) == before.slack_of(position) - gain * ticks
+    prove lead.slack_of(position) >= 0
+    if gain > 0 { quotient_falls(before.slack_of(position), gain, ticks) }
+  }
 }
 
 proof fn quotient_falls(slack: Int, gain: Int, ticks: Int) {

@@ -72,11 +72,7 @@ pub proof fn edges_rise(level: Int, one: Int, other: Int) {
 
   claim (edge(level, one) < edge(level, other)) == (one < other)
 
-  if level >= 0 {
-    edges_rise(level - 1, one * width, other * width)
-    unfold edge(level, one)
-    unfold edge(level, other)
-  }
+  if level >= 0 { edges_rise(level - 1, one * width, other * width) }
 }
 
 // A node's children share out its positions in order.
@@ -86,9 +82,6 @@ pub proof fn children_tile(node: Node) {
   claim every lane in 0..width {
     node.start() <= node.child(lane).start() < node.child(lane).stop() <= node.stop()
   }
-
-  unfold edge(node.level, node.index)
-  unfold edge(node.level, node.index + 1)
 }
 
 pub proof fn compare_with_edge(position: Int, level: Int, index: Int) {
@@ -96,11 +89,7 @@ pub proof fn compare_with_edge(position: Int, level: Int, index: Int) {
   decreases max(level + 1, 0)
   claim (position < edge(level, index)) == (index_over(position, level) < index)
 
-  if level >= 0 {
-    compare_with_edge(position, level - 1, index * width)
-    unfold edge(level, index)
-    unfold index_over(position, level)
-  }
+  if level >= 0 { compare_with_edge(position, level - 1, index * width) }
 }
 
 pub proof fn spanned_by(node: Node, position: Int) {
@@ -119,8 +108,6 @@ pub proof fn spanned_by_child(node: Node, position: Int) {
   claim 0 <= lane < width and node.child(lane).spans(position)
 
   spanned_by(node, position)
-  spanned_by(node.child(lane), position)
-  unfold index_over(position, node.level)
 }
 
 // No node reaches across the edge of one that's as high.
@@ -136,11 +123,7 @@ pub proof fn nodes_nest(node: Node, other: Node) {
   claim node.is_within(other)
     == (node == other or node.level < other.level and node.parent().is_within(other))
 
-  if node.level < other.level {
-    nodes_nest(node.parent(), other)
-    children_tile(node.parent())
-    prove node == node.parent().child(node.index % width)
-  }
+  if node.level < other.level { nodes_nest(node.parent(), other) }
 }
 
 // The code finds edges and indexes by shifting.
@@ -149,11 +132,7 @@ pub proof fn edge_is_shift(level: Int, index: Int) {
   decreases level + 1
   claim edge(level, index) == index * (1 << (lane_bits * (level + 1)))
 
-  if level >= 0 {
-    edge_is_shift(level - 1, index * width)
-    unfold edge(level, index)
-    shift_of_sum(lane_bits * level, lane_bits)
-  }
+  if level >= 0 { edge_is_shift(level - 1, index * width) }
 }
 
 pub proof fn index_is_shift(position: Int, level: Int) {
@@ -161,11 +140,5 @@ pub proof fn index_is_shift(position: Int, level: Int) {
   decreases level + 1
   claim index_over(position, level) == position >> (lane_bits * (level + 1))
 
-  if level >= 0 {
-    index_is_shift(position, level - 1)
-    unfold index_over(position, level)
-    prove position >> (lane_bits * (level + 1)) == (position >> (lane_bits * level)) / width by {
-      cases level
-    }
-  }
+  if level >= 0 { index_is_shift(position, level - 1) }
 }

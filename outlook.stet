@@ -58,9 +58,6 @@ pub fn Outlook.follow(
 
   if edit @searches is some(searches) {
     for k in 0..2 {
-      invariant searches[0].is_sound(if k > 0 { tournament } else { before }, :max)
-      invariant searches[1].is_sound(if k > 1 { tournament } else { before }, :min)
-
       edit search = searches[k]
       search.grow_older(tournament, ticks, before)
       if not search.is_finished() { search.run(tournament, effort * (i128(redone) + 1)) }

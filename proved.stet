@@ -13,7 +13,6 @@ pub fn advance_in_parts(edit array: DriftingArray, start: Int, end: Int, parts: 
     invariant has_advanced(array, old array, start, end, parts[..at].sum())
 
     spec reached = parts[..at].sum() + part
-    prove array.all_fit(start, end, part) == (old array).all_fit(start, end, reached)
 
     // If the whole time fits, then so does this much of it.
     proof fit_until(old array, start, end, reached, parts.sum())

@@ -40,7 +40,6 @@ pub fn LaneSet.empty() -> LaneSet {
 pub inline fn LaneSet.add(edit self, lane: Lane) {
   claim every other: Int { @has(other) == ((old self).has(other) or other == lane) }
 
-  proof set_bit_if(@bits, lane, true)
   @bits |= u64(1) << lane
 }
 
@@ -56,7 +55,6 @@ pub inline fn LaneSet.between(self, start: Int, end: Int) -> LaneSet {
   claim every lane: Int { result.has(lane) == (start <= lane < end and @has(lane)) }
 
   range = (u64(1) << end) - (u64(1) << start)
-  prove every lane in 0..64 { has_bit(range, lane) == (start <= lane < end) } by bits
   LaneSet { bits: @bits & range }
 }
 
@@ -114,7 +112,6 @@ inline fn highest(row: Row, start: Int, end: Int) -> Int {
 
   var so_far = Int.min_value()
   for lane in 0..width {
-    invariant every k in start..min(lane, end) { row[k] <= so_far }
     invariant if lane <= start {
       so_far == Int.min_value()
     } else {
@@ -243,7 +240,6 @@ pub inline fn Chase.ends_within<n>(self, lane: Int, ticks: Int, scale: ProofOnly
     result == @ends_after(lane, ticks)
   }
 
-  proof product_fits(scale, @gains[lane], ticks)
   @gaps[lane] >> key_bits < @gains[lane] *% ticks
 }
 
@@ -268,7 +264,6 @@ pub inline fn Chase.or_sooner<n>(self, other: Chase<n>, scale: ProofOnly<Scale>)
     }
 
     proof product_fits(scale, other.gains[k], @gaps[k])
-    proof product_fits(scale, @gains[k], other.gaps[k])
     is_other = other.gains[k] *% @gaps[k] > @gains[k] *% other.gaps[k]
     gaps[k] = if is_other { other.gaps[k] } else { @gaps[k] }
     gains[k] = if is_other { other.gains[k] } else { @gains[k] }
@@ -309,10 +304,6 @@ inline fn sooner_half<n>(chase: Chase<n + n>, scale: ProofOnly<Scale>) -> Chase<
     }
   }
 
-  prove every k in 0..n {
-    every ticks: i128 { high.ends_after(k, ticks) == chase.ends_after(k + n, ticks) }
-  }
-
   low.or_sooner(high, scale)
 }
 
@@ -332,7 +323,6 @@ pub inline fn first_challenge(chase: Chase<width>, scale: ProofOnly<Scale>) -> C
 
   eight = sooner_half<8>(sooner_half<16>(chase, scale), scale)
   soonest = sooner_half<1>(sooner_half<2>(sooner_half<4>(eight, scale), scale), scale)
-  prove every ticks: i128 { soonest.ends(ticks) == soonest.ends_after(0, ticks) }
   Challenge.of(soonest.gaps[0], soonest.gains[0])
 }
 

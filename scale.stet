@@ -31,7 +31,6 @@ pub inline fn Scale.of(entries: [Entry]) -> Scale {
     rates |= magnitude(entry.rate)
   }
 
-  prove values < 1 << values.bit_width() and rates < 1 << rates.bit_width()
   Scale { value_bits: values.bit_width(), rate_bits: rates.bit_width() }
 }
 
@@ -42,8 +41,6 @@ pub fn Scale.through(self, ticks: u64) -> Scale {
   claim result.value_limit() >= @value_limit() + @rate_limit() * ticks
 
   prove ticks < 1 << ticks.bit_width()
-  proof shift_of_sum(@rate_bits, ticks.bit_width())
-  prove @rate_limit() * ticks <= 1 << (@rate_bits + ticks.bit_width())
   Scale { ..self, value_bits: max(@value_bits, @rate_bits + ticks.bit_width()) + 1 }
 }
 
@@ -53,9 +50,7 @@ pub fn Scale.is_narrow(self, size: Size) -> Bool {
   claim if result { @suits_lanes() and @suits_totals(size) }
 
   prove size < 1 << size.bit_width()
-  proof shift_of_sum(@value_bits, @rate_bits)
   proof shift_of_sum(size.bit_width(), @value_bits)
-  proof shift_of_sum(size.bit_width(), @rate_bits)
   (size.bit_width() + max(@value_bits, @rate_bits) <= 63)
     & ((@value_bits + key_bits + 1) + (@rate_bits + 1) <= 63)
 }

@@ -131,7 +131,6 @@ pub proof fn totals_move(now: Snapshot, before: Snapshot, start: Int, end: Int, 
   if start < end {
     totals_move(now, before, start, end - 1, ticks)
     totals_grow(now, start, end - 1)
-    totals_grow(before, start, end - 1)
   }
 }
 
@@ -150,8 +149,6 @@ pub proof fn totals_differ_at(now: Snapshot, before: Snapshot, start: Int, end: 
   totals_move(now, before, changed + 1, end, 0)
   totals_grow(now, start, changed)
   totals_grow(before, start, changed)
-  totals_split(now, start, changed + 1, end)
-  totals_split(before, start, changed + 1, end)
 }
 
 pub proof fn totals_are_bounded(now: Snapshot, start: Int, end: Int, ticks: Int) {
@@ -166,7 +163,6 @@ pub proof fn totals_are_bounded(now: Snapshot, start: Int, end: Int, ticks: Int)
   if start < end {
     totals_are_bounded(now, start, end - 1, ticks)
     totals_grow(now, start, end - 1)
-    prove fits(now.value_after(end - 1, ticks))
   }
 }
 
@@ -199,11 +195,6 @@ pub proof fn totals_advance(
   claim now.total(start, end) == before.total(start, end) + before.total_rate(from, to) * ticks
   claim now.total_rate(start, end) == before.total_rate(start, end)
 
-  totals_move(now, before, start, from, 0)
   totals_move(now, before, from, to, ticks)
   totals_move(now, before, to, end, 0)
-  totals_split(now, start, from, end)
-  totals_split(now, from, to, end)
-  totals_split(before, start, from, end)
-  totals_split(before, from, to, end)
 }

@@ -81,8 +81,6 @@ inline fn Contest.start_of(self, lane: Int) -> Int {
   claim result == @node().child(lane).start() and result < 1 << 61
 
   proof edge_is_shift(@level - 1, @index * width + lane)
-  proof edge_is_shift(@level, @index)
-  prove (@index * width + lane) * (1 << (lane_bits * @level)) < 1 << 61 by { cases @level }
   (@index * width + lane) << (lane_bits * @level)
 }
 
@@ -109,15 +107,7 @@ pub simd fn Tournament.of(take entries: List<Entry>) -> Tournament {
       == if entries.size == 0 { 0 } else { index_over(entries.size - 1, final_level) + 1 }
     invariant final_level == 0
       or entries.size > 0 and index_over(entries.size - 1, final_level - 1) > 0
-    invariant level_starts[final_level] + contests <= entries.size
-    invariant every high in 0..=final_level {
-      every low in 0..high {
-        level_starts[low] + index_over(entries.size - 1, low) / width < level_starts[high]
-      }
-    }
 
-    proof index_is_shift(entries.size - 1, final_level)
-    proof unfold index_over(entries.size - 1, final_level + 1)
     contests = contests.ceil_div(width)
     level_starts[final_level + 1] = level_starts[final_level] + contests
     final_level += 1
@@ -147,7 +137,6 @@ pub fn Tournament.get(self, position: Position) -> Entry {
   proved require position < @size()
   claim result == @snapshot().at(position)
 
-  proof has_entry(self, position)
   @entries[position].after(@contest_of(position).now)
 }
 
@@ -173,8 +162,6 @@ pub fn Tournament.total(self) -> i128 {
   proved require @size() > 0, @is_sound()
   claim result == @snapshot().total(0, @size())
 
-  proof root_spans_all(self)
-  proof unfold @is_totaled(@root())
   @sum(@final()).value
 }
 
@@ -182,7 +169,6 @@ inline fn Tournament.final(self) -> Contest {
   proved require @size() > 0
   claim @is_at(result) and result.node() == @root()
 
-  proof root_spans_all(self)
   home = @results.size - 1
   Contest { level: @final_level, index: 0, home, now: @results[home].offsets[0] }
 }
@@ -193,7 +179,6 @@ inline fn Tournament.home_below(self, contest: Contest) -> Int {
   claim result == @level_starts[contest.level - 1] + contest.index and 0 <= result < @results.size
 
   proof has_lanes(self, contest.node())
-  proof has_child(self, contest.node(), 0)
   @level_starts[contest.level - 1] + contest.index
 }
 
@@ -201,7 +186,6 @@ inline fn Tournament.below(self, contest: Contest, lane: Lane) -> Contest {
   proved require @is_at(contest), contest.level > 0, lane < @lanes_of(contest.node())
   claim @is_at(result) and result.node() == contest.node().child(lane)
 
-  proof has_child(self, contest.node(), lane)
   home = @home_below(contest)
   now = contest.now +% @results[home].offsets[lane]
   Contest { level: contest.level - 1, index: contest.index * width + lane, home, now }
@@ -215,11 +199,8 @@ inline fn Tournament.above(self, contest: Contest) -> Contest? {
     contest.node() == @root()
   }
 
-  proof is_placed(self, contest.node())
   if contest.level == @final_level { return none }
 
-  proof has_parent(self, contest.node())
-  proof has_child(self, contest.node().parent(), contest.lane())
   proof is_placed(self, contest.node().parent())
   (level, index) = (contest.level + 1, contest.index >> lane_bits)
   now = contest.now -% @results[contest.home].offsets[contest.lane()]
@@ -234,14 +215,12 @@ inline fn Tournament.contest_of(self, position: Position) -> Contest {
   proof root_spans_all(self)
   var contest = @final()
   while contest.level > 0 {
-    invariant @is_at(contest) and contest.node().spans(position)
     decreases contest.level
 
     proof has_lanes(self, contest.node())
     contest = @below(contest, contest.lane_of(position))
   }
 
-  proof children_tile(contest.node())
   contest
 }
 
@@ -249,7 +228,7 @@ inline fn Tournament.contest_of(self, position: Position) -> Contest {
 // way.
 inline fn Tournament.winner(self, contest: Contest, side: Side) -> Contender {
   proved require @is_at(contest)
-  claim result == @race(contest.node()).winner(side) by { is_recorded(self, contest) }
+  claim result == @race(contest.node()).winner(side)
 
   results = @results[contest.home]
   Entry { value, rate } = results.winning_entry(contest.lane(), side, contest.now)
@@ -270,11 +249,8 @@ inline fn Tournament.winning_position(self, level: Int, rival: Int, side: Side) 
 
     spec node = Node { level: below, index }
     proof {
-      is_placed(self, node)
       has_lanes(self, node)
       is_decided(self, node, side)
-      unfold @race(node)
-      unfold @position_of(node, side)
     }
 
     lanes = @results[@level_starts[below] + (index >> lane_bits)].lanes[index & (width - 1)]
@@ -287,7 +263,7 @@ inline fn Tournament.winning_position(self, level: Int, rival: Int, side: Side) 
 // The highest rate among a contest's entries for :max, and the lowest for :min.
 inline fn Tournament.best_rate(self, contest: Contest, side: Side) -> Int {
   proved require @is_at(contest)
-  claim result == @books(contest.node()).best_rate(side) by { is_recorded(self, contest) }
+  claim result == @books(contest.node()).best_rate(side)
 
   @results[contest.home].best_rates[Int(side)][contest.lane()]
 }
@@ -295,7 +271,7 @@ inline fn Tournament.best_rate(self, contest: Contest, side: Side) -> Int {
 // The ticks that can pass before one of a contest's rivals overtakes a winner.
 inline fn Tournament.reign_left(self, contest: Contest) -> u64 {
   proved require @is_at(contest)
-  claim result == @race(contest.node()).reign_left by { is_recorded(self, contest) }
+  claim result == @race(contest.node()).reign_left
 
   @results[contest.home].reign_ends[contest.lane()] -% contest.now
 }
@@ -303,7 +279,7 @@ inline fn Tournament.reign_left(self, contest: Contest) -> u64 {
 // The ticks that can pass before a contest, or any below it, has a new winner.
 inline fn Tournament.holds_for(self, contest: Contest) -> u64 {
   proved require @is_at(contest)
-  claim result == @race(contest.node()).holds_for by { is_recorded(self, contest) }
+  claim result == @race(contest.node()).holds_for
 
   @results[contest.home].expiries[contest.lane()] -% contest.now
 }
@@ -312,7 +288,6 @@ inline fn Tournament.sum(self, contest: Contest) -> Sum {
   proved require @is_at(contest), @is_totaled(contest.node())
   claim result.value == @books(contest.node()).total
 
-  proof is_recorded(self, contest)
   proof books_are_small(self, contest.node())
   @results[contest.home].sum(contest.lane(), contest.now)
 }

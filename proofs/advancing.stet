@@ -91,9 +91,7 @@ proof fn books_are_kept(t: Tournament, before: Tournament) {
     }
   }
 
-  root_spans_all(t)
   rates_are_kept(t, before, t.root())
-  totals_are_kept(t, before)
 }
 
 proof fn block_has_advanced(
@@ -116,7 +114,6 @@ proof fn block_has_advanced(
 
   claim t.has_advanced_below(before, block, from, to, ticks)
 
-  records_are_kept(t, before)
   has_lanes(t, block)
   prove every position in 0..t.size() {
     was = before.snapshot().at(position)
@@ -129,7 +126,6 @@ proof fn block_has_advanced(
     ticks_add_up(before.entries[position], ticks, now)
   }
 
-  prove t.snapshot().has_advanced(before.snapshot(), from, to, ticks)
   stays_scaled(t, before, from, to, ticks)
 }
 
@@ -158,7 +154,5 @@ proof fn gain_is_taken_in(
   has_lanes(t, top)
   rates_are_local(t, before, top)
   totals_advance(t.snapshot(), before.snapshot(), top.start(), start, end, t.end_of(top), ticks)
-  unfold before.is_totaled(top)
-  unfold t.is_totaled(top)
   prove t.is_sound_at(top)
 }

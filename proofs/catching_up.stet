@@ -42,8 +42,6 @@ proof fn unexpired_is_played(t: Tournament, top: Node, lag: u64) {
       if t.has(node) and node.is_within(top) { t.is_played(node, 0) }
     } by {
       none_expires_sooner(t, node, top, lag)
-      unfold t.is_played(node, lag)
-      unfold t.is_played(node, 0)
     }
   }
 }
@@ -67,7 +65,6 @@ proof fn only_expired_lag(
   prove every lane in 0..t.lanes_of(top) {
     t.all_played(top.child(lane), if expired.has(lane) { ticks } else { 0 })
   } by {
-    has_child(t, top, lane)
     if start <= lane < end { unexpired_is_played(t, top.child(lane), ticks) }
   }
 }
@@ -126,6 +123,5 @@ proof fn no_lane_lags(t: Tournament, top: Node, late: LaneSet, ticks: u64) {
     if t.has(node) and node.is_below(top) { t.is_played(node, 0) }
   } by {
     spanned_by_child(top, node.start())
-    prove t.all_played(top.child(top.lane_over(node.start())), 0)
   }
 }

@@ -47,24 +47,13 @@ proof fn clock_moves(
   claim t.time(node)
     == before.time(node) +% if node.is_in_lanes(above, start, end) { ticks } else { 0 }
 
-  is_placed(t, node)
   places_differ(t, node, above.child(0))
-  prove t.offset(node)
-    == before.offset(node)
-      +% if node.level == above.level - 1 and node.is_in_lanes(above, start, end) {
-        ticks
-      } else {
-        0
-      }
 
   if node.level < t.final_level {
-    has_parent(t, node)
     clock_moves(t, before, above, start, end, ticks, node.parent())
   }
 
   if node.level < above.level - 1 { shares_lanes_with_parent(node, above, start, end) }
-  unfold t.time(node)
-  unfold before.time(node)
 }
 
 proof fn shares_lanes_with_parent(node: Node, above: Node, start: Int, end: Int) {
@@ -72,8 +61,6 @@ proof fn shares_lanes_with_parent(node: Node, above: Node, start: Int, end: Int)
   claim node.is_in_lanes(above, start, end) == node.parent().is_in_lanes(above, start, end)
   claim if node.is_in_lanes(above, start, end) { node.stop() <= above.child(end).start() }
 
-  children_tile(node.parent())
-  prove node.parent().child(node.index % width) == node
   nodes_nest(node.parent(), above.child(start))
   nodes_nest(node.parent(), above.child(end))
 }
@@ -152,8 +139,6 @@ proof fn views_move(
     records_move(before.results[t.home_of(node)], node.index % width, before.time(node), ticks)
     unfold t.race(node)
     unfold t.books(node)
-    unfold before.race(node)
-    unfold before.books(node)
   }
 }
 
@@ -181,9 +166,7 @@ proof fn race_lags(t: Tournament, before: Tournament, node: Node, ticks: u64) {
 
   prove before.is_played(node, 0)
 
-  unfold before.is_played(node, 0)
   settled_until_reign_ends(t.field(node), before.field(node), before.race(node), ticks)
-  unfold t.is_played(node, ticks)
 }
 
 proof fn totals_keep_up(t: Tournament, before: Tournament, node: Node, ticks: u64) {
@@ -195,18 +178,14 @@ proof fn totals_keep_up(t: Tournament, before: Tournament, node: Node, ticks: u6
 
   (now, was, start, end) = (t.snapshot(), before.snapshot(), node.start(), t.end_of(node))
   age = before.books(node).age
-  unfold before.is_totaled(node)
   totals_move(now, was, start, end, ticks)
   if age + ticks >= 1 << 64 {
-    prove every position in start..end { was.at(position).rate == 0 } by {
-      prove fits(was.value_after(position, 0 - age)) and fits(was.value_after(position, ticks))
-    }
+    prove every position in start..end { was.at(position).rate == 0 }
 
     totals_move(was, was, start, end, 1)
   }
 
   prove now.all_fit(start, end, 0 - t.books(node).age)
-  unfold t.is_totaled(node)
 }
 
 proof fn shifted_lanes_lag(
@@ -230,7 +209,6 @@ proof fn shifted_lanes_lag(
     nodes_nest(node, above)
     nodes_nest(node, above.child(start))
     nodes_nest(node, above.child(end))
-    prove before.is_sound_at(node)
     if node.is_in_lanes(above, start, end) {
       race_lags(t, before, node, ticks)
       rates_are_local(t, before, node)

@@ -42,12 +42,8 @@ proof fn race_is_local(t: Tournament, before: Tournament, node: Node) {
   }
 
   claim t.field(node) == before.field(node)
-  claim every lag: u64 { t.is_played(node, lag) == before.is_played(node, lag) } by {
-    unfold t.is_played(node, lag)
-    unfold before.is_played(node, lag)
-  }
+  claim every lag: u64 { t.is_played(node, lag) == before.is_played(node, lag) }
 
-  has_lanes(t, node)
   field_is_kept(t, before, node)
 }
 
@@ -59,9 +55,6 @@ proof fn rates_are_local(t: Tournament, before: Tournament, node: Node) {
   }
 
   claim t.has_best_rates(node) == before.has_best_rates(node)
-
-  unfold t.has_best_rates(node)
-  unfold before.has_best_rates(node)
 }
 
 proof fn totals_are_local(t: Tournament, before: Tournament, node: Node) {
@@ -70,8 +63,6 @@ proof fn totals_are_local(t: Tournament, before: Tournament, node: Node) {
   claim t.is_totaled(node) == before.is_totaled(node)
 
   totals_move(t.snapshot(), before.snapshot(), node.start(), t.end_of(node), 0)
-  unfold t.is_totaled(node)
-  unfold before.is_totaled(node)
 }
 
 // A contest's race only matters to itself and to the contest above it.
@@ -118,8 +109,6 @@ proof fn totals_are_kept(t: Tournament, before: Tournament) {
     if t.books(node).has_sums_of(before.books(node)) {
       t.is_totaled(node) == before.is_totaled(node)
     }
-  } by {
-    totals_are_local(t, before, node)
   }
 }
 
@@ -168,7 +157,6 @@ proof fn all_is_kept(t: Tournament, before: Tournament) {
   require t.has_shape_of(before), t.results == before.results, t.entries == before.entries
   claim t.has_views_of(before)
 
-  records_are_kept(t, before)
   prove every node: Node {
     if t.has(node) { t.is_sound_as(before, node) }
   } by {

@@ -9,9 +9,6 @@ proof fn root_spans_all(t: Tournament) {
   claim every node: Node {
     if t.has(node) { node.is_within(t.root()) }
   }
-
-  unfold is_laid_out(t.size(), t.results.size, t.level_starts, t.final_level)
-  compare_with_edge(t.size() - 1, t.final_level, 1)
 }
 
 // Each contest has a place of its own.
@@ -21,7 +18,6 @@ proof fn is_placed(t: Tournament, node: Node) {
   claim if node.level == t.final_level { node.index == 0 }
   claim every level in node.level + 1..=t.final_level { t.home_of(node) < t.level_starts[level] }
 
-  unfold is_laid_out(t.size(), t.results.size, t.level_starts, t.final_level)
   compare_with_edge(t.size() - 1, node.level, node.index)
 }
 
@@ -67,11 +63,6 @@ proof fn has_child(t: Tournament, node: Node, lane: Int) {
   claim t.books(child) == t.results[t.home_of(child)].books(lane, t.time(child))
 
   has_lanes(t, node)
-  is_placed(t, child)
-  prove child.parent() == node and child.index % width == lane
-  unfold t.time(child)
-  unfold t.race(child)
-  unfold t.books(child)
 }
 
 proof fn has_children(t: Tournament, node: Node) {
@@ -89,7 +80,6 @@ proof fn has_children(t: Tournament, node: Node) {
   }
 
   has_lanes(t, node)
-  has_child(t, node, 0)
 }
 
 proof fn has_parent(t: Tournament, node: Node) {
@@ -100,8 +90,6 @@ proof fn has_parent(t: Tournament, node: Node) {
   claim t.has(parent) and node.index % width < t.lanes_of(parent)
   claim parent.child(node.index % width) == node and node.is_within(parent)
 
-  children_tile(parent)
-  prove parent.child(node.index % width) == node
   has_lanes(t, parent)
 }
 
@@ -112,10 +100,6 @@ proof fn has_entry(t: Tournament, position: Int) {
 
   claim t.has(block) and block.spans(position)
   claim t.snapshot().at(position) == t.entries[position].after(t.time(block))
-
-  children_tile(block)
-  prove block.child(position % width) == Node.of_entry(position)
-  unfold t.snapshot()
 }
 
 proof fn has_block(t: Tournament, block: Node) {
@@ -125,13 +109,6 @@ proof fn has_block(t: Tournament, block: Node) {
   claim every position in block.start()..t.end_of(block) {
     t.snapshot().at(position) == t.entries[position].after(t.time(block))
   }
-
-  children_tile(block)
-  prove every position in block.start()..t.end_of(block) {
-    t.snapshot().at(position) == t.entries[position].after(t.time(block))
-  } by {
-    has_entry(t, position)
-  }
 }
 
 proof fn is_recorded(t: Tournament, contest: Contest) {
@@ -139,9 +116,6 @@ proof fn is_recorded(t: Tournament, contest: Contest) {
   claim contest.home >= 0 and contest.index < t.size()
   claim t.race(contest.node()) == t.results[contest.home].race(contest.lane(), contest.now)
   claim t.books(contest.node()) == t.results[contest.home].books(contest.lane(), contest.now)
-
-  unfold t.race(contest.node())
-  unfold t.books(contest.node())
 }
 
 spec fn Tournament.has_offsets_of(self, before: Tournament) -> Bool {
@@ -155,9 +129,6 @@ proof fn clock_is_kept(t: Tournament, before: Tournament, node: Node) {
   claim t.time(node) == before.time(node)
 
   if node.level < t.final_level { clock_is_kept(t, before, node.parent()) }
-  prove t.offset(node) == before.offset(node)
-  unfold t.time(node)
-  unfold before.time(node)
 }
 
 proof fn clocks_are_kept(t: Tournament, before: Tournament) {
@@ -166,33 +137,6 @@ proof fn clocks_are_kept(t: Tournament, before: Tournament) {
   claim if t.entries == before.entries { t.snapshot() == before.snapshot() }
 
   prove every node: Node { t.time(node) == before.time(node) } by { clock_is_kept(t, before, node) }
-
-  if t.entries == before.entries {
-    prove every position in 0..t.size() {
-      t.snapshot().entries[position] == before.snapshot().entries[position]
-    } by {
-      has_entry(t, position)
-      has_entry(before, position)
-    }
-  }
-}
-
-proof fn records_are_kept(t: Tournament, before: Tournament) {
-  require t.has_shape_of(before), t.results == before.results
-  claim t.has_clocks_of(before) and t.has_races_of(before) and t.has_books_of(before)
-  claim if t.entries == before.entries { t.snapshot() == before.snapshot() }
-
-  clocks_are_kept(t, before)
-  prove every node: Node {
-    if t.has(node) {
-      t.race(node) == before.race(node) and t.books(node) == before.books(node)
-    }
-  } by {
-    unfold t.race(node)
-    unfold t.books(node)
-    unfold before.race(node)
-    unfold before.books(node)
-  }
 }
 
 proof fn field_is_kept(t: Tournament, before: Tournament, node: Node) {
@@ -203,9 +147,6 @@ proof fn field_is_kept(t: Tournament, before: Tournament, node: Node) {
   }
 
   claim t.field(node) == before.field(node)
-
-  unfold t.field(node)
-  unfold before.field(node)
 }
 
 // A write to one contest's lane is all that changes in the views.
@@ -222,17 +163,12 @@ proof fn wrote_lane(t: Tournament, before: Tournament, contest: Contest) {
   claim t.books(contest.node()) == t.results[contest.home].books(contest.lane(), contest.now)
 
   clocks_are_kept(t, before)
-  is_recorded(t, contest)
   prove every node: Node {
     if t.has(node) and node != contest.node() {
       t.race(node) == before.race(node) and t.books(node) == before.books(node)
     }
   } by {
     places_differ(t, node, contest.node())
-    unfold t.race(node)
-    unfold t.books(node)
-    unfold before.race(node)
-    unfold before.books(node)
   }
 
   has_lanes(t, contest.node())
@@ -242,9 +178,8 @@ proof fn wrote_lane(t: Tournament, before: Tournament, contest: Contest) {
 // What the views are before any contest has been played.
 proof fn is_blank(t: Tournament) {
   require every home in 0..t.results.size { t.results[home] == Results {} }
-  claim every node: Node { t.books(node).has_no_sums() } by { unfold t.books(node) }
+  claim every node: Node { t.books(node).has_no_sums() }
   claim every position in 0..t.size() { t.snapshot().at(position) == t.entries[position] } by {
-    has_entry(t, position)
     clock_is_zero(t, Node.of_entry(position).parent())
   }
 }
@@ -255,5 +190,4 @@ proof fn clock_is_zero(t: Tournament, node: Node) {
   claim t.time(node) == 0
 
   if node.level < t.final_level { clock_is_zero(t, node.parent()) }
-  unfold t.time(node)
 }

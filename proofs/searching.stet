@@ -73,7 +73,6 @@ proof fn root_leads(t: Tournament, side: Side) {
     winner_leads(t, t.root(), side, position, 0)
   }
 
-  root_spans_all(t)
   winner_is_entry(t, t.root(), side)
 }
 
@@ -92,7 +91,6 @@ proof fn leader_takes_its_lane(search: Search, t: Tournament, node: Node, lane: 
 
   claim (lane < node.lane_over(search.leader)) == (rival < search.leader)
 
-  has_lanes(t, node)
   rival_is_entry(t, node, search.side, lane)
   compare_with_edge(search.leader, node.level - 1, node.child(lane).index)
   compare_with_edge(search.leader, node.level - 1, node.child(lane).index + 1)
@@ -166,13 +164,8 @@ proof fn challenge_is_shortest(
 
   last = if challenge.is_coming { i128(challenge.lead_lasts) } else { endless }
   rivals_pass(search, t, node, leader, last)
-  prove not challenge.comes_within(last)
-  prove not field.passes(search.side, leader, field.count(), last)
   if challenge.is_coming {
     rivals_pass(search, t, node, leader, last + 1)
     prove challenge.comes_within(i128(last + 1))
-    prove any lane in 0..t.lanes_of(node) {
-      search.lead_in_lane(t, node, lane) == last + search.age and last + search.age < endless
-    }
   }
 }

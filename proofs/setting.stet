@@ -19,14 +19,6 @@ proof fn wrote_entry(t: Tournament, before: Tournament, changed: Int) {
   }
 
   claim t.only_replaced(before, changed)
-
-  records_are_kept(t, before)
-  prove every position in 0..t.size() {
-    position == changed or t.snapshot().at(position) == before.snapshot().at(position)
-  } by {
-    has_entry(t, position)
-    has_entry(before, position)
-  }
 }
 
 // Only the entry's own block can have the wrong race or the wrong best rates.
@@ -37,7 +29,6 @@ proof fn other_blocks_are_kept(t: Tournament, before: Tournament, changed: Int) 
       t.is_played(node, 0) and t.has_best_rates(node)
     }
   } by {
-    has_entry(t, changed)
     has_lanes(t, node)
     race_is_local(t, before, node)
     rates_are_local(t, before, node)
@@ -57,7 +48,6 @@ proof fn middling_rates_are_harmless(t: Tournament, before: Tournament, changed:
 
   has_entry(t, changed)
   prove before.is_sound_at(block)
-  unfold t.has_best_rates(block)
   unfold before.has_best_rates(block)
 }
 
@@ -77,11 +67,8 @@ proof fn sums_are_mended(t: Tournament, before: Tournament, changed: Int, change
   claim every node: Node {
     if t.has(node) { t.is_totaled(node) }
   } by {
-    prove before.is_sound_at(node)
     if node.spans(changed) {
       totals_differ_at(t.snapshot(), before.snapshot(), node.start(), t.end_of(node), changed)
-      unfold t.is_totaled(node)
-      unfold before.is_totaled(node)
     } else {
       totals_are_local(t, before, node)
     }
@@ -112,9 +99,6 @@ proof fn climbs(t: Tournament, node: Node, position: Int) {
   claim every other: Node {
     if other.level == node.level and other.spans(position) { other == node }
   }
-
-  children_tile(node.parent())
-  prove node.parent().child(node.index % width) == node
 }
 
 spec fn Tournament.has_best_rates_except(self, unmended: Node) -> Bool {
@@ -144,8 +128,6 @@ proof fn parent_is_still_settled(t: Tournament, before: Tournament, node: Node) 
 
   claim t.field(parent).is_settled(t.race(parent))
 
-  has_parent(t, node)
   has_lanes(t, parent)
   field_is_kept(t, before, parent)
-  unfold before.is_played(parent, 0)
 }

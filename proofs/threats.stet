@@ -43,12 +43,7 @@ spec fn weight(level: Int) -> Int {
   if level <= 0 { 1 } else { (width + 1) * weight(level - 1) }
 }
 
-proof fn weight_is_bounded(level: Level) {
-  claim weight(level) <= most_work by {
-    cases level
-    unfold weight(level) 12
-  }
-}
+proof fn weight_is_bounded(level: Level) { claim weight(level) <= most_work }
 
 proof fn best_rate_is_narrow(t: Tournament, node: Node, side: Side) {
   require t.is_sound(), t.has(node), t.is_narrow
@@ -57,7 +52,6 @@ proof fn best_rate_is_narrow(t: Tournament, node: Node, side: Side) {
 
   has_lanes(t, node)
   prove t.is_sound_at(node)
-  unfold t.has_best_rates(node)
   prove every lane in 0..t.lanes_of(node) {
     t.scale.covers(0, t.best_rate_in(node, side, lane))
   } by {
@@ -82,7 +76,6 @@ proof fn fastest_is_behind(
 
   rival_passes(search, t, node, leader, lane, 0)
   rival_is_entry(t, node, search.side, lane)
-  has_child(t, node, lane)
   if t.is_narrow { best_rate_is_narrow(t, node.child(lane), search.side) }
 }
 
@@ -116,9 +109,7 @@ proof fn hidden_entry_threatens(
     rival = t.position_of(node.child(lane), side)
     lead_over_is_exact(search.lead(t), position, ticks)
     lead_over_is_exact(search.lead(t), rival, ticks)
-    prove now.beats_after(side, position, rival, ticks)
     trails_its_rival(t, node, side, position, ticks)
-    has_child(t, node, lane)
     best_rate_is_best(t, node.child(lane), side, position)
     prove not side.prefers(
       now.at(position).rate * ticks,
@@ -209,7 +200,6 @@ proof fn raced_block_is_opened(search: Search, t: Tournament, block: Node) {
   claim every position in block.start()..t.end_of(block) {
     search.lead(t).over(position) >= search.shortest
   } by {
-    has_block(t, block)
     prove search.lead_in_lane(t, block, position - block.start()) >= search.shortest
   }
 }
@@ -225,8 +215,6 @@ proof fn shortest_is_exact(search: Search, t: Tournament, last: u64?) {
   claim t.snapshot().lead_lasts(search.side, last)
 
   (lead, now) = (search.lead(t), t.snapshot())
-  heap_root_is_minimum(search.threats.items(), is_sooner)
-  prove every position in 0..t.size() { lead.over(position) >= search.shortest }
   prove every ticks: i128 {
     if ticks >= 0 {
       now.is_passed(search.side, search.leader, ticks) == (last is some(until) and ticks > until)
@@ -238,12 +226,6 @@ proof fn shortest_is_exact(search: Search, t: Tournament, last: u64?) {
     } by {
       lead_over_is_exact(lead, position, ticks)
     }
-  }
-
-  prove every leader: Contender {
-    if now.is_leader(leader, search.side, 0, t.size()) { leader.position == search.leader }
-  } by {
-    lead_over_is_exact(lead, leader.position, 0)
   }
 }
 
@@ -275,9 +257,5 @@ proof fn search_grows_older(
       and search.age <= lead.over(position) == was.lead(before).over(position)
   } by {
     lead_grows_older(lead, was.lead(before), position, ticks)
-    lead_over_is_exact(lead, position, 0)
   }
-
-  prove search.is_tracking(t)
-  prove search.has_threats_in(t)
 }

@@ -25,7 +25,6 @@ proof fn books_are_small(t: Tournament, node: Node) {
   require t.has(node), t.is_totaled(node)
   claim t.books(node).is_small()
 
-  unfold t.is_totaled(node)
   totals_are_bounded(t.snapshot(), node.start(), t.end_of(node), 0 - t.books(node).age)
 }
 
@@ -68,7 +67,6 @@ proof fn lane_adds(t: Tournament, node: Node, start: Int, lane: Int) {
   if node.level == 0 {
     totals_grow(t.snapshot(), t.edge_of(node, start), child.index)
   } else {
-    unfold t.is_totaled(child)
     totals_split(
       t.snapshot(),
       t.edge_of(node, start),
@@ -117,7 +115,6 @@ proof fn totals_below_fit(t: Tournament, node: Node) {
   claim every lane in 0..t.lanes_of(node) {
     fits(t.books(node.child(lane)).total) and fits(t.books(node.child(lane)).total_rate)
   } by {
-    lane_adds(t, node, lane, lane)
     lanes_are_bounded(t, node, lane, lane + 1)
   }
 }

@@ -30,8 +30,6 @@ proof fn is_decided(t: Tournament, node: Node, side: Side) {
     or every lane in 0..t.lanes_of(node) { race.holds_for <= t.race(node.child(lane)).holds_for }
 
   prove t.is_played(node, 0)
-  unfold t.is_played(node, 0)
-  unfold t.field(node).is_settled(race)
 }
 
 proof fn winner_is_entry(t: Tournament, node: Node, side: Side) {
@@ -47,7 +45,6 @@ proof fn winner_is_entry(t: Tournament, node: Node, side: Side) {
   is_decided(t, node, side)
   has_lanes(t, node)
   prove t.field(node).bears_out(t.race(node), side, winner.position)
-  unfold t.position_of(node, side)
   if node.level > 0 { winner_is_entry(t, node.child(winner.position), side) }
 }
 
@@ -75,9 +72,7 @@ proof fn winner_leads(t: Tournament, node: Node, side: Side, position: Int, tick
   is_decided(t, node, side)
   rival_is_entry(t, node, side, lane)
   rival_is_entry(t, node, side, winner.position)
-  unfold t.position_of(node, side)
   prove t.field(node).bears_out(t.race(node), side, lane)
-  prove t.field(node).bears_out(t.race(node), side, winner.position)
   stays_behind(side, t.field(node).rival(side, lane), winner, ticks, t.race(node).reign_left)
   if node.level > 0 { winner_leads(t, node.child(lane), side, position, ticks) }
 }
@@ -97,7 +92,6 @@ proof fn trails_its_rival(t: Tournament, node: Node, side: Side, position: Int, 
   }
 
   spanned_by_child(node, position)
-  has_lanes(t, node)
   rival_is_entry(t, node, side, lane)
   if node.level > 0 and 0 <= ticks <= t.race(node.child(lane)).holds_for {
     winner_leads(t, node.child(lane), side, position, ticks)
@@ -154,8 +148,6 @@ proof fn best_rate_is_best(t: Tournament, node: Node, side: Side, position: Int)
   lane = node.lane_over(position)
   spanned_by_child(node, position)
   has_lanes(t, node)
-  prove t.is_sound_at(node)
-  unfold t.has_best_rates(node)
   prove not side.prefers(t.best_rate_in(node, side, lane), t.books(node).best_rate(side))
   if node.level > 0 { best_rate_is_best(t, node.child(lane), side, position) }
 }

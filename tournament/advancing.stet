@@ -30,7 +30,6 @@ pub fn Tournament.advance(edit self, range: Span, ticks: Ticks) -> Position? {
 
   (@is_narrow, @scale) = (is_narrow, proof_only(scale))
   proof all_is_kept(self, old self)
-  prove @can_advance(range.start, range.end, short_ticks)
   if range.end - range.start == @entries.size {
     @advance_all(short_ticks)
   } else {
@@ -55,9 +54,6 @@ inline fn Tournament.scale_through(self, ticks: u64) -> Scale {
 
   extremes = @extremes()
   scale = Scale.of(extremes)
-  prove scale.covers(extremes[0].value, extremes[0].rate)
-    and scale.covers(extremes[1].value, extremes[1].rate)
-  prove @snapshot().is_within(scale)
   scale.through(ticks)
 }
 
@@ -122,7 +118,6 @@ inline fn Contest.lanes_in(self, range: Span) -> (Lane, Lane) {
   claim @node().child(result.0).spans(range.start_in(@node()))
   claim @node().child(result.1).spans(range.end_in(@node()) - 1)
 
-  proof children_tile(@node())
   (@lane_of(max(range.start, @start_of(0))), @lane_of(min(range.end, @start_of(width)) - 1))
 }
 
@@ -141,7 +136,6 @@ fn Tournament.advance_all(edit self, ticks: u64) {
     views_move(self, old self, @root().parent(), 0, 1, ticks)
     shifted_lanes_lag(self, old self, @root().parent(), 0, 1, ticks)
     stays_scaled(self, old self, 0, @size(), ticks)
-    prove @all_played(@root(), ticks)
     unexpired_is_played(self, @root(), ticks)
   }
 
@@ -314,7 +308,6 @@ inline fn Tournament.advance_entries(
     block_has_advanced(self, old self, node, start, end, ticks)
   }
 
-  proof has_block(self, node)
   if not @has_rows(contest) {
     for edit entry in @entries[contest.start_of(start)..contest.start_of(end)] {
       entry = entry.after(ticks)
@@ -365,7 +358,6 @@ simd fn Tournament.catch_up(edit self, contest: Contest, ticks: u64) -> Bool {
   var is_stale = has_run_out(@reign_left(contest), ticks)
   proof has_lanes(self, top)
   prove @is_played(top, ticks)
-  proof unfold @is_played(top, ticks)
   if contest.level > 0 {
     var late = @expired(contest, 0, @rival_count(contest), ticks)
     proof only_expired_lag(self, top, 0, @lanes_of(top), late, ticks)
@@ -411,11 +403,8 @@ inline fn Tournament.admit_both(edit self, contest: Contest, lane: Lane) -> Bool
   claim if result { @field(node).is_settled(@race(node)) }
 
   if not @admit(contest, :max, lane) { return false }
-  prove @field(node).is_settled_but(@race(node), :max, -1, lane)
   prove @field(node).is_settled_but(@race(node), :min, lane, -1)
   if not @admit(contest, :min, lane) { return false }
-  prove @field(node).is_settled_but(@race(node), :min, -1, -1)
-  proof unfold @field(node).is_settled(@race(node))
   true
 }
 

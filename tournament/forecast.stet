@@ -57,8 +57,6 @@ pub fn Search.run(edit self, tournament: Tournament, contests: i128) {
 
   opened_before = @contests_opened
   for _ in 0..contests {
-    invariant @is_sound(tournament, old @side)
-
     if @is_finished() or @contests_opened -% opened_before >= contests { return }
     @open_soonest(tournament)
   }
@@ -174,7 +172,6 @@ inline fn Search.open_for(edit self, side: Side, tournament: Tournament, contest
   spec var lanes_done = 0
   while suspects.take_first() is some(lane) {
     invariant @is_same_search(old self) and @is_tracking(tournament) and @has_threats_in(tournament)
-    invariant @has_raced(tournament, node) and 0 <= lanes_done <= width
     invariant every suspect: Int {
       if suspects.has(suspect) {
         lanes_done <= suspect < tournament.lanes_of(node)
@@ -203,8 +200,6 @@ inline fn Search.open_for(edit self, side: Side, tournament: Tournament, contest
 
     spec lanes_done = lane + 1
   }
-
-  proof unfold weight(contest.level)
 }
 
 // Races or queues the contest in one lane, whose winner has already been raced.
@@ -259,11 +254,6 @@ inline fn Search.queue(edit self, threat: Threat) {
   claim @work_left() == (old self).work_left() + weight(threat.contest.level)
 
   @threats.push(threat, is_sooner)
-  proof permutation_sum(
-    @threats.items(),
-    (old @threats).items() + [threat],
-    other => weight(other.contest.level),
-  )
 }
 
 // Takes note if one of a contest's rivals beats the leader sooner than any seen so far.
@@ -292,9 +282,7 @@ inline fn Search.race(edit self, side: Side, tournament: Tournament, contest: Co
     proof rivals_pass(self, tournament, node, leader, horizon)
     passing = LaneSet.of(lane => chase.ends_within(lane, horizon, tournament.scale))
     if passing.is_empty() {
-      prove every lane in 0..width { not chase.ends_after(lane, horizon) } by {
-        prove not passing.has(lane)
-      }
+      prove every lane in 0..width { not chase.ends_after(lane, horizon) }
 
       return
     }
@@ -339,11 +327,6 @@ inline fn Search.suspects(
   if not tournament.is_narrow {
     var found = LaneSet.empty()
     for lane in 0..count {
-      invariant every k: Int {
-        found.has(k)
-          == (0 <= k < lane and tournament.threatens(node, side, Lane(k), leader, @shortest - @age))
-      }
-
       if tournament.holds_for(tournament.below(contest, lane)) < @shortest - @age
           and tournament.safe_for(contest, lane, side, leader) is some(ticks)
           and ticks < @shortest - @age {
@@ -370,10 +353,6 @@ inline fn Search.suspects(
     (holds_for[lane] < u64(horizon)) & chase.ends_within(lane, horizon, tournament.scale)
   })
 
-  prove every lane in 0..width {
-    found.has(lane) == (holds_for[lane] < horizon and chase.ends_after(lane, horizon))
-  }
-
   proof threats_are_suspects(self, tournament, node, leader, found, horizon)
   found
 }
@@ -391,11 +370,6 @@ inline fn Search.horizon(self, tournament: Tournament) -> Int {
   }
 
   [highest, lowest] = tournament.extremes()
-  prove every position in 0..tournament.size() {
-    lead.over(position) == endless or lead.over(position) <= @age + highest.value - lowest.value
-  } by {
-    lead_over_is_exact(lead, position, highest.value - lowest.value + 1)
-  }
 
   Int(min(@shortest - @age, highest.value - lowest.value + 1))
 }

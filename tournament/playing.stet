@@ -56,7 +56,6 @@ simd fn Tournament.play_from_scratch(edit self, contest: Contest) {
     below_is_kept(self, unplayed, top)
     races_are_kept(self, played, top)
     rates_are_kept(self, rated, top)
-    unfold @is_totaled(top)
     prove @is_sound_at(top)
   }
 }
@@ -119,7 +118,6 @@ fn Tournament.play_plainly(edit self, contest: Contest) -> Bool {
   lowest = @plain_best(contest, :min, 0, @rival_count(contest))
   high_challenge = @plain_challenge(contest, :max, highest, Challenge {})
   challenge = @plain_challenge(contest, :min, lowest, high_challenge)
-  prove @field(contest.node()).is_first_challenge(highest, lowest, challenge)
   @record_challenge(contest, challenge)
   has_new_winner = @record_winners(contest, highest, lowest)
   proof first_challenge_settles(@field(contest.node()), @race(contest.node()), challenge)
@@ -141,10 +139,7 @@ inline fn Tournament.record_winners(
     wrote_lane(self, old self, contest)
   }
 
-  claim result or @race(contest.node()).has_entries_of(race) by {
-    is_recorded(old self, contest)
-    wrote_lane(self, old self, contest)
-  }
+  claim result or @race(contest.node()).has_entries_of(race)
 
   edit results = @results[contest.home]
   results.record_winner(contest.lane(), :max, contest.now, highest)
@@ -208,9 +203,6 @@ inline fn Tournament.plain_challenge(
         == (known.comes_within(ticks) or field.passes(side, leader, lane, ticks))
     }
 
-    invariant first == known
-      or first.is_coming and field.challenges(side, leader, first.distance, first.lead_lasts)
-
     prove placed(entry, lane) == field.rival(side, lane)
     first = sooner_challenge(first, side, leader, Contender {
       position: lane,
@@ -233,8 +225,6 @@ inline fn sooner_challenge(
   claim every ticks: i128 {
     result.comes_within(ticks)
       == (known.comes_within(ticks) or ticks >= 0 and side.beats_after(rival, leader, ticks))
-  } by {
-    if ticks >= 0 { lead_is_exact(side, leader, rival, ticks) }
   }
 
   claim result == known
@@ -349,11 +339,9 @@ inline fn Tournament.record_best_rates(edit self, contest: Contest) -> Bool {
   has_changed = (replace(edit best_rates[Int(Side.max)][contest.lane()], highest) != highest)
     | (replace(edit best_rates[Int(Side.min)][contest.lane()], lowest) != lowest)
   proof {
-    is_recorded(old self, contest)
     wrote_lane(self, old self, contest)
     has_lanes(self, node)
     prove @is_best_rate(node, :max, highest) and @is_best_rate(node, :min, lowest)
-    unfold @has_best_rates(node)
   }
 
   has_changed
@@ -377,7 +365,6 @@ inline fn Tournament.find_best_rates(self, contest: Contest) -> (Int, Int) {
 
   if count == width {
     rates = @block(contest).rates
-    prove every lane in 0..width { rates[lane] == @field(node).rival(:max, lane).rate }
     return (rows.best(:max, rates, width), rows.best(:min, rates, width))
   }
 
@@ -411,6 +398,5 @@ inline fn Tournament.add_to_sum(edit self, contest: Contest, change: Sum) {
     wrote_lane(self, old self, contest)
   }
 
-  proof is_recorded(self, contest)
   @results[contest.home].add_to_sum(contest.lane(), contest.now, change)
 }

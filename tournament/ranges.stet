@@ -73,7 +73,6 @@ TotalSoFar is Summary {
       now.total(from, other) == now.total(from, to) + now.total(to, other)
         and is_small(now.total(to, other))
     } by {
-      totals_split(now, from, to, other)
       totals_are_bounded(now, to, other, 0)
     }
 
@@ -186,7 +185,6 @@ inline fn Tournament.rate_of_lanes(self, contest: Contest, start: Int, end: Int)
 
   rates = @results[@home_below(contest)].total_rates
   proof {
-    has_children(self, contest.node())
     totals_below_fit(self, contest.node())
     rates_add_up(self, contest.node(), rates, start, end)
   }
@@ -201,10 +199,8 @@ inline fn Tournament.summarize<S: Summary>(self, range: Span, edit summary: S) {
   claim summary.is_of(self, range.start, range.end)
 
   (first, last) = (range.start, range.end - 1)
-  proof root_spans_all(self)
   var fork = @final()
   while fork.level > 0 and fork.lane_of(first) == fork.lane_of(last) {
-    invariant @is_at(fork) and fork.node().spans(first) and fork.node().spans(last)
     decreases fork.level
 
     proof has_lanes(self, fork.node())

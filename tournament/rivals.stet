@@ -7,7 +7,6 @@ inline fn Tournament.rival_count(self, contest: Contest) -> Int {
   proved require @has(contest.node())
   claim result == @lanes_of(contest.node()) and 1 <= result <= width
 
-  proof has_lanes(self, contest.node())
   proof index_is_shift(@size() - 1, contest.level - 1)
   min(width, ((@entries.size - 1) >> (lane_bits * contest.level)) + 1 - contest.index * width)
 }
@@ -66,7 +65,6 @@ inline fn Tournament.rival(self, contest: Contest, side: Side, lane: Lane) -> Co
     return Contender { ..@winner(@below(contest, lane), side), position: lane }
   }
 
-  proof has_block(self, contest.node())
   Entry { value, rate } = @entries[contest.index * width + lane].after(contest.now)
   Contender { position: lane, value, rate }
 }

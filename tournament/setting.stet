@@ -22,7 +22,6 @@ pub simd fn Tournament.set(edit self, position: Position, entry: Entry) {
     wrote_entry(self, old self, position)
     has_entry(self, position)
     has_entry(old self, position)
-    prove scale.covers(highest.value, highest.rate) and scale.covers(lowest.value, lowest.rate)
     prove @is_scaled()
     other_blocks_are_kept(self, old self, position)
     middling_rates_are_harmless(self, old self, position)
@@ -44,7 +43,6 @@ pub simd fn Tournament.set(edit self, position: Position, entry: Entry) {
   @mend_winners(block)
   proof rates_are_kept(self, rated, block.node())
   proof totals_are_kept(self, totaled)
-  prove @is_sound()
 
   // A caller that replaces a leader is likely to replace the next one too.
   if @is_large() {
@@ -65,7 +63,6 @@ inline fn Tournament.mend_sums(edit self, block: Contest, position: ProofOnly<In
 
   var contest = block
   loop {
-    invariant @is_at(contest) and contest.node().spans(position)
     invariant @has_stood_still(old self) and @has_races_of(old self)
     invariant @has_added(old self, position, change, contest.level)
     decreases @final_level - contest.level
