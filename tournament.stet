@@ -18,12 +18,12 @@ part proofs/searching, proofs/setting, proofs/threats, proofs/totals, proofs/win
 import cpu/simd512
 
 import ./entry { Entry, Ticks, fits, fits_within_headroom, ticks_add_up }
-import ./field {
+import ./model/field {
   Field, chase_is_of_field, first_challenge_settles, other_lanes_stay_settled,
   settled_until_reign_ends, shorter_reign_is_borne_out,
 }
-import ./lead { Lead, endless, lead_grows_older, lead_over_is_exact, new_lead_is_held }
-import ./node {
+import ./model/lead { Lead, endless, lead_grows_older, lead_over_is_exact, new_lead_is_held }
+import ./model/node {
   Node, children_tile, compare_with_edge, edge, edge_is_shift, index_is_shift, index_over,
   nodes_nest, spanned_by, spanned_by_child,
 }
@@ -33,7 +33,7 @@ import ./results {
 }
 import ./rows { Challenge, LaneSet, Rivals, Row, is_between, key, lane_of_key, value_of_key }
 import ./scale { Scale }
-import ./snapshot {
+import ./model/snapshot {
   Snapshot, narrow_totals_fit, rates_stay, totals_advance, totals_are_bounded, totals_differ_at,
   totals_grow, totals_move, totals_split,
 }

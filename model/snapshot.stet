@@ -1,9 +1,9 @@
 // A plain list of every entry as it is now, which is what a tournament stands for. This is only for
 // claims.
 
-import ./entry { Entry, fits }
-import ./race { Contender, Position, Side }
-import ./scale { Scale }
+import ../entry { Entry, fits }
+import ../race { Contender, Position, Side }
+import ../scale { Scale }
 
 pub spec data Snapshot { entries: List<Entry> }
 

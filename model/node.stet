@@ -1,7 +1,7 @@
 // Where each contest stands in a tournament, and which positions are below it. This is only for
 // claims.
 
-import ./results { lane_bits, width }
+import ../results { lane_bits, width }
 
 // A contest, by its level and its place in that level. An entry counts as a node at level -1.
 pub spec data Node { level: Int, index: Int }

@@ -1,11 +1,11 @@
 // One contest's rivals as they are now, and what it takes for its race to be recorded rightly. This
 // is only for claims.
 
-import ./entry { Entry }
-import ./race { Contender, Side, placed, stays_behind }
-import ./results { Race, width }
-import ./rows { Challenge, Chase, Rivals, distance_of }
-import ./scale { Scale }
+import ../entry { Entry }
+import ../race { Contender, Side, placed, stays_behind }
+import ../results { Race, width }
+import ../rows { Challenge, Chase, Rivals, distance_of }
+import ../scale { Scale }
 
 // Each lane has a rival for the :max side, and one for the :min side.
 pub spec data Field { lanes: List<(Entry, Entry)> }

@@ -1,6 +1,6 @@
 // How long a leader stays ahead of each other entry. This is only for claims.
 
-import ./race { Side }
+import ../race { Side }
 import ./snapshot { Snapshot }
 
 // This is longer than any lead that ends.
