@@ -32,6 +32,20 @@ spec fn has_advanced(
   }
 }
 
+// Someone who waits for less than `next_change` returns never misses a change of leader, and
+// someone who waits that long always finds one. This uses nothing but what the calls return.
+pub fn leader_changes_when_told(edit array: DriftingArray, side: Side, ticks: Ticks) -> Bool {
+  claim if succeeds { result }
+
+  before = array.leader(side) else return true
+  wait = array.next_change(side)
+  spec was = array
+  array.advance(ticks)
+  after = array.leader(side) else return false
+  prove was.is_passed(before, side, ticks) == (after.position != before.position)
+  (after.position != before.position) == (wait is some(least) and ticks >= least)
+}
+
 // Every call that's given positions inside the array comes to an end, and doesn't panic.
 pub fn make_every_call(
   edit array: DriftingArray,

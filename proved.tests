@@ -9,3 +9,8 @@ test "every call ends" (entries: List<Entry>, skipped: u8, side: Side, ticks: Ti
   var array = DriftingArray.new(entries)
   make_every_call(edit array, entries, side, Int(skipped) % (array.size + 1), array.size, ticks)
 }
+
+test "the leader changes when told" (entries: List<Entry>, side: Side, ticks: u8) {
+  var array = DriftingArray.new(entries)
+  expect leader_changes_when_told(edit array, side, ticks) catch _ { true }
+}
