@@ -67,24 +67,30 @@ bench/loads.stet times three whole uses, with the array's making counted.
 Contests are played in vectors while the bits of the largest value and of the largest rate add up to no more than about 54, and the total is sure to fit in an Int. Wider numbers get the same answers from plain loops, which are about four times as slow.
 
 ## What's proved
-These hold for any size, values, rates and sequence of calls.
-- An array has as many entries as it was made from, and no call changes its size.
-- Only an empty range has no leader.
-- An advance that's refused changes nothing.
-
-So is the arithmetic on one or two entries: where a value will be after some ticks, how long it can go without overflowing, and when one entry overtakes another. The vector code has its own arithmetic for overtaking, which is only tested.
-
-## What's only tested
-The rest of the rules were proved of an earlier, slower design. They're still stated as claims in drifting.stet and proved.stet, but are now only checked on the calls that the tests make.
-- `new`, `from_list` and `set` store what they're given, and `get` returns the current entry. `set` leaves the other entries alone.
-- A range's leader is its highest or lowest entry, and the first of any that tie.
+These hold for any size, values, rates and sequence of calls, whether the numbers are narrow or wide. The claims are in drifting.stet and proved.stet.
+- `new`, `from_list` and `set` store what they're given, and `get` returns the current entry. `set` leaves the other entries alone, and no call changes an array's size.
+- A range's leader is its highest or lowest entry, and the first of any that tie. Only an empty range has none.
 - An advance moves each entry in its range by exactly rate × ticks, and changes no other value and no rate.
-- An advance is refused exactly when a value in its range wouldn't fit in an Int, and names the lowest such position.
+- An advance is refused exactly when a value in its range wouldn't fit in an Int. It then names the lowest such position, and changes nothing.
 - Many small advances of a range all succeed exactly when one advance by their sum would, and then give the same values.
 - A total is the exact sum of its range.
-- If the whole array advances together, the leader stays for fewer ticks than `next_change` returns, and has been passed from then on. If that returns none, the leader stays forever.
+- If the whole array advances together, the leader stays for fewer ticks than `next_change` returns, and has been passed from then on. If that returns none, the leader stays forever. It makes no difference whether the answer was remembered, came from a paused search or was searched for afresh.
 - Every call with valid arguments ends, and doesn't panic.
 
-The answers are also compared with a plain list's, in tests/model.tests, and with the real vector instructions in test/mixed.stet.
+They rest on DriftingArray's own claim, which is proved of every call and is spelled out in tournament/soundness.stet. Each contest's winners, totals and best rates are right, and it expires no later than one of its winners is overtaken. Vectors are only used while every entry is narrow, and then they work out the exact tick of each overtaking. model/ has the definitions that this uses, and proofs/ has the lemmas.
 
-How much work a call does isn't proved either. tournament.tests counts the contests that an advance redoes, outlook.tests counts those that it looks ahead to, and test/million.stet makes more calls on large arrays than a scan could keep up with.
+### Where the proofs stop
+- That a position, a range or a number of ticks is valid is checked on every call.
+- They assume that memory and the stack don't run out. No recursion is more than 12 calls deep.
+- They're about the source code, and take the compiler and Stet's standard library as given. test/mixed.stet compares the built vector instructions with a plain list.
+- They say nothing about how much work a call does.
+
+## What's only tested
+How much work a call does is counted on samples, in tournament.tests, for both narrow and wide numbers.
+- An advance of the whole array redoes exactly the contests that have a new leader, and those above them. An advance of a range also redoes those that its ends cut through.
+- The search for an overflow skips the contests that have none, if they don't expire during the advance.
+- A fresh `next_change` skips the contests that can't hide a sooner change. On the samples of random entries, it opens fewer than one in 25.
+
+outlook.tests counts the contests that an advance looks ahead to, for narrow numbers. test/million.stet makes more calls on large arrays than a scan could keep up with.
+
+tests/model.tests compares the answers with a plain list's, which would show a claim that said the wrong thing. slow/caller.sh, which is run by hand, adds the package to a new program. It checks that there's no warning of a guard or a loop, and that the program can prove a claim of its own from these.
