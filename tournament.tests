@@ -27,6 +27,21 @@ test "the ladders are played in both ways" {
   expect Tournament.of(ladder(:narrow)).is_narrow and not Tournament.of(ladder(:wide)).is_narrow
 }
 
+test "vectors are used again at the next call after the last wide entry has gone" {
+  var tournament = Tournament.of(ladder(:narrow))
+  tournament.set(7, Entry { value: Width.wide.base, rate: 0 })
+  expect not tournament.is_narrow
+
+  tournament.set(7, Entry { value: 0, rate: 0 })
+  if each(true, false) {
+    tournament.set(8, Entry { value: 0, rate: 0 })
+  } else {
+    expect tournament.advance(everything, 1) is none
+  }
+
+  expect tournament.is_narrow
+}
+
 test "an advance in which nobody is overtaken redoes no contest" {
   expect contests_redone(ladder(each(Width.all)), everything, 1_000_000_000) == 0
 }
