@@ -1,5 +1,5 @@
 // Runs far larger arrays than the generated tests do, with up to a million entries.
-import drifting { DriftingArray, Entry, Side }
+import drifting { DriftingArray, Entry, Overflow, Side, Ticks }
 import random
 
 const size = 1_000_000
@@ -12,7 +12,8 @@ fn check(is_right: Bool, what: Str) {
 
 fn compare(array: DriftingArray, entries: [Entry], start: Int, end: Int) {
   values = entries[start..end].map(entry => entry.value)
-  check(array.total_in(start, end) == values.sum(), "the total of {start}..{end}")
+  total = values.sum(value => i128(value))
+  check(array.total_in(start, end) == total, "the total of {start}..{end}")
   for side in Side.all {
     best = if side == :max { values.max() } else { values.min() }
     position = best.map(value => start + (values.find(value) else panic("it's one of them")))
@@ -78,7 +79,44 @@ fn check_random_entries() {
   compare(array, entries, 0, size)
 }
 
+const stopped = Entry { value: Int.max_value(), rate: 0 }
+
+// Advances an array of rising entries, and stops those that would overflow, as README.md suggests.
+fn advance_or_stop(edit array: DriftingArray, ticks: Ticks) {
+  var start = 0
+  loop {
+    array.advance_in(start, array.size, ticks) catch Overflow { position } {
+      array.advance_in(start, position, ticks)
+      array.set(position, stopped)
+      start = position + 1
+      continue
+    }
+
+    return
+  }
+}
+
+// If each refusal looked at the entries before its range, this would take minutes.
+fn check_many_overflows() {
+  var rng = random.new(3)
+  var entries = List.filled_by(size, _ => {
+    rate = if rng.below(10) == 0 { 1 << 40 } else { rng.between(1, 1000) }
+    Entry { value: rng.below(1_000_000_000), rate }
+  })
+
+  var array = DriftingArray.new(entries)
+  advance_or_stop(edit array, 1 << 24)
+  for position, edit entry in entries {
+    value = Int.of(i128(entry.rate) * (1 << 24) + entry.value)
+    entry = if value is some(fitting) { Entry { ..entry, value: fitting } } else { stopped }
+    check(array.get(position) == entry, "the entry at {position}")
+  }
+
+  compare(array, entries, 0, size)
+}
+
 fn main() {
   check_random_entries()
+  check_many_overflows()
   check_every_entry_leads_in_turn()
 }
