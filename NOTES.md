@@ -3,6 +3,8 @@
 ## Open questions
 - **Whose clock is "the next time the overall leader changes" on?** Once ranges have been advanced by different amounts, the entries share no clock. So the answer is a wait: the number of ticks from now, if the whole array is advanced together.
 - **Is time whole too?** The spec says so only of values and rates. Here it moves forward in whole ticks, so a leader changes at the first whole tick at which another entry leads.
+- **Does "without touching every entry" cover `next_change`?** It's taken to be about advances alone, so on some ordinary data each `next_change` looks at most entries until the answer is ready (README.md has the times). If it took `edit self` it could keep its answer, but callers could no longer ask a read-only array. A `set` could also keep the answer unless it touches the leader or its challenger, at some cost to every `set`. Neither helps a caller that replaces the leader before each call.
+- **Does it cover a refused advance?** It's taken not to, so a refusal may look at every contest that would have expired, and does so again on each retry. The alternative is for each contest to record how long its values will fit, which makes a refusal log n, and gives every edit more to do.
 
 ## Rules that always hold
 1. The leader of a range is the entry that I'd find by looking at every entry in it now, and a tie goes to the lowest position.

@@ -52,9 +52,7 @@ These times are from bench/main.stet, with a million random entries, on a busy m
 | `set`, `leader_in`, `total_in` | log n | 250 ns |
 | `leader` | log n, which is four small reads here | |
 | `total` | constant | |
-| `next_change`, after an edit | log n for each contest that it opens, and it skips those that outlast a change that it has already found | 3 µs |
-
-While the array only advances as a whole, it keeps the answer to `next_change` ready. After a change of leader, each advance does a share of the next search, in proportion to its own work. A `set`, or an advance of part of the array, drops the answer, and the looking ahead starts again after 17 whole advances in a row. Until then each `next_change` searches again, and on unlucky data it opens most of the contests.
+| `next_change`, after an edit | log n for each contest that it opens, which may be nearly all of them | 3 µs |
 
 bench/loads.stet times three whole uses, with the array's making counted.
 
@@ -64,7 +62,22 @@ bench/loads.stet times three whole uses, with the array's making counted.
 | Stocks that run down a range at a time, for half a million rounds | 510 ms | 140 ms |
 | Stocks that all run out together, for 1,100 rounds | 50 ms | 0.1 ms |
 
-Contests are played in vectors while the bits of the largest value and of the largest rate add up to no more than about 54, and the total is sure to fit in an Int. Wider numbers get the same answers from plain loops, which are about four times as slow.
+Contests are played in vectors while the bits of the largest value and of the largest rate add up to no more than about 54, and the total is sure to fit in an Int. Wider numbers get the same answers from plain loops, which are about four to eight times as slow. One wide entry does that to the whole array, for as long as it's there.
+
+### When `next_change` is slow
+A search is quick on random entries. But it opens most of the contests if the change is far off and many entries are closing in together, as with stocks that were all bought to last about as long. For a million of those it takes 0.5 ms, or 4 ms if they're wide. A plain scan takes 2 ms.
+
+`next_change` can't keep what it finds, so it searches on every call unless the array has the answer ready.
+- A new array has it ready.
+- After a change of leader, each whole advance does a share of the next search, in proportion to its own work. For those stocks, that takes about a thousand advances.
+- Any `set`, or an advance of part of the array, drops the answer. The advances start on a new search after 17 whole ones in a row.
+
+So ask once and count the wait down yourself, until it's over or you edit the array.
+
+### When many entries overflow
+A refused advance can take as long as one that succeeds, and keeps nothing for the next try. If you mend each entry that's named and then retry the whole advance, the work can grow with the square of the size. Setting 31,250 of a million entries to the highest Int in that way took 46 s.
+
+Everything before the named position is sure to fit. So advance that part, mend the entry, and go on from there, which took 65 ms. `advance_or_stop` in test/million.stet shows how.
 
 ## What's proved
 These hold for any size, values, rates and sequence of calls, whether the numbers are narrow or wide. The claims are in drifting.stet and proved.stet.
@@ -83,14 +96,14 @@ They rest on DriftingArray's own claim, which is proved of every call and is spe
 - That a position, a range or a number of ticks is valid is checked on every call.
 - They assume that memory and the stack don't run out. No recursion is more than 12 calls deep.
 - They're about the source code, and take the compiler and Stet's standard library as given. test/mixed.stet compares the built vector instructions with a plain list.
-- They say nothing about how much work a call does.
+- They say nothing about how much work a call does. An array that looked at every entry on every call would meet the same claims.
 
 ## What's only tested
 How much work a call does is counted on samples, in tournament.tests, for both narrow and wide numbers.
 - An advance of the whole array redoes exactly the contests that have a new leader, and those above them. An advance of a range also redoes those that its ends cut through.
 - The search for an overflow skips the contests that have none, if they don't expire during the advance.
-- A fresh `next_change` skips the contests that can't hide a sooner change. On the samples of random entries, it opens fewer than one in 25.
+- A fresh `next_change` skips the contests that outlast a change that it has found, or whose best value and best rate together are too slow for it. On the samples of random entries, it opens fewer than one in 25.
 
-outlook.tests counts the contests that an advance looks ahead to, for narrow numbers. test/million.stet makes more calls on large arrays than a scan could keep up with.
+drifting.tests counts the contests that an advance looks ahead to, and checks that `next_change` doesn't search when the answer is ready. test/million.stet makes more calls on large arrays than a scan could keep up with.
 
 tests/model.tests compares the answers with a plain list's, which would show a claim that said the wrong thing. slow/caller.sh, which is run by hand, adds the package to a new program. It checks that there's no warning of a guard or a loop, and that the program can prove a claim of its own from these.
