@@ -1,10 +1,7 @@
 # Notes
 
 ## Open questions
-- **Whose clock is "the next time the overall leader changes" on?** Once ranges have been advanced by different amounts, the entries share no clock. So the answer is a wait: the number of ticks from now, if the whole array is advanced together.
-- **Is time whole too?** The spec says so only of values and rates. Here it moves forward in whole ticks, so a leader changes at the first whole tick at which another entry leads.
-- **Does "without touching every entry" cover `next_change`?** It's taken to be about advances alone, so on some ordinary data each `next_change` looks at most entries until the answer is ready (README.md has the times). If it took `edit self` it could keep its answer, but callers could no longer ask a read-only array. A `set` could also keep the answer unless it touches the leader or its challenger, at some cost to every `set`. Neither helps a caller that replaces the leader before each call.
-- **Does it cover a refused advance?** It's taken not to, so a refusal may look at every contest that would have expired, and does so again on each retry. The alternative is for each contest to record how long its values will fit, which makes a refusal log n, and gives every edit more to do.
+None.
 
 ## Rules that always hold
 1. The leader of a range is the entry that I'd find by looking at every entry in it now, and a tie goes to the lowest position.
@@ -13,8 +10,27 @@
 4. A total is the exact sum of its range, however large.
 5. The leader changes exactly when I'm told that it will: no sooner, no later, and never if I'm told never.
 6. An advance redoes only the contests that expire and those at the ends of its range. It doesn't touch every entry, and any looking ahead that it does is in proportion to what it redid.
+7. The entries that are due, and their count, are those that I'd find by looking at every entry now.
+8. No alarm is early, late or missed. A stopping advance reports exactly the entries that it made due, and never goes past the first tick at which one is.
+9. A stopping advance leaves the same values as an ordinary advance by the ticks that it returns. It's refused exactly when that advance would be, with the same position, and then nothing has changed.
+10. Alarms never alter a value, rate, leader, total, next change of leader or refusal.
+11. An array that has never had an alarm is as fast and as small as it was without them. With alarms, the added work of a call grows only with the logarithm of the size, and with the entries that it lists or that start or stop being due.
 
 ## Other rules
+The owner has settled these four.
+- Time is whole ticks, so a leader changes at the first whole tick at which another entry leads.
+- The next change of leader is a wait: the ticks from now, if the whole array is advanced together. Finding it may need a search, as README.md explains.
+- A refused advance may cost as much as one that succeeds.
+- An advance may also look ahead, in proportion to what it redid.
+
+These are about leaders.
 - `next_change` gives the exact wait even if a value would overflow first. The advance by that wait is then refused.
 - A change of leader is a change of position. A rival that draws level only takes the lead if its position is lower.
 - A contest that would never expire is recorded as holding for 2^64 − 1 ticks, so entries that never move are visited again about once in that long.
+
+These are about alarms.
+- A position has at most one alarm, and keeps it when it's given a new value and rate.
+- An entry is due while its value is at or below a falling alarm's level, or at or above a rising one's. Only its current value counts.
+- The next alarm passes over entries that are due already, and a tie goes to the lowest position. Its wait is exact even if a value would overflow first.
+- A stopping advance doesn't stop for an entry that ceases to be due, and an ordinary advance doesn't stop at all.
+- Clearing an alarm that isn't there does nothing. Clearing one that is doesn't give back its memory.
