@@ -7,16 +7,20 @@ pub module
 
 must only panic explicitly
 
+import ./alarm
 import ./entry
 import ./outlook { Outlook }
 import ./race
 import ./tournament { Span, Tournament }
+import ./watchlist { Watchlist }
 
 pub type Entry = entry.Entry
 pub type Ticks = entry.Ticks
 pub type Position = race.Position
 pub type Side = race.Side
 pub type Leader = race.Contender
+pub type Alarm = alarm.Alarm
+pub type Direction = alarm.Direction
 
 // An advance was refused, because a value wouldn't fit in an Int. This is the lowest such position.
 pub data Overflow { position: Position }
@@ -25,7 +29,13 @@ Overflow is Shown {
   fn text(self) -> Text { "the value at position {@position} would overflow" }
 }
 
-pub type DriftingArray { tournament: Tournament, outlook: Outlook, pub readonly size: Size }
+pub type DriftingArray {
+  tournament: Tournament,
+  outlook: Outlook,
+  // This is none until the first alarm is given.
+  watchlist: Box<Watchlist>? = none,
+  pub readonly size: Size,
+}
   claim @tournament.size() == @size and @tournament.is_sound() and @outlook.is_sound(@tournament)
 
 pub fn DriftingArray.new(entries: [Entry]) -> DriftingArray {
@@ -156,6 +166,30 @@ pub fn DriftingArray.advance_in(edit self, start: Int, end: Int, ticks: Ticks) f
     )
   } else {
     @outlook.forget()
+  }
+}
+
+// Returns a position's alarm, or none if it has none.
+pub fn DriftingArray.alarm(self, position: Int) -> Alarm? {
+  require 0 <= position < @size
+
+  (try @watchlist).alarm(position)
+}
+
+// Gives a position an alarm, in place of any that it had.
+pub fn DriftingArray.set_alarm(edit self, position: Int, alarm: Alarm) {
+  require 0 <= position < @size
+
+  if @watchlist is none { @watchlist = Box.of(Watchlist(0, @size)) }
+  if edit @watchlist is some(watchlist) { watchlist.set(position, alarm) }
+}
+
+// Takes away a position's alarm, if it has one.
+pub fn DriftingArray.clear_alarm(edit self, position: Int) {
+  require 0 <= position < @size
+
+  if edit @watchlist is some(watchlist) and watchlist.alarm(position) is not none {
+    watchlist.set(position, none)
   }
 }
 
