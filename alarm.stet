@@ -36,3 +36,10 @@ pub fn Standing.after(self, ticks: u64) -> Standing {
     :never_due | :always_due => self
   }
 }
+
+// All that's kept about one position.
+pub data Watch { alarm: Alarm? = none, standing: Standing = :never_due }
+
+pub fn Watch.of(alarm: Alarm, entry: Entry) -> Watch {
+  Watch { alarm, standing: alarm.standing_of(entry) }
+}

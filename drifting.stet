@@ -7,7 +7,7 @@ pub module
 
 must only panic explicitly
 
-import ./alarm
+import ./alarm { Watch }
 import ./entry
 import ./outlook { Outlook }
 import ./race
@@ -64,7 +64,7 @@ pub fn DriftingArray.get(self, position: Int) -> Entry {
   @tournament.get(position)
 }
 
-// Gives a position a new value and rate, starting now.
+// Gives a position a new value and rate, starting now. It keeps its alarm.
 pub fn DriftingArray.set(edit self, position: Int, entry: Entry) {
   require 0 <= position < @size
   claim @size == old @size
@@ -73,6 +73,9 @@ pub fn DriftingArray.set(edit self, position: Int, entry: Entry) {
 
   @tournament.set(position, entry)
   @outlook.forget()
+  if edit @watchlist is some(watchlist) and watchlist.alarm(position) is some(alarm) {
+    watchlist.set(position, Watch.of(alarm, entry))
+  }
 }
 
 // Returns the entry with the highest value for :max, or the lowest for :min. A tie goes to the
@@ -157,6 +160,11 @@ pub fn DriftingArray.advance_in(edit self, start: Int, end: Int, ticks: Ticks) f
     fail Overflow { position }
   }
 
+  // Only entries that never move can take 2^64 ticks, and their alarms don't change.
+  if edit @watchlist is some(watchlist) and u64.of(ticks) is some(short_ticks) {
+    watchlist.advance(start, end, short_ticks)
+  }
+
   if end - start == @size and u64.of(ticks) is some(short_ticks) {
     @outlook.follow(
       @tournament,
@@ -180,8 +188,9 @@ pub fn DriftingArray.alarm(self, position: Int) -> Alarm? {
 pub fn DriftingArray.set_alarm(edit self, position: Int, alarm: Alarm) {
   require 0 <= position < @size
 
+  watch = Watch.of(alarm, @get(position))
   if @watchlist is none { @watchlist = Box.of(Watchlist(0, @size)) }
-  if edit @watchlist is some(watchlist) { watchlist.set(position, alarm) }
+  if edit @watchlist is some(watchlist) { watchlist.set(position, watch) }
 }
 
 // Takes away a position's alarm, if it has one.
@@ -189,8 +198,31 @@ pub fn DriftingArray.clear_alarm(edit self, position: Int) {
   require 0 <= position < @size
 
   if edit @watchlist is some(watchlist) and watchlist.alarm(position) is not none {
-    watchlist.set(position, none)
+    watchlist.set(position, Watch {})
   }
+}
+
+// Returns how many entries are due: at or below the level of a falling alarm, or at or above that
+// of a rising one.
+pub fn DriftingArray.count_due(self) -> Size { @count_due_in(0, @size) }
+
+// The same as count_due, for one range.
+pub fn DriftingArray.count_due_in(self, start: Int, end: Int) -> Size {
+  require 0 <= start <= end <= @size
+
+  if @watchlist is some(watchlist) { watchlist.tally_in(start, end).due } else { 0 }
+}
+
+// Returns the positions that are due, lowest first.
+pub fn DriftingArray.due(self) -> List<Position> { @due_in(0, @size) }
+
+// The same as due, for one range.
+pub fn DriftingArray.due_in(self, start: Int, end: Int) -> List<Position> {
+  require 0 <= start <= end <= @size
+
+  var found = List<Position>()
+  if @watchlist is some(watchlist) { watchlist.list_due(start, end, edit found) }
+  found
 }
 
 // The claims above are written in terms of these definitions, which are never compiled. Their

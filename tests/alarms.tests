@@ -25,3 +25,25 @@ test "an alarm can be given, replaced, read and cleared, and outlasts its entry"
   array.clear_alarm(position)
   expect array.alarm(position) is none
 }
+
+test "an entry that takes longest to drift out is due for as long as its value fits" {
+  var array = array_of([(Int.min_value(), 1)])
+  array.set_alarm(0, falling(Int.max_value()))
+  for ticks in [u64.max_value() - 1, 1] { array.advance(ticks) }
+  expect array.due() == [0]
+}
+
+test "entries that never move stay as they are for any time, beside one that's nearly due" {
+  var array = array_of(List.filled(99, (5, 0)) + [(5, -1)])
+  for position in 0..100 {
+    array.set_alarm(position, falling(if position == 7 { 5 } else { 4 }))
+  }
+
+  for _ in 0..5 {
+    array.advance_in(0, 99, each(i128(u64.max_value()), 1 << 64))
+  }
+
+  expect array.due() == [7]
+  array.advance(1)
+  expect array.due() == [7, 99]
+}

@@ -1,14 +1,14 @@
 // Compares the array with a plain list, which looks at every entry to answer each question.
 
 import big { Integer }
-import drifting { DriftingArray, Entry, Leader, Overflow, Side, Ticks }
+import drifting { Alarm, Direction, DriftingArray, Entry, Leader, Overflow, Position, Side, Ticks }
 import random
 
 fn exact_value(entry: Entry, ticks: i128) -> Integer {
   Integer.from_i128(ticks).mul_int(entry.rate).add_int(entry.value)
 }
 
-type Model { entries: List<Entry> }
+type Model { entries: List<Entry>, alarms: Map<Int, Alarm> = Map() }
 
 fn Model.leader_in(self, side: Side, start: Int, end: Int) -> Leader? {
   values = @entries[start..end].map(entry => entry.value)
@@ -282,4 +282,108 @@ test "the next change is right at each of many advances in a row" (extra: u8, se
     expect_advance(edit array, edit model, rng.below(4))
     expect_next_change(array, model, Side.all[round % 2])
   }
+}
+
+// The tests below give the entries alarms.
+
+// Whether an entry would be due after some ticks, however large its value got.
+fn Model.is_due_after(self, position: Int, ticks: i128) -> Bool {
+  alarm = @alarms.get(position) else return false
+  order = exact_value(@entries[position], ticks).compare(Integer.from_i128(alarm.level))
+  if alarm.direction == :falling { order <= 0 } else { order >= 0 }
+}
+
+fn Model.due_in(self, start: Int, end: Int) -> List<Position> {
+  var due = List<Position>()
+  for position in start..end {
+    if @is_due_after(position, 0) { due.push(position) }
+  }
+
+  due
+}
+
+fn expect_same_alarms(array: DriftingArray, model: Model, start: Int, end: Int) {
+  (all_due, due) = (model.due_in(0, array.size), model.due_in(start, end))
+  expect array.due() == all_due and array.count_due() == all_due.size
+  expect array.due_in(start, end) == due and array.count_due_in(start, end) == due.size
+}
+
+fn set_alarm(edit array: DriftingArray, edit model: Model, position: Int, alarm: Alarm?) {
+  if alarm is some(given) {
+    array.set_alarm(position, given)
+    model.alarms[position] = given
+  } else {
+    array.clear_alarm(position)
+    _ = model.alarms.swap_remove(position)
+  }
+}
+
+type AlarmStep = plain(Step) | alarm(u8, Alarm?)
+type AlarmSteps = List<AlarmStep> where it.size <= 20
+
+test "any alarms and steps agree with a plain list" (
+  entries: Entries,
+  alarms: List<Alarm>,
+  steps: AlarmSteps,
+  a: u8,
+  b: u8,
+) {
+  var array = DriftingArray.new(entries), model = Model { entries }
+  for position, alarm in alarms.first_items(array.size) {
+    set_alarm(edit array, edit model, position, alarm)
+  }
+
+  (start, end) = picked_range(array.size, a, b)
+  for step in steps {
+    expect_same_alarms(array, model, start, end)
+    match step {
+      :plain(plain) => take_step(edit array, edit model, plain)
+      :alarm(pick, alarm) => if array.size > 0 {
+        set_alarm(edit array, edit model, Int(pick) % array.size, alarm)
+      }
+    }
+  }
+
+  expect_same_alarms(array, model, start, end)
+  expect_same(array, model)
+}
+
+fn Kind.alarm(self, edit rng: random.Rng) -> Alarm {
+  Alarm { level: @entry(edit rng).value, direction: Direction.all[rng.below(2)] }
+}
+
+fn expect_long_array_agrees_on_alarms(size: Size, steps: Int, seed: u64) {
+  var rng = random.new(seed)
+  kind = Kind.any(edit rng)
+  var model = Model { entries: List.filled_by(size, _ => kind.entry(edit rng)) }
+  var array = DriftingArray.new(model.entries)
+
+  // Some of the arrays have long stretches with no alarm.
+  for _ in 0..size >> rng.below(8) {
+    set_alarm(edit array, edit model, rng.below(size), kind.alarm(edit rng))
+  }
+
+  for _ in 0..steps {
+    (start, end) = any_range(size, edit rng)
+    match rng.below(6) {
+      0 => set_alarm(edit array, edit model, rng.below(size), kind.alarm(edit rng))
+      1 => set_alarm(edit array, edit model, rng.below(size), none)
+      else => take_any_step(edit array, edit model, kind, edit rng)
+    }
+
+    expect_same_alarms(array, model, start, end)
+  }
+
+  expect_same_in_places(array, model, edit rng)
+  for position in 0..size { expect array.alarm(position) == model.alarms.get(position) }
+}
+
+test "up to 256 entries with alarms agree with a plain list" (last: u8, seed: u64) {
+  set_time_limit(120s)
+  expect_long_array_agrees_on_alarms(Int(last) + 1, 30, seed)
+}
+
+test "over a thousand entries with alarms agree with a plain list" (extra: u8, seed: u64) {
+  set_time_limit(120s)
+  expect_long_array_agrees_on_alarms(1023 + Int(extra), 12, seed)
 }
