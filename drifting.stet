@@ -22,6 +22,9 @@ pub type Leader = race.Contender
 pub type Alarm = alarm.Alarm
 pub type Direction = alarm.Direction
 
+// The entry at this position will become due after so many ticks.
+pub data NextAlarm { ticks: Ticks, position: Position }
+
 // An advance was refused, because a value wouldn't fit in an Int. This is the lowest such position.
 pub data Overflow { position: Position }
 
@@ -223,6 +226,19 @@ pub fn DriftingArray.due_in(self, start: Int, end: Int) -> List<Position> {
   var found = List<Position>()
   if @watchlist is some(watchlist) { watchlist.list_due(start, end, edit found) }
   found
+}
+
+// Returns the fewest ticks that the array has to advance for an entry that isn't due to become due,
+// or none if that never happens. A tie goes to the lowest position. The answer is exact even if a
+// value would overflow before then.
+pub fn DriftingArray.next_alarm(self) -> NextAlarm? { @next_alarm_in(0, @size) }
+
+// The same as next_alarm, for one range.
+pub fn DriftingArray.next_alarm_in(self, start: Int, end: Int) -> NextAlarm? {
+  require 0 <= start <= end <= @size
+
+  arrival = try (try @watchlist).tally_in(start, end).arrival
+  NextAlarm { ticks: i128(arrival.last) + 1, position: arrival.position }
 }
 
 // The claims above are written in terms of these definitions, which are never compiled. Their

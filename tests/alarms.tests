@@ -1,4 +1,4 @@
-import drifting { Alarm, DriftingArray, Entry }
+import drifting { Alarm, DriftingArray, Entry, NextAlarm }
 
 fn array_of(pairs: [(Int, Int)]) -> DriftingArray {
   DriftingArray.new(pairs.map(((value, rate)) => Entry { value, rate }))
@@ -46,4 +46,16 @@ test "entries that never move stay as they are for any time, beside one that's n
   expect array.due() == [7]
   array.advance(1)
   expect array.due() == [7, 99]
+}
+
+test "the next alarm passes over those that are due, and a tie goes to the lowest position" {
+  var array = array_of(List.filled(100, (10, -2)))
+  for (position, level) in [(3, 10), (40, 5), (41, 4), (90, 4), (99, 0)] {
+    array.set_alarm(position, falling(level))
+  }
+
+  expect array.next_alarm() == NextAlarm { ticks: 3, position: 40 }
+  expect array.next_alarm_in(41, 100) == NextAlarm { ticks: 3, position: 41 }
+  expect array.next_alarm_in(91, 100) == NextAlarm { ticks: 5, position: 99 }
+  expect array.next_alarm_in(0, 40) is none
 }

@@ -1,7 +1,9 @@
 // Compares the array with a plain list, which looks at every entry to answer each question.
 
 import big { Integer }
-import drifting { Alarm, Direction, DriftingArray, Entry, Leader, Overflow, Position, Side, Ticks }
+import drifting {
+  Alarm, Direction, DriftingArray, Entry, Leader, NextAlarm, Overflow, Position, Side, Ticks,
+}
 import random
 
 fn exact_value(entry: Entry, ticks: i128) -> Integer {
@@ -302,10 +304,33 @@ fn Model.due_in(self, start: Int, end: Int) -> List<Position> {
   due
 }
 
+// The positions in a range that aren't due now, and would be after some ticks.
+fn Model.newly_due_in(self, start: Int, end: Int, ticks: i128) -> List<Position> {
+  var due = List<Position>()
+  for position in start..end {
+    if not @is_due_after(position, 0) and @is_due_after(position, ticks) { due.push(position) }
+  }
+
+  due
+}
+
+// An entry that has become due is moving on past its level. So it's enough to look just before an
+// alarm and at it, or once in the far future.
+fn expect_next_alarm(model: Model, start: Int, end: Int, next: NextAlarm?) {
+  if next is some(NextAlarm { ticks, position }) {
+    expect model.newly_due_in(start, end, ticks).first() == position
+    expect model.newly_due_in(start, end, ticks - 1).is_empty()
+  } else {
+    expect model.newly_due_in(start, end, 1 << 100).is_empty()
+  }
+}
+
 fn expect_same_alarms(array: DriftingArray, model: Model, start: Int, end: Int) {
   (all_due, due) = (model.due_in(0, array.size), model.due_in(start, end))
   expect array.due() == all_due and array.count_due() == all_due.size
   expect array.due_in(start, end) == due and array.count_due_in(start, end) == due.size
+  expect_next_alarm(model, 0, array.size, array.next_alarm())
+  expect_next_alarm(model, start, end, array.next_alarm_in(start, end))
 }
 
 fn set_alarm(edit array: DriftingArray, edit model: Model, position: Int, alarm: Alarm?) {
