@@ -11,6 +11,7 @@ import ./alarm { Watch }
 import ./entry
 import ./outlook { Outlook }
 import ./race
+import ./tally { Wanted }
 import ./tournament { Span, Tournament }
 import ./watchlist { Watchlist }
 
@@ -24,6 +25,9 @@ pub type Direction = alarm.Direction
 
 // The entry at this position will become due after so many ticks.
 pub data NextAlarm { ticks: Ticks, position: Position }
+
+// How far a stopping advance moved, and the positions that became due at that tick, lowest first.
+pub data Stop { ticks: Ticks, positions: List<Position> }
 
 // An advance was refused, because a value wouldn't fit in an Int. This is the lowest such position.
 pub data Overflow { position: Position }
@@ -223,9 +227,7 @@ pub fn DriftingArray.due(self) -> List<Position> { @due_in(0, @size) }
 pub fn DriftingArray.due_in(self, start: Int, end: Int) -> List<Position> {
   require 0 <= start <= end <= @size
 
-  var found = List<Position>()
-  if @watchlist is some(watchlist) { watchlist.list_due(start, end, edit found) }
-  found
+  @positions_in(start, end, :due)
 }
 
 // Returns the fewest ticks that the array has to advance for an entry that isn't due to become due,
@@ -239,6 +241,33 @@ pub fn DriftingArray.next_alarm_in(self, start: Int, end: Int) -> NextAlarm? {
 
   arrival = try (try @watchlist).tally_in(start, end).arrival
   NextAlarm { ticks: i128(arrival.last) + 1, position: arrival.position }
+}
+
+// Advances to the next alarm, or by some ticks if that's less. It fails exactly when an ordinary
+// advance by the ticks that it would really move does, and then changes nothing.
+pub fn DriftingArray.advance_to_alarm(edit self, most_ticks: Ticks) -> Stop fails Overflow {
+  @advance_to_alarm_in(0, @size, most_ticks)
+}
+
+// The same as advance_to_alarm, for one range. The other entries' alarms don't stop it.
+pub fn DriftingArray.advance_to_alarm_in(edit self, start: Int, end: Int, most_ticks: Ticks) -> Stop
+    fails Overflow {
+  require 0 <= start <= end <= @size
+
+  stop = if @next_alarm_in(start, end) is some(next) and next.ticks <= most_ticks {
+    Stop { ticks: next.ticks, positions: @positions_in(start, end, :nearing(u64(next.ticks - 1))) }
+  } else {
+    Stop { ticks: most_ticks, positions: [] }
+  }
+
+  @advance_in(start, end, stop.ticks)
+  stop
+}
+
+fn DriftingArray.positions_in(self, start: Size, end: Size, wanted: Wanted) -> List<Position> {
+  var found = List<Position>()
+  if @watchlist is some(watchlist) { watchlist.list(start, end, wanted, edit found) }
+  found
 }
 
 // The claims above are written in terms of these definitions, which are never compiled. Their

@@ -56,3 +56,30 @@ fn nearer(change: Change?, ticks: u64) -> Change? {
   Change { position, last } = try change
   Change { position, last: last - ticks }
 }
+
+// The entries to list: those that are due, or those that will be after exactly one tick more than
+// so many.
+pub type Wanted = due | nearing(u64)
+
+pub fn Wanted.matches(self, standing: Standing) -> Bool {
+  match self {
+    :due => standing.is_due()
+    :nearing(last) => standing == :nearing(last)
+  }
+}
+
+pub fn Wanted.may_be_in(self, tally: Tally) -> Bool {
+  match self {
+    :due => tally.due > 0
+    :nearing(last) => tally.arrival is some(arrival) and arrival.last <= last
+  }
+}
+
+// What the wanted entries were some ticks ago, if nothing has changed since. This is none if no
+// alarm can have been that far off.
+pub fn Wanted.before(self, ticks: u64) -> Wanted? {
+  match self {
+    :due => :due
+    :nearing(last) => :nearing(try last.checked_add(ticks))
+  }
+}

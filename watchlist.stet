@@ -9,7 +9,7 @@
 
 import ./alarm { Alarm, Watch }
 import ./race { Position }
-import ./tally { Tally }
+import ./tally { Tally, Wanted }
 
 const longest_block = 32
 
@@ -41,19 +41,20 @@ pub fn Watchlist.tally_in(self, start: Size, end: Size) -> Tally {
   if start == @start and end == @end { @tally } else { @tally_parts(start, end) }
 }
 
-// Appends the positions in a range that are due, lowest first.
-pub fn Watchlist.list_due(self, start: Size, end: Size, edit found: List<Position>) {
-  if start == end or @tally.due == 0 { return }
+// Appends the wanted positions in a range, lowest first.
+pub fn Watchlist.list(self, start: Size, end: Size, wanted: Wanted, edit found: List<Position>) {
+  if start == end or not wanted.may_be_in(@tally) { return }
 
+  in_parts = wanted.before(@lag) else return
   match @parts {
     :unwatched => {}
     :block(watches) => for position in start..end {
-      if watches[position - @start].standing.is_due() { found.push(position) }
+      if in_parts.matches(watches[position - @start].standing) { found.push(position) }
     }
     :halves(low, high) => {
       cut = low.end.clamp(start, end)
-      low.list_due(start, cut, edit found)
-      high.list_due(cut, end, edit found)
+      low.list(start, cut, in_parts, edit found)
+      high.list(cut, end, in_parts, edit found)
     }
   }
 }

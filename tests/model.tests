@@ -2,7 +2,7 @@
 
 import big { Integer }
 import drifting {
-  Alarm, Direction, DriftingArray, Entry, Leader, NextAlarm, Overflow, Position, Side, Ticks,
+  Alarm, Direction, DriftingArray, Entry, Leader, NextAlarm, Overflow, Position, Side, Stop, Ticks,
 }
 import random
 
@@ -343,7 +343,19 @@ fn set_alarm(edit array: DriftingArray, edit model: Model, position: Int, alarm:
   }
 }
 
-type AlarmStep = plain(Step) | alarm(u8, Alarm?)
+fn expect_stop(edit array: DriftingArray, edit model: Model, start: Int, end: Int, most: Ticks) {
+  next = array.next_alarm_in(start, end)
+  expect_next_alarm(model, start, end, next)
+  ticks = min(next?.ticks else most, most)
+  positions = model.newly_due_in(start, end, ticks)
+  expected = refusal(() => model.advance_in(start, end, ticks))
+  expect expected == refusal(() => {
+    stop = array.advance_to_alarm_in(start, end, most)
+    expect stop == Stop { ticks, positions }
+  })
+}
+
+type AlarmStep = plain(Step) | alarm(u8, Alarm?) | stop(u8, u8, Ticks)
 type AlarmSteps = List<AlarmStep> where it.size <= 20
 
 test "any alarms and steps agree with a plain list" (
@@ -365,6 +377,10 @@ test "any alarms and steps agree with a plain list" (
       :plain(plain) => take_step(edit array, edit model, plain)
       :alarm(pick, alarm) => if array.size > 0 {
         set_alarm(edit array, edit model, Int(pick) % array.size, alarm)
+      }
+      :stop(one, other, most) => {
+        (from, to) = picked_range(array.size, one, other)
+        expect_stop(edit array, edit model, from, to, most)
       }
     }
   }
@@ -390,9 +406,12 @@ fn expect_long_array_agrees_on_alarms(size: Size, steps: Int, seed: u64) {
 
   for _ in 0..steps {
     (start, end) = any_range(size, edit rng)
-    match rng.below(6) {
+    most = if rng.below(2) == 0 { rng.next() >> rng.below(64) } else { u64(rng.below(4)) }
+    match rng.below(8) {
       0 => set_alarm(edit array, edit model, rng.below(size), kind.alarm(edit rng))
       1 => set_alarm(edit array, edit model, rng.below(size), none)
+      2 => expect_stop(edit array, edit model, 0, size, most)
+      3 | 4 => expect_stop(edit array, edit model, start, end, most)
       else => take_any_step(edit array, edit model, kind, edit rng)
     }
 
@@ -400,7 +419,9 @@ fn expect_long_array_agrees_on_alarms(size: Size, steps: Int, seed: u64) {
   }
 
   expect_same_in_places(array, model, edit rng)
-  for position in 0..size { expect array.alarm(position) == model.alarms.get(position) }
+  for position, entry in model.entries {
+    expect array.get(position) == entry and array.alarm(position) == model.alarms.get(position)
+  }
 }
 
 test "up to 256 entries with alarms agree with a plain list" (last: u8, seed: u64) {
