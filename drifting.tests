@@ -71,3 +71,118 @@ test "next_change needs no search in a new array, or once the advances have fini
   for _ in 0..529 / 8 { advance_and_count(edit array, 1) }
   expect_answer_is_ready(array, :min)
 }
+
+// The tests below count the work that alarms add, which no claim limits either.
+
+type Call =
+  | set(Int, Entry)
+  | set_alarm(Int, Alarm)
+  | clear_alarm(Int)
+  | advance_in(Int, Int, Ticks)
+  | next_alarm_in(Int, Int)
+  | count_due_in(Int, Int)
+  | due_in(Int, Int)
+  | advance_to_alarm(Ticks)
+
+// Checks how many parts of the watchlist a call visits. Each takes a short block's work at most.
+// The call isn't a closure, since what one of those does wouldn't be counted.
+fn expect_visits(edit array: DriftingArray, call: Call, most: Int) {
+  tested claim 0
+    < Watchlist.alarm.calls.size
+      + Watchlist.set.calls.size
+      + Watchlist.advance.calls.size
+      + Watchlist.tally_in.calls.size
+      + Watchlist.list.calls.size
+    <= most
+
+  match call {
+    :set(position, entry) => array.set(position, entry)
+    :set_alarm(position, alarm) => array.set_alarm(position, alarm)
+    :clear_alarm(position) => array.clear_alarm(position)
+    :advance_in(start, end, ticks) => array.advance_in(start, end, ticks)
+    :next_alarm_in(start, end) => _ = array.next_alarm_in(start, end)
+    :count_due_in(start, end) => _ = array.count_due_in(start, end)
+    :due_in(start, end) => _ = array.due_in(start, end)
+    :advance_to_alarm(ticks) => _ = array.advance_to_alarm(ticks)
+  }
+}
+
+// 4,096 positions make a tree of this many levels, and 255 parts. A call visits the parts on the
+// way to a position and their other halves, once to change them and once to tally them.
+const levels = 8
+const one_path = 4 * levels
+
+const empty = Alarm { level: 0, direction: :falling }
+
+// These run out at one tick after another, in a scattered order, starting with position 0.
+fn watched_stocks() -> DriftingArray {
+  var array = DriftingArray.from_list(List.filled_by(4096, i => {
+    usage = 1 + i % 100
+    Entry { value: usage * (1_000_000 + i * 1237 % 4096), rate: -usage }
+  }))
+
+  for position in 0..4096 { array.set_alarm(position, empty) }
+  array
+}
+
+test "an array that has never had an alarm keeps nothing for them" {
+  var array = DriftingArray.new([Entry { value: 5, rate: -1 }])
+  array.clear_alarm(0)
+  array.set(0, Entry { value: 9, rate: -1 })
+  _ = (array.advance_to_alarm(20), array.due(), array.next_alarm())
+  expect array.watchlist is none
+}
+
+test "an alarm doesn't drop the next change that's ready" {
+  var rng = random.new(1)
+  var array = alike_stocks(0, edit rng)
+  array.set_alarm(7, empty)
+  array.clear_alarm(7)
+  expect_answer_is_ready(array, :min)
+}
+
+test "an edit visits one path, and leaves the next alarm ready" {
+  var array = watched_stocks()
+  array.advance(5)
+  expect_visits(edit array, :set(0, Entry { value: 7, rate: -1 }), one_path)
+  expect_visits(edit array, :set_alarm(3000, Alarm { level: 0, direction: :rising }), one_path)
+  expect_visits(edit array, :clear_alarm(2000), one_path)
+  expect_visits(edit array, :next_alarm_in(0, 4096), 1)
+  expect_visits(edit array, :count_due_in(0, 4096), 1)
+}
+
+test "an advance that changes nobody visits only the ends of its range" {
+  var array = watched_stocks()
+  expect_visits(edit array, :advance_in(0, 4096, 999_990), 1)
+  expect_visits(edit array, :advance_in(1, 4095, 9), 2 * one_path)
+  expect_visits(edit array, :next_alarm_in(1, 4095), one_path)
+  expect_visits(edit array, :count_due_in(1, 4095), one_path)
+  expect_visits(edit array, :due_in(1, 4095), 1)
+}
+
+test "each stop visits one path, though all the stocks run out at about the same time" {
+  var array = watched_stocks()
+  for _ in 0..50 {
+    expect_visits(edit array, :advance_to_alarm(1 << 40), 2 * one_path)
+  }
+
+  expect array.count_due() == 50
+}
+
+test "entries that stay due cost an advance nothing, and a list only visits what's in it" {
+  var array = watched_stocks()
+  array.advance(1_000_001)
+  expect_visits(edit array, :due_in(0, 4096), 2 * one_path)
+  array.advance(4093)
+  expect array.count_due() == 4095
+  expect_visits(edit array, :advance_to_alarm(5), 2 * one_path)
+  expect_visits(edit array, :advance_in(0, 4096, 1000), 1)
+}
+
+test "the alarms of entries that never move aren't visited, however long they wait" {
+  var array = DriftingArray.from_list(List.filled_by(4096, i => Entry { value: i % 2, rate: 0 }))
+  for position in 0..4096 { array.set_alarm(position, empty) }
+  for _ in 0..5 {
+    expect_visits(edit array, :advance_in(0, 4096, u64.max_value()), 1)
+  }
+}

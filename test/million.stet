@@ -1,5 +1,5 @@
 // Runs far larger arrays than the generated tests do, with up to a million entries.
-import drifting { DriftingArray, Entry, Overflow, Side, Ticks }
+import drifting { Alarm, DriftingArray, Entry, NextAlarm, Overflow, Side, Stop, Ticks }
 import random
 
 const size = 1_000_000
@@ -115,8 +115,50 @@ fn check_many_overflows() {
   compare(array, entries, 0, size)
 }
 
+fn stock(position: Int, lasts: Int) -> Entry {
+  usage = 1 + position % 1000
+  Entry { value: usage * lasts, rate: -usage }
+}
+
+// The stocks run out at one tick after another. If each round looked at every entry, this would
+// take many minutes.
+fn check_reordering() {
+  var array = DriftingArray.from_list(List.filled_by(size, i => stock(i, 1_000_000 + i)))
+  for position in 0..size {
+    array.set_alarm(position, Alarm { level: 0, direction: :falling })
+  }
+
+  for k in 0..100_000 {
+    stop = array.advance_to_alarm(1_000_000_000)
+    check(stop == Stop { ticks: if k == 0 { 1_000_000 } else { 1 }, positions: [k] }, "stop {k}")
+    check(array.count_due() == 1, "the count at stop {k}")
+    array.set(k, stock(k, 1_000_000))
+  }
+}
+
+// The stocks all run out together, but the ones at either end are left behind.
+fn check_all_due_at_once() {
+  var array = DriftingArray.from_list(List.filled_by(size, i => stock(i, 1_000_000)))
+  for position in 0..size {
+    array.set_alarm(position, Alarm { level: 0, direction: :falling })
+  }
+
+  for k in 1..=100_000 {
+    array.advance_in(1, size - 1, 1)
+    next = NextAlarm { ticks: 1_000_000 - k, position: k }
+    check(array.next_alarm_in(k, size) == next, "the next alarm at tick {k}")
+  }
+
+  positions = List<drifting.Position>.filled_by(size - 2, i => i + 1)
+  stop = array.advance_to_alarm(1 << 64)
+  check(stop == Stop { ticks: 900_000, positions }, "the stop for nearly all")
+  check(array.due() == positions and array.count_due() == size - 2, "those that are due")
+}
+
 fn main() {
   check_random_entries()
   check_many_overflows()
   check_every_entry_leads_in_turn()
+  check_reordering()
+  check_all_due_at_once()
 }

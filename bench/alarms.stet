@@ -1,0 +1,77 @@
+// Times each call on a million entries that all have alarms.
+import drifting { Alarm, DriftingArray, Entry }
+import random
+
+const size = 1_000_000
+
+fn time(name: Str, calls: Int, call: fn(Int) -> i128 fails drifting.Overflow) {
+  start = Clock.monotonic()
+  var checksum: i128 = 0
+  for round in 0..calls { checksum += call(round) }
+  each_call = (Clock.monotonic() - start).micros() * 1000 / calls
+  Console.print("{name.pad_end(34)} {each_call.with_commas().pad_start(13)} ns  ({checksum})")
+}
+
+fn random_stock(edit rng: random.Rng) -> Entry {
+  Entry { value: rng.between(1_000_000, 1_000_000_000_000), rate: rng.between(-1000, -1) }
+}
+
+fn random_alarm(edit rng: random.Rng) -> Alarm {
+  Alarm { level: rng.below(1_000_000), direction: :falling }
+}
+
+fn random_range(edit rng: random.Rng) -> (Int, Int) {
+  (one, other) = (rng.below(size + 1), rng.below(size + 1))
+  (min(one, other), max(one, other))
+}
+
+fn main() {
+  var rng = random.new(1)
+  var array = DriftingArray.from_list(List.filled_by(size, _ => random_stock(edit rng)))
+  time("set_alarm, in order", size, position => {
+    array.set_alarm(position, random_alarm(edit rng))
+    array.count_due()
+  })
+
+  time("set_alarm, anywhere", 200_000, _ => {
+    array.set_alarm(rng.below(size), random_alarm(edit rng))
+    array.count_due()
+  })
+
+  time("alarm", 200_000, _ => array.alarm(rng.below(size))?.level else 0)
+  time("set", 200_000, _ => {
+    array.set(rng.below(size), random_stock(edit rng))
+    array.count_due()
+  })
+
+  time("advance", 1_000_000, _ => {
+    array.advance(1)
+    array.count_due()
+  })
+
+  time("advance_in", 200_000, _ => {
+    (start, end) = random_range(edit rng)
+    array.advance_in(start, end, 1)
+    array.count_due()
+  })
+
+  time("next_alarm", 1_000_000, _ => array.next_alarm()?.ticks else 0)
+  time("next_alarm_in", 200_000, _ => {
+    (start, end) = random_range(edit rng)
+    array.next_alarm_in(start, end)?.ticks else 0
+  })
+
+  time("count_due_in", 200_000, _ => {
+    (start, end) = random_range(edit rng)
+    array.count_due_in(start, end)
+  })
+
+  time("due, of about a thousand", 100, _ => array.due().size)
+  time("advance_to_alarm", 100_000, _ => array.advance_to_alarm(1 << 40).positions.size)
+  time("advance past every alarm", 1, _ => {
+    array.advance(1_000_000_000_000)
+    array.count_due()
+  })
+
+  time("due, of them all", 10, _ => array.due().size)
+}
