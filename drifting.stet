@@ -7,7 +7,7 @@ pub module
 
 must only panic explicitly
 
-import ./alarm { Watch }
+import ./alarm { Watch, standing_is_exact, watch_grows_older }
 import ./entry
 import ./outlook { Outlook }
 import ./race
@@ -44,10 +44,12 @@ pub type DriftingArray {
   pub readonly size: Size,
 }
   claim @tournament.size() == @size and @tournament.is_sound() and @outlook.is_sound(@tournament)
+  claim @has_sound_alarms()
 
 pub fn DriftingArray.new(entries: [Entry]) -> DriftingArray {
   claim result.size == entries.size
   claim every i, entry in entries { result.holds(i, entry) }
+  claim every i in 0..result.size { result.alarm_at(i) is none }
 
   DriftingArray.from_list(entries)
 }
@@ -56,6 +58,7 @@ pub fn DriftingArray.new(entries: [Entry]) -> DriftingArray {
 pub fn DriftingArray.from_list(take entries: List<Entry>) -> DriftingArray {
   claim result.size == entries.size
   claim every i, entry in entries { result.holds(i, entry) }
+  claim every i in 0..result.size { result.alarm_at(i) is none }
 
   size = entries.size
   tournament = Tournament.of(entries)
@@ -77,6 +80,7 @@ pub fn DriftingArray.set(edit self, position: Int, entry: Entry) {
   claim @size == old @size
   claim @holds(position, entry)
   claim every i in 0..@size { i == position or @has_moved(old self, i, 0) }
+  claim @has_alarms_of(old self)
 
   @tournament.set(position, entry)
   @outlook.forget()
@@ -139,6 +143,7 @@ pub fn DriftingArray.advance(edit self, ticks: Ticks) fails Overflow {
   claim succeeds == (old self).all_fit(0, @size, ticks)
   claim if fails Overflow { position } { @overflows_first(position, 0, @size, ticks) }
   claim @size == old @size
+  claim @has_alarms_of(old self)
   claim if fails { identical(self, old self) }
   claim if succeeds {
     every i in 0..@size { @has_moved(old self, i, ticks) }
@@ -153,6 +158,7 @@ pub fn DriftingArray.advance_in(edit self, start: Int, end: Int, ticks: Ticks) f
   claim succeeds == (old self).all_fit(start, end, ticks)
   claim if fails Overflow { position } { @overflows_first(position, start, end, ticks) }
   claim @size == old @size
+  claim @has_alarms_of(old self)
   claim if fails { identical(self, old self) }
   claim if succeeds {
     every i in 0..@size {
@@ -172,6 +178,17 @@ pub fn DriftingArray.advance_in(edit self, start: Int, end: Int, ticks: Ticks) f
     watchlist.advance(start, end, short_ticks)
   }
 
+  prove every i in 0..@size {
+    if @watchlist is some(watchlist) { watchlist.at(i).is_right_for(@tournament.snapshot().at(i)) }
+  } by {
+    (was, now) = ((old @tournament).snapshot().at(i), @tournament.snapshot().at(i))
+    if start <= i < end and ticks < 1 << 64 {
+      watch_grows_older((old self).watch_at(i), was, now, u64(ticks))
+    } else {
+      prove now == was
+    }
+  }
+
   if end - start == @size and u64.of(ticks) is some(short_ticks) {
     @outlook.follow(
       @tournament,
@@ -187,6 +204,7 @@ pub fn DriftingArray.advance_in(edit self, start: Int, end: Int, ticks: Ticks) f
 // Returns a position's alarm, or none if it has none.
 pub fn DriftingArray.alarm(self, position: Int) -> Alarm? {
   require 0 <= position < @size
+  claim result == @alarm_at(position)
 
   (try @watchlist).alarm(position)
 }
@@ -194,6 +212,7 @@ pub fn DriftingArray.alarm(self, position: Int) -> Alarm? {
 // Gives a position an alarm, in place of any that it had.
 pub fn DriftingArray.set_alarm(edit self, position: Int, alarm: Alarm) {
   require 0 <= position < @size
+  claim @only_gave_alarm(old self, position, alarm)
 
   watch = Watch.of(alarm, @get(position))
   if @watchlist is none { @watchlist = Box.of(Watchlist(0, @size)) }
@@ -203,6 +222,7 @@ pub fn DriftingArray.set_alarm(edit self, position: Int, alarm: Alarm) {
 // Takes away a position's alarm, if it has one.
 pub fn DriftingArray.clear_alarm(edit self, position: Int) {
   require 0 <= position < @size
+  claim @only_gave_alarm(old self, position, none)
 
   if edit @watchlist is some(watchlist) and watchlist.alarm(position) is not none {
     watchlist.set(position, Watch {})
@@ -211,33 +231,50 @@ pub fn DriftingArray.clear_alarm(edit self, position: Int) {
 
 // Returns how many entries are due: at or below the level of a falling alarm, or at or above that
 // of a rising one.
-pub fn DriftingArray.count_due(self) -> Size { @count_due_in(0, @size) }
+pub fn DriftingArray.count_due(self) -> Size {
+  claim result == range_list(0, @size).count(i => @is_due_after(i, 0))
+
+  @count_due_in(0, @size)
+}
 
 // The same as count_due, for one range.
 pub fn DriftingArray.count_due_in(self, start: Int, end: Int) -> Size {
   require 0 <= start <= end <= @size
+  claim result == range_list(start, end).count(i => @is_due_after(i, 0))
 
+  proof standings_are_exact(self, 0)
   if @watchlist is some(watchlist) { watchlist.tally_in(start, end).due } else { 0 }
 }
 
 // Returns the positions that are due, lowest first.
-pub fn DriftingArray.due(self) -> List<Position> { @due_in(0, @size) }
+pub fn DriftingArray.due(self) -> List<Position> {
+  claim result == range_list(0, @size).filter(i => @is_due_after(i, 0))
+
+  @due_in(0, @size)
+}
 
 // The same as due, for one range.
 pub fn DriftingArray.due_in(self, start: Int, end: Int) -> List<Position> {
   require 0 <= start <= end <= @size
+  claim result == range_list(start, end).filter(i => @is_due_after(i, 0))
 
+  proof standings_are_exact(self, 0)
   @positions_in(start, end, :due)
 }
 
 // Returns the fewest ticks that the array has to advance for an entry that isn't due to become due,
 // or none if that never happens. A tie goes to the lowest position. The answer is exact even if a
 // value would overflow before then.
-pub fn DriftingArray.next_alarm(self) -> NextAlarm? { @next_alarm_in(0, @size) }
+pub fn DriftingArray.next_alarm(self) -> NextAlarm? {
+  claim @is_next_alarm(result, 0, @size)
+
+  @next_alarm_in(0, @size)
+}
 
 // The same as next_alarm, for one range.
 pub fn DriftingArray.next_alarm_in(self, start: Int, end: Int) -> NextAlarm? {
   require 0 <= start <= end <= @size
+  claim @is_next_alarm(result, start, end)
 
   arrival = try (try @watchlist).tally_in(start, end).arrival
   NextAlarm { ticks: i128(arrival.last) + 1, position: arrival.position }
@@ -246,6 +283,17 @@ pub fn DriftingArray.next_alarm_in(self, start: Int, end: Int) -> NextAlarm? {
 // Advances to the next alarm, or by some ticks if that's less. It fails exactly when an ordinary
 // advance by the ticks that it would really move does, and then changes nothing.
 pub fn DriftingArray.advance_to_alarm(edit self, most_ticks: Ticks) -> Stop fails Overflow {
+  spec ticks = (old self).ticks_to_stop(0, old @size, most_ticks)
+
+  claim succeeds == (old self).all_fit(0, @size, ticks)
+  claim if fails Overflow { position } { @overflows_first(position, 0, @size, ticks) }
+  claim @size == old @size
+  claim @has_alarms_of(old self)
+  claim if fails { identical(self, old self) }
+  claim if succeeds {
+    result.ticks == ticks and @has_stopped(old self, result, 0, @size)
+  }
+
   @advance_to_alarm_in(0, @size, most_ticks)
 }
 
@@ -253,8 +301,18 @@ pub fn DriftingArray.advance_to_alarm(edit self, most_ticks: Ticks) -> Stop fail
 pub fn DriftingArray.advance_to_alarm_in(edit self, start: Int, end: Int, most_ticks: Ticks) -> Stop
     fails Overflow {
   require 0 <= start <= end <= @size
+  spec ticks = (old self).ticks_to_stop(start, end, most_ticks)
+  claim succeeds == (old self).all_fit(start, end, ticks)
+  claim if fails Overflow { position } { @overflows_first(position, start, end, ticks) }
+  claim @size == old @size
+  claim @has_alarms_of(old self)
+  claim if fails { identical(self, old self) }
+  claim if succeeds {
+    result.ticks == ticks and @has_stopped(old self, result, start, end)
+  }
 
   stop = if @next_alarm_in(start, end) is some(next) and next.ticks <= most_ticks {
+    proof only_the_nearest_arrive(self, next, start, end)
     Stop { ticks: next.ticks, positions: @positions_in(start, end, :nearing(u64(next.ticks - 1))) }
   } else {
     Stop { ticks: most_ticks, positions: [] }
@@ -265,6 +323,9 @@ pub fn DriftingArray.advance_to_alarm_in(edit self, start: Int, end: Int, most_t
 }
 
 fn DriftingArray.positions_in(self, start: Size, end: Size, wanted: Wanted) -> List<Position> {
+  proved require start <= end <= @size
+  claim result == range_list(start, end).filter(i => wanted.matches(@watch_at(i).standing))
+
   var found = List<Position>()
   if @watchlist is some(watchlist) { watchlist.list(start, end, wanted, edit found) }
   found
@@ -342,6 +403,106 @@ pub spec fn DriftingArray.is_passed(self, leader: Leader, side: Side, ticks: Int
       @value_after(leader.position, ticks),
       leader.position,
     )
+  }
+}
+
+pub spec fn DriftingArray.alarm_at(self, position: Int) -> Alarm? { @watch_at(position).alarm }
+
+pub spec fn DriftingArray.has_alarms_of(self, before: DriftingArray) -> Bool {
+  every i in 0..@size { @alarm_at(i) == before.alarm_at(i) }
+}
+
+// Whether a position has this alarm, and nothing else has changed.
+pub spec fn DriftingArray.only_gave_alarm(
+  self,
+  before: DriftingArray,
+  position: Int,
+  alarm: Alarm?,
+) -> Bool {
+  @size == before.size and every i in 0..@size {
+    @has_moved(before, i, 0)
+      and @alarm_at(i) == if i == position { alarm } else { before.alarm_at(i) }
+  }
+}
+
+pub spec fn DriftingArray.is_due_after(self, position: Int, ticks: Int) -> Bool {
+  alarm = @alarm_at(position) else return false
+  value = @value_after(position, ticks)
+  if alarm.direction == :falling { value <= alarm.level } else { value >= alarm.level }
+}
+
+// Whether an entry that isn't due now would be after some ticks.
+pub spec fn DriftingArray.becomes_due(self, position: Int, ticks: Int) -> Bool {
+  ticks > 0 and not @is_due_after(position, 0) and @is_due_after(position, ticks)
+}
+
+// Whether this entry becomes due then, and no other in the range does sooner, or as soon at a lower
+// position. If it's none, no entry ever does.
+pub spec fn DriftingArray.is_next_alarm(self, next: NextAlarm?, start: Int, end: Int) -> Bool {
+  (if next is some(first) {
+    start <= first.position < end and @becomes_due(first.position, first.ticks)
+  })
+    and every i in start..end {
+      every ticks: i128 {
+        if @becomes_due(i, ticks) {
+          next is some(first)
+            and (first.ticks < ticks or first.ticks == ticks and first.position <= i)
+        }
+      }
+    }
+}
+
+// The ticks that a stopping advance would really move.
+pub spec fn DriftingArray.ticks_to_stop(self, start: Int, end: Int, most_ticks: Ticks) -> Int {
+  if @next_alarm_in(start, end) is some(next) { min(next.ticks, most_ticks) } else { most_ticks }
+}
+
+// Whether just this range has moved by a stop's ticks, and it lists those that became due.
+pub spec fn DriftingArray.has_stopped(
+  self,
+  before: DriftingArray,
+  stop: Stop,
+  start: Int,
+  end: Int,
+) -> Bool {
+  stop.positions == range_list(start, end).filter(i => before.becomes_due(i, stop.ticks))
+    and every i in 0..@size {
+      @has_moved(before, i, if start <= i < end { stop.ticks } else { 0 })
+    }
+}
+
+spec fn DriftingArray.watch_at(self, position: Int) -> Watch {
+  if @watchlist is some(watchlist) { watchlist.at(position) } else { Watch {} }
+}
+
+// The watchlist's tallies are right, and so is how it says that each entry stands.
+spec fn DriftingArray.has_sound_alarms(self) -> Bool {
+  watchlist = @watchlist else return true
+  watchlist.is_sound()
+    and watchlist.start == 0
+    and watchlist.end == @size
+    and every i in 0..@size { watchlist.at(i).is_right_for(@tournament.snapshot().at(i)) }
+}
+
+proof fn standings_are_exact(array: DriftingArray, ticks: Int) {
+  require ticks >= 0
+  claim every i in 0..array.size {
+    array.is_due_after(i, ticks) == array.watch_at(i).standing.is_due_after(ticks)
+  } by {
+    standing_is_exact(array.watch_at(i), array.tournament.snapshot().at(i), ticks)
+  }
+}
+
+proof fn only_the_nearest_arrive(array: DriftingArray, next: NextAlarm, start: Int, end: Int) {
+  require 0 <= start <= end <= array.size, array.is_next_alarm(next, start, end)
+  claim every i in start..end {
+    array.becomes_due(i, next.ticks)
+      == (array.watch_at(i).standing is :nearing(last) and last + 1 == next.ticks)
+  } by {
+    standings_are_exact(array, 0)
+    standings_are_exact(array, next.ticks)
+    standings_are_exact(array, next.ticks - 1)
+    prove not array.becomes_due(i, next.ticks - 1)
   }
 }
 

@@ -1,6 +1,6 @@
 // This file is only here for its proofs, which are about several calls. It has no "pub module"
 // line, so the package's users can't import it.
-import ./drifting { DriftingArray, Entry, Side, Ticks, fit_until }
+import ./drifting { Alarm, DriftingArray, Entry, Side, Ticks, fit_until }
 
 // However a time is cut into parts, advancing by each in turn succeeds exactly when one advance by
 // the whole would. It then leaves the values that `advance_in` claims for the whole.
@@ -50,6 +50,7 @@ pub fn leader_changes_when_told(edit array: DriftingArray, side: Side, ticks: Ti
 pub fn make_every_call(
   edit array: DriftingArray,
   entries: [Entry],
+  alarm: Alarm,
   side: Side,
   start: Int,
   end: Int,
@@ -62,11 +63,17 @@ pub fn make_every_call(
   _ = DriftingArray.new(entries)
   _ = (array.leader(side), array.leader_in(side, start, end), array.next_change(side))
   _ = (array.total(), array.total_in(start, end))
+  _ = (array.count_due(), array.due(), array.next_alarm())
+  _ = (array.count_due_in(start, end), array.due_in(start, end), array.next_alarm_in(start, end))
   if start < array.size {
-    _ = array.get(start)
+    _ = (array.get(start), array.alarm(start))
+    array.clear_alarm(start)
+    array.set_alarm(start, alarm)
     for entry in entries { array.set(start, entry) }
   }
 
   array.advance(ticks) catch _ {}
   array.advance_in(start, end, ticks) catch _ {}
+  _ = array.advance_to_alarm(ticks) catch _ {}
+  _ = array.advance_to_alarm_in(start, end, ticks) catch _ {}
 }

@@ -5,9 +5,17 @@ test "an advance in parts is one advance" (entries: List<Entry>, skipped: u8, pa
   advance_in_parts(edit array, Int(skipped) % (array.size + 1), array.size, parts) catch _ {}
 }
 
-test "every call ends" (entries: List<Entry>, skipped: u8, side: Side, ticks: Ticks) {
+test "every call ends" (entries: List<Entry>, alarm: Alarm, skipped: u8, side: Side, ticks: Ticks) {
   var array = DriftingArray.new(entries)
-  make_every_call(edit array, entries, side, Int(skipped) % (array.size + 1), array.size, ticks)
+  make_every_call(
+    edit array,
+    entries,
+    alarm,
+    side,
+    Int(skipped) % (array.size + 1),
+    array.size,
+    ticks,
+  )
 }
 
 test "the leader changes when told" (entries: List<Entry>, side: Side, ticks: u8) {

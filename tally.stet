@@ -21,6 +21,8 @@ pub fn Tally.of(position: Position, standing: Standing) -> Tally {
 
 // Takes in the run that comes next.
 pub fn Tally.joined(self, next: Tally) -> Tally {
+  proved require @due + next.due <= 1 << 56
+
   Tally {
     due: @due + next.due,
     arrival: sooner(@arrival, next.arrival),
