@@ -1,6 +1,6 @@
 // This file is only here for its proofs, which are about several calls. It has no "pub module"
 // line, so the package's users can't import it.
-import ./drifting { Alarm, DriftingArray, Entry, Side, Ticks, fit_until }
+import ./drifting { Alarm, DriftingArray, Entry, Side, Stop, Ticks, fit_until }
 
 // However a time is cut into parts, advancing by each in turn succeeds exactly when one advance by
 // the whole would. It then leaves the values that `advance_in` claims for the whole.
@@ -44,6 +44,65 @@ pub fn leader_changes_when_told(edit array: DriftingArray, side: Side, ticks: Ti
   after = array.leader(side) else return false
   prove was.is_passed(before, side, ticks) == (after.position != before.position)
   (after.position != before.position) == (wait is some(least) and ticks >= least)
+}
+
+// Someone who only acts on what a stopping advance reports is never told of an entry too early, too
+// late or not at all, and is never stopped for nothing. None of this mentions the next alarm.
+pub fn no_alarm_is_missed(
+  edit array: DriftingArray,
+  start: Int,
+  end: Int,
+  most_ticks: Ticks,
+) -> Stop {
+  require 0 <= start <= end <= array.size
+  claim if succeeds {
+    every i in 0..array.size {
+      result.positions.has(i) == (array.is_due_after(i, 0) and not (old array).is_due_after(i, 0))
+    }
+  }
+
+  claim if succeeds {
+    every i in start..end {
+      every ticks: Ticks {
+        if ticks < result.ticks { not (old array).becomes_due(i, ticks) }
+      }
+    }
+  }
+
+  claim if succeeds {
+    result.ticks == most_ticks or result.ticks < most_ticks and result.positions.size > 0
+  }
+
+  stop = array.advance_to_alarm_in(start, end, most_ticks)
+  prove every i in 0..array.size {
+    array.is_due_after(i, 0)
+      == (old array).is_due_after(i, if start <= i < end { stop.ticks } else { 0 })
+  }
+
+  prove every i in 0..array.size {
+    stop.positions.has(i) == (start <= i < end and (old array).becomes_due(i, stop.ticks))
+  } by {
+    filter_is(range_list(start, end), other => (old array).becomes_due(other, stop.ticks))
+    if start <= i < end { prove range_list(start, end)[i - start] == i }
+  }
+
+  stop
+}
+
+// This uses nothing but what the calls return.
+pub fn stop_is_an_ordinary_advance(
+  edit array: DriftingArray,
+  position: Int,
+  most_ticks: Ticks,
+) -> Bool {
+  require 0 <= position < array.size
+  claim if succeeds { result }
+
+  var other = copy array
+  other.clear_alarm(position)
+  stop = array.advance_to_alarm(most_ticks)
+  other.advance(stop.ticks) catch _ { return false }
+  other.get(position) == array.get(position)
 }
 
 // Every call that's given positions inside the array comes to an end, and doesn't panic.

@@ -22,3 +22,14 @@ test "the leader changes when told" (entries: List<Entry>, side: Side, ticks: u8
   var array = DriftingArray.new(entries)
   expect leader_changes_when_told(edit array, side, ticks) catch _ { true }
 }
+
+test "a stop misses no alarm, and is an ordinary advance" (
+  entry: Entry,
+  alarm: Alarm,
+  ticks: Ticks,
+) {
+  var array = DriftingArray.new([entry, entry])
+  array.set_alarm(1, alarm)
+  expect stop_is_an_ordinary_advance(edit array, 1, ticks) catch _ { true }
+  _ = no_alarm_is_missed(edit array, 0, 2, ticks) catch _ {}
+}
