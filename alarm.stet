@@ -94,6 +94,4 @@ pub proof fn watch_grows_older(watch: Watch, entry: Entry, later: Entry, ticks: 
   require watch.is_right_for(entry)
   require later.rate == entry.rate, later.value == entry.value + entry.rate * ticks
   claim watch.after(ticks).is_right_for(later)
-
-  standing_is_exact(watch, entry, ticks)
 }

@@ -184,8 +184,6 @@ pub fn DriftingArray.advance_in(edit self, start: Int, end: Int, ticks: Ticks) f
     (was, now) = ((old @tournament).snapshot().at(i), @tournament.snapshot().at(i))
     if start <= i < end and ticks < 1 << 64 {
       watch_grows_older((old self).watch_at(i), was, now, u64(ticks))
-    } else {
-      prove now == was
     }
   }
 
@@ -489,6 +487,7 @@ proof fn standings_are_exact(array: DriftingArray, ticks: Int) {
   claim every i in 0..array.size {
     array.is_due_after(i, ticks) == array.watch_at(i).standing.is_due_after(ticks)
   } by {
+    // Each watch is right for its entry, which moves in a straight line.
     standing_is_exact(array.watch_at(i), array.tournament.snapshot().at(i), ticks)
   }
 }
@@ -499,10 +498,8 @@ proof fn only_the_nearest_arrive(array: DriftingArray, next: NextAlarm, start: I
     array.becomes_due(i, next.ticks)
       == (array.watch_at(i).standing is :nearing(last) and last + 1 == next.ticks)
   } by {
-    standings_are_exact(array, 0)
     standings_are_exact(array, next.ticks)
     standings_are_exact(array, next.ticks - 1)
-    prove not array.becomes_due(i, next.ticks - 1)
   }
 }
 

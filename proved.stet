@@ -74,15 +74,10 @@ pub fn no_alarm_is_missed(
   }
 
   stop = array.advance_to_alarm_in(start, end, most_ticks)
-  prove every i in 0..array.size {
-    array.is_due_after(i, 0)
-      == (old array).is_due_after(i, if start <= i < end { stop.ticks } else { 0 })
-  }
 
   prove every i in 0..array.size {
     stop.positions.has(i) == (start <= i < end and (old array).becomes_due(i, stop.ticks))
   } by {
-    filter_is(range_list(start, end), other => (old array).becomes_due(other, stop.ticks))
     if start <= i < end { prove range_list(start, end)[i - start] == i }
   }
 

@@ -146,16 +146,9 @@ fn Watchlist.tally_parts(self, start: Size, end: Size) -> Tally {
     :block(watches) => for position in start..end {
       invariant earlier.is_tally(tally, start, position)
 
-      proof one_is_tallied(earlier, position)
-      proof tallies_join(
-        earlier,
-        tally,
-        Tally.of(position, @in_parts(position).standing),
-        start,
-        position,
-        position + 1,
-      )
-      tally = tally.joined(Tally.of(position, watches[position - @start].standing))
+      own = Tally.of(position, watches[position - @start].standing)
+      proof tallies_join(earlier, tally, own, start, position, position + 1)
+      tally = tally.joined(own)
     }
     :halves(low, high) => {
       cut = low.end.clamp(start, end)
@@ -170,7 +163,6 @@ fn Watchlist.tally_parts(self, start: Size, end: Size) -> Tally {
     }
   }
 
-  proof tally_outlasts(earlier, tally, start, end, @lag)
   proof tally_ages(self, earlier, tally, start, end, @lag)
   tally.after(@lag)
 }

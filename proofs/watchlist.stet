@@ -7,16 +7,10 @@ proof fn nothing_is_tallied(list: Watchlist, start: Int, end: Int) {
   claim list.is_tally(Tally {}, start, end)
 }
 
-proof fn one_is_tallied(list: Watchlist, position: Position) {
-  claim list.is_tally(Tally.of(position, list.at(position).standing), position, position + 1)
-}
-
 proof fn tallies_join(list: Watchlist, one: Tally, next: Tally, start: Size, cut: Size, end: Size) {
   require start <= cut <= end, list.is_tally(one, start, cut), list.is_tally(next, cut, end)
   claim one.due + next.due <= end - start
   claim list.is_tally(one.joined(next), start, end)
-
-  prove list.count_due(start, end) == list.count_due(start, cut) + list.count_due(cut, end)
 }
 
 proof fn tally_outlasts(list: Watchlist, tally: Tally, start: Int, end: Int, ticks: u64) {
@@ -37,7 +31,6 @@ proof fn tally_ages(
   require every position in start..end { now.at(position) == before.at(position).after(ticks) }
   claim now.is_tally(tally.after(ticks), start, end)
 
-  tally_outlasts(before, tally, start, end, ticks)
   prove now.count_due(start, end) == before.count_due(start, end)
 }
 
@@ -45,8 +38,6 @@ proof fn tally_is_kept(now: Watchlist, before: Watchlist, tally: Tally, start: I
   require before.is_tally(tally, start, end)
   require every position in start..end { now.at(position) == before.at(position) }
   claim now.is_tally(tally, start, end)
-
-  prove now.count_due(start, end) == before.count_due(start, end)
 }
 
 proof fn list_grows(list: Watchlist, start: Int, last: Int, wanted: Wanted) {
@@ -91,11 +82,7 @@ proof fn nothing_is_listed(list: Watchlist, start: Int, end: Int, wanted: Wanted
     not wanted.matches(list.at(position).standing)
   } by {
     if wanted is :due {
-      prove list.count_due(list.start, list.end) == 0
-      count_range(range_list(list.start, list.end), i => list.at(i).standing.is_due())
       prove range_list(list.start, list.end)[position - list.start] == position
     }
   }
-
-  filter_none(range_list(start, end), position => wanted.matches(list.at(position).standing))
 }
