@@ -15,6 +15,13 @@ import ./tally { Change, Tally, Wanted }
 
 const longest_block = 32
 
+// This many halvings cut the longest list into blocks.
+const most_levels = 51
+
+// Each recursion counts these down. That shows that it's shallow without any proof about the tree,
+// as it has to be shown when a program adds this package.
+type Levels = Int where 0 <= it <= most_levels
+
 pub type Watchlist {
   pub readonly start: Size,
   pub readonly end: Size,
@@ -34,33 +41,41 @@ pub fn Watchlist.new(start: Size, end: Size) -> Watchlist {
   Watchlist { start, end }
 }
 
-pub fn Watchlist.alarm(self, position: Position) -> Alarm? {
-  decreases @end - @start
-  proved require @is_sound(), @start <= position < @end
+pub fn Watchlist.alarm(self, position: Position, levels: Levels = most_levels) -> Alarm? {
+  decreases levels
+  proved require @is_sound(), @fits_in(levels), @start <= position < @end
   claim result == @at(position).alarm
 
   match @parts {
     :unwatched => none
     :block(watches) => watches[position - @start].alarm
     :halves(low, high) => {
-      if position < low.end { low.alarm(position) } else { high.alarm(position) }
+      half = if position < low.end { low } else { high }
+      half.alarm(position, levels - 1)
     }
   }
 }
 
-pub fn Watchlist.tally_in(self, start: Size, end: Size) -> Tally {
-  decreases (@end - @start, 1)
-  proved require @is_sound(), @has_range(start, end)
+pub fn Watchlist.tally_in(self, start: Size, end: Size, levels: Levels = most_levels) -> Tally {
+  decreases 2 * levels + 1
+  proved require @is_sound(), @fits_in(levels), @has_range(start, end)
   claim @is_tally(result, start, end)
 
   if start == end { return Tally {} }
-  if start == @start and end == @end { @tally } else { @tally_parts(start, end) }
+  if start == @start and end == @end { @tally } else { @tally_parts(start, end, levels) }
 }
 
 // Appends the wanted positions in a range, lowest first.
-pub fn Watchlist.list(self, start: Size, end: Size, wanted: Wanted, edit found: List<Position>) {
-  decreases @end - @start
-  proved require @is_sound(), @has_range(start, end)
+pub fn Watchlist.list(
+  self,
+  start: Size,
+  end: Size,
+  wanted: Wanted,
+  edit found: List<Position>,
+  levels: Levels = most_levels,
+) {
+  decreases levels
+  proved require @is_sound(), @fits_in(levels), @has_range(start, end)
   claim found == old found + @listed(start, end, wanted)
 
   proof if not wanted.may_be_in(@tally) { nothing_is_listed(self, start, end, wanted) }
@@ -77,8 +92,8 @@ pub fn Watchlist.list(self, start: Size, end: Size, wanted: Wanted, edit found: 
     }
     :halves(low, high) => {
       cut = low.end.clamp(start, end)
-      low.list(start, cut, in_parts, edit found)
-      high.list(cut, end, in_parts, edit found)
+      low.list(start, cut, in_parts, edit found, levels - 1)
+      high.list(cut, end, in_parts, edit found, levels - 1)
       proof {
         list_is_kept(self, low, start, cut, wanted, in_parts)
         list_is_kept(self, high, cut, end, wanted, in_parts)
@@ -88,9 +103,9 @@ pub fn Watchlist.list(self, start: Size, end: Size, wanted: Wanted, edit found: 
   }
 }
 
-pub fn Watchlist.set(edit self, position: Position, watch: Watch) {
-  decreases @end - @start
-  proved require @is_sound(), @start <= position < @end
+pub fn Watchlist.set(edit self, position: Position, watch: Watch, levels: Levels = most_levels) {
+  decreases levels
+  proved require @is_sound(), @fits_in(levels), @start <= position < @end
   claim @is_sound() and @has_ends_of(old self)
   claim every other in @start..@end {
     @at(other) == if other == position { watch } else { (old self).at(other) }
@@ -103,16 +118,23 @@ pub fn Watchlist.set(edit self, position: Position, watch: Watch) {
     :unwatched => never
     :block(watches) => watches[position - @start] = watch
     :halves(low, high) => {
-      if position < low.end { low.set(position, watch) } else { high.set(position, watch) }
+      edit half = if position < low.end { low } else { high }
+      half.set(position, watch, levels - 1)
     }
   }
 
-  @tally = @tally_parts(@start, @end)
+  @tally = @tally_parts(@start, @end, levels)
 }
 
-pub fn Watchlist.advance(edit self, start: Size, end: Size, ticks: u64) {
-  decreases @end - @start
-  proved require @is_sound(), @has_range(start, end)
+pub fn Watchlist.advance(
+  edit self,
+  start: Size,
+  end: Size,
+  ticks: u64,
+  levels: Levels = most_levels,
+) {
+  decreases levels
+  proved require @is_sound(), @fits_in(levels), @has_range(start, end)
   claim @is_sound() and @has_advanced(old self, start, end, ticks)
 
   if start == end or @tally.is_final() { return }
@@ -124,17 +146,17 @@ pub fn Watchlist.advance(edit self, start: Size, end: Size, ticks: u64) {
     :block(watches) => advance_block(edit watches[start - @start..end - @start], ticks)
     :halves(low, high) => {
       cut = low.end.clamp(start, end)
-      low.advance(start, cut, ticks)
-      high.advance(cut, end, ticks)
+      low.advance(start, cut, ticks, levels - 1)
+      high.advance(cut, end, ticks, levels - 1)
     }
   }
 
-  @tally = @tally_parts(@start, @end)
+  @tally = @tally_parts(@start, @end, levels)
 }
 
-fn Watchlist.tally_parts(self, start: Size, end: Size) -> Tally {
-  decreases (@end - @start, 0)
-  proved require @has_sound_parts(), @start <= start < end <= @end
+fn Watchlist.tally_parts(self, start: Size, end: Size, levels: Levels) -> Tally {
+  decreases 2 * levels
+  proved require @has_sound_parts(), @fits_in(levels), @start <= start < end <= @end
   claim @is_tally(result, start, end)
 
   spec earlier = Watchlist { ..self, lag: 0 }
@@ -152,7 +174,8 @@ fn Watchlist.tally_parts(self, start: Size, end: Size) -> Tally {
     }
     :halves(low, high) => {
       cut = low.end.clamp(start, end)
-      (in_low, in_high) = (low.tally_in(start, cut), high.tally_in(cut, end))
+      (in_low, in_high) =
+        (low.tally_in(start, cut, levels - 1), high.tally_in(cut, end, levels - 1))
       proof {
         tally_is_kept(earlier, low, in_low, start, cut)
         tally_is_kept(earlier, high, in_high, cut, end)
@@ -255,10 +278,16 @@ spec fn Watchlist.has_sound_parts(self) -> Bool {
       :halves(low, high) => {
         @start == low.start < low.end
           and low.end == high.start < high.end == @end
+          and @end - @start > longest_block
+          and low.end == (@start + @end) / 2
           and low.is_sound()
           and high.is_sound()
       }
     }
+}
+
+spec fn Watchlist.fits_in(self, levels: Levels) -> Bool {
+  @end - @start <= longest_block * (1 << levels)
 }
 
 // An empty range may be anywhere.
