@@ -12,7 +12,7 @@ report=$(stet add "$package" local/drifting 2>&1)
 if echo "$report" | grep -E 'unproved guard|may not terminate'; then exit 1; fi
 
 cat > src/main.stet <<'END'
-import local/drifting { DriftingArray, Entry }
+import local/drifting { Alarm, DriftingArray, Entry }
 
 pub fn value_later(edit array: DriftingArray) -> Int {
   require array.size > 0
@@ -25,9 +25,20 @@ pub fn value_later(edit array: DriftingArray) -> Int {
   array.get(0).value
 }
 
+pub fn count_later(edit array: DriftingArray) -> Int {
+  require array.size > 0
+  claim result == 1
+
+  array.set(0, Entry { value: 1, rate: 2 })
+  array.set_alarm(0, Alarm { level: 7, direction: :rising })
+  array.advance_in(0, 1, 3) catch _ { never }
+  prove array.is_due_after(0, 0)
+  array.count_due_in(0, 1)
+}
+
 fn main() {
   var array = DriftingArray.new([Entry { value: 50, rate: 1 }])
-  Console.print("{value_later(edit array)}")
+  Console.print("{value_later(edit array)} {count_later(edit array)}")
 }
 END
 stet prove --thorough
