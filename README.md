@@ -1,5 +1,5 @@
 # drifting
-An array whose entries each change at their own steady rate, such as waiting jobs that gain urgency or stocks that run down. It keeps the minimum, maximum and total of any range current as time advances, without touching every entry, and says when the overall leader will next change.
+An array whose entries each change at their own steady rate, such as waiting jobs that gain urgency or stocks that run down. It keeps the minimum, maximum and total of any range current as time advances, without touching every entry, and says when the overall leader will next change. Each entry can also have an alarm, which says when it reaches its own level.
 
 Add it to your project with `stet add DIR local/drifting`, where DIR is this folder.
 
@@ -27,13 +27,67 @@ A side is `:max` or `:min`. A range runs from `start` up to, but not including, 
 | `DriftingArray.new(entries)` | Makes an array from Int values and rates. Its `size` never changes. |
 | `DriftingArray.from_list(entries)` | The same, but it keeps the List that it's given. Use it for a large list that you've finished with, to save a copy. |
 | `get(position)` | Returns the entry's current value, and its rate. |
-| `set(position, entry)` | Gives the position a new value and rate, starting now. |
+| `set(position, entry)` | Gives the position a new value and rate, starting now. It keeps its alarm. |
 | `advance(ticks)`, `advance_in(start, end, ticks)` | Adds rate × ticks to each value. If one wouldn't fit in an Int, it fails with `Overflow { position }` and changes nothing. |
 | `leader(side)`, `leader_in(side, start, end)` | Returns the leader's `position`, `value` and `rate`, or none for an empty range. A tie goes to the lowest position. |
 | `total()`, `total_in(start, end)` | Returns the exact sum, as an i128. |
 | `next_change(side)` | Returns the ticks that the whole array has to advance for another entry to lead, or none if that never happens. |
 
 Ticks run from 0 to 2^64, so that any wait from `next_change` can be passed to `advance`, and an Int will do too. Ticks outside those limits, or a position or range outside the array, are checked on every call and panic, as a bad index does.
+
+## Alarms
+The lowest stock isn't always the next to reorder, since a large one may sell faster and each has its own reorder point. So give each an alarm, and advance from one to the next.
+
+```stet
+import local/drifting { Alarm, DriftingArray, Entry, Ticks }
+
+const names: List<Text> = ["hinges", "nails", "screws"]
+
+fn main() {
+  full = [
+    Entry { value: 10, rate: -1 },
+    Entry { value: 100, rate: -30 },
+    Entry { value: 50, rate: -7 },
+  ]
+
+  var stocks = DriftingArray.new(full)
+  for position, level in [3, 20, 29] {
+    stocks.set_alarm(position, Alarm { level, direction: :falling })
+  }
+
+  var days_left: Ticks = 7
+  while days_left > 0 {
+    stop = stocks.advance_to_alarm(days_left)
+    days_left -= stop.ticks
+    for position in stop.positions {
+      left = stocks.get(position).value
+      Console.print("day {7 - days_left}: reorder {names[position]}, with {left} left")
+      stocks.set(position, full[position])
+    }
+  }
+}
+```
+That prints:
+```text
+day 3: reorder nails, with 10 left
+day 3: reorder screws, with 29 left
+day 6: reorder nails, with 10 left
+day 6: reorder screws, with 29 left
+day 7: reorder hinges, with 3 left
+```
+
+An entry is *due* while its value is at or below the level of a `:falling` alarm, or at or above that of a `:rising` one. Only its current value counts, so one that drifts back out stops being due. An entry that an edit makes due is in `due()` at once, and no stopping advance reports it.
+
+| Call | What it does |
+|-|-|
+| `set_alarm(position, alarm)`, `clear_alarm(position)` | Gives the position an `Alarm { level, direction }` in place of any that it had, or takes it away. A new array has none. |
+| `alarm(position)` | Returns the position's alarm, or none. |
+| `count_due()`, `count_due_in(start, end)` | Returns how many entries are due. |
+| `due()`, `due_in(start, end)` | Returns the positions that are due, lowest first. |
+| `next_alarm()`, `next_alarm_in(start, end)` | Returns the fewest `ticks` until an entry that isn't due now becomes due, and its `position`, or none if that never happens. A tie goes to the lowest position. It's exact even if a value would overflow first. |
+| `advance_to_alarm(most_ticks)`, `advance_to_alarm_in(start, end, most_ticks)` | Advances by the next alarm's wait or by `most_ticks`, whichever is less. Returns the `ticks` that it moved, and the `positions` that became due at that tick, lowest first. It fails just as an ordinary advance by those ticks would, and then changes nothing. |
+
+An ordinary advance goes straight past alarms. Bad positions, ranges and ticks panic, as in the other calls.
 
 ## Speed
 The entries play a tournament in which each contest is among 32 rivals, and records how long its result will hold. An advance redoes only the contests that expire, those above them, and those that the ends of its range cut through.
@@ -64,6 +118,32 @@ bench/loads.stet times three whole uses, with the array's making counted.
 
 Contests are played in vectors while the bits of the largest value and of the largest rate add up to no more than about 54, and the total is sure to fit in an Int. Wider numbers get the same answers from plain loops, which are about four to eight times as slow. One wide entry does that to the whole array, for as long as it's there.
 
+### What alarms cost
+An array that has never had an alarm keeps just an empty pointer for them, and takes the times above.
+
+Alarms have a tree of their own, which records how long each entry will stay due or not due. An advance brings all of those times nearer together, so none overtakes another. They add log n to a call, and at most log n for each entry that it lists or that starts or stops being due. That holds after any edit, for wide numbers, and when all the stocks run out together.
+
+A million alarms take 28 MB, on top of the array's 19 MB. At other sizes they take up to about 36 bytes an entry. The tree is made as alarms are given, in blocks of up to 32 positions, so the first takes about 4 KB, and one alarm in every block takes as much as all of them. Clearing an alarm doesn't give its memory back.
+
+These times are from bench/alarms.stet, with a million random stocks that all have alarms. They're for the whole call.
+
+| Call | Time |
+|-|-:|
+| `set_alarm`, in order of position | 220 ns |
+| `set_alarm`, anywhere | 900 ns |
+| `alarm` | 220 ns |
+| `set` | 1.3 µs |
+| `advance` by one tick | 16 ns |
+| `advance_in` by one tick | 2.3 µs |
+| `advance`, past every alarm | 15 ms |
+| `next_alarm`, and likewise `count_due` | 1 ns |
+| `next_alarm_in`, `count_due_in` | 1 µs |
+| `due`, of 500 scattered entries | 70 µs |
+| `due`, of them all | 4 ms |
+| `advance_to_alarm` | 1.3 µs |
+
+`check_reordering` in test/million.stet gives a million stocks their alarms, and then stops for and restocks 100,000 that run out one tick apart. That takes 0.3 s in all.
+
 ### When `next_change` is slow
 A search is quick on random entries. But it opens most of the contests if the change is far off and many entries are closing in together, as with stocks that were all bought to last about as long. For a million of those it takes 0.5 ms, or 4 ms if they're wide. A plain scan takes 2 ms.
 
@@ -88,13 +168,19 @@ These hold for any size, values, rates and sequence of calls, whether the number
 - Many small advances of a range all succeed exactly when one advance by their sum would, and then give the same values.
 - A total is the exact sum of its range.
 - If the whole array advances together, the leader stays for fewer ticks than `next_change` returns, and has been passed from then on. If that returns none, the leader stays forever. It makes no difference whether the answer was remembered, came from a paused search or was searched for afresh.
+- A new array has no alarms. `set_alarm` and `clear_alarm` change just that position's alarm, `alarm` returns it, and no other call changes one.
+- Giving or clearing an alarm changes no value or rate. The leaders, totals, next changes and refusals above depend on nothing else.
+- The positions that are due, and their count, are exactly those whose current values are at or past their levels. They're listed lowest first.
+- The next alarm's entry isn't due now, and is after that wait. No other in the range becomes due sooner, or as soon at a lower position. If there's no next alarm, none ever does.
+- A stopping advance moves by the next alarm's wait or by its limit, whichever is less. It moves the values, or is refused, exactly as an ordinary advance by those ticks is.
+- It reports exactly the entries that it made due, lowest first. None became due at an earlier tick, and it only stops short of its limit if it has one to report.
 - Every call with valid arguments ends, and doesn't panic.
 
-They rest on DriftingArray's own claim, which is proved of every call and is spelled out in tournament/soundness.stet. Each contest's winners, totals and best rates are right, and it expires no later than one of its winners is overtaken. Vectors are only used while every entry is narrow, and then they work out the exact tick of each overtaking. model/ has the definitions that this uses, and proofs/ has the lemmas.
+They rest on DriftingArray's own claim, which is proved of every call and is spelled out in tournament/soundness.stet. Each contest's winners, totals and best rates are right, and it expires no later than one of its winners is overtaken. Vectors are only used while every entry is narrow, and then they work out the exact tick of each overtaking. Each alarm's record says exactly when its entry starts or stops being due, and each part of the tree in watchlist.stet has the count and the first changes of those below it. model/ has the tournament's definitions, and proofs/ has the lemmas.
 
 ### Where the proofs stop
 - That a position, a range or a number of ticks is valid is checked on every call.
-- They assume that memory and the stack don't run out. No recursion is more than 12 calls deep.
+- They assume that memory and the stack don't run out. No recursion is more than 12 calls deep, or about a hundred for alarms.
 - They're about the source code, and take the compiler and Stet's standard library as given. test/mixed.stet compares the built vector instructions with a plain list.
 - They say nothing about how much work a call does. An array that looked at every entry on every call would meet the same claims.
 
@@ -106,4 +192,6 @@ How much work a call does is counted on samples, in tournament.tests, for both n
 
 drifting.tests counts the contests that an advance looks ahead to, and checks that `next_change` doesn't search when the answer is ready. test/million.stet makes more calls on large arrays than a scan could keep up with.
 
-tests/model.tests compares the answers with a plain list's, which would show a claim that said the wrong thing. slow/caller.sh, which is run by hand, adds the package to a new program. It checks that there's no warning of a guard or a loop, and that the program can prove a claim of its own from these.
+drifting.tests also counts the parts of the alarms' tree that each call visits, and checks that an array with no alarms makes no tree. watchlist.tests checks that the first alarm makes only one path of it.
+
+tests/model.tests compares the answers with a plain list's, which would show a claim that said the wrong thing. slow/caller.sh, which is run by hand, adds the package to a new program. It checks that there's no warning of a guard or a loop, and that the program can prove claims of its own from these. It also runs the alarms' example above.

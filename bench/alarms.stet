@@ -66,7 +66,7 @@ fn main() {
     array.count_due_in(start, end)
   })
 
-  time("due, of about a thousand", 100, _ => array.due().size)
+  time("due, of about 500", 100, _ => array.due().size)
   time("advance_to_alarm", 100_000, _ => array.advance_to_alarm(1 << 40).positions.size)
   time("advance past every alarm", 1, _ => {
     array.advance(1_000_000_000_000)

@@ -42,3 +42,11 @@ fn main() {
 }
 END
 stet prove --thorough
+
+# The README's example of alarms has to print what the README says.
+block() {
+  sed -n '/^## Alarms/,/^## Speed/p' "$package/README.md" | sed -n "/^\`\`\`$1/,/^\`\`\`\$/p" | grep -v '^```'
+}
+block stet > src/main.stet
+stet run src/main.stet > printed.txt
+block text | diff - printed.txt
