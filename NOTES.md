@@ -1,7 +1,8 @@
 # Notes
 
 ## Open questions
-None.
+- **Should a timetable be refused as a whole?** The ticket takes each step "as an ordinary advance", so a loop would keep the steps before one that overflows. SPEC.md says that overflow is reported before anything changes, as does rule 3. So for now none of a refused timetable's steps is taken.
+- **Which position does a refused timetable name?** For now it's the lowest that the whole timetable would overflow, since that's what `Overflow` means for every other advance. A loop would name the lowest in the first step that fails, which may be a higher one.
 
 ## Rules that always hold
 1. The leader of a range is the entry that I'd find by looking at every entry in it now, and a tie goes to the lowest position.
@@ -15,6 +16,8 @@ None.
 9. A stopping advance leaves the same values as an ordinary advance by the ticks that it returns. It's refused exactly when that advance would be, with the same position, and then nothing has changed.
 10. Alarms never alter a value, rate, leader, total, next change of leader or refusal.
 11. An array that has never had an alarm is as fast and as small as it was without them. With alarms, the added work of a call grows only with the logarithm of the size, and with the entries that it lists or that start or stop being due.
+12. A timetable moves each entry by its rate times the ticks of all the steps that cover it, and changes no rate and no alarm. It's one advance, so rule 3 holds of it as a whole.
+13. A timetable costs about what its steps do as separate advances, so a short one is quick on a large array.
 
 ## Other rules
 The owner has settled these four.
@@ -34,3 +37,6 @@ These are about alarms.
 - The next alarm passes over entries that are due already, and a tie goes to the lowest position. Its wait is exact even if a value would overflow first.
 - A stopping advance doesn't stop for an entry that ceases to be due, and an ordinary advance doesn't stop at all.
 - Clearing an alarm that isn't there does nothing. Clearing one that is doesn't give back its memory.
+
+These are about timetables.
+- Every step is checked before any is taken. A bad range panics even in a step of 0 ticks, or after a step that would overflow.
