@@ -44,6 +44,15 @@ pub fn Tournament.advance(edit self, range: Span, ticks: Ticks) -> Position? {
   none
 }
 
+// Returns what `advance` would, without advancing.
+pub fn Tournament.first_overflow_in(self, range: Span, ticks: Ticks) -> Position? {
+  proved require @is_sound(), range.start < range.end <= @size()
+  claim @snapshot().overflows_first(result, range.start, range.end, ticks)
+
+  proof root_spans_all(self)
+  @first_overflow(@final(), range, ticks)
+}
+
 // A scale that has every entry, both now and after some ticks.
 inline fn Tournament.scale_through(self, ticks: u64) -> Scale {
   proved require @is_sound(), @size() > 0
