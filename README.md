@@ -29,6 +29,7 @@ A side is `:max` or `:min`. A range runs from `start` up to, but not including, 
 | `get(position)` | Returns the entry's current value, and its rate. |
 | `set(position, entry)` | Gives the position a new value and rate, starting now. It keeps its alarm. |
 | `advance(ticks)`, `advance_in(start, end, ticks)` | Adds rate × ticks to each value. If one wouldn't fit in an Int, it fails with `Overflow { position }` and changes nothing. |
+| `advance_by_timetable(steps)` | Takes each `Step { start, end, ticks }` in turn, as an advance of its range. The steps may overlap, and needn't be sorted. If any value wouldn't fit, it fails with the lowest such position and takes none of the steps. |
 | `leader(side)`, `leader_in(side, start, end)` | Returns the leader's `position`, `value` and `rate`, or none for an empty range. A tie goes to the lowest position. |
 | `total()`, `total_in(start, end)` | Returns the exact sum, as an i128. |
 | `next_change(side)` | Returns the ticks that the whole array has to advance for another entry to lead, or none if that never happens. |
@@ -87,7 +88,7 @@ An entry is *due* while its value is at or below the level of a `:falling` alarm
 | `next_alarm()`, `next_alarm_in(start, end)` | Returns the fewest `ticks` until an entry that isn't due now becomes due, and its `position`, or none if that never happens. A tie goes to the lowest position. It's exact even if a value would overflow first. |
 | `advance_to_alarm(most_ticks)`, `advance_to_alarm_in(start, end, most_ticks)` | Advances by the next alarm's wait or by `most_ticks`, whichever is less. Returns the `ticks` that it moved, and the `positions` that became due at that tick, lowest first. It fails just as an ordinary advance by those ticks would, and then changes nothing. |
 
-An ordinary advance goes straight past alarms. Bad positions, ranges and ticks panic, as in the other calls.
+An ordinary advance goes straight past alarms, and so does a timetable. Bad positions, ranges and ticks panic, as in the other calls.
 
 ## Speed
 The entries play a tournament in which each contest is among 32 rivals, and records how long its result will hold. An advance redoes only the contests that expire, those above them, and those that the ends of its range cut through.

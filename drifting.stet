@@ -12,6 +12,7 @@ import ./entry
 import ./outlook { Outlook }
 import ./race
 import ./tally { Wanted }
+import ./timetable
 import ./tournament { Span, Tournament }
 import ./watchlist { Watchlist }
 
@@ -22,6 +23,7 @@ pub type Side = race.Side
 pub type Leader = race.Contender
 pub type Alarm = alarm.Alarm
 pub type Direction = alarm.Direction
+pub type Step = timetable.Step
 
 // The entry at this position will become due after so many ticks.
 pub data NextAlarm { ticks: Ticks, position: Position }
@@ -196,6 +198,18 @@ pub fn DriftingArray.advance_in(edit self, start: Int, end: Int, ticks: Ticks) f
     )
   } else {
     @outlook.forget()
+  }
+}
+
+// Takes each step in turn, as an advance of its range. If any value would overflow on the way, it
+// fails and takes none of them.
+pub fn DriftingArray.advance_by_timetable(edit self, steps: [Step]) fails Overflow {
+  require every step in steps { 0 <= step.start <= step.end <= @size }
+
+  if timetable.first_overflow(@tournament, steps) is some(position) { fail Overflow { position } }
+
+  for step in steps {
+    @advance_in(step.start, step.end, step.ticks) catch _ { never }
   }
 }
 
