@@ -58,6 +58,20 @@ fn Model.advance_in(edit self, start: Int, end: Int, ticks: Ticks) {
   @entries = moved
 }
 
+// Follows each entry through the steps, one after another.
+fn Model.advance_by_timetable(edit self, steps: [drifting.Step]) {
+  var moved = copy @entries
+  for position, edit entry in moved {
+    for step in steps {
+      if step.start <= position < step.end {
+        entry.value = exact_value(entry, step.ticks).to_int() else fail Overflow { position }
+      }
+    }
+  }
+
+  @entries = moved
+}
+
 fn expect_same(array: DriftingArray, model: Model) {
   expect array.size == model.entries.size
   for position, entry in model.entries { expect array.get(position) == entry }
@@ -83,7 +97,8 @@ fn expect_same(array: DriftingArray, model: Model) {
 type Entries = List<Entry> where it.size <= 12
 
 // A step's u8s pick positions, whatever the array's size is.
-type Step = advance(Ticks) | advance_in(u8, u8, Ticks) | set(u8, Entry)
+type Step = advance(Ticks) | advance_in(u8, u8, Ticks) | timetable(Picks) | set(u8, Entry)
+type Picks = List<(u8, u8, Ticks)> where it.size <= 6
 
 fn picked_range(size: Size, a: u8, b: u8) -> (Int, Int) {
   (one, other) = (Int(a) % (size + 1), Int(b) % (size + 1))
@@ -96,6 +111,11 @@ fn refusal(advance: fn() fails Overflow) -> Size? {
   none
 }
 
+fn expect_timetable(edit array: DriftingArray, edit model: Model, steps: [drifting.Step]) {
+  expected = refusal(() => model.advance_by_timetable(steps))
+  expect refusal(() => array.advance_by_timetable(steps)) == expected
+}
+
 fn take_step(edit array: DriftingArray, edit model: Model, step: Step) {
   match step {
     :advance(ticks) => {
@@ -106,6 +126,14 @@ fn take_step(edit array: DriftingArray, edit model: Model, step: Step) {
       (start, end) = picked_range(array.size, a, b)
       expected = refusal(() => model.advance_in(start, end, ticks))
       expect refusal(() => array.advance_in(start, end, ticks)) == expected
+    }
+    :timetable(picks) => {
+      steps = picks.map(((a, b, ticks)) => {
+        (start, end) = picked_range(array.size, a, b)
+        drifting.Step { start, end, ticks }
+      })
+
+      expect_timetable(edit array, edit model, steps)
     }
     :set(pick, entry) => if array.size > 0 {
       position = Int(pick) % array.size
@@ -432,4 +460,38 @@ test "up to 256 entries with alarms agree with a plain list" (last: u8, seed: u6
 test "over a thousand entries with alarms agree with a plain list" (extra: u8, seed: u64) {
   set_time_limit(120s)
   expect_long_array_agrees_on_alarms(1023 + Int(extra), 12, seed)
+}
+
+// The test below gives long arrays one timetable after another.
+
+// Most steps are short, so that entries near the ends of an Int's range take several to overflow.
+fn any_timetable(size: Size, edit rng: random.Rng) -> List<drifting.Step> {
+  List.filled_by(rng.below(12), _ => {
+    (start, end) = if rng.below(6) == 0 { (0, size) } else { any_range(size, edit rng) }
+    ticks = if rng.below(30) == 0 { rng.next() >> rng.below(64) } else { u64(rng.below(8)) }
+    drifting.Step { start, end, ticks }
+  })
+}
+
+test "timetables on long arrays with alarms agree with a plain list" (extra: u8, seed: u64) {
+  set_time_limit(120s)
+  var rng = random.new(seed)
+  (kind, size) = (Kind.any(edit rng), Int(extra) + if extra % 8 == 0 { 1024 } else { 1 })
+  var model = Model { entries: List.filled_by(size, _ => kind.entry(edit rng)) }
+  var array = DriftingArray.new(model.entries)
+  for _ in 0..size >> rng.below(8) {
+    set_alarm(edit array, edit model, rng.below(size), kind.alarm(edit rng))
+  }
+
+  for _ in 0..10 {
+    expect_timetable(edit array, edit model, any_timetable(size, edit rng))
+    expect_same_in_places(array, model, edit rng)
+    (start, end) = any_range(size, edit rng)
+    expect_same_alarms(array, model, start, end)
+    if rng.below(3) == 0 { take_any_step(edit array, edit model, kind, edit rng) }
+  }
+
+  for position, entry in model.entries {
+    expect array.get(position) == entry and array.alarm(position) == model.alarms.get(position)
+  }
 }
