@@ -1,5 +1,5 @@
 // Runs far larger arrays than the generated tests do, with up to a million entries.
-import drifting { Alarm, DriftingArray, Entry, NextAlarm, Overflow, Side, Stop, Ticks }
+import drifting { Alarm, DriftingArray, Entry, NextAlarm, Overflow, Side, Step, Stop, Ticks }
 import random
 
 const size = 1_000_000
@@ -155,10 +155,47 @@ fn check_all_due_at_once() {
   check(array.due() == positions and array.count_due() == size - 2, "those that are due")
 }
 
+// If each timetable copied the array, or looked at every entry, this would take minutes.
+fn check_short_timetables() {
+  entries = List.filled_by(size, i => Entry { value: 1_000_000_000 + i, rate: -1 })
+  var array = DriftingArray.from_list(entries)
+  week = [
+    Step { start: 0, end: size, ticks: 1 },
+    Step { start: 1000, end: 501_000, ticks: 2 },
+    Step { start: 400_000, end: 900_000, ticks: 3 },
+  ]
+
+  for _ in 0..100_000 { array.advance_by_timetable(week) }
+  check(array.total() == 1_000_149_999_500_000, "the total after the timetables")
+  lowest = array.leader(:min)
+  check(lowest?.value == 999_701_000 and lowest?.position == 1000, "the min after the timetables")
+}
+
+// Entry i is in i + 1 of the steps, which take it exactly to the highest Int. If each step were
+// compared with every other, this would take many minutes.
+fn check_long_timetable() {
+  var rng = random.new(4)
+  entries = List.filled_by(size, i => Entry { value: Int.max_value() - i - 1, rate: 1 })
+  var array = DriftingArray.new(entries)
+  var steps = List.filled_by(size, start => Step { start, end: size, ticks: 1 })
+  rng.shuffle(edit steps)
+
+  too_many = steps + [Step { start: size - 2, end: size, ticks: 1 }]
+  var refused_at: Int? = none
+  array.advance_by_timetable(too_many) catch Overflow { position } { refused_at = position }
+  check(refused_at == size - 2, "the refusal of the long timetable")
+  compare(array, entries, 0, size)
+
+  array.advance_by_timetable(steps)
+  compare(array, List.filled(size, Entry { ..stopped, rate: 1 }), 0, size)
+}
+
 fn main() {
   check_random_entries()
   check_many_overflows()
   check_every_entry_leads_in_turn()
   check_reordering()
   check_all_due_at_once()
+  check_short_timetables()
+  check_long_timetable()
 }
