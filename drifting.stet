@@ -206,6 +206,7 @@ pub fn DriftingArray.advance_in(edit self, start: Int, end: Int, ticks: Ticks) f
 pub fn DriftingArray.advance_by_timetable(edit self, steps: [Step]) fails Overflow {
   require every step in steps { 0 <= step.start <= step.end <= @size }
 
+  if @size == 0 { return }
   if timetable.first_overflow(@tournament, steps) is some(position) { fail Overflow { position } }
 
   for step in steps {

@@ -186,3 +186,29 @@ test "the alarms of entries that never move aren't visited, however long they wa
     expect_visits(edit array, :advance_in(0, 4096, u64.max_value()), 1)
   }
 }
+
+// The tests below count the work that a timetable adds to its steps, in looking for an overflow.
+
+// Each search is of a range, and tournament.tests counts the work in one.
+fn expect_searches(edit array: DriftingArray, steps: [Step], searches: Int) {
+  tested claim Tournament.first_overflow_in.calls.size == searches
+  tested claim Tournament.advance.calls.size == steps.size
+
+  array.advance_by_timetable(steps)
+}
+
+test "a timetable only searches near an overflow, and then once between each end and the next" {
+  var array = watched_stocks()
+  steps =
+    List.filled_by(100, i => Step { start: 1000 * (i % 2), end: 2000 + 1000 * (i % 2), ticks: 1 })
+  expect_searches(edit array, steps, 0)
+  array.set(4095, Entry { value: Int.max_value(), rate: 1 })
+  expect_searches(edit array, steps, 3)
+}
+
+test "a timetable of whole advances keeps the next change that's ready" {
+  var rng = random.new(1)
+  var array = alike_stocks(each(bases), edit rng)
+  array.advance_by_timetable(List.filled(each(0, 2), Step { start: 0, end: array.size, ticks: 1 }))
+  expect_answer_is_ready(array, :max)
+}

@@ -14,14 +14,16 @@ pub data Step { start: Int, end: Int, ticks: Ticks }
 // The positions from this one on get so many more ticks, or fewer if it's negative.
 data Edge { position: Size, change: i128 }
 
-// Returns the lowest position whose value would overflow if all of the steps were taken.
+// Returns the lowest position whose value would overflow if all of the steps were taken. The
+// tournament mustn't be empty.
 pub fn first_overflow(tournament: Tournament, steps: [Step]) -> Position? {
+  // Usually every entry could take every step, and then there's no need to sort them.
+  if tournament.all_surely_fit(capped(steps.sum(step => i128(step.ticks)))) { return none }
+
   var start: Size = 0, ticks: i128 = 0
   for edge in edges_of(steps) {
     if start < edge.position {
-      // Any value that moves at all overflows in 2^64 ticks, so more make no difference.
-      stretch = Span { start, end: edge.position }
-      found = tournament.first_overflow_in(stretch, min(ticks, 1 << 64))
+      found = tournament.first_overflow_in(Span { start, end: edge.position }, capped(ticks))
       if found is not none { return found }
     }
 
@@ -31,6 +33,9 @@ pub fn first_overflow(tournament: Tournament, steps: [Step]) -> Position? {
 
   none
 }
+
+// Any value that moves at all overflows in 2^64 ticks, so more make no difference.
+fn capped(ticks: i128) -> Ticks { min(ticks, 1 << 64) }
 
 // Returns both ends of every step, in order of position.
 fn edges_of(steps: [Step]) -> List<Edge> {

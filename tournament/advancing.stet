@@ -53,6 +53,15 @@ pub fn Tournament.first_overflow_in(self, range: Span, ticks: Ticks) -> Position
   @first_overflow(@final(), range, ticks)
 }
 
+// Whether the final's results alone show that every entry can take some ticks.
+pub fn Tournament.all_surely_fit(self, ticks: Ticks) -> Bool {
+  proved require @is_sound(), @size() > 0
+  claim if result { @snapshot().all_fit(0, @size(), ticks) }
+
+  proof root_spans_all(self)
+  @surely_fits(@final(), :max, ticks) and @surely_fits(@final(), :min, ticks)
+}
+
 // A scale that has every entry, both now and after some ticks.
 inline fn Tournament.scale_through(self, ticks: u64) -> Scale {
   proved require @is_sound(), @size() > 0
