@@ -205,11 +205,36 @@ pub fn DriftingArray.advance_in(edit self, start: Int, end: Int, ticks: Ticks) f
 // fails and takes none of them.
 pub fn DriftingArray.advance_by_timetable(edit self, steps: [Step]) fails Overflow {
   require every step in steps { 0 <= step.start <= step.end <= @size }
+  claim succeeds == every i in 0..@size { (old self).fits_after(steps, i) }
+  claim if fails Overflow { position } {
+    position < @size
+      and not @fits_after(steps, position)
+      and every i in 0..position { @fits_after(steps, i) }
+  }
+
+  claim @size == old @size
+  claim @has_alarms_of(old self)
+  claim if fails { identical(self, old self) }
+  claim if succeeds { @has_followed(old self, steps) }
 
   if @size == 0 { return }
   if timetable.first_overflow(@tournament, steps) is some(position) { fail Overflow { position } }
 
-  for step in steps {
+  for at, step in steps {
+    invariant @has_followed(old self, steps[..at]) and @has_alarms_of(old self)
+
+    // Each value fits at the end of the timetable, and so all the way there.
+    prove every i in step.start..step.end { @all_fit(i, i + 1, step.ticks) } by {
+      timetable.step_adds_its_ticks(steps, at, i)
+      fit_until(
+        old self,
+        i,
+        i + 1,
+        timetable.ticks_at(steps[..at + 1], i),
+        timetable.ticks_at(steps, i),
+      )
+    }
+
     @advance_in(step.start, step.end, step.ticks) catch _ { never }
   }
 }
@@ -389,6 +414,17 @@ pub spec fn DriftingArray.overflows_first(
   start <= position < end
     and @all_fit(start, position, ticks)
     and not @all_fit(start, position + 1, ticks)
+}
+
+// Whether a value would still fit in an Int after all the steps that cover it.
+pub spec fn DriftingArray.fits_after(self, steps: [Step], position: Int) -> Bool {
+  Int.min_value() <= @value_after(position, timetable.ticks_at(steps, position)) <= Int.max_value()
+}
+
+// Whether each entry is the one that it was before, moved by all the steps that cover it.
+pub spec fn DriftingArray.has_followed(self, before: DriftingArray, steps: [Step]) -> Bool {
+  @size == before.size
+    and every i in 0..@size { @has_moved(before, i, timetable.ticks_at(steps, i)) }
 }
 
 // Whether this is the range's best entry, and the first of any that are as good.

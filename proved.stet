@@ -1,6 +1,7 @@
 // This file is only here for its proofs, which are about several calls. It has no "pub module"
 // line, so the package's users can't import it.
-import ./drifting { Alarm, DriftingArray, Entry, Side, Stop, Ticks, fit_until }
+import ./timetable { step_adds_its_ticks, ticks_at }
+import ./drifting { Alarm, DriftingArray, Entry, Side, Step, Stop, Ticks, fit_until }
 
 // However a time is cut into parts, advancing by each in turn succeeds exactly when one advance by
 // the whole would. It then leaves the values that `advance_in` claims for the whole.
@@ -29,6 +30,27 @@ spec fn has_advanced(
 ) -> Bool {
   array.size == before.size and every i in 0..array.size {
     array.has_moved(before, i, if start <= i < end { ticks } else { 0 })
+  }
+}
+
+// The loop that a timetable stands for. It succeeds exactly when `advance_by_timetable` does, and
+// then leaves the values that it claims. So nothing is refused that the loop would have taken.
+pub fn advance_step_by_step(edit array: DriftingArray, steps: [Step]) {
+  require every step in steps { 0 <= step.start <= step.end <= array.size }
+  claim succeeds == every i in 0..array.size { (old array).fits_after(steps, i) }
+  claim if succeeds { array.has_followed(old array, steps) }
+
+  for at, step in steps {
+    invariant array.has_followed(old array, steps[..at])
+
+    prove every i in step.start..step.end {
+      if (old array).fits_after(steps, i) { array.all_fit(i, i + 1, step.ticks) }
+    } by {
+      step_adds_its_ticks(steps, at, i)
+      fit_until(old array, i, i + 1, ticks_at(steps[..at + 1], i), ticks_at(steps, i))
+    }
+
+    array.advance_in(step.start, step.end, step.ticks)
   }
 }
 
@@ -109,8 +131,10 @@ pub fn make_every_call(
   start: Int,
   end: Int,
   ticks: Ticks,
+  steps: [Step],
 ) {
   require 0 <= start <= end <= array.size
+  require every step in steps { 0 <= step.start <= step.end <= array.size }
   claim terminates
   claim never panics except ["deep recursion"]
 
@@ -128,6 +152,7 @@ pub fn make_every_call(
 
   array.advance(ticks) catch _ {}
   array.advance_in(start, end, ticks) catch _ {}
+  array.advance_by_timetable(steps) catch _ {}
   _ = array.advance_to_alarm(ticks) catch _ {}
   _ = array.advance_to_alarm_in(start, end, ticks) catch _ {}
 }

@@ -5,6 +5,17 @@ test "an advance in parts is one advance" (entries: List<Entry>, skipped: u8, pa
   advance_in_parts(edit array, Int(skipped) % (array.size + 1), array.size, parts) catch _ {}
 }
 
+test "a timetable is its steps in turn" (entries: List<Entry>, picks: List<(u8, Ticks)>) {
+  var array = DriftingArray.new(entries)
+  steps = picks.map(((skipped, ticks)) => Step {
+    start: Int(skipped) % (array.size + 1),
+    end: array.size,
+    ticks,
+  })
+
+  advance_step_by_step(edit array, steps) catch _ {}
+}
+
 test "every call ends" (entries: List<Entry>, alarm: Alarm, skipped: u8, side: Side, ticks: Ticks) {
   var array = DriftingArray.new(entries)
   make_every_call(
@@ -15,6 +26,7 @@ test "every call ends" (entries: List<Entry>, alarm: Alarm, skipped: u8, side: S
     Int(skipped) % (array.size + 1),
     array.size,
     ticks,
+    [Step { start: 0, end: array.size, ticks }],
   )
 }
 
