@@ -12,7 +12,7 @@ report=$(stet add "$package" local/drifting 2>&1)
 if echo "$report" | grep -E 'unproved guard|may not terminate'; then exit 1; fi
 
 cat > src/main.stet <<'END'
-import local/drifting { Alarm, DriftingArray, Entry }
+import local/drifting { Alarm, DriftingArray, Entry, Step }
 
 pub fn value_later(edit array: DriftingArray) -> Int {
   require array.size > 0
@@ -36,9 +36,19 @@ pub fn count_later(edit array: DriftingArray) -> Int {
   array.count_due_in(0, 1)
 }
 
+pub fn value_after_week(edit array: DriftingArray) -> Int {
+  require array.size > 0
+  claim result == 15
+
+  array.set(0, Entry { value: 1, rate: 2 })
+  week = [Step { start: 0, end: 1, ticks: 3 }, Step { start: 0, end: 1, ticks: 4 }]
+  array.advance_by_timetable(week) catch _ { never }
+  array.get(0).value
+}
+
 fn main() {
   var array = DriftingArray.new([Entry { value: 50, rate: 1 }])
-  Console.print("{value_later(edit array)} {count_later(edit array)}")
+  Console.print("{value_later(edit array)} {count_later(edit array)} {value_after_week(edit array)}")
 }
 END
 stet prove --thorough
