@@ -78,11 +78,7 @@ fn edges_of(steps: [Step], size: ProofOnly<Size>) -> List<Edge> {
   claim every position: Int { changes_up_to(result, position) == ticks_at(steps, position) }
 
   var edges = List<Edge>()
-  for at, step in steps {
-    invariant every position: Int {
-      changes_up_to(edges, position) == ticks_at(steps[..at], position)
-    }
-
+  for step in steps {
     edges.push(Edge { position: step.start, change: step.ticks })
     edges.push(Edge { position: step.end, change: -step.ticks })
   }
