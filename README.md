@@ -34,7 +34,7 @@ A side is `:max` or `:min`. A range runs from `start` up to, but not including, 
 | `total()`, `total_in(start, end)` | Returns the exact sum, as an i128. |
 | `next_change(side)` | Returns the ticks that the whole array has to advance for another entry to lead, or none if that never happens. |
 
-Ticks run from 0 to 2^64, so that any wait from `next_change` can be passed to `advance`, and an Int will do too. Ticks outside those limits, or a position or range outside the array, are checked on every call and panic, as a bad index does.
+Ticks run from 0 to 2^64, so that any wait from `next_change` can be passed to `advance`, and an Int will do too. Ticks outside those limits, or a position or range outside the array, are checked on every call and panic, as a bad index does. A timetable's steps are all checked before any is taken. There's no limit on their number, or on the sum of their ticks.
 
 ## Alarms
 The lowest stock isn't always the next to reorder, since a large one may sell faster and each has its own reorder point. So give each an alarm, and advance from one to the next.
@@ -119,6 +119,17 @@ bench/loads.stet times three whole uses, with the array's making counted.
 
 Contests are played in vectors while the bits of the largest value and of the largest rate add up to no more than about 54, and the total is sure to fit in an Int. Wider numbers get the same answers from plain loops, which are about four to eight times as slow. One wide entry does that to the whole array, for as long as it's there.
 
+### What a timetable costs
+A timetable costs about what its steps do as separate advances. These times for each step are from bench/timetables.stet, with a million random entries.
+
+| Each step | Separately | In timetables of 3 | In one of 500,000 |
+|-|-:|-:|-:|
+| The whole array | 13 ns | 15 ns | 14 ns |
+| A range | 520 ns | 520 ns | 530 ns |
+| A range, when another entry is about to overflow | 2.2 µs | 2.2 µs | 2.3 µs |
+
+It looks for an overflow before it takes any step. Usually the array's highest and lowest values and rates show that every entry could take all the steps' ticks. If they don't, it sorts the ends of the steps and searches between each end and the next. For a long timetable, that adds about 100 ns and 100 bytes a step, which is several times what a step of the whole array takes by itself.
+
 ### What alarms cost
 An array that has never had an alarm keeps just an empty pointer for them, and takes the times above.
 
@@ -167,6 +178,9 @@ These hold for any size, values, rates and sequence of calls, whether the number
 - An advance moves each entry in its range by exactly rate × ticks, and changes no other value and no rate.
 - An advance is refused exactly when a value in its range wouldn't fit in an Int. It then names the lowest such position, and changes nothing.
 - Many small advances of a range all succeed exactly when one advance by their sum would, and then give the same values.
+- A timetable moves each entry by its rate times the ticks of all the steps that cover it, and changes no rate and no alarm. What's said here of leaders, totals, next changes and alarms holds afterwards too.
+- A timetable is refused exactly when a value wouldn't fit after the steps that cover it. It then names the lowest such position, and changes nothing.
+- A timetable succeeds exactly when its steps all would as separate advances, and then gives the same values.
 - A total is the exact sum of its range.
 - If the whole array advances together, the leader stays for fewer ticks than `next_change` returns, and has been passed from then on. If that returns none, the leader stays forever. It makes no difference whether the answer was remembered, came from a paused search or was searched for afresh.
 - A new array has no alarms. `set_alarm` and `clear_alarm` change just that position's alarm, `alarm` returns it, and no other call changes one.
@@ -181,7 +195,7 @@ They rest on DriftingArray's own claim, which is proved of every call and is spe
 
 ### Where the proofs stop
 - That a position, a range or a number of ticks is valid is checked on every call.
-- They assume that memory and the stack don't run out. No recursion is more than 12 calls deep, or about a hundred for alarms.
+- They assume that memory and the stack don't run out. None of the package's recursions is more than 12 calls deep, or about a hundred for alarms.
 - They're about the source code, and take the compiler and Stet's standard library as given. test/mixed.stet compares the built vector instructions with a plain list.
 - They say nothing about how much work a call does. An array that looked at every entry on every call would meet the same claims.
 
@@ -194,5 +208,7 @@ How much work a call does is counted on samples, in tournament.tests, for both n
 drifting.tests counts the contests that an advance looks ahead to, and checks that `next_change` doesn't search when the answer is ready. test/million.stet makes more calls on large arrays than a scan could keep up with.
 
 drifting.tests also counts the parts of the alarms' tree that each call visits, and checks that an array with no alarms makes no tree. watchlist.tests checks that the first alarm makes only one path of it.
+
+drifting.tests counts a timetable's advances and its searches for an overflow. test/million.stet gives a million entries 100,000 short timetables, and one of a million steps.
 
 tests/model.tests compares the answers with a plain list's, which would show a claim that said the wrong thing. slow/caller.sh, which is run by hand, adds the package to a new program. It checks that there's no warning of a guard or a loop, and that the program can prove claims of its own from these. It also runs the alarms' example above.

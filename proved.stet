@@ -1,7 +1,7 @@
 // This file is only here for its proofs, which are about several calls. It has no "pub module"
 // line, so the package's users can't import it.
-import ./timetable { step_adds_its_ticks, ticks_at }
 import ./drifting { Alarm, DriftingArray, Entry, Side, Step, Stop, Ticks, fit_until }
+import ./timetable { step_adds_its_ticks, ticks_at }
 
 // However a time is cut into parts, advancing by each in turn succeeds exactly when one advance by
 // the whole would. It then leaves the values that `advance_in` claims for the whole.
