@@ -172,29 +172,36 @@ A refused advance can take as long as one that succeeds, and keeps nothing for t
 Everything before the named position is sure to fit. So advance that part, mend the entry, and go on from there, which took 65 ms. `advance_or_stop` in test/million.stet shows how.
 
 ## What's proved
-These hold for any size, values, rates and sequence of calls, whether the numbers are narrow or wide. The claims are in drifting.stet and proved.stet.
+These hold for any size, values, rates and sequence of calls. The claims are in drifting.stet and proved.stet.
+
+Entries, leaders and totals:
 - `new`, `from_list` and `set` store what they're given, and `get` returns the current entry. `set` leaves the other entries alone, and no call changes an array's size.
 - A range's leader is its highest or lowest entry, and the first of any that tie. Only an empty range has none.
-- An advance moves each entry in its range by exactly rate × ticks, and changes no other value and no rate.
-- An advance is refused exactly when a value in its range wouldn't fit in an Int. It then names the lowest such position, and changes nothing.
-- Many small advances of a range all succeed exactly when one advance by their sum would, and then give the same values.
-- A timetable moves each entry by its rate times the ticks of all the steps that cover it, and changes no rate and no alarm. What's said here of leaders, totals, next changes and alarms holds afterwards too.
-- A timetable is refused exactly when a value wouldn't fit after the steps that cover it. It then names the lowest such position, and changes nothing.
-- A timetable succeeds exactly when its steps all would as separate advances, and then gives the same values.
 - A total is the exact sum of its range.
-- If the whole array advances together, the leader stays for fewer ticks than `next_change` returns, and has been passed from then on. If that returns none, the leader stays forever. It makes no difference whether the answer was remembered, came from a paused search or was searched for afresh.
-- A new array has no alarms. `set_alarm` and `clear_alarm` change just that position's alarm, `alarm` returns it, and no other call changes one.
-- Giving or clearing an alarm changes no value or rate. The leaders, totals, next changes and refusals above depend on nothing else.
-- The positions that are due, and their count, are exactly those whose current values are at or past their levels. They're listed lowest first.
-- The next alarm's entry isn't due now, and is after that wait. No other in the range becomes due sooner, or as soon at a lower position. If there's no next alarm, none ever does.
-- A stopping advance moves by the next alarm's wait or by its limit, whichever is less. It moves the values, or is refused, exactly as an ordinary advance by those ticks is.
-- It reports exactly the entries that it made due, lowest first. None became due at an earlier tick, and it only stops short of its limit if it has one to report.
-- Every call with valid arguments ends, and doesn't panic.
+- If the whole array advances together, another entry first leads after exactly the ticks that `next_change` returns. If that returns none, the leader stays forever.
 
-They rest on DriftingArray's own claim, which is proved of every call and is spelled out in tournament/soundness.stet. Each contest's winners, totals and best rates are right, and it expires no later than one of its winners is overtaken. Vectors are only used while every entry is narrow, and then they work out the exact tick of each overtaking. Each alarm's record says exactly when its entry starts or stops being due, and each part of the tree in watchlist.stet has the count and the first changes of those below it. model/ has the tournament's definitions, and proofs/ has the lemmas.
+Advances and timetables:
+- An advance moves each entry in its range by exactly rate × ticks, and changes no other value and no rate.
+- A timetable moves each entry by its rate times the ticks of all the steps that cover it, and changes no rate.
+- An advance or a timetable is refused exactly when it would leave a value that doesn't fit in an Int. It then names the lowest such position, and changes nothing.
+- Many small advances of a range all succeed exactly when one advance by their sum would, and then give the same values.
+- A timetable succeeds exactly when its steps all would as separate advances, and then gives the same values.
+
+Alarms:
+- A new array has no alarms. `set_alarm` and `clear_alarm` change just that position's alarm, `alarm` returns it, and no other call changes one.
+- Giving or clearing an alarm changes no value or rate, and so no leader, total or next change of leader.
+- The positions that are due, and their count, are exactly those whose current values are at or past their levels. They're listed lowest first.
+- `next_alarm` names the first entry that will become due, and its exact wait. It passes over those that are due now, and a tie goes to the lowest position. If it returns none, no entry in the range ever becomes due.
+- A stopping advance moves by the next alarm's wait or by its limit, whichever is less. It gives the same values, or the same refusal, as an ordinary advance by those ticks.
+- A stopping advance reports exactly the entries that it made due, lowest first. None became due at an earlier tick, and it only stops short of its limit if it has one to report.
+
+Calls with valid arguments also end and don't panic, apart from the cases below that this proof leaves out.
+
+To read the proofs, start with DriftingArray's own claim, which says that every call leaves its records of contests and alarms right. tournament/soundness.stet and watchlist.stet spell that out, model/ has the tournament's definitions, and proofs/ has the lemmas.
 
 ### Where the proofs stop
-- That a position, a range or a number of ticks is valid is checked on every call.
+- The proof that calls end and don't panic leaves out a few cases, such as `set` on a position with no alarm, and replacing an alarm. Those are tested, and `stet release` proves that none of the package's indexes or arithmetic can fail.
+- The proofs take positions, ranges and ticks to be valid. That's checked on every call, and a bad one panics.
 - They assume that memory and the stack don't run out. None of the package's recursions is more than 12 calls deep, or about a hundred for alarms.
 - They're about the source code, and take the compiler and Stet's standard library as given. test/mixed.stet compares the built vector instructions with a plain list.
 - They say nothing about how much work a call does. An array that looked at every entry on every call would meet the same claims.
