@@ -1,8 +1,7 @@
 # Notes
 
 ## Open questions
-- **Should a timetable be refused as a whole?** The ticket takes each step "as an ordinary advance", so a loop would keep the steps before one that overflows. SPEC.md says that overflow is reported before anything changes, as does rule 3. So for now none of a refused timetable's steps is taken.
-- **Which position does a refused timetable name?** For now it's the lowest that the whole timetable would overflow, since that's what `Overflow` means for every other advance. A loop would name the lowest in the first step that fails, which may be a higher one.
+None.
 
 ## Rules that always hold
 1. The leader of a range is the entry that I'd find by looking at every entry in it now, and a tie goes to the lowest position.
@@ -20,11 +19,13 @@
 13. A timetable costs about what its steps do as separate advances, so a short one is quick on a large array.
 
 ## Other rules
-The owner has settled these four.
+The owner has settled these six.
 - Time is whole ticks, so a leader changes at the first whole tick at which another entry leads.
 - The next change of leader is a wait: the ticks from now, if the whole array is advanced together. Finding it may need a search, as README.md explains.
 - A refused advance may cost as much as one that succeeds.
 - An advance may also look ahead, in proportion to what it redid.
+- A timetable is refused as a whole, so none of a refused one's steps is taken.
+- A refused timetable names the lowest position that the whole timetable would overflow, even if a higher one would overflow in an earlier step.
 
 These are about leaders.
 - `next_change` gives the exact wait even if a value would overflow first. The advance by that wait is then refused.
