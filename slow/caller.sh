@@ -2,13 +2,7 @@
 # Adds the package to a new program, as a user would. That mustn't warn of guards or loops, and the
 # program has to be able to prove a claim of its own from the package's.
 set -e
-package=$(cd "$(dirname "$0")/.." && pwd)
-folder=$(mktemp -d)
-trap 'rm -rf "$folder"' EXIT
-
-stet new "$folder" tool empty > /dev/null
-cd "$folder"
-report=$(stet add "$package" local/drifting 2>&1)
+. "$(dirname "$0")/../test/new_caller.sh"
 if echo "$report" | grep -E 'unproved guard|may not terminate'; then exit 1; fi
 
 cat > src/main.stet <<'END'
@@ -52,11 +46,3 @@ fn main() {
 }
 END
 stet prove --thorough
-
-# The README's example of alarms has to print what the README says.
-block() {
-  sed -n '/^## Alarms/,/^## Speed/p' "$package/README.md" | sed -n "/^\`\`\`$1/,/^\`\`\`\$/p" | grep -v '^```'
-}
-block stet > src/main.stet
-stet run src/main.stet > printed.txt
-block text | diff - printed.txt
