@@ -57,14 +57,16 @@ fn main() {
   }
 
   var days_left: Ticks = 7
-  while days_left > 0 {
-    stop = stocks.advance_to_alarm(days_left)
-    days_left -= stop.ticks
-    for position in stop.positions {
+  loop {
+    // Reorder every stock that's due, however it got there, before more time passes.
+    for position in stocks.due() {
       left = stocks.get(position).value
       Console.print("day {7 - days_left}: reorder {names[position]}, with {left} left")
       stocks.set(position, full[position])
     }
+
+    if days_left == 0 { break }
+    days_left -= stocks.advance_to_alarm(days_left).ticks
   }
 }
 ```
@@ -77,7 +79,7 @@ day 6: reorder screws, with 29 left
 day 7: reorder hinges, with 3 left
 ```
 
-An entry is *due* while its value is at or below the level of a `:falling` alarm, or at or above that of a `:rising` one. Only its current value counts, so one that drifts back out stops being due. An entry that an edit makes due is in `due()` at once, and no stopping advance reports it.
+An entry is *due* while its value is at or below the level of a `:falling` alarm, or at or above that of a `:rising` one. Only its current value counts, so one that drifts back out stops being due. A stopping advance reports only the entries that it made due. One that an edit, an ordinary advance or a timetable made due is in `due()` at once, and no stopping advance reports it. So to act on every entry that's due, ask `due()`, as the example does.
 
 | Call | What it does |
 |-|-|
@@ -218,4 +220,6 @@ drifting.tests also counts the parts of the alarms' tree that each call visits, 
 
 drifting.tests counts a timetable's advances and its searches for an overflow. test/million.stet gives a million entries 100,000 short timetables, and one of a million steps.
 
-tests/model.tests compares the answers with a plain list's, which would show a claim that said the wrong thing. slow/caller.sh, which is run by hand, adds the package to a new program. It checks that there's no warning of a guard or a loop, and that the program can prove claims of its own from these. It also runs the alarms' example above.
+tests/model.tests compares the answers with a plain list's, which would show a claim that said the wrong thing. slow/caller.sh, which is run by hand, adds the package to a new program. It checks that there's no warning of a guard or a loop, and that the program can prove claims of its own from these.
+
+test/reordering.sh runs the alarms' example above. It also starts that from drawn stocks, and compares it with looking at every stock each day.
