@@ -72,6 +72,21 @@ test "next_change needs no search in a new array, or once the advances have fini
   expect_answer_is_ready(array, :min)
 }
 
+type Kind = ordinary | stopping | timetable
+
+test "an advance of a range by 0 ticks keeps the next change that's ready" {
+  var rng = random.new(1)
+  var array = alike_stocks(each(bases), edit rng)
+  week = [Step { start: 0, end: array.size, ticks: 1 }, Step { start: 0, end: 10, ticks: 0 }]
+  match each(Kind.all) {
+    :timetable => array.advance_by_timetable(week)
+    :ordinary => array.advance_in(0, 10, 0)
+    :stopping => _ = array.advance_to_alarm_in(0, 10, 0)
+  }
+
+  for side in Side.all { expect_answer_is_ready(array, side) }
+}
+
 // The tests below count the work that alarms add, which no claim limits either.
 
 type Call =

@@ -190,6 +190,25 @@ fn check_long_timetable() {
   compare(array, List.filled(size, Entry { ..stopped, rate: 1 }), 0, size)
 }
 
+// The ways to say that a shop was closed all week.
+type Closure = step | advance | stop
+
+// The stocks all run out together. If each week's next change took a search, this would take 12 s.
+fn check_closed_shop(closure: Closure) {
+  var array = DriftingArray.from_list(List.filled_by(size, i => stock(i, 100_000_000)))
+  (open, closed) = (Step { start: 0, end: size, ticks: 1 }, Step { start: 0, end: 10, ticks: 0 })
+  for week in 1..=10_000 {
+    array.advance_by_timetable(if closure == :step { [open, closed][..] } else { [open][..] })
+    if closure == :advance { array.advance_in(0, 10, 0) }
+    if closure == :stop { _ = array.advance_to_alarm_in(0, 10, 0) }
+    check(array.next_change(:min) == 100_000_001 - week, "the next change in week {week}")
+  }
+
+  check(array.total() == 50_044_995_000_000_000, "the total after the weeks")
+  array.advance_in(999, 1000, 1)
+  check(array.next_change(:min) == 99_989_999, "the next change after one stock has moved")
+}
+
 fn main() {
   check_random_entries()
   check_many_overflows()
@@ -198,4 +217,5 @@ fn main() {
   check_all_due_at_once()
   check_short_timetables()
   check_long_timetable()
+  for closure in Closure.all { check_closed_shop(closure) }
 }

@@ -90,15 +90,19 @@ test "a refused timetable names the lowest position, even if a higher one would 
   expect array.advance_by_timetable([step(2, 3, 1), step(0, 2, 2)]) fails Overflow { position: 1 }
 }
 
-fn panics(steps: [Step]) -> Bool {
+fn panics_on(pairs: [(Int, Int)], call: fn(edit DriftingArray) fails Overflow) -> Bool {
   tasks.isolated(() => {
-    var array = array_of([(0, 1), (highest, 1)])
-    array.advance_by_timetable(steps) catch _ {}
+    var array = array_of(pairs)
+    call(edit array) catch _ {}
   }) catch _ {
     return true
   }
 
   false
+}
+
+fn panics(steps: [Step]) -> Bool {
+  panics_on([(0, 1), (highest, 1)], array => array.advance_by_timetable(steps))
 }
 
 test "a bad range panics, even if it moves nothing or follows a step that overflows" {
@@ -107,4 +111,13 @@ test "a bad range panics, even if it moves nothing or follows a step that overfl
   (start, end) = each((-1, 1), (0, 3), (2, 1), (3, 3))
   expect not panics([first])
   expect panics([first, step(start, end, each(0, 1))])
+}
+
+test "a bad range panics in any advance of 0 ticks" {
+  sim.allow_panics(3)
+  pairs = [(1, 1), (2, 2)]
+  (start, end) = each((-1, 1), (0, 3), (2, 1), (3, 3))
+  expect panics_on(pairs, array => array.advance_in(start, end, 0))
+  expect panics_on(pairs, array => _ = array.advance_to_alarm_in(start, end, 0))
+  expect panics_on(pairs, array => array.advance_by_timetable([step(0, 2, 1), step(start, end, 0)]))
 }
