@@ -161,7 +161,7 @@ pub fn DriftingArray.advance_in(edit self, start: Int, end: Int, ticks: Ticks) f
   claim if fails Overflow { position } { @overflows_first(position, start, end, ticks) }
   claim @size == old @size
   claim @has_alarms_of(old self)
-  claim if fails { identical(self, old self) }
+  claim if fails or start == end or ticks == 0 { identical(self, old self) }
   claim if succeeds {
     every i in 0..@size {
       @has_moved(old self, i, if start <= i < end { ticks } else { 0 })
@@ -344,7 +344,7 @@ pub fn DriftingArray.advance_to_alarm_in(edit self, start: Int, end: Int, most_t
   claim if fails Overflow { position } { @overflows_first(position, start, end, ticks) }
   claim @size == old @size
   claim @has_alarms_of(old self)
-  claim if fails { identical(self, old self) }
+  claim if fails or start == end or ticks == 0 { identical(self, old self) }
   claim if succeeds {
     result.ticks == ticks and @has_stopped(old self, result, start, end)
   }

@@ -227,3 +227,26 @@ test "a timetable of whole advances keeps the next change that's ready" {
   array.advance_by_timetable(List.filled(each(0, 2), Step { start: 0, end: array.size, ticks: 1 }))
   expect_answer_is_ready(array, :max)
 }
+
+type Place = Int where 0 <= it <= 100
+type Pause = Int where 0 <= it <= 2
+
+test "a timetable's steps of 0 ticks leave no trace, even in the looking ahead" (
+  picks: List<(Bool, Place, Place, Pause)>,
+  is_edited: Bool,
+) {
+  var array = DriftingArray.from_list(List.filled_by(100, i => Entry { value: i, rate: -i }))
+  if is_edited { array.set(0, Entry { value: 7, rate: 1 }) }
+
+  steps = picks.map(((is_whole, one, other, ticks)) => {
+    (start, end) = if is_whole { (0, 100) } else { (min(one, other), max(one, other)) }
+    Step { start, end, ticks }
+  })
+
+  var without = copy array
+  without.advance_by_timetable(steps.filter(step => step.ticks > 0))
+  array.advance_by_timetable(steps)
+  expect array.tournament.redone == without.tournament.redone
+  expect array.outlook.advances_since_edit == without.outlook.advances_since_edit
+  expect (array.outlook.searches is none) == (without.outlook.searches is none)
+}
