@@ -1,7 +1,7 @@
 # Notes
 
 ## Open questions
-None.
+- **Should `advance(0)` and `advance_to_alarm(0)` do nothing too?** They take no range, so for now they still look ahead, as every whole advance does. That gets `next_change` ready for a program that polls with them, where it might otherwise search for 1 ms a call. But they also count toward the 17 advances after an edit, so up to 16 later ones may look ahead that wouldn't have, at about 1.5 µs each.
 
 ## Rules that always hold
 1. The leader of a range is the entry that I'd find by looking at every entry in it now, and a tie goes to the lowest position.
@@ -17,6 +17,7 @@ None.
 11. An array that has never had an alarm is as fast and as small as it was without them. With alarms, the added work of a call grows only with the logarithm of the size, and with the entries that it lists or that start or stop being due.
 12. A timetable moves each entry by its rate times the ticks of all the steps that cover it, and changes no rate and no alarm. It's one advance, so rule 3 holds of it as a whole.
 13. A timetable costs about what its steps do as separate advances, so a short one is quick on a large array.
+14. An advance of a range by 0 ticks changes no answer, and slows no later call. That goes for an ordinary one, a stopping one and a timetable's step, even if the range is the whole array.
 
 ## Other rules
 The owner has settled these six.

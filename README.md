@@ -164,7 +164,8 @@ A search is quick on random entries. But it opens most of the contests if the ch
 `next_change` can't keep what it finds, so it searches on every call unless the array has the answer ready.
 - A new array has it ready.
 - After a change of leader, each whole advance does a share of the next search, in proportion to its own work. For those stocks, that takes about a thousand advances.
-- Any `set`, or an advance of part of the array, drops the answer. The advances start on a new search after 17 whole ones in a row.
+- Any `set`, or an advance of part of the array by a tick or more, drops the answer. The advances start on a new search after 17 whole ones in a row.
+- An advance of a range by 0 ticks does nothing at all, whether it's ordinary, stopping or a timetable's step. `advance(0)` and `advance_to_alarm(0)` count as whole advances, and do their share.
 
 So ask once and count the wait down yourself, until it's over or you edit the array.
 
@@ -184,6 +185,7 @@ Entries, leaders and totals:
 
 Advances and timetables:
 - An advance moves each entry in its range by exactly rate × ticks, and changes no other value and no rate.
+- An ordinary or a stopping advance of a range by 0 ticks changes nothing, not even what the array remembers.
 - A timetable moves each entry by its rate times the ticks of all the steps that cover it, and changes no rate.
 - An advance or a timetable is refused exactly when it would leave a value that doesn't fit in an Int. It then names the lowest such position, and changes nothing.
 - Many small advances of a range all succeed exactly when one advance by their sum would, and then give the same values.
@@ -218,7 +220,7 @@ drifting.tests counts the contests that an advance looks ahead to, and checks th
 
 drifting.tests also counts the parts of the alarms' tree that each call visits, and checks that an array with no alarms makes no tree. watchlist.tests checks that the first alarm makes only one path of it.
 
-drifting.tests counts a timetable's advances and its searches for an overflow. test/million.stet gives a million entries 100,000 short timetables, and one of a million steps.
+drifting.tests counts a timetable's advances and its searches for an overflow, and checks that its steps of 0 ticks leave the looking ahead as it was. test/million.stet gives a million entries 100,000 short timetables, and one of a million steps.
 
 tests/model.tests compares the answers with a plain list's, which would show a claim that said the wrong thing. slow/caller.sh, which is run by hand, adds the package to a new program. It checks that there's no warning of a guard or a loop, and that the program can prove claims of its own from these.
 

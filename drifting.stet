@@ -151,6 +151,7 @@ pub fn DriftingArray.advance(edit self, ticks: Ticks) fails Overflow {
     every i in 0..@size { @has_moved(old self, i, ticks) }
   }
 
+  if ticks == 0 { @look_ahead() }
   @advance_in(0, @size, ticks)
 }
 
@@ -168,7 +169,7 @@ pub fn DriftingArray.advance_in(edit self, start: Int, end: Int, ticks: Ticks) f
     }
   }
 
-  if start == end { return }
+  if start == end or ticks == 0 { return }
 
   redone_before = @tournament.redone
   if @tournament.advance(Span { start, end }, ticks) is some(position) {
@@ -332,6 +333,7 @@ pub fn DriftingArray.advance_to_alarm(edit self, most_ticks: Ticks) -> Stop fail
     result.ticks == ticks and @has_stopped(old self, result, 0, @size)
   }
 
+  if most_ticks == 0 { @look_ahead() }
   @advance_to_alarm_in(0, @size, most_ticks)
 }
 
@@ -358,6 +360,12 @@ pub fn DriftingArray.advance_to_alarm_in(edit self, start: Int, end: Int, most_t
 
   @advance_in(start, end, stop.ticks)
   stop
+}
+
+// Even an advance of the whole array by 0 ticks does its share of finding the next change, though
+// one of a range does nothing.
+fn DriftingArray.look_ahead(edit self) {
+  if @size > 0 { @outlook.follow(@tournament, 0, 0, proof_only(@tournament)) }
 }
 
 fn DriftingArray.positions_in(self, start: Size, end: Size, wanted: Wanted) -> List<Position> {

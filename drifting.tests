@@ -87,6 +87,18 @@ test "an advance of a range by 0 ticks keeps the next change that's ready" {
   for side in Side.all { expect_answer_is_ready(array, side) }
 }
 
+test "advances of the whole array by 0 ticks still get the next change ready after an edit" {
+  var rng = random.new(1)
+  var array = alike_stocks(each(bases), edit rng)
+  array.set(0, array.get(1))
+  is_stopping = each(false, true)
+  for _ in 0..17 + 529 / 8 {
+    if is_stopping { _ = array.advance_to_alarm(0) } else { array.advance(0) }
+  }
+
+  expect_answer_is_ready(array, :min)
+}
+
 // The tests below count the work that alarms add, which no claim limits either.
 
 type Call =
