@@ -199,12 +199,11 @@ Alarms:
 - A stopping advance moves by the next alarm's wait or by its limit, whichever is less. It gives the same values, or the same refusal, as an ordinary advance by those ticks.
 - A stopping advance reports exactly the entries that it made due, lowest first. None became due at an earlier tick, and it only stops short of its limit if it has one to report.
 
-Calls with valid arguments also end and don't panic, apart from the cases below that this proof leaves out.
+Every call with valid arguments also ends and doesn't panic, on any array, with or without alarms.
 
 To read the proofs, start with DriftingArray's own claim, which says that every call leaves its records of contests and alarms right. tournament/soundness.stet and watchlist.stet spell that out, model/ has the tournament's definitions, and proofs/ has the lemmas.
 
 ### Where the proofs stop
-- The proof that calls end and don't panic leaves out a few cases, such as `set` on a position with no alarm, and replacing an alarm. Those are tested, and `stet release` proves that none of the package's indexes or arithmetic can fail.
 - The proofs take positions, ranges and ticks to be valid. That's checked on every call, and a bad one panics.
 - They assume that memory and the stack don't run out. None of the package's recursions is more than 12 calls deep, or about a hundred for alarms.
 - They're about the source code, and take the compiler and Stet's standard library as given. test/mixed.stet compares the built vector instructions with a plain list.
@@ -222,6 +221,6 @@ drifting.tests also counts the parts of the alarms' tree that each call visits, 
 
 drifting.tests counts a timetable's advances and its searches for an overflow, and checks that its steps of 0 ticks leave the looking ahead as it was. test/million.stet gives a million entries 100,000 short timetables, and one of a million steps.
 
-tests/model.tests compares the answers with a plain list's, which would show a claim that said the wrong thing. slow/caller.sh, which is run by hand, adds the package to a new program. It checks that there's no warning of a guard or a loop, and that the program can prove claims of its own from these.
+tests/model.tests compares the answers with a plain list's, which would show a claim that said the wrong thing. slow/caller.sh, which is run by hand, adds the package to a new program. It checks that there's no warning of a guard or a loop, and that the program can prove claims of its own from these. slow/planted_panics.sh, also run by hand, puts a panic in each call in turn, and checks that the proofs then fail.
 
 test/reordering.sh runs the alarms' example above. It also starts that from drawn stocks, and compares it with looking at every stock each day.

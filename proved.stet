@@ -122,10 +122,25 @@ pub fn stop_is_an_ordinary_advance(
   other.get(position) == array.get(position)
 }
 
+pub type Edit =
+  | set
+  | set_alarm
+  | clear_alarm
+  | advance
+  | advance_in
+  | advance_by_timetable
+  | advance_to_alarm
+  | advance_to_alarm_in
+
 // Every call that's given positions inside the array comes to an end, and doesn't panic.
+//
+// The array may be any that meets its type's claims, as it does after any calls. Only one edit is
+// made, since a second would only be proved for the arrays that the first can leave.
 pub fn make_every_call(
   edit array: DriftingArray,
+  chosen: Edit,
   entries: [Entry],
+  entry: Entry,
   alarm: Alarm,
   side: Side,
   start: Int,
@@ -138,21 +153,21 @@ pub fn make_every_call(
   claim terminates
   claim never panics except ["deep recursion"]
 
-  _ = DriftingArray.new(entries)
+  _ = (DriftingArray.new(entries), DriftingArray.from_list(entries))
   _ = (array.leader(side), array.leader_in(side, start, end), array.next_change(side))
   _ = (array.total(), array.total_in(start, end))
   _ = (array.count_due(), array.due(), array.next_alarm())
   _ = (array.count_due_in(start, end), array.due_in(start, end), array.next_alarm_in(start, end))
-  if start < array.size {
-    _ = (array.get(start), array.alarm(start))
-    array.clear_alarm(start)
-    array.set_alarm(start, alarm)
-    for entry in entries { array.set(start, entry) }
-  }
+  if start < array.size { _ = (array.get(start), array.alarm(start)) }
 
-  array.advance(ticks) catch _ {}
-  array.advance_in(start, end, ticks) catch _ {}
-  array.advance_by_timetable(steps) catch _ {}
-  _ = array.advance_to_alarm(ticks) catch _ {}
-  _ = array.advance_to_alarm_in(start, end, ticks) catch _ {}
+  match chosen {
+    :set => if start < array.size { array.set(start, entry) }
+    :set_alarm => if start < array.size { array.set_alarm(start, alarm) }
+    :clear_alarm => if start < array.size { array.clear_alarm(start) }
+    :advance => array.advance(ticks) catch _ {}
+    :advance_in => array.advance_in(start, end, ticks) catch _ {}
+    :advance_by_timetable => array.advance_by_timetable(steps) catch _ {}
+    :advance_to_alarm => _ = array.advance_to_alarm(ticks) catch _ {}
+    :advance_to_alarm_in => _ = array.advance_to_alarm_in(start, end, ticks) catch _ {}
+  }
 }

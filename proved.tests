@@ -16,18 +16,21 @@ test "a timetable is its steps in turn" (entries: List<Entry>, picks: List<(u8, 
   advance_step_by_step(edit array, steps) catch _ {}
 }
 
-test "every call ends" (entries: List<Entry>, alarm: Alarm, skipped: u8, side: Side, ticks: Ticks) {
+test "every call ends" (
+  entries: List<Entry>,
+  entry: Entry,
+  alarm: Alarm,
+  skipped: u8,
+  side: Side,
+  ticks: Ticks,
+  edits: List<Edit>,
+) {
   var array = DriftingArray.new(entries)
-  make_every_call(
-    edit array,
-    entries,
-    alarm,
-    side,
-    Int(skipped) % (array.size + 1),
-    array.size,
-    ticks,
-    [Step { start: 0, end: array.size, ticks }],
-  )
+  (start, end) = (Int(skipped) % (array.size + 1), array.size)
+  steps = [Step { start: 0, end, ticks }]
+  for chosen in edits + Edit.all {
+    make_every_call(edit array, chosen, entries, entry, alarm, side, start, end, ticks, steps)
+  }
 }
 
 test "the leader changes when told" (entries: List<Entry>, side: Side, ticks: u8) {

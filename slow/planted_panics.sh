@@ -32,4 +32,13 @@ stet prove proved.stet make_every_call
 expect_caught set '@alarm(position) is none'
 expect_caught set_alarm '@alarm(position) is not none'
 expect_caught advance_in '@watchlist is none and 0 < end - start < @size'
+
+# This notices a call that's been added to the package, and not to the proof.
+for call in $(sed -n 's/^pub fn DriftingArray\.\([a-z_]*\).*/\1/p' "$package/drifting.stet"); do
+  case $call in
+    new | from_list) expect_caught "$call" 'entries.size == 2' ;;
+    *) expect_caught "$call" '@size == 2 and @watchlist is none' ;;
+  esac
+done
+
 exit $missed
