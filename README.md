@@ -188,6 +188,7 @@ Advances and timetables:
 - An ordinary or a stopping advance of a range by 0 ticks changes nothing, not even what the array remembers.
 - A timetable moves each entry by its rate times the ticks of all the steps that cover it, and changes no rate.
 - An advance or a timetable is refused exactly when it would leave a value that doesn't fit in an Int. It then names the lowest such position, and changes nothing.
+- A timetable with a bad range in any step is never taken or refused. That it panics is tested.
 - Many small advances of a range all succeed exactly when one advance by their sum would, and then give the same values.
 - A timetable succeeds exactly when its steps all would as separate advances, and then gives the same values.
 
@@ -223,4 +224,4 @@ drifting.tests counts a timetable's advances and its searches for an overflow, a
 
 tests/model.tests compares the answers with a plain list's, which would show a claim that said the wrong thing. slow/caller.sh, which is run by hand, adds the package to a new program. It checks that there's no warning of a guard or a loop, and that the program can prove claims of its own from these. slow/planted_panics.sh, also run by hand, puts a panic in each call in turn, and checks that the proofs then fail.
 
-test/reordering.sh runs the alarms' example above. It also starts that from drawn stocks, and compares it with looking at every stock each day.
+test/warnings.sh checks that a program which makes every call gets no warning. test/reordering.sh runs the alarms' example above. It also starts that from drawn stocks, and compares it with looking at every stock each day.

@@ -205,7 +205,8 @@ pub fn DriftingArray.advance_in(edit self, start: Int, end: Int, ticks: Ticks) f
 // Takes each step in turn, as an advance of its range. If any value would overflow on the way, it
 // fails and takes none of them.
 pub fn DriftingArray.advance_by_timetable(edit self, steps: [Step]) fails Overflow {
-  require every step in steps { 0 <= step.start <= step.end <= @size }
+  // A timetable with a bad range panics, so it's never taken or refused.
+  claim timetable.are_within(steps, @size)
   claim succeeds == every i in 0..@size { (old self).fits_after(steps, i) }
   claim if fails Overflow { position } {
     position < @size
@@ -217,6 +218,11 @@ pub fn DriftingArray.advance_by_timetable(edit self, steps: [Step]) fails Overfl
   claim @has_alarms_of(old self)
   claim if fails { identical(self, old self) }
   claim if succeeds { @has_followed(old self, steps) }
+
+  // As a `require`, this would get each caller a slow-guard warning, which a package can't silence.
+  if steps.first_where(step => not (0 <= step.start <= step.end <= @size)) is some(bad) {
+    panic("{bad} has a bad range for an array of size {@size}")
+  }
 
   if @size == 0 { return }
   if timetable.first_overflow(@tournament, steps) is some(position) { fail Overflow { position } }

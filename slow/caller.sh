@@ -33,6 +33,8 @@ pub fn count_later(edit array: DriftingArray) -> Int {
 pub fn value_after_week(edit array: DriftingArray) -> Int {
   require array.size > 0
   claim result == 15
+  claim terminates
+  claim never panics except ["deep recursion"]
 
   array.set(0, Entry { value: 1, rate: 2 })
   week = [Step { start: 0, end: 1, ticks: 3 }, Step { start: 0, end: 1, ticks: 4 }]
