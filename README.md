@@ -88,7 +88,7 @@ An entry is *due* while its value is at or below the level of a `:falling` alarm
 | `count_due()`, `count_due_in(start, end)` | Returns how many entries are due. |
 | `due()`, `due_in(start, end)` | Returns the positions that are due, lowest first. |
 | `next_alarm()`, `next_alarm_in(start, end)` | Returns the fewest `ticks` until an entry that isn't due now becomes due, and its `position`, or none if that never happens. A tie goes to the lowest position. It's exact even if a value would overflow first. |
-| `advance_to_alarm(most_ticks)`, `advance_to_alarm_in(start, end, most_ticks)` | Advances by the next alarm's wait or by `most_ticks`, whichever is less. Returns the `ticks` that it moved, and the `positions` that became due at that tick, lowest first. It fails just as an ordinary advance by those ticks would, and then changes nothing. |
+| `advance_to_alarm(most_ticks)`, `advance_to_alarm_in(start, end, most_ticks)` | Advances by the next alarm's wait or by `most_ticks`, whichever is less. Returns the `ticks` that it moved, and the `positions` that became due at that tick, lowest first. That prints as `Stop { ticks: 3, positions: [1, 2] }`. It fails just as an ordinary advance by those ticks would, and then changes nothing. |
 
 An ordinary advance goes straight past alarms, and so does a timetable. Bad positions, ranges and ticks panic, as in the other calls.
 
@@ -224,4 +224,4 @@ drifting.tests counts a timetable's advances and its searches for an overflow, a
 
 tests/model.tests compares the answers with a plain list's, which would show a claim that said the wrong thing. slow/caller.sh, which is run by hand, adds the package to a new program. It checks that there's no warning of a guard or a loop, and that the program can prove claims of its own from these. slow/planted_panics.sh, also run by hand, puts a panic in each call in turn, and checks that the proofs then fail.
 
-test/warnings.sh checks that a program which makes every call gets no warning. test/reordering.sh runs the alarms' example above. It also starts that from drawn stocks, and compares it with looking at every stock each day.
+test/warnings.sh checks that a program which makes every call gets no warning, and test/printing.sh that it can print the answers. test/reordering.sh runs the alarms' example above. It also starts that from drawn stocks, and compares it with looking at every stock each day.

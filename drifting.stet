@@ -31,6 +31,11 @@ pub data NextAlarm { ticks: Ticks, position: Position }
 // How far a stopping advance moved, and the positions that became due at that tick, lowest first.
 pub data Stop { ticks: Ticks, positions: List<Position> }
 
+// Other packages can't print a record that holds a list, unless it says how.
+Stop is Shown {
+  fn text(self) -> LogLine { "Stop \{ ticks: {@ticks}, positions: {@positions} }" }
+}
+
 // An advance was refused, because a value wouldn't fit in an Int. This is the lowest such position.
 pub data Overflow { position: Position }
 

@@ -1,6 +1,6 @@
 // This file is only here for its proofs, which are about several calls. It has no "pub module"
 // line, so the package's users can't import it.
-import ./drifting { Alarm, DriftingArray, Entry, Side, Step, Stop, Ticks, fit_until }
+import ./drifting { Alarm, DriftingArray, Entry, Overflow, Side, Step, Stop, Ticks, fit_until }
 import ./timetable { step_adds_its_ticks, ticks_at }
 
 // However a time is cut into parts, advancing by each in turn succeeds exactly when one advance by
@@ -147,6 +147,7 @@ pub fn make_every_call(
   end: Int,
   ticks: Ticks,
   steps: [Step],
+  printed: (Stop, Overflow),
 ) {
   require 0 <= start <= end <= array.size
   require every step in steps { 0 <= step.start <= step.end <= array.size }
@@ -159,6 +160,7 @@ pub fn make_every_call(
   _ = (array.count_due(), array.due(), array.next_alarm())
   _ = (array.count_due_in(start, end), array.due_in(start, end), array.next_alarm_in(start, end))
   if start < array.size { _ = (array.get(start), array.alarm(start)) }
+  _ = "{printed.0} {printed.1}"
 
   match chosen {
     :set => if start < array.size { array.set(start, entry) }

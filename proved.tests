@@ -24,12 +24,25 @@ test "every call ends" (
   side: Side,
   ticks: Ticks,
   edits: List<Edit>,
+  printed: (Stop, Overflow),
 ) {
   var array = DriftingArray.new(entries)
   (start, end) = (Int(skipped) % (array.size + 1), array.size)
   steps = [Step { start: 0, end, ticks }]
   for chosen in edits + Edit.all {
-    make_every_call(edit array, chosen, entries, entry, alarm, side, start, end, ticks, steps)
+    make_every_call(
+      edit array,
+      chosen,
+      entries,
+      entry,
+      alarm,
+      side,
+      start,
+      end,
+      ticks,
+      steps,
+      printed,
+    )
   }
 }
 
