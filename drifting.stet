@@ -225,8 +225,8 @@ pub fn DriftingArray.advance_by_timetable(edit self, steps: [Step]) fails Overfl
   claim if succeeds { @has_followed(old self, steps) }
 
   // As a `require`, this would get each caller a slow-guard warning, which a package can't silence.
-  if steps.first_where(step => not (0 <= step.start <= step.end <= @size)) is some(bad) {
-    panic("{bad} has a bad range for an array of size {@size}")
+  if not steps.all(step => 0 <= step.start <= step.end <= @size) {
+    panic("a step of the timetable has a bad range")
   }
 
   if @size == 0 { return }
