@@ -88,7 +88,7 @@ An entry is *due* while its value is at or below the level of a `:falling` alarm
 | `count_due()`, `count_due_in(start, end)` | Returns how many entries are due. |
 | `due()`, `due_in(start, end)` | Returns the positions that are due, lowest first. |
 | `next_alarm()`, `next_alarm_in(start, end)` | Returns the fewest `ticks` until an entry that isn't due now becomes due, and its `position`, or none if that never happens. A tie goes to the lowest position. It's exact even if a value would overflow first. |
-| `advance_to_alarm(most_ticks)`, `advance_to_alarm_in(start, end, most_ticks)` | Advances by the next alarm's wait or by `most_ticks`, whichever is less. Returns the `ticks` that it moved, and the `positions` that became due at that tick, lowest first. That prints as `Stop { ticks: 3, positions: [1, 2] }`. It fails just as an ordinary advance by those ticks would, and then changes nothing. |
+| `advance_to_alarm(most_ticks)`, `advance_to_alarm_in(start, end, most_ticks)` | Advances by the next alarm's wait or by `most_ticks`, whichever is less. Returns the `ticks` that it moved, and the `positions` that became due at that tick, lowest first. Its answer prints like `Stop { ticks: 3, positions: [1, 2] }`. It fails just as an ordinary advance by those ticks would, and then changes nothing. |
 
 An ordinary advance goes straight past alarms, and so does a timetable. Bad positions, ranges and ticks panic, as in the other calls.
 
