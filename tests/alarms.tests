@@ -1,14 +1,6 @@
-import drifting { Alarm, DriftingArray, Entry, NextAlarm, Overflow, Stop }
+import drifting { Entry, NextAlarm, Overflow, Stop }
 
-const lowest = Int.min_value()
-const highest = Int.max_value()
-
-fn array_of(pairs: [(Int, Int)]) -> DriftingArray {
-  DriftingArray.new(pairs.map(((value, rate)) => Entry { value, rate }))
-}
-
-fn falling(level: Int) -> Alarm { Alarm { level, direction: :falling } }
-fn rising(level: Int) -> Alarm { Alarm { level, direction: :rising } }
+import ./helpers { array_of, falling, highest, lowest, rising, values }
 
 test "an alarm can be given, replaced, read and cleared, and outlasts its entry" {
   size = each(1, 32, 33, 1000)
@@ -62,8 +54,6 @@ test "the next alarm passes over those that are due, and a tie goes to the lowes
   expect array.next_alarm_in(91, 100) == NextAlarm { ticks: 5, position: 99 }
   expect array.next_alarm_in(0, 40) is none
 }
-
-fn values(array: DriftingArray) -> List<Int> { List.filled_by(array.size, i => array.get(i).value) }
 
 test "stocks stop an advance at their reorder points, and keep them when they're restocked" {
   var array = array_of([(10, -1), (100, -30), (50, -7), (5, 0)])

@@ -1,11 +1,6 @@
 import drifting { DriftingArray, Entry, Leader, Overflow }
 
-const lowest = Int.min_value()
-const highest = Int.max_value()
-
-fn array_of(pairs: [(Int, Int)]) -> DriftingArray {
-  DriftingArray.new(pairs.map(((value, rate)) => Entry { value, rate }))
-}
+import ./helpers { array_of, highest, lowest }
 
 test "a range's leader is its highest or lowest entry, and the first of those that tie" {
   array = array_of([(3, 0), (9, 1), (3, 2), (9, 3), (5, 4)])

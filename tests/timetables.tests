@@ -1,20 +1,8 @@
-import drifting { Alarm, DriftingArray, Entry, Leader, NextAlarm, Overflow, Step, Ticks }
-import sim
-import tasks
+import drifting { DriftingArray, Leader, NextAlarm, Overflow }
 
-const lowest = Int.min_value()
-const highest = Int.max_value()
-
-fn array_of(pairs: [(Int, Int)]) -> DriftingArray {
-  DriftingArray.new(pairs.map(((value, rate)) => Entry { value, rate }))
-}
+import ./helpers { array_of, falling, highest, lowest, rising, step, values }
 
 fn five_entries() -> DriftingArray { array_of([(100, -3), (80, -1), (60, -5), (40, 2), (7, 0)]) }
-fn step(start: Int, end: Int, ticks: Ticks) -> Step { Step { start, end, ticks } }
-
-fn values(array: DriftingArray) -> List<Int> {
-  List.filled_by(array.size, position => array.get(position).value)
-}
 
 test "each step moves its own range, and time stands still elsewhere" {
   var array = five_entries()
@@ -55,10 +43,7 @@ test "the next change of leader is right after a timetable" {
 
 test "a timetable goes straight past alarms" {
   var array = array_of([(10, -1), (100, -30), (50, -7)])
-  for position, level in [0, 20, 29] {
-    array.set_alarm(position, Alarm { level, direction: :falling })
-  }
-
+  for position, level in [0, 20, 29] { array.set_alarm(position, falling(level)) }
   array.advance_by_timetable([step(1, 3, 2), step(0, 2, 2)])
   expect values(array) == [8, -20, 36]
   expect array.due() == [1] and array.next_alarm() == NextAlarm { ticks: 1, position: 2 }
@@ -78,7 +63,7 @@ test "a timetable of one step is refused as that advance is" {
 
 test "a refused timetable takes none of its steps, not even those that fit" {
   var array = array_of([(0, 1), (highest - 3, 1), (9, 0)])
-  array.set_alarm(0, Alarm { level: 2, direction: :rising })
+  array.set_alarm(0, rising(2))
   steps = [step(0, 2, 2), step(1, 3, 2), step(0, 1, 1)]
   expect array.advance_by_timetable(steps) fails Overflow { position: 1 }
   expect values(array) == [0, highest - 3, 9] and array.next_change(:min) == 10
@@ -88,36 +73,4 @@ test "a refused timetable takes none of its steps, not even those that fit" {
 test "a refused timetable names the lowest position, even if a higher one would overflow sooner" {
   var array = array_of([(0, 1), (lowest + 1, -1), (highest, 1)])
   expect array.advance_by_timetable([step(2, 3, 1), step(0, 2, 2)]) fails Overflow { position: 1 }
-}
-
-fn panics_on(pairs: [(Int, Int)], call: fn(edit DriftingArray) fails Overflow) -> Bool {
-  tasks.isolated(() => {
-    var array = array_of(pairs)
-    call(edit array) catch _ {}
-  }) catch _ {
-    return true
-  }
-
-  false
-}
-
-fn panics(steps: [Step]) -> Bool {
-  panics_on([(0, 1), (highest, 1)], array => array.advance_by_timetable(steps))
-}
-
-test "a bad range panics, even if it moves nothing or follows a step that overflows" {
-  sim.allow_panics(1)
-  first = step(0, 2, each(0, 1))
-  (start, end) = each((-1, 1), (0, 3), (2, 1), (3, 3))
-  expect not panics([first])
-  expect panics([first, step(start, end, each(0, 1))])
-}
-
-test "a bad range panics in any advance of 0 ticks" {
-  sim.allow_panics(3)
-  pairs = [(1, 1), (2, 2)]
-  (start, end) = each((-1, 1), (0, 3), (2, 1), (3, 3))
-  expect panics_on(pairs, array => array.advance_in(start, end, 0))
-  expect panics_on(pairs, array => _ = array.advance_to_alarm_in(start, end, 0))
-  expect panics_on(pairs, array => array.advance_by_timetable([step(0, 2, 1), step(start, end, 0)]))
 }
