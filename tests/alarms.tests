@@ -158,3 +158,39 @@ test "a stop at a distant alarm passes over a part of the range that has come a 
   array.advance_in(0, 32, 1 << 63)
   expect array.advance_to_alarm_in(1, 64, 1 << 64) == Stop { ticks: (1 << 64) - 1, positions: [63] }
 }
+
+test "a copy has its own entries and alarms" {
+  var original = array_of([(10, -1), (100, -30), (50, -7)])
+  for position, level in [3, 20, 29] { original.set_alarm(position, falling(level)) }
+
+  var other = copy original
+  _ = other.advance_to_alarm(7)
+  other.set(1, Entry { value: 100, rate: -30 })
+  other.clear_alarm(2)
+  expect other.total() == 136 and other.due().is_empty()
+
+  expect original.total() == 160
+  expect original.advance_to_alarm(7) == Stop { ticks: 3, positions: [1, 2] }
+}
+
+test "when no alarm is coming, a stopping advance moves its whole limit" {
+  var array = array_of([(10, -1)])
+  array.set_alarm(0, falling(3))
+  expect array.advance_to_alarm(highest) == Stop { ticks: 7, positions: [0] }
+  expect array.next_alarm() is none
+
+  expect array.advance_to_alarm(highest) == Stop { ticks: highest, positions: [] }
+  expect values(array) == [lowest + 4]
+  expect array.advance_to_alarm(highest) fails Overflow { position: 0 }
+  expect values(array) == [lowest + 4]
+}
+
+test "a stopping advance of a range is only refused for an entry in it" {
+  var array = array_of([(highest, 1), (9, -2), (lowest + 2, -1)])
+  array.set_alarm(1, falling(3))
+  expect array.advance_to_alarm_in(1, 3, 10) fails Overflow { position: 2 }
+  expect array.due().is_empty()
+
+  expect array.advance_to_alarm_in(1, 2, 10) == Stop { ticks: 3, positions: [1] }
+  expect values(array) == [highest, 3, lowest + 2]
+}

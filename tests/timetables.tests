@@ -1,4 +1,4 @@
-import drifting { DriftingArray, Leader, NextAlarm, Overflow }
+import drifting { DriftingArray, Entry, Leader, NextAlarm, Overflow }
 
 import ./helpers { array_of, falling, highest, lowest, rising, step, values }
 
@@ -73,4 +73,35 @@ test "a refused timetable takes none of its steps, not even those that fit" {
 test "a refused timetable names the lowest position, even if a higher one would overflow sooner" {
   var array = array_of([(0, 1), (lowest + 1, -1), (highest, 1)])
   expect array.advance_by_timetable([step(2, 3, 1), step(0, 2, 2)]) fails Overflow { position: 1 }
+}
+
+test "one timetable can make an entry due, and another cease to be" {
+  var array = array_of([(0, 4), (20, -3)])
+  for position in 0..2 { array.set_alarm(position, falling(10)) }
+  expect array.due() == [0]
+
+  array.advance_by_timetable([step(0, 2, 2), step(1, 2, 2), step(0, 1, 1)])
+  expect values(array) == [12, 8]
+  expect array.due() == [1] and array.next_alarm() is none
+}
+
+fn entries_of(array: DriftingArray) -> List<Entry> { List.filled_by(array.size, i => array.get(i)) }
+
+test "a new array with another's entries and alarms gives the same answers" {
+  var saved = array_of([(10, -1), (100, -30), (50, -7)])
+  saved.set_alarm(0, falling(3))
+  saved.set_alarm(2, falling(29))
+  saved.advance_by_timetable([step(0, 3, 1), step(1, 3, 2)])
+
+  var restored = DriftingArray.new(entries_of(saved))
+  for position in 0..saved.size {
+    if saved.alarm(position) is some(alarm) { restored.set_alarm(position, alarm) }
+  }
+
+  for array in [saved, restored] {
+    expect entries_of(array).map(entry => (entry.value, entry.rate))
+      == [(9, -1), (10, -30), (29, -7)]
+    expect array.due() == [2] and array.next_alarm() == NextAlarm { ticks: 6, position: 0 }
+    expect array.next_change(:min) == 1 and array.next_change(:max) == 4
+  }
 }
