@@ -5,7 +5,7 @@ set -e
 package=$(cd "$(dirname "$0")/.." && pwd)
 folder=$(mktemp -d)
 trap 'rm -rf "$folder"' EXIT
-cp -R "$package"/*.stet "$package/model" "$package/proofs" "$package/tournament" "$folder"
+cp -R "$package"/*.stet "$package/drifting" "$package/model" "$package/proofs" "$package/tournament" "$folder"
 cd "$folder"
 
 # Makes a call panic on some condition. Its body starts after its last clause and a blank line.

@@ -1,0 +1,45 @@
+// Shows that an array's watchlist agrees with its entries, and that values fit all the way to a
+// time at which they do.
+
+part of drifting
+
+spec fn DriftingArray.watch_at(self, position: Int) -> Watch {
+  if @watchlist is some(watchlist) { watchlist.at(position) } else { Watch {} }
+}
+
+// The watchlist's tallies are right, and so is how it says that each entry stands.
+spec fn DriftingArray.has_sound_alarms(self) -> Bool {
+  watchlist = @watchlist else return true
+  watchlist.is_sound()
+    and watchlist.start == 0
+    and watchlist.end == @size
+    and every i in 0..@size { watchlist.at(i).is_right_for(@tournament.snapshot().at(i)) }
+}
+
+proof fn standings_are_exact(array: DriftingArray, ticks: Int) {
+  require ticks >= 0
+  claim every i in 0..array.size {
+    array.is_due_after(i, ticks) == array.watch_at(i).standing.is_due_after(ticks)
+  } by {
+    // Each watch is right for its entry, which moves in a straight line.
+    standing_is_exact(array.watch_at(i), array.tournament.snapshot().at(i), ticks)
+  }
+}
+
+proof fn only_the_nearest_arrive(array: DriftingArray, next: NextAlarm, start: Int, end: Int) {
+  require 0 <= start <= end <= array.size, array.is_next_alarm(next, start, end)
+  claim every i in start..end {
+    array.becomes_due(i, next.ticks)
+      == (array.watch_at(i).standing is :nearing(last) and last + 1 == next.ticks)
+  } by {
+    standings_are_exact(array, next.ticks)
+    standings_are_exact(array, next.ticks - 1)
+  }
+}
+
+// Values move in straight lines, so any that fit at some time fit until then.
+internal proof fn fit_until(array: DriftingArray, start: Int, end: Int, ticks: Int, until: Int) {
+  claim if 0 <= ticks <= until and array.all_fit(start, end, until) {
+    array.all_fit(start, end, ticks)
+  }
+}
