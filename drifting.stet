@@ -12,7 +12,7 @@ part drifting/definitions, proofs/drifting
 must only panic explicitly
 
 import ./alarm { Watch, standing_is_exact, watch_grows_older }
-import ./entry
+import ./entry { fits }
 import ./outlook { Outlook }
 import ./race
 import ./tally { Wanted }
@@ -156,9 +156,7 @@ pub fn DriftingArray.advance(edit self, ticks: Ticks) fails Overflow {
   claim @size == old @size
   claim @has_alarms_of(old self)
   claim if fails { identical(self, old self) }
-  claim if succeeds {
-    every i in 0..@size { @has_moved(old self, i, ticks) }
-  }
+  claim if succeeds { @has_advanced(old self, 0, @size, ticks) }
 
   if ticks == 0 { @look_ahead() }
   @advance_in(0, @size, ticks)
@@ -172,11 +170,7 @@ pub fn DriftingArray.advance_in(edit self, start: Int, end: Int, ticks: Ticks) f
   claim @size == old @size
   claim @has_alarms_of(old self)
   claim if fails or start == end or ticks == 0 { identical(self, old self) }
-  claim if succeeds {
-    every i in 0..@size {
-      @has_moved(old self, i, if start <= i < end { ticks } else { 0 })
-    }
-  }
+  claim if succeeds { @has_advanced(old self, start, end, ticks) }
 
   if start == end or ticks == 0 { return }
 
@@ -217,12 +211,7 @@ pub fn DriftingArray.advance_by_timetable(edit self, steps: [Step]) fails Overfl
   // A timetable with a bad range panics, so it's never taken or refused.
   claim timetable.are_within(steps, @size)
   claim succeeds == every i in 0..@size { (old self).fits_after(steps, i) }
-  claim if fails Overflow { position } {
-    position < @size
-      and not @fits_after(steps, position)
-      and every i in 0..position { @fits_after(steps, i) }
-  }
-
+  claim if fails Overflow { position } { @overflows_first_after(steps, position) }
   claim @size == old @size
   claim @has_alarms_of(old self)
   claim if fails { identical(self, old self) }
@@ -239,18 +228,7 @@ pub fn DriftingArray.advance_by_timetable(edit self, steps: [Step]) fails Overfl
   for at, step in steps {
     invariant @has_followed(old self, steps[..at]) and @has_alarms_of(old self)
 
-    // Each value fits at the end of the timetable, and so all the way there.
-    prove every i in step.start..step.end { @all_fit(i, i + 1, step.ticks) } by {
-      timetable.step_adds_its_ticks(steps, at, i)
-      fit_until(
-        old self,
-        i,
-        i + 1,
-        timetable.ticks_at(steps[..at + 1], i),
-        timetable.ticks_at(steps, i),
-      )
-    }
-
+    proof next_step_fits(self, old self, steps, at)
     @advance_in(step.start, step.end, step.ticks) catch _ { never }
   }
 }

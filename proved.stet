@@ -1,35 +1,26 @@
 // This file is only here for its proofs, which are about several calls. It has no "pub module"
 // line, so the package's users can't import it.
-import ./drifting { Alarm, DriftingArray, Entry, Overflow, Side, Step, Stop, Ticks, fit_until }
-import ./timetable { step_adds_its_ticks, ticks_at }
+import ./drifting {
+  Alarm, DriftingArray, Entry, Overflow, Side, Step, Stop, Ticks, fit_until, next_step_fits,
+}
 
 // However a time is cut into parts, advancing by each in turn succeeds exactly when one advance by
 // the whole would. It then leaves the values that `advance_in` claims for the whole.
 pub fn advance_in_parts(edit array: DriftingArray, start: Int, end: Int, parts: [Ticks]) {
   require 0 <= start <= end <= array.size
   claim succeeds == (old array).all_fit(start, end, parts.sum())
-  claim if succeeds { has_advanced(array, old array, start, end, parts.sum()) }
+  claim array.size == old array.size
+  claim if succeeds { array.has_advanced(old array, start, end, parts.sum()) }
 
   for at, part in parts {
-    invariant has_advanced(array, old array, start, end, parts[..at].sum())
+    invariant array.size == old array.size
+    invariant array.has_advanced(old array, start, end, parts[..at].sum())
 
     spec reached = parts[..at].sum() + part
 
     // If the whole time fits, then so does this much of it.
     proof fit_until(old array, start, end, reached, parts.sum())
     array.advance_in(start, end, part)
-  }
-}
-
-spec fn has_advanced(
-  array: DriftingArray,
-  before: DriftingArray,
-  start: Int,
-  end: Int,
-  ticks: Int,
-) -> Bool {
-  array.size == before.size and every i in 0..array.size {
-    array.has_moved(before, i, if start <= i < end { ticks } else { 0 })
   }
 }
 
@@ -43,13 +34,7 @@ pub fn advance_step_by_step(edit array: DriftingArray, steps: [Step]) {
   for at, step in steps {
     invariant array.has_followed(old array, steps[..at])
 
-    prove every i in step.start..step.end {
-      if (old array).fits_after(steps, i) { array.all_fit(i, i + 1, step.ticks) }
-    } by {
-      step_adds_its_ticks(steps, at, i)
-      fit_until(old array, i, i + 1, ticks_at(steps[..at + 1], i), ticks_at(steps, i))
-    }
-
+    proof next_step_fits(array, old array, steps, at)
     array.advance_in(step.start, step.end, step.ticks)
   }
 }

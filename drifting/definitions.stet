@@ -30,11 +30,32 @@ pub spec fn DriftingArray.has_moved(
     and @rate_at(position) == before.rate_at(position)
 }
 
-// Whether every value in the range would still fit in an Int after some ticks.
-pub spec fn DriftingArray.all_fit(self, start: Int, end: Int, ticks: Int) -> Bool {
-  every i in start..end { Int.min_value() <= @value_after(i, ticks) <= Int.max_value() }
+// Whether just this range has moved, by some ticks.
+pub spec fn DriftingArray.has_advanced(
+  self,
+  before: DriftingArray,
+  start: Int,
+  end: Int,
+  ticks: Int,
+) -> Bool {
+  every i in 0..@size {
+    @has_moved(before, i, if start <= i < end { ticks } else { 0 })
+  }
 }
 
+// Whether every value in the range would still fit in an Int after some ticks.
+pub spec fn DriftingArray.all_fit(self, start: Int, end: Int, ticks: Int) -> Bool {
+  every i in start..end { fits(@value_after(i, ticks)) }
+}
+
+// Whether this is the lowest position in a range whose value wouldn't fit, given each one's value.
+spec fn is_first_overflow(position: Int, start: Int, end: Int, value_at: fn(Int) -> Int) -> Bool {
+  start <= position < end
+    and not fits(value_at(position))
+    and every i in start..position { fits(value_at(i)) }
+}
+
+// Whether this is the lowest position that an advance of a range would overflow.
 pub spec fn DriftingArray.overflows_first(
   self,
   position: Int,
@@ -42,14 +63,17 @@ pub spec fn DriftingArray.overflows_first(
   end: Int,
   ticks: Int,
 ) -> Bool {
-  start <= position < end
-    and @all_fit(start, position, ticks)
-    and not @all_fit(start, position + 1, ticks)
+  is_first_overflow(position, start, end, i => @value_after(i, ticks))
+}
+
+// The same, for a timetable.
+pub spec fn DriftingArray.overflows_first_after(self, steps: [Step], position: Int) -> Bool {
+  is_first_overflow(position, 0, @size, i => @value_after(i, timetable.ticks_at(steps, i)))
 }
 
 // Whether a value would still fit in an Int after all the steps that cover it.
 pub spec fn DriftingArray.fits_after(self, steps: [Step], position: Int) -> Bool {
-  Int.min_value() <= @value_after(position, timetable.ticks_at(steps, position)) <= Int.max_value()
+  fits(@value_after(position, timetable.ticks_at(steps, position)))
 }
 
 // Whether each entry is the one that it was before, moved by all the steps that cover it.
@@ -146,7 +170,5 @@ pub spec fn DriftingArray.has_stopped(
   end: Int,
 ) -> Bool {
   stop.positions == range_list(start, end).filter(i => before.becomes_due(i, stop.ticks))
-    and every i in 0..@size {
-      @has_moved(before, i, if start <= i < end { stop.ticks } else { 0 })
-    }
+    and @has_advanced(before, start, end, stop.ticks)
 }

@@ -43,3 +43,29 @@ internal proof fn fit_until(array: DriftingArray, start: Int, end: Int, ticks: I
     array.all_fit(start, end, ticks)
   }
 }
+
+// A value that fits at the end of a timetable fits after each step on the way.
+internal proof fn next_step_fits(
+  array: DriftingArray,
+  before: DriftingArray,
+  steps: [Step],
+  at: Int,
+) {
+  spec step = steps[at]
+
+  require 0 <= at < steps.size, timetable.are_within(steps, array.size)
+  require array.has_followed(before, steps[..at])
+
+  claim every i in step.start..step.end {
+    if before.fits_after(steps, i) { fits(array.value_after(i, step.ticks)) }
+  } by {
+    timetable.step_adds_its_ticks(steps, at, i)
+    fit_until(
+      before,
+      i,
+      i + 1,
+      timetable.ticks_at(steps[..at + 1], i),
+      timetable.ticks_at(steps, i),
+    )
+  }
+}
