@@ -7,7 +7,7 @@
 
 pub module
 
-part drifting/definitions, proofs/drifting
+part drifting/advancing, drifting/definitions, proofs/drifting
 
 must only panic explicitly
 
@@ -158,8 +158,7 @@ pub fn DriftingArray.advance(edit self, ticks: Ticks) fails Overflow {
   claim if fails { identical(self, old self) }
   claim if succeeds { @has_advanced(old self, 0, @size, ticks) }
 
-  if ticks == 0 { @look_ahead() }
-  @advance_in(0, @size, ticks)
+  if @size > 0 { @pass_time(Span { start: 0, end: @size }, ticks) }
 }
 
 // The same as advance, for one range. Time stands still for the other entries.
@@ -172,37 +171,8 @@ pub fn DriftingArray.advance_in(edit self, start: Int, end: Int, ticks: Ticks) f
   claim if fails or start == end or ticks == 0 { identical(self, old self) }
   claim if succeeds { @has_advanced(old self, start, end, ticks) }
 
-  if start == end or ticks == 0 { return }
-
-  redone_before = @tournament.redone
-  if @tournament.advance(Span { start, end }, ticks) is some(position) {
-    fail Overflow { position }
-  }
-
-  // Only entries that never move can take 2^64 ticks, and their alarms don't change.
-  if edit @watchlist is some(watchlist) and u64.of(ticks) is some(short_ticks) {
-    watchlist.advance(start, end, short_ticks)
-  }
-
-  prove every i in 0..@size {
-    if @watchlist is some(watchlist) { watchlist.at(i).is_right_for(@tournament.snapshot().at(i)) }
-  } by {
-    (was, now) = ((old @tournament).snapshot().at(i), @tournament.snapshot().at(i))
-    if start <= i < end and ticks < 1 << 64 {
-      watch_grows_older((old self).watch_at(i), was, now, u64(ticks))
-    }
-  }
-
-  if end - start == @size and u64.of(ticks) is some(short_ticks) {
-    @outlook.follow(
-      @tournament,
-      short_ticks,
-      @tournament.redone -% redone_before,
-      proof_only(old @tournament),
-    )
-  } else {
-    @outlook.forget()
-  }
+  // Unlike `advance`, this neither looks ahead nor drops the outlook if no entry gets any time.
+  if start < end and ticks > 0 { @pass_time(Span { start, end }, ticks) }
 }
 
 // Takes each step in turn, as an advance of its range. If any value would overflow on the way, it
@@ -326,8 +296,9 @@ pub fn DriftingArray.advance_to_alarm(edit self, most_ticks: Ticks) -> Stop fail
     result.ticks == ticks and @has_stopped(old self, result, 0, @size)
   }
 
-  if most_ticks == 0 { @look_ahead() }
-  @advance_to_alarm_in(0, @size, most_ticks)
+  stop = @next_stop(0, @size, most_ticks)
+  @advance(stop.ticks)
+  stop
 }
 
 // The same as advance_to_alarm, for one range. The other entries' alarms don't stop it.
@@ -344,21 +315,9 @@ pub fn DriftingArray.advance_to_alarm_in(edit self, start: Int, end: Int, most_t
     result.ticks == ticks and @has_stopped(old self, result, start, end)
   }
 
-  stop = if @next_alarm_in(start, end) is some(next) and next.ticks <= most_ticks {
-    proof only_the_nearest_arrive(self, next, start, end)
-    Stop { ticks: next.ticks, positions: @positions_in(start, end, :nearing(u64(next.ticks - 1))) }
-  } else {
-    Stop { ticks: most_ticks, positions: [] }
-  }
-
+  stop = @next_stop(start, end, most_ticks)
   @advance_in(start, end, stop.ticks)
   stop
-}
-
-// Even an advance of the whole array by 0 ticks does its share of finding the next change, though
-// one of a range does nothing.
-fn DriftingArray.look_ahead(edit self) {
-  if @size > 0 { @outlook.follow(@tournament, 0, 0, proof_only(@tournament)) }
 }
 
 fn DriftingArray.positions_in(self, start: Size, end: Size, wanted: Wanted) -> List<Position> {

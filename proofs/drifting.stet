@@ -26,6 +26,20 @@ proof fn standings_are_exact(array: DriftingArray, ticks: Int) {
   }
 }
 
+// A watch that grows older by the ticks that its entry moved is still right for it.
+proof fn watches_grow_older(before: DriftingArray, later: Tournament, range: Span, ticks: u64) {
+  spec was = before.tournament.snapshot()
+
+  require range.end <= before.size,
+    later.snapshot().has_advanced(was, range.start, range.end, ticks)
+
+  claim every i in range.start..range.end {
+    before.watch_at(i).after(ticks).is_right_for(later.snapshot().at(i))
+  } by {
+    watch_grows_older(before.watch_at(i), was.at(i), later.snapshot().at(i), ticks)
+  }
+}
+
 proof fn only_the_nearest_arrive(array: DriftingArray, next: NextAlarm, start: Int, end: Int) {
   require 0 <= start <= end <= array.size, array.is_next_alarm(next, start, end)
   claim every i in start..end {

@@ -19,6 +19,9 @@ pub fn Tournament.advance(edit self, range: Span, ticks: Ticks) -> Position? {
     @has_clocks_after(old self, u64(ticks))
   }
 
+  // This only saves time, for a program that polls with `advance(0)`.
+  if ticks == 0 { return none }
+
   proof root_spans_all(self)
 
   // Only entries that never move can take 2^64 ticks without overflowing.
