@@ -75,6 +75,74 @@ proof fn child_has_advanced(
   neighbors_are_kept(t, before, top.child(lane))
 }
 
+// Where one of a contest's lanes starts, or the nearest position in the range to that.
+spec fn Tournament.edge_in(self, top: Node, range: Span, lane: Int) -> Int {
+  max(range.start_in(top), min(@edge_of(top, lane), range.end_in(top)))
+}
+
+// A range's entries below a contest have advanced, apart from those in some lanes that it covers.
+spec fn Tournament.has_advanced_around(
+  self,
+  before: Tournament,
+  top: Node,
+  range: Span,
+  between: LaneRange,
+  ticks: u64,
+) -> Bool {
+  (start, end) = (@edge_in(top, range, between.start), @edge_in(top, range, between.end))
+  @only_changed_below(before, top)
+    and 0 <= between.start <= between.end <= @lanes_of(top)
+    and (between.start == between.end
+      or start == @edge_of(top, between.start) and end == @edge_of(top, between.end))
+    and every position: Int {
+      (now, was) = (@snapshot().at(position), before.snapshot().at(position))
+      has_moved = range.start_in(top) <= position < start or end <= position < range.end_in(top)
+      now.rate == was.rate
+        and now.value
+          == if has_moved { before.snapshot().value_after(position, ticks) } else { was.value }
+    }
+}
+
+// The sum of the rates of those entries.
+spec fn Tournament.rate_around(self, top: Node, range: Span, between: LaneRange) -> Int {
+  @snapshot().total_rate(range.start_in(top), @edge_in(top, range, between.start))
+    + @snapshot().total_rate(@edge_in(top, range, between.end), range.end_in(top))
+}
+
+// The cut ends and the lanes between them make up the range.
+proof fn parts_have_advanced(
+  t: Tournament,
+  cut: Tournament,
+  before: Tournament,
+  top: Node,
+  range: Span,
+  between: LaneRange,
+  ticks: u64,
+) {
+  spec from = range.start_in(top)
+  spec to = range.end_in(top)
+  spec start = t.edge_of(top, between.start)
+  spec end = t.edge_of(top, between.end)
+  spec rate = before.snapshot().total_rate(from, to)
+
+  require before.has(top), range.overlaps(top), range.end <= before.size()
+  require before.can_advance(from, to, ticks)
+  require cut.has_advanced_around(before, top, range, between, ticks)
+  require t.has_advanced_below(cut, top, start, end, ticks)
+
+  claim t.has_advanced_below(before, top, from, to, ticks)
+  claim rate == before.rate_around(top, range, between) + t.snapshot().total_rate(start, end)
+  claim -(1 << 119) <= rate <= 1 << 119 and is_small(rate * ticks)
+
+  was = before.snapshot()
+  (inner_from, inner_to) =
+    (t.edge_in(top, range, between.start), t.edge_in(top, range, between.end))
+  rates_stay(t.snapshot(), was, start, end)
+  totals_split(was, from, inner_from, to)
+  totals_split(was, inner_from, inner_to, to)
+  totals_are_bounded(was, from, to, ticks)
+}
+
 proof fn stays_scaled(t: Tournament, before: Tournament, start: Int, end: Int, ticks: u64) {
   require t.is_like(before), before.can_advance(start, end, ticks)
   require t.snapshot().has_advanced(before.snapshot(), start, end, ticks)

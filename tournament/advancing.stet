@@ -165,13 +165,17 @@ fn Tournament.advance_all(edit self, ticks: u64) {
 }
 
 // Advances a contest's entries that are in the range, and returns the sum of their rates.
+//
+// The range may cut through one lane at each of its ends, and those two are advanced by recursion.
+// It covers all of each lane between them, so those can be advanced together. Last, the contest's
+// own records take in what the entries gained.
 simd fn Tournament.advance_part(edit self, contest: Contest, range: Span, ticks: u64) -> i128 {
   spec top = contest.node()
   spec from = range.start_in(top)
   spec to = range.end_in(top)
   spec was = (old self).snapshot()
 
-  decreases contest.level
+  decreases 2 * contest.level + 1
   proved require @is_at(contest), @all_sound(top), range.end <= @size(), range.overlaps(top)
   proved require @can_advance(from, to, ticks)
   claim @has_advanced_within(old self, top, from, to, ticks)
@@ -179,70 +183,92 @@ simd fn Tournament.advance_part(edit self, contest: Contest, range: Span, ticks:
 
   simd512.enable()
   @count_redone()
-  proof has_lanes(self, top)
-  (first, last) = contest.lanes_in(range)
-  var start: Int = first, end: Int = last + 1, rate: i128 = 0
+  (between, rate_of_ends) = @advance_cut_ends(contest, range, ticks)
+  spec cut = self
+  rate_between = @advance_whole_lanes(contest, between, ticks)
+  proof parts_have_advanced(self, cut, old self, top, range, between, ticks)
 
-  // The entries between these are in the lanes from start up to end.
-  spec var inner_from = from
-  spec var inner_to = to
-  if contest.level > 0 {
-    // allow(deep-input): there are at most 12 levels.
-    if range.start > contest.start_of(first) {
-      spec before = self
-      rate += @advance_part(@below(contest, first), range, ticks)
-      start += 1
-      spec inner_from = range.end_in(top.child(first))
-      proof child_has_advanced(self, before, top, first, from, inner_from, ticks)
-    }
-
-    prove @has_advanced_below(old self, top, from, inner_from, ticks)
-    if start < end and range.end < min(contest.start_of(end), @entries.size) {
-      spec before = self
-      spec inner_to = top.child(last).start()
-      proof rates_stay(@snapshot(), was, inner_to, to)
-      rate += @advance_part(@below(contest, last), range, ticks)
-      end -= 1
-      proof child_has_advanced(self, before, top, last, inner_to, to, ticks)
-    }
-  }
-
-  prove @only_changed_below(old self, top)
-  prove from <= inner_from <= inner_to <= to
-  prove rate == was.total_rate(from, inner_from) + was.total_rate(inner_to, to)
-  prove if start == end {
-    inner_from == inner_to
-  } else {
-    inner_from == @edge_of(top, start) and inner_to == @edge_of(top, end)
-  }
-
-  prove every position: Int {
-    has_moved = from <= position < inner_from or inner_to <= position < to
-    @snapshot().at(position).rate == was.at(position).rate
-      and @snapshot().at(position).value
-        == if has_moved { was.value_after(position, ticks) } else { was.at(position).value }
-  }
-
-  if contest.level == 0 {
-    @advance_entries(contest, start, end, ticks)
-  } else {
-    @advance_lanes(contest, start, end, ticks)
-  }
-
-  prove @has_advanced_below(old self, top, from, to, ticks)
-  proof {
-    rates_stay(@snapshot(), was, inner_from, inner_to)
-    totals_split(was, from, inner_from, to)
-    totals_split(was, inner_from, inner_to, to)
-    totals_are_bounded(was, from, to, ticks)
-  }
-
-  rate += @rate_of_lanes(contest, start, end)
+  rate = rate_of_ends + rate_between
   spec advanced = self
   proof books_are_small(old self, top)
   @take_in_gain(contest, rate * ticks)
   proof gain_is_taken_in(self, advanced, old self, top, from, to, ticks)
   rate
+}
+
+// The lanes from start up to, but not including, end.
+data LaneRange { start: Int, end: Int }
+
+// Advances the entries in the lanes that a range's ends cut through. Returns the lanes between
+// those, and the sum of the rates that it advanced.
+inline fn Tournament.advance_cut_ends(
+  edit self,
+  contest: Contest,
+  range: Span,
+  ticks: u64,
+) -> (LaneRange, i128) {
+  spec top = contest.node()
+  spec from = range.start_in(top)
+  spec to = range.end_in(top)
+  spec was = (old self).snapshot()
+
+  decreases 2 * contest.level
+  proved require @is_at(contest), @all_sound_below(top), range.end <= @size(), range.overlaps(top)
+  proved require @can_advance(from, to, ticks)
+  claim @has_advanced_around(old self, top, range, result.0, ticks)
+  claim result.1 == (old self).rate_around(top, range, result.0)
+
+  proof has_lanes(self, top)
+  (first, last) = contest.lanes_in(range)
+  var start: Int = first, end: Int = last + 1, rate: i128 = 0
+
+  // A lane at level 0 is one entry, which can't be cut.
+  if contest.level > 0 {
+    // allow(deep-input): there are at most 12 levels.
+    if range.start > contest.start_of(first) {
+      spec cut_end = range.end_in(top.child(first))
+      rate += @advance_part(@below(contest, first), range, ticks)
+      start += 1
+      proof child_has_advanced(self, old self, top, first, from, cut_end, ticks)
+    }
+
+    if start < end and range.end < min(contest.start_of(end), @entries.size) {
+      spec before = self
+      spec cut_start = top.child(last).start()
+      proof rates_stay(@snapshot(), was, cut_start, to)
+      rate += @advance_part(@below(contest, last), range, ticks)
+      end -= 1
+      proof child_has_advanced(self, before, top, last, cut_start, to, ticks)
+    }
+  }
+
+  (LaneRange { start, end }, rate)
+}
+
+// Advances all of the entries in some lanes, and returns the sum of their rates.
+inline fn Tournament.advance_whole_lanes(
+  edit self,
+  contest: Contest,
+  lanes: LaneRange,
+  ticks: u64,
+) -> i128 {
+  spec top = contest.node()
+  spec from = (old self).edge_of(top, lanes.start)
+  spec to = (old self).edge_of(top, lanes.end)
+
+  proved require @is_at(contest), 0 <= lanes.start <= lanes.end <= @lanes_of(top)
+  proved require @all_sound_below(top), @can_advance(from, to, ticks)
+  claim @has_advanced_below(old self, top, from, to, ticks)
+  claim result == @snapshot().total_rate(from, to)
+
+  if contest.level == 0 {
+    @advance_entries(contest, lanes.start, lanes.end, ticks)
+  } else {
+    @advance_by_clocks(contest, lanes.start, lanes.end, ticks)
+  }
+
+  proof has_lanes(self, top)
+  @rate_of_lanes(contest, lanes.start, lanes.end)
 }
 
 // Brings a contest's own records up to date, once the entries below it have gained so much in all.
@@ -265,7 +291,13 @@ inline fn Tournament.take_in_gain(edit self, contest: Contest, gain: i128) {
 }
 
 // Advances all of the entries in some lanes, by their contests' clocks.
-inline fn Tournament.advance_lanes(edit self, contest: Contest, start: Int, end: Int, ticks: u64) {
+inline fn Tournament.advance_by_clocks(
+  edit self,
+  contest: Contest,
+  start: Int,
+  end: Int,
+  ticks: u64,
+) {
   spec top = contest.node()
   spec from = (old self).edge_of(top, start)
   spec to = (old self).edge_of(top, end)
