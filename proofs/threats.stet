@@ -118,6 +118,23 @@ proof fn hidden_entry_threatens(
   }
 }
 
+// Each of these lanes threatens the leader at some time, and none comes before the first.
+spec fn Search.all_threaten(
+  self,
+  t: Tournament,
+  node: Node,
+  leader: Contender,
+  lanes: LaneSet,
+  first: Size,
+) -> Bool {
+  every lane: Int {
+    if lanes.has(lane) {
+      first <= lane < t.lanes_of(node)
+        and t.threatens(node, @side, Lane(lane), leader, endless - @age)
+    }
+  }
+}
+
 // These lanes have all the entries that pass the leader sooner than any that's been seen.
 spec fn Search.are_suspects(
   self,
@@ -126,14 +143,9 @@ spec fn Search.are_suspects(
   leader: Contender,
   lanes: LaneSet,
 ) -> Bool {
-  (every lane: Int {
-    if lanes.has(lane) {
-      0 <= lane < t.lanes_of(node) and t.threatens(node, @side, Lane(lane), leader, endless - @age)
-    }
-  })
-    and every position in node.start()..t.end_of(node) {
-      @lead(t).over(position) >= @shortest or lanes.has(node.lane_over(position))
-    }
+  @all_threaten(t, node, leader, lanes, 0) and every position in node.start()..t.end_of(node) {
+    @lead(t).over(position) >= @shortest or lanes.has(node.lane_over(position))
+  }
 }
 
 proof fn threats_are_suspects(
@@ -193,6 +205,36 @@ spec fn Search.has_opened(self, before: Search, t: Tournament, node: Node) -> Bo
     and every position in 0..t.size() {
       if before.accounts_for(t, position) or node.spans(position) { @accounts_for(t, position) }
     }
+}
+
+// The same, but for the entries in some of its lanes.
+spec fn Search.has_opened_but(
+  self,
+  before: Search,
+  t: Tournament,
+  node: Node,
+  lanes: LaneSet,
+) -> Bool {
+  @is_same_search(before)
+    and @is_tracking(t)
+    and @has_threats_in(t)
+    and every position in 0..t.size() {
+      if before.accounts_for(t, position)
+          or node.spans(position) and not lanes.has(node.lane_over(position)) {
+        @accounts_for(t, position)
+      }
+    }
+}
+
+proof fn lane_is_its_child(node: Node, lane: Lane) {
+  require node.level >= 0, node.index >= 0
+  claim every position: Int {
+    if node.spans(position) and node.lane_over(position) == lane {
+      node.child(lane).spans(position)
+    }
+  } by {
+    spanned_by_child(node, position)
+  }
 }
 
 proof fn raced_block_is_opened(search: Search, t: Tournament, block: Node) {

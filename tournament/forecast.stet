@@ -152,7 +152,8 @@ simd fn Search.open(edit self, tournament: Tournament, contest: Contest) {
   }
 }
 
-// Races a contest's rivals against the leader, and queues the contests below that are threats.
+// Races a contest's rivals against the leader. Then it picks out the lanes that could still hide a
+// shorter lead, and looks into each of those.
 inline fn Search.open_for(edit self, side: Side, tournament: Tournament, contest: Contest) {
   spec node = contest.node()
 
@@ -171,33 +172,13 @@ inline fn Search.open_for(edit self, side: Side, tournament: Tournament, contest
   var suspects = @suspects(side, tournament, contest, leader)
   spec var lanes_done = 0
   while suspects.take_first() is some(lane) {
-    invariant @is_same_search(old self) and @is_tracking(tournament) and @has_threats_in(tournament)
-    invariant every suspect: Int {
-      if suspects.has(suspect) {
-        lanes_done <= suspect < tournament.lanes_of(node)
-          and tournament.threatens(node, side, Lane(suspect), leader, endless - @age)
-      }
-    }
-
-    invariant every position in 0..tournament.size() {
-      if (old self).accounts_for(tournament, position)
-          or node.spans(position) and not suspects.has(node.lane_over(position)) {
-        @accounts_for(tournament, position)
-      }
-    }
-
+    invariant @has_opened_but(old self, tournament, node, suspects)
+    invariant @all_threaten(tournament, node, leader, suspects, lanes_done)
     invariant @work_left() <= (old self).work_left() + lanes_done * weight(contest.level - 1)
     decreases suspects.bits
 
     @look_into(side, tournament, contest, leader, lane)
-    prove every position in 0..tournament.size() {
-      if node.spans(position) and node.lane_over(position) == lane {
-        node.child(lane).spans(position)
-      }
-    } by {
-      spanned_by_child(node, position)
-    }
-
+    proof lane_is_its_child(node, lane)
     spec lanes_done = lane + 1
   }
 }
