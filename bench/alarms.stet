@@ -2,15 +2,9 @@
 import drifting { Alarm, DriftingArray, Entry }
 import random
 
-const size = 1_000_000
+import ./timing { random_range, time }
 
-fn time(name: Str, calls: Int, call: fn(Int) -> i128 fails drifting.Overflow) {
-  start = Clock.monotonic()
-  var checksum: i128 = 0
-  for round in 0..calls { checksum += call(round) }
-  each_call = (Clock.monotonic() - start).micros() * 1000 / calls
-  Console.print("{name.pad_end(34)} {each_call.with_commas().pad_start(13)} ns  ({checksum})")
-}
+const size = 1_000_000
 
 fn random_stock(edit rng: random.Rng) -> Entry {
   Entry { value: rng.between(1_000_000, 1_000_000_000_000), rate: rng.between(-1000, -1) }
@@ -18,11 +12,6 @@ fn random_stock(edit rng: random.Rng) -> Entry {
 
 fn random_alarm(edit rng: random.Rng) -> Alarm {
   Alarm { level: rng.below(1_000_000), direction: :falling }
-}
-
-fn random_range(edit rng: random.Rng) -> (Int, Int) {
-  (one, other) = (rng.below(size + 1), rng.below(size + 1))
-  (min(one, other), max(one, other))
 }
 
 fn main() {
@@ -50,19 +39,19 @@ fn main() {
   })
 
   time("advance_in", 200_000, _ => {
-    (start, end) = random_range(edit rng)
+    (start, end) = random_range(size, edit rng)
     array.advance_in(start, end, 1)
     array.count_due()
   })
 
   time("next_alarm", 1_000_000, _ => array.next_alarm()?.ticks else 0)
   time("next_alarm_in", 200_000, _ => {
-    (start, end) = random_range(edit rng)
+    (start, end) = random_range(size, edit rng)
     array.next_alarm_in(start, end)?.ticks else 0
   })
 
   time("count_due_in", 200_000, _ => {
-    (start, end) = random_range(edit rng)
+    (start, end) = random_range(size, edit rng)
     array.count_due_in(start, end)
   })
 

@@ -1,11 +1,12 @@
 // Times whole uses of the package, with the array's making counted.
 //
-// With no arguments it runs the three loads in TICKET.md at both sizes. `loads stocks 1000` runs
-// one load at one size. The checksums go to standard output, so that two builds can be compared.
+// With no arguments it runs jobs, stocks and alike, on a million entries and on a thousand.
+// `loads stocks 1000` runs one load at one size. The checksums go to standard output, so that two
+// builds can be compared.
 import drifting { DriftingArray, Entry }
 import random
 
-table Load  | is_in_ticket: Bool {
+table Load  | runs_by_default: Bool {
   jobs      | true
   stocks    | true
   alike     | true
@@ -36,7 +37,7 @@ fn new_stock(edit rng: random.Rng) -> Entry {
 }
 
 // Returns a range that isn't empty, as often of under a hundred entries as of any length.
-fn random_range(size: Size, edit rng: random.Rng) -> (Int, Int) {
+fn short_or_long_range(size: Size, edit rng: random.Rng) -> (Int, Int) {
   length = rng.between(1, if rng.below(2) == 0 { min(size, 99) } else { size })
   start = rng.between(0, size - length)
   (start, start + length)
@@ -46,7 +47,7 @@ fn random_range(size: Size, edit rng: random.Rng) -> (Int, Int) {
 fn restock_ranges(take entries: List<Entry>, edit rng: random.Rng) -> i128 {
   var stocks = DriftingArray.from_list(entries), checksum: i128 = 0
   for _ in 0..500_000 {
-    (start, end) = random_range(stocks.size, edit rng)
+    (start, end) = short_or_long_range(stocks.size, edit rng)
     stocks.advance_in(start, end, rng.between(1, 10))
     lowest = stocks.leader_in(:min, start, end) else panic("the range isn't empty")
     checksum += stocks.total_in(start, end) + lowest.position + lowest.value
@@ -118,7 +119,7 @@ Usage is Shown {
 
 fn main() {
   match Env.args() {
-    [] => for load in Load.all.filter(load => load.is_in_ticket) {
+    [] => for load in Load.all.filter(load => load.runs_by_default) {
       for size in [1_000_000, 1000] { time(load, size) }
     }
     [name, count] => {

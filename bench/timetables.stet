@@ -2,6 +2,8 @@
 import drifting { DriftingArray, Entry, Step }
 import random
 
+import ./timing { random_range }
+
 const size = 1_000_000
 
 // Returns the nanoseconds that each step takes.
@@ -34,8 +36,8 @@ fn main() {
 
   whole = List.filled(500_000, Step { start: 0, end: size, ticks: 1 })
   ranges = List.filled_by(500_000, _ => {
-    (one, other) = (rng.below(size + 1), rng.below(size + 1))
-    Step { start: min(one, other), end: max(one, other), ticks: 1 }
+    (start, end) = random_range(size, edit rng)
+    Step { start, end, ticks: 1 }
   })
 
   Console.print("{"each step".pad_end(32)}    separate   in threes all at once")

@@ -2,13 +2,9 @@
 import drifting { Alarm, DriftingArray, Entry, NextAlarm, Overflow, Side, Step, Stop, Ticks }
 import random
 
+import ./checking { Mismatch, check }
+
 const size = 1_000_000
-
-data Mismatch { what: Text }
-
-fn check(is_right: Bool, what: Str) {
-  if not is_right { fail Mismatch { what } }
-}
 
 fn compare(array: DriftingArray, entries: [Entry], start: Int, end: Int) {
   values = entries[start..end].map(entry => entry.value)

@@ -1,15 +1,12 @@
-// Compares long runs of every call with a plain list, for numbers of every magnitude.
+// Compares long runs of edits and ordinary advances with a plain list, for numbers of every
+// magnitude. It has no alarms or timetables, which tests/model.tests compares.
 //
 // The tests run vector code a lane at a time. This runs the real instructions, and on arrays that
 // are large enough to be prefetched. Give it a number to run that many times as long.
 import drifting { DriftingArray, Entry, Leader, Side, Ticks }
 import random
 
-data Mismatch { what: Text }
-
-fn check(is_right: Bool, what: Str) {
-  if not is_right { fail Mismatch { what } }
-}
+import ./checking { Mismatch, check }
 
 fn plain_leader(entries: [Entry], side: Side, start: Int, end: Int) -> Leader? {
   values = entries[start..end].map(entry => entry.value)
