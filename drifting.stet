@@ -193,7 +193,7 @@ pub fn DriftingArray.advance_by_timetable(edit self, steps: [Step]) fails Overfl
   }
 
   if @size == 0 { return }
-  if timetable.first_overflow(@tournament, steps) is some(position) { fail Overflow { position } }
+  if timetable.refused_position(@tournament, steps) is some(position) { fail Overflow { position } }
 
   for at, step in steps {
     invariant @has_followed(old self, steps[..at]) and @has_alarms_of(old self)

@@ -139,7 +139,7 @@ fn expect_visits(edit array: DriftingArray, call: Call, most: Int) {
 const levels = 8
 const one_path = 4 * levels
 
-const empty = Alarm { level: 0, direction: :falling }
+const out_of_stock = Alarm { level: 0, direction: :falling }
 
 // These run out at one tick after another, in a scattered order, starting with position 0.
 fn watched_stocks() -> DriftingArray {
@@ -148,7 +148,7 @@ fn watched_stocks() -> DriftingArray {
     Entry { value: usage * (1_000_000 + i * 1237 % 4096), rate: -usage }
   }))
 
-  for position in 0..4096 { array.set_alarm(position, empty) }
+  for position in 0..4096 { array.set_alarm(position, out_of_stock) }
   array
 }
 
@@ -163,7 +163,7 @@ test "an array that has never had an alarm keeps nothing for them" {
 test "an alarm doesn't drop the next change that's ready" {
   var rng = random.new(1)
   var array = alike_stocks(0, edit rng)
-  array.set_alarm(7, empty)
+  array.set_alarm(7, out_of_stock)
   array.clear_alarm(7)
   expect_answer_is_ready(array, :min)
 }
@@ -208,7 +208,7 @@ test "entries that stay due cost an advance nothing, and a list only visits what
 
 test "the alarms of entries that never move aren't visited, however long they wait" {
   var array = DriftingArray.from_list(List.filled_by(4096, i => Entry { value: i % 2, rate: 0 }))
-  for position in 0..4096 { array.set_alarm(position, empty) }
+  for position in 0..4096 { array.set_alarm(position, out_of_stock) }
   for _ in 0..5 {
     expect_visits(edit array, :advance_in(0, 4096, u64.max_value()), 1)
   }

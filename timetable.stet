@@ -13,12 +13,12 @@ import ./tournament { Span, Tournament }
 pub data Step { start: Int, end: Int, ticks: Ticks }
 
 // The positions from this one on get so many more ticks, or fewer if it's negative.
-data Edge { position: Size, change: Change }
-type Change = i128 where -(1 << 64) <= it <= 1 << 64
+data Edge { position: Size, extra_ticks: ExtraTicks }
+type ExtraTicks = i128 where -(1 << 64) <= it <= 1 << 64
 
 // Returns the lowest position whose value would overflow if all of the steps were taken. The
 // tournament mustn't be empty.
-pub fn first_overflow(tournament: Tournament, steps: [Step]) -> Position? {
+pub fn refused_position(tournament: Tournament, steps: [Step]) -> Position? {
   spec now = tournament.snapshot()
 
   proved require tournament.is_sound(), tournament.size() > 0, are_within(steps, tournament.size())
@@ -34,7 +34,7 @@ pub fn first_overflow(tournament: Tournament, steps: [Step]) -> Position? {
   var start: Size = 0, ticks: i128 = 0
   for at, edge in edges {
     invariant start == if at == 0 { 0 } else { edges[at - 1].position }
-    invariant ticks == edges[..at].sum(passed => passed.change)
+    invariant ticks == edges[..at].sum(passed => passed.extra_ticks)
     invariant -at * (1 << 64) <= ticks <= at * (1 << 64)
     invariant fit_before(now, steps, start)
 
@@ -50,7 +50,7 @@ pub fn first_overflow(tournament: Tournament, steps: [Step]) -> Position? {
     }
 
     start = edge.position
-    ticks += edge.change
+    ticks += edge.extra_ticks
   }
 
   // Past the last edge, each position gets what the one past the end does, which is nothing.
@@ -75,12 +75,14 @@ fn edges_of(steps: [Step], size: ProofOnly<Size>) -> List<Edge> {
   proved require are_within(steps, size)
   claim every edge in result { edge.position <= size }
   claim result.sorted((a, b) => a.position < b.position)
-  claim every position: Int { changes_up_to(result, position) == ticks_at(steps, position) }
+  claim every position: Int {
+    extra_ticks_up_to(result, position) == ticks_at(steps, position)
+  }
 
   var edges = List<Edge>()
   for step in steps {
-    edges.push(Edge { position: step.start, change: step.ticks })
-    edges.push(Edge { position: step.end, change: -step.ticks })
+    edges.push(Edge { position: step.start, extra_ticks: step.ticks })
+    edges.push(Edge { position: step.end, extra_ticks: -step.ticks })
   }
 
   edges.sort_by_int(edge => edge.position)
@@ -105,14 +107,14 @@ pub spec fn fit_before(now: Snapshot, steps: [Step], end: Int) -> Bool {
   every position in 0..end { fits(now.value_after(position, ticks_at(steps, position))) }
 }
 
-spec fn changes_up_to(edges: [Edge], position: Int) -> Int {
-  edges.sum(edge => if edge.position <= position { edge.change } else { 0 })
+spec fn extra_ticks_up_to(edges: [Edge], position: Int) -> Int {
+  edges.sum(edge => if edge.position <= position { edge.extra_ticks } else { 0 })
 }
 
 proof fn passed_edges_add_up(edges: [Edge], passed: Int, position: Int) {
   require 0 <= passed <= edges.size
   require every i, edge in edges { (edge.position <= position) == (i < passed) }
-  claim changes_up_to(edges, position) == edges[..passed].sum(edge => edge.change)
+  claim extra_ticks_up_to(edges, position) == edges[..passed].sum(edge => edge.extra_ticks)
 }
 
 pub proof fn step_adds_its_ticks(steps: [Step], at: Int, position: Int) {

@@ -105,7 +105,7 @@ fn slow_entry(numbers: Width, edit rng: random.Rng) -> Entry {
 // The search for an overflow can't keep a count, since a refused advance changes nothing. So this
 // counts its calls, of which there's one for each contest that it looks at.
 fn expect_overflow_search(case: OverflowCase) {
-  tested claim Tournament.first_overflow.calls.size == case.contests_seen
+  tested claim Tournament.first_overflow_below.calls.size == case.contests_seen
 
   var entries = ladder(if case is :narrow { :narrow } else { :wide }), range = everything
   var ticks: Ticks = 1000

@@ -25,11 +25,13 @@ pub fn Tournament.advance(edit self, range: Span, ticks: Ticks) -> Position? {
   proof root_spans_all(self)
 
   // Only entries that never move can take 2^64 ticks without overflowing.
-  short_ticks = u64.of(ticks) else return @first_overflow(@final(), range, ticks)
+  short_ticks = u64.of(ticks) else return @first_overflow_below(@final(), range, ticks)
 
   scale = @scale_through(short_ticks)
   is_narrow = scale.is_narrow(@entries.size)
-  if not is_narrow and @first_overflow(@final(), range, ticks) is some(position) { return position }
+  if not is_narrow and @first_overflow_below(@final(), range, ticks) is some(position) {
+    return position
+  }
 
   (@is_narrow, @scale) = (is_narrow, proof_only(scale))
   proof all_is_kept(self, old self)
@@ -53,7 +55,7 @@ pub fn Tournament.first_overflow_in(self, range: Span, ticks: Ticks) -> Position
   claim @snapshot().overflows_first(result, range.start, range.end, ticks)
 
   proof root_spans_all(self)
-  @first_overflow(@final(), range, ticks)
+  @first_overflow_below(@final(), range, ticks)
 }
 
 // Whether the final's results alone show that every entry can take some ticks.
@@ -78,9 +80,9 @@ inline fn Tournament.scale_through(self, ticks: u64) -> Scale {
   scale.through(ticks)
 }
 
-// Returns the lowest position in the range whose value would overflow. This opens only contests
-// that expire, or that have an entry which would overflow.
-fn Tournament.first_overflow(self, contest: Contest, range: Span, ticks: Ticks) -> Position? {
+// The same as first_overflow_in, for the part of a range that's below one contest. This opens only
+// contests that expire, or that have an entry which would overflow.
+fn Tournament.first_overflow_below(self, contest: Contest, range: Span, ticks: Ticks) -> Position? {
   spec node = contest.node()
 
   decreases contest.level
@@ -101,7 +103,7 @@ fn Tournament.first_overflow(self, contest: Contest, range: Span, ticks: Ticks) 
       if ticks > room { return contest.start_of(lane) }
     } else {
       // allow(deep-input): there are at most 12 levels.
-      found = @first_overflow(@below(contest, lane), range, ticks)
+      found = @first_overflow_below(@below(contest, lane), range, ticks)
       if found is not none { return found }
     }
   }

@@ -168,7 +168,7 @@ inline fn Search.open_for(edit self, side: Side, tournament: Tournament, contest
     return
   }
 
-  leader = @leader_in(side, tournament, contest)
+  leader = @leader_as_rival(side, tournament, contest)
   var suspects = @suspects(side, tournament, contest, leader)
   spec var lanes_done = 0
   while suspects.take_first() is some(lane) {
@@ -246,7 +246,7 @@ inline fn Search.race(edit self, side: Side, tournament: Tournament, contest: Co
   claim @is_same_search(old self) and identical(@threats, old @threats)
 
   @contests_opened +%= 1
-  leader = @leader_in(side, tournament, contest)
+  leader = @leader_as_rival(side, tournament, contest)
   proof rivals_pass(self, tournament, node, leader, 0)
   proof rivals_are_narrow(tournament, node)
   challenge = if tournament.has_rows(contest) {
@@ -358,7 +358,7 @@ inline fn Search.horizon(self, tournament: Tournament) -> Int {
 // Returns the leader as a rival in a contest that it may not be in. If it comes before the
 // contest's entries it wins ties as the first lane does, and if it comes after them it loses them
 // all.
-inline fn Search.leader_in(
+inline fn Search.leader_as_rival(
   self,
   side: Side,
   tournament: Tournament,
