@@ -104,7 +104,7 @@ pub inline fn Results.sum(self, lane: Lane, now: Time) -> Sum {
 
 pub inline fn Results.add_to_sum(edit self, lane: Lane, now: Time, change: Sum) {
   proved require @books(lane, now).is_small(), is_small(change.value), is_small(change.rate)
-  claim @has_other_lanes_of(old self, lane) and @race(lane, now) == (old self).race(lane, now)
+  claim @has_other_lanes_of(old self, lane) and @verdict(lane, now) == (old self).verdict(lane, now)
   claim @books(lane, now) == (old self).books(lane, now).plus(change)
 
   sum = @sum(lane, now).plus(change)
@@ -145,7 +145,9 @@ pub inline fn Results.narrow_totals(self, now: Time) -> [Int; width] {
 // The ticks until each contest's expiry. A lane that isn't in use is like a contest that never
 // ends.
 pub inline fn Results.holds_for(self, now: Time) -> [u64; width] {
-  claim every lane in 0..width { result[lane] == @race(lane, now +% @offsets[lane]).holds_for }
+  claim every lane in 0..width {
+    result[lane] == @verdict(lane, now +% @offsets[lane]).holds_for
+  }
 
   times = @times(now)
   var ticks = [u64(0); width]
@@ -178,7 +180,8 @@ pub inline fn Results.prefetch_lane(self, lane: Lane) {
 
 // What one lane's records say at some time on its clock. These are only for claims.
 
-pub spec data Race {
+// Who wins a contest, and for how long.
+pub spec data Verdict {
   highest: Contender = Contender { position: 0, value: 0, rate: 0 },
   lowest: Contender = Contender { position: 0, value: 0, rate: 0 },
   reign_left: u64 = 0,
@@ -197,12 +200,12 @@ pub spec data Books {
   lowest_rate: Rate = 0,
 }
 
-pub spec fn Race.winner(self, side: Side) -> Contender {
+pub spec fn Verdict.winner(self, side: Side) -> Contender {
   if side == :max { @highest } else { @lowest }
 }
 
 // Whether the winners' values and rates are the same, which is all that the contest above can tell.
-pub spec fn Race.has_entries_of(self, other: Race) -> Bool {
+pub spec fn Verdict.has_entries_of(self, other: Verdict) -> Bool {
   @highest.entry() == other.highest.entry() and @lowest.entry() == other.lowest.entry()
 }
 
@@ -233,8 +236,8 @@ pub spec fn Books.plus(self, change: Sum) -> Books {
   Books { ..self, total: @total + change.value, total_rate: @total_rate + change.rate, age: 0 }
 }
 
-pub spec fn Results.race(self, lane: Lane, now: Time) -> Race {
-  Race {
+pub spec fn Results.verdict(self, lane: Lane, now: Time) -> Verdict {
+  Verdict {
     highest: placed(@winning_entry(lane, :max, now), @lanes[lane].winners[Int(Side.max)]),
     lowest: placed(@winning_entry(lane, :min, now), @lanes[lane].winners[Int(Side.min)]),
     reign_left: @reign_ends[lane] -% now,
@@ -260,7 +263,7 @@ pub spec fn Results.has_other_lanes_of(self, before: Results, changed: Lane) -> 
   @offsets == before.offsets and every lane in 0..width {
     every now: Time {
       lane == changed
-        or @race(lane, now) == before.race(lane, now)
+        or @verdict(lane, now) == before.verdict(lane, now)
           and @books(lane, now) == before.books(lane, now)
     }
   }
@@ -268,8 +271,8 @@ pub spec fn Results.has_other_lanes_of(self, before: Results, changed: Lane) -> 
 
 // What the same records say some ticks later.
 
-pub spec fn Race.after(self, ticks: u64) -> Race {
-  Race {
+pub spec fn Verdict.after(self, ticks: u64) -> Verdict {
+  Verdict {
     highest: placed(@highest.entry().after(ticks), @highest.position),
     lowest: placed(@lowest.entry().after(ticks), @lowest.position),
     reign_left: @reign_left -% ticks,
@@ -286,7 +289,7 @@ pub spec fn Books.is_after(self, before: Books, ticks: u64) -> Bool {
 }
 
 pub proof fn records_move(results: Results, lane: Lane, now: Time, ticks: u64) {
-  claim results.race(lane, now +% ticks) == results.race(lane, now).after(ticks)
+  claim results.verdict(lane, now +% ticks) == results.verdict(lane, now).after(ticks)
   claim results.books(lane, now +% ticks).is_after(results.books(lane, now), ticks)
 
   [highs, lows] = results.winners

@@ -29,7 +29,7 @@ import ./model/node {
 }
 import ./race { Contender, Position, Side, lead_is_exact, placed, stays_behind }
 import ./results {
-  Books, Lane, Race, Results, Sum, Time, is_small, lane_bits, longest_wait, records_move, width,
+  Books, Lane, Verdict, Results, Sum, Time, is_small, lane_bits, longest_wait, records_move, width,
 }
 import ./rows { Challenge, LaneSet, Rivals, Row, is_between, key, lane_of_key, value_of_key }
 import ./scale { Scale }
@@ -143,7 +143,7 @@ pub fn Tournament.get(self, position: Position) -> Entry {
 pub inline fn Tournament.leader(self, side: Side) -> Contender {
   proved require @size() > 0, @is_sound()
   claim @snapshot().is_leader(result, side, 0, @size())
-  claim result.entry() == @race(@root()).winner(side).entry()
+  claim result.entry() == @verdict(@root()).winner(side).entry()
 
   proof {
     root_spans_all(self)
@@ -228,7 +228,7 @@ inline fn Tournament.contest_of(self, position: Position) -> Contest {
 // way.
 inline fn Tournament.winner(self, contest: Contest, side: Side) -> Contender {
   proved require @is_at(contest)
-  claim result == @race(contest.node()).winner(side)
+  claim result == @verdict(contest.node()).winner(side)
 
   results = @results[contest.home]
   Entry { value, rate } = results.winning_entry(contest.lane(), side, contest.now)
@@ -271,7 +271,7 @@ inline fn Tournament.best_rate(self, contest: Contest, side: Side) -> Int {
 // The ticks that can pass before one of a contest's rivals overtakes a winner.
 inline fn Tournament.reign_left(self, contest: Contest) -> u64 {
   proved require @is_at(contest)
-  claim result == @race(contest.node()).reign_left
+  claim result == @verdict(contest.node()).reign_left
 
   @results[contest.home].reign_ends[contest.lane()] -% contest.now
 }
@@ -279,7 +279,7 @@ inline fn Tournament.reign_left(self, contest: Contest) -> u64 {
 // The ticks that can pass before a contest, or any below it, has a new winner.
 inline fn Tournament.holds_for(self, contest: Contest) -> u64 {
   proved require @is_at(contest)
-  claim result == @race(contest.node()).holds_for
+  claim result == @verdict(contest.node()).holds_for
 
   @results[contest.home].expiries[contest.lane()] -% contest.now
 }

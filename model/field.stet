@@ -1,9 +1,9 @@
-// One contest's rivals as they are now, and what it takes for its race to be recorded rightly. This
-// is only for claims.
+// One contest's rivals as they are now, and what it takes for its verdict to be recorded rightly.
+// This is only for claims.
 
 import ../entry { Entry }
 import ../race { Contender, Side, placed, stays_behind }
-import ../results { Race, width }
+import ../results { Verdict, width }
 import ../rows { Challenge, Chase, Rivals, distance_of }
 import ../scale { Scale }
 
@@ -80,52 +80,60 @@ pub spec fn Field.is_first_challenge(
 }
 
 // A lane either has the winner, or a rival that's behind it until the reign ends.
-pub spec fn Field.bears_out(self, race: Race, side: Side, lane: Int) -> Bool {
-  (winner, rival) = (race.winner(side), @rival(side, lane))
+pub spec fn Field.bears_out(self, verdict: Verdict, side: Side, lane: Int) -> Bool {
+  (winner, rival) = (verdict.winner(side), @rival(side, lane))
   if lane == winner.position {
     rival == winner
   } else {
-    not side.beats_after(rival, winner, 0) and not side.beats_after(rival, winner, race.reign_left)
+    not side.beats_after(rival, winner, 0)
+      and not side.beats_after(rival, winner, verdict.reign_left)
   }
 }
 
-pub spec fn Field.is_decided(self, race: Race, side: Side) -> Bool {
-  race.winner(side).position < @count()
-    and every lane in 0..@count() { @bears_out(race, side, lane) }
+pub spec fn Field.is_decided(self, verdict: Verdict, side: Side) -> Bool {
+  verdict.winner(side).position < @count()
+    and every lane in 0..@count() { @bears_out(verdict, side, lane) }
 }
 
-pub spec fn Field.is_challenged(self, race: Race, side: Side) -> Bool {
-  @challenges(side, race.winner(side), race.challenger, race.reign_left)
+pub spec fn Field.is_challenged(self, verdict: Verdict, side: Side) -> Bool {
+  @challenges(side, verdict.winner(side), verdict.challenger, verdict.reign_left)
 }
 
 // The winners are right until the reign ends, and one with a challenger ends no sooner than it has
 // to.
-pub spec fn Field.is_settled(self, race: Race) -> Bool {
+pub spec fn Field.is_settled(self, verdict: Verdict) -> Bool {
   opaque
 
-  @is_decided(race, :max)
-    and @is_decided(race, :min)
-    and (race.challenger == 0 or @is_challenged(race, :max) or @is_challenged(race, :min))
+  @is_decided(verdict, :max)
+    and @is_decided(verdict, :min)
+    and (verdict.challenger == 0 or @is_challenged(verdict, :max) or @is_challenged(verdict, :min))
 }
 
 // The same, except that it says nothing about one lane on each side, whose rival has changed. A
 // lane of -1 leaves none out.
-pub spec fn Field.is_settled_but(self, race: Race, side: Side, lane: Int, other_lane: Int) -> Bool {
+pub spec fn Field.is_settled_but(
+  self,
+  verdict: Verdict,
+  side: Side,
+  lane: Int,
+  other_lane: Int,
+) -> Bool {
   other_side = if side == :max { Side.min } else { Side.max }
-  @is_decided_but(race, side, lane)
-    and @is_decided_but(race, other_side, other_lane)
-    and (race.challenger == 0
-      or @is_challenged_but(race, side, lane)
-      or @is_challenged_but(race, other_side, other_lane))
+  @is_decided_but(verdict, side, lane)
+    and @is_decided_but(verdict, other_side, other_lane)
+    and (verdict.challenger == 0
+      or @is_challenged_but(verdict, side, lane)
+      or @is_challenged_but(verdict, other_side, other_lane))
 }
 
-pub spec fn Field.is_decided_but(self, race: Race, side: Side, changed: Int) -> Bool {
-  race.winner(side).position < @count()
-    and every lane in 0..@count() { lane == changed or @bears_out(race, side, lane) }
+pub spec fn Field.is_decided_but(self, verdict: Verdict, side: Side, changed: Int) -> Bool {
+  verdict.winner(side).position < @count()
+    and every lane in 0..@count() { lane == changed or @bears_out(verdict, side, lane) }
 }
 
-pub spec fn Field.is_challenged_but(self, race: Race, side: Side, changed: Int) -> Bool {
-  (race.winner(side).position + race.challenger) % width == changed or @is_challenged(race, side)
+pub spec fn Field.is_challenged_but(self, verdict: Verdict, side: Side, changed: Int) -> Bool {
+  (verdict.winner(side).position + verdict.challenger) % width == changed
+    or @is_challenged(verdict, side)
 }
 
 pub spec fn Field.has_other_lanes_of(self, before: Field, changed: Int) -> Bool {
@@ -136,25 +144,25 @@ pub spec fn Field.has_other_lanes_of(self, before: Field, changed: Int) -> Bool 
   }
 }
 
-pub proof fn other_lanes_stay_settled(field: Field, before: Field, race: Race, changed: Int) {
-  require before.is_settled(race), field.has_other_lanes_of(before, changed)
-  claim field.is_settled_but(race, :max, changed, changed)
+pub proof fn other_lanes_stay_settled(field: Field, before: Field, verdict: Verdict, changed: Int) {
+  require before.is_settled(verdict), field.has_other_lanes_of(before, changed)
+  claim field.is_settled_but(verdict, :max, changed, changed)
 }
 
-pub proof fn shorter_reign_is_borne_out(field: Field, race: Race, before: Race) {
-  require race.highest == before.highest,
-    race.lowest == before.lowest,
-    race.reign_left <= before.reign_left
+pub proof fn shorter_reign_is_borne_out(field: Field, verdict: Verdict, before: Verdict) {
+  require verdict.highest == before.highest,
+    verdict.lowest == before.lowest,
+    verdict.reign_left <= before.reign_left
   claim every side: Side {
     every lane in 0..field.count() {
-      if field.bears_out(before, side, lane) { field.bears_out(race, side, lane) }
+      if field.bears_out(before, side, lane) { field.bears_out(verdict, side, lane) }
     }
   } by {
     stays_behind(
       side,
       field.rival(side, lane),
-      race.winner(side),
-      race.reign_left,
+      verdict.winner(side),
+      verdict.reign_left,
       before.reign_left,
     )
   }
@@ -166,33 +174,33 @@ pub spec fn Field.is_after(self, before: Field, ticks: Int) -> Bool {
   }
 }
 
-pub proof fn settled_until_reign_ends(field: Field, before: Field, race: Race, ticks: u64) {
-  require before.is_settled(race), field.is_after(before, ticks), field.count() <= width
-  claim if ticks <= race.reign_left { field.is_settled(race.after(ticks)) }
+pub proof fn settled_until_reign_ends(field: Field, before: Field, verdict: Verdict, ticks: u64) {
+  require before.is_settled(verdict), field.is_after(before, ticks), field.count() <= width
+  claim if ticks <= verdict.reign_left { field.is_settled(verdict.after(ticks)) }
 
-  later = race.after(ticks)
-  if ticks <= race.reign_left {
-    prove every side: Side { later.winner(side).is_after(race.winner(side), ticks) }
+  later = verdict.after(ticks)
+  if ticks <= verdict.reign_left {
+    prove every side: Side { later.winner(side).is_after(verdict.winner(side), ticks) }
 
     prove every side: Side {
       every lane in 0..field.count() { field.bears_out(later, side, lane) }
     } by {
-      prove before.bears_out(race, side, lane)
-      stays_behind(side, before.rival(side, lane), race.winner(side), ticks, race.reign_left)
+      prove before.bears_out(verdict, side, lane)
+      stays_behind(side, before.rival(side, lane), verdict.winner(side), ticks, verdict.reign_left)
     }
 
     prove every side: Side {
-      if before.is_challenged(race, side) { field.is_challenged(later, side) }
+      if before.is_challenged(verdict, side) { field.is_challenged(later, side) }
     }
   }
 }
 
-pub proof fn first_challenge_settles(field: Field, race: Race, challenge: Challenge) {
-  require field.is_best(:max, race.highest, 0, field.count())
-  require field.is_best(:min, race.lowest, 0, field.count())
-  require field.is_first_challenge(race.highest, race.lowest, challenge)
-  require race.reign_left == challenge.lead_lasts, race.challenger == challenge.distance
-  claim field.is_settled(race)
+pub proof fn first_challenge_settles(field: Field, verdict: Verdict, challenge: Challenge) {
+  require field.is_best(:max, verdict.highest, 0, field.count())
+  require field.is_best(:min, verdict.lowest, 0, field.count())
+  require field.is_first_challenge(verdict.highest, verdict.lowest, challenge)
+  require verdict.reign_left == challenge.lead_lasts, verdict.challenger == challenge.distance
+  claim field.is_settled(verdict)
 }
 
 // What's true of a chase's lanes is true of the rivals that it was made from.

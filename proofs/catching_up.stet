@@ -1,11 +1,11 @@
-// Shows how the races are put right, one lane at a time, after their clocks have moved on.
+// Shows how the verdicts are put right, one lane at a time, after their clocks have moved on.
 
 part of tournament
 
-// Nothing has changed but the races of one contest and those below it.
+// Nothing has changed but the verdicts of one contest and those below it.
 spec fn Tournament.only_caught_up(self, before: Tournament, top: Node) -> Bool {
   @has_stood_still(before) and @has_books_of(before) and every node: Node {
-    if @has(node) and not node.is_within(top) { @race(node) == before.race(node) }
+    if @has(node) and not node.is_within(top) { @verdict(node) == before.verdict(node) }
   }
 }
 
@@ -22,7 +22,7 @@ spec fn Tournament.lags_in(self, top: Node, late: LaneSet, ticks: u64) -> Bool {
 proof fn none_expires_sooner(t: Tournament, node: Node, top: Node, lag: u64) {
   require t.has(top), t.all_played(top, lag), t.has(node), node.is_within(top)
   decreases top.level - node.level
-  claim t.race(top).holds_for +% lag <= t.race(node).holds_for +% lag
+  claim t.verdict(top).holds_for +% lag <= t.verdict(node).holds_for +% lag
 
   nodes_nest(node, top)
   if node != top {
@@ -35,9 +35,9 @@ proof fn none_expires_sooner(t: Tournament, node: Node, top: Node, lag: u64) {
 // This is why an advance can skip a contest that hasn't expired.
 proof fn unexpired_is_played(t: Tournament, top: Node, lag: u64) {
   require t.has(top), t.all_played(top, lag)
-  claim if not has_run_out(t.race(top).holds_for, lag) { t.all_played(top, 0) }
+  claim if not has_run_out(t.verdict(top).holds_for, lag) { t.all_played(top, 0) }
 
-  if not has_run_out(t.race(top).holds_for, lag) {
+  if not has_run_out(t.verdict(top).holds_for, lag) {
     prove every node: Node {
       if t.has(node) and node.is_within(top) { t.is_played(node, 0) }
     } by {
@@ -79,7 +79,7 @@ spec fn Tournament.has_expired(
 ) -> Bool {
   every lane: Int {
     lanes.has(lane)
-      == (start <= lane < end and has_run_out(@race(top.child(lane)).holds_for, ticks))
+      == (start <= lane < end and has_run_out(@verdict(top.child(lane)).holds_for, ticks))
   }
 }
 
@@ -97,19 +97,21 @@ proof fn one_lane_caught_up(
   require t.only_caught_up(before, top.child(done)), t.all_played(top.child(done), 0)
   claim t.lags_in(top, late, ticks)
     and t.only_caught_up(before, top)
-    and t.race(top) == before.race(top)
+    and t.verdict(top) == before.verdict(top)
   claim t.field(top).has_other_lanes_of(before.field(top), done)
-  claim if t.race(top.child(done)).has_entries_of(before.race(top.child(done))) {
+  claim if t.verdict(top.child(done)).has_entries_of(before.verdict(top.child(done))) {
     t.field(top) == before.field(top)
   }
 
   has_lanes(t, top)
   neighbors_are_kept(t, before, top.child(done))
   prove every lane in 0..t.lanes_of(top) {
-    if lane != done { t.race(top.child(lane)) == before.race(top.child(lane)) }
+    if lane != done {
+      t.verdict(top.child(lane)) == before.verdict(top.child(lane))
+    }
   }
 
-  if t.race(top.child(done)).has_entries_of(before.race(top.child(done))) {
+  if t.verdict(top.child(done)).has_entries_of(before.verdict(top.child(done))) {
     field_is_kept(t, before, top)
   }
 }

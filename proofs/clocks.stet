@@ -1,5 +1,5 @@
 // Shows what adding to some offsets does: it advances every entry below them, and only their
-// contests' races are left to catch up.
+// contests' verdicts are left to catch up.
 
 part of tournament
 
@@ -81,7 +81,7 @@ spec fn Tournament.has_shifted(
       if @has(node) {
         if node.is_in_lanes(above, start, end) {
           @time(node) == before.time(node) +% ticks
-            and @race(node) == before.race(node).after(ticks)
+            and @verdict(node) == before.verdict(node).after(ticks)
             and @books(node).is_after(before.books(node), ticks)
         } else {
           @has_node_of(before, node)
@@ -127,7 +127,7 @@ proof fn views_move(
     if t.has(node) {
       if node.is_in_lanes(above, start, end) {
         t.time(node) == before.time(node) +% ticks
-          and t.race(node) == before.race(node).after(ticks)
+          and t.verdict(node) == before.verdict(node).after(ticks)
           and t.books(node).is_after(before.books(node), ticks)
       } else {
         t.has_node_of(before, node)
@@ -137,17 +137,17 @@ proof fn views_move(
     is_placed(t, node)
     clock_moves(t, before, above, start, end, ticks, node)
     records_move(before.results[t.home_of(node)], node.index % width, before.time(node), ticks)
-    unfold t.race(node)
+    unfold t.verdict(node)
     unfold t.books(node)
   }
 }
 
-proof fn race_lags(t: Tournament, before: Tournament, node: Node, ticks: u64) {
+proof fn verdict_lags(t: Tournament, before: Tournament, node: Node, ticks: u64) {
   require t.has_shape_of(before), t.has(node), before.all_played(node, 0)
   require t.snapshot().has_moved(before.snapshot(), node.start(), t.end_of(node), ticks)
-  require t.race(node) == before.race(node).after(ticks)
+  require t.verdict(node) == before.verdict(node).after(ticks)
   require node.level == 0 or every lane in 0..t.lanes_of(node) {
-    t.race(node.child(lane)) == before.race(node.child(lane)).after(ticks)
+    t.verdict(node.child(lane)) == before.verdict(node.child(lane)).after(ticks)
   }
 
   claim t.is_played(node, ticks)
@@ -166,7 +166,7 @@ proof fn race_lags(t: Tournament, before: Tournament, node: Node, ticks: u64) {
 
   prove before.is_played(node, 0)
 
-  settled_until_reign_ends(t.field(node), before.field(node), before.race(node), ticks)
+  settled_until_reign_ends(t.field(node), before.field(node), before.verdict(node), ticks)
 }
 
 proof fn totals_keep_up(t: Tournament, before: Tournament, node: Node, ticks: u64) {
@@ -210,7 +210,7 @@ proof fn shifted_lanes_lag(
     nodes_nest(node, above.child(start))
     nodes_nest(node, above.child(end))
     if node.is_in_lanes(above, start, end) {
-      race_lags(t, before, node, ticks)
+      verdict_lags(t, before, node, ticks)
       rates_are_local(t, before, node)
       totals_keep_up(t, before, node, ticks)
     } else {

@@ -15,7 +15,7 @@ spec fn Tournament.only_changed(self, before: Tournament, top: Node) -> Bool {
 
 spec fn Tournament.has_node_of(self, before: Tournament, node: Node) -> Bool {
   @time(node) == before.time(node)
-    and @race(node) == before.race(node)
+    and @verdict(node) == before.verdict(node)
     and @books(node) == before.books(node)
 }
 
@@ -33,12 +33,14 @@ spec fn Tournament.is_sound_as(self, before: Tournament, node: Node) -> Bool {
     and @is_totaled(node) == before.is_totaled(node)
 }
 
-proof fn race_is_local(t: Tournament, before: Tournament, node: Node) {
-  require t.has_shape_of(before), t.has(node), t.race(node) == before.race(node)
+proof fn verdict_is_local(t: Tournament, before: Tournament, node: Node) {
+  require t.has_shape_of(before), t.has(node), t.verdict(node) == before.verdict(node)
   require if node.level == 0 {
     t.has_entries_of(before, node)
   } else {
-    every lane in 0..t.lanes_of(node) { t.race(node.child(lane)) == before.race(node.child(lane)) }
+    every lane in 0..t.lanes_of(node) {
+      t.verdict(node.child(lane)) == before.verdict(node.child(lane))
+    }
   }
 
   claim t.field(node) == before.field(node)
@@ -65,22 +67,22 @@ proof fn totals_are_local(t: Tournament, before: Tournament, node: Node) {
   totals_move(t.snapshot(), before.snapshot(), node.start(), t.end_of(node), 0)
 }
 
-// A contest's race only matters to itself and to the contest above it.
-proof fn races_are_kept(t: Tournament, before: Tournament, changed: Node) {
+// A contest's verdict only matters to itself and to the contest above it.
+proof fn verdicts_are_kept(t: Tournament, before: Tournament, changed: Node) {
   require t.has_stood_still(before)
   require every node: Node {
-    if t.has(node) and node != changed { t.race(node) == before.race(node) }
+    if t.has(node) and node != changed { t.verdict(node) == before.verdict(node) }
   }
 
   claim every node: Node {
     if t.has(node)
-        and (t.race(changed) == before.race(changed)
+        and (t.verdict(changed) == before.verdict(changed)
           or node != changed and node != changed.parent()) {
       t.is_played_as(before, node)
     }
   } by {
     has_lanes(t, node)
-    race_is_local(t, before, node)
+    verdict_is_local(t, before, node)
   }
 }
 
@@ -130,14 +132,14 @@ proof fn node_is_kept(t: Tournament, before: Tournament, top: Node) {
   require t.has_shape_of(before), t.has(top), t.has_entries_of(before, top)
   require every node: Node {
     if t.has(node) and node.is_within(top) {
-      t.race(node) == before.race(node) and t.books(node) == before.books(node)
+      t.verdict(node) == before.verdict(node) and t.books(node) == before.books(node)
     }
   }
 
   claim t.is_sound_as(before, top)
 
   has_lanes(t, top)
-  race_is_local(t, before, top)
+  verdict_is_local(t, before, top)
   rates_are_local(t, before, top)
   totals_are_local(t, before, top)
 }

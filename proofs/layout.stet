@@ -59,7 +59,7 @@ proof fn has_child(t: Tournament, node: Node, lane: Int) {
   claim t.has(child) and child.is_within(node) and child.stop() <= node.stop()
   claim t.is_stored(child) and t.home_of(child) == t.level_starts[node.level - 1] + node.index
   claim t.time(child) == t.time(node) +% t.results[t.home_of(child)].offsets[lane]
-  claim t.race(child) == t.results[t.home_of(child)].race(lane, t.time(child))
+  claim t.verdict(child) == t.results[t.home_of(child)].verdict(lane, t.time(child))
   claim t.books(child) == t.results[t.home_of(child)].books(lane, t.time(child))
 
   has_lanes(t, node)
@@ -73,7 +73,7 @@ proof fn has_children(t: Tournament, node: Node) {
   claim 0 <= home < t.results.size
   claim every lane in 0..t.lanes_of(node) {
     now = t.time(node) +% t.results[home].offsets[lane]
-    t.race(node.child(lane)) == t.results[home].race(lane, now)
+    t.verdict(node.child(lane)) == t.results[home].verdict(lane, now)
       and t.books(node.child(lane)) == t.results[home].books(lane, now)
   } by {
     has_child(t, node, lane)
@@ -114,7 +114,7 @@ proof fn has_block(t: Tournament, block: Node) {
 proof fn is_recorded(t: Tournament, contest: Contest) {
   require t.is_at(contest)
   claim contest.home >= 0 and contest.index < t.size()
-  claim t.race(contest.node()) == t.results[contest.home].race(contest.lane(), contest.now)
+  claim t.verdict(contest.node()) == t.results[contest.home].verdict(contest.lane(), contest.now)
   claim t.books(contest.node()) == t.results[contest.home].books(contest.lane(), contest.now)
 }
 
@@ -159,13 +159,13 @@ proof fn wrote_lane(t: Tournament, before: Tournament, contest: Contest) {
   require t.results[contest.home].has_other_lanes_of(before.results[contest.home], contest.lane())
   claim t.only_rewrote(before, contest.node()) and t.is_at(contest)
   claim t.field(contest.node()) == before.field(contest.node())
-  claim t.race(contest.node()) == t.results[contest.home].race(contest.lane(), contest.now)
+  claim t.verdict(contest.node()) == t.results[contest.home].verdict(contest.lane(), contest.now)
   claim t.books(contest.node()) == t.results[contest.home].books(contest.lane(), contest.now)
 
   clocks_are_kept(t, before)
   prove every node: Node {
     if t.has(node) and node != contest.node() {
-      t.race(node) == before.race(node) and t.books(node) == before.books(node)
+      t.verdict(node) == before.verdict(node) and t.books(node) == before.books(node)
     }
   } by {
     places_differ(t, node, contest.node())

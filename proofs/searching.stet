@@ -39,7 +39,7 @@ spec fn Search.lead_in_lane(self, t: Tournament, node: Node, lane: Int) -> Int {
 }
 
 // None of a contest's rivals has a shorter lead than the shortest.
-spec fn Search.has_raced(self, t: Tournament, node: Node) -> Bool {
+spec fn Search.has_measured(self, t: Tournament, node: Node) -> Bool {
   every lane in 0..t.lanes_of(node) { @lead_in_lane(t, node, lane) >= @shortest }
 }
 
@@ -57,7 +57,7 @@ spec fn Tournament.threatens(
   leader: Contender,
   ticks: Int,
 ) -> Bool {
-  @race(node.child(lane)).holds_for < ticks
+  @verdict(node.child(lane)).holds_for < ticks
     and side.beats_after(@fastest(node, side, lane), leader, ticks)
 }
 
@@ -66,7 +66,8 @@ proof fn root_leads(t: Tournament, side: Side) {
 
   require t.is_sound(), t.size() > 0
 
-  claim 0 <= leader < t.size() and t.snapshot().at(leader) == t.race(t.root()).winner(side).entry()
+  claim 0 <= leader < t.size()
+    and t.snapshot().at(leader) == t.verdict(t.root()).winner(side).entry()
   claim every position in 0..t.size() {
     not t.snapshot().beats_after(side, position, leader, 0)
   } by {
@@ -78,7 +79,7 @@ proof fn root_leads(t: Tournament, side: Side) {
 
 proof fn leader_is_the_winner(search: Search, t: Tournament) {
   require search.is_tracking(t)
-  claim t.snapshot().at(search.leader) == t.race(t.root()).winner(search.side).entry()
+  claim t.snapshot().at(search.leader) == t.verdict(t.root()).winner(search.side).entry()
 
   root_leads(t, search.side)
   lead_over_is_exact(search.lead(t), t.position_of(t.root(), search.side), 0)

@@ -5,7 +5,7 @@ part of tournament
 // Nothing has changed but one entry, and perhaps the scale.
 spec fn Tournament.only_replaced(self, before: Tournament, changed: Int) -> Bool {
   @has_clocks_of(before)
-    and @has_races_of(before)
+    and @has_verdicts_of(before)
     and @has_books_of(before)
     and every position: Int {
       position == changed or @snapshot().at(position) == before.snapshot().at(position)
@@ -21,7 +21,7 @@ proof fn wrote_entry(t: Tournament, before: Tournament, changed: Int) {
   claim t.only_replaced(before, changed)
 }
 
-// Only the entry's own block can have the wrong race or the wrong best rates.
+// Only the entry's own block can have the wrong verdict or the wrong best rates.
 proof fn other_blocks_are_kept(t: Tournament, before: Tournament, changed: Int) {
   require t.only_replaced(before, changed), before.is_sound(), 0 <= changed < t.size()
   claim every node: Node {
@@ -30,7 +30,7 @@ proof fn other_blocks_are_kept(t: Tournament, before: Tournament, changed: Int) 
     }
   } by {
     has_lanes(t, node)
-    race_is_local(t, before, node)
+    verdict_is_local(t, before, node)
     rates_are_local(t, before, node)
   }
 }
@@ -115,7 +115,7 @@ spec fn Tournament.is_played_except(self, unmended: Node) -> Bool {
 
 // Nothing has changed but some best rates.
 spec fn Tournament.only_rerated(self, before: Tournament) -> Bool {
-  @has_stood_still(before) and @has_races_of(before) and every node: Node {
+  @has_stood_still(before) and @has_verdicts_of(before) and every node: Node {
     if @has(node) { @books(node).has_sums_of(before.books(node)) }
   }
 }
@@ -124,9 +124,9 @@ proof fn parent_is_still_settled(t: Tournament, before: Tournament, node: Node) 
   spec parent = node.parent()
 
   require t.has(node), node.level < t.final_level, t.only_replayed(before, node)
-  require before.is_played(parent, 0), t.race(node).has_entries_of(before.race(node))
+  require before.is_played(parent, 0), t.verdict(node).has_entries_of(before.verdict(node))
 
-  claim t.field(parent).is_settled(t.race(parent))
+  claim t.field(parent).is_settled(t.verdict(parent))
 
   has_lanes(t, parent)
   field_is_kept(t, before, parent)

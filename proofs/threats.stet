@@ -93,7 +93,7 @@ proof fn hidden_entry_threatens(
   require search.is_tracking(t),
     t.has(node),
     search.stands_in(t, node, leader),
-    search.has_raced(t, node)
+    search.has_measured(t, node)
   require node.level > 0, node.start() <= position < t.end_of(node)
 
   claim 0 <= lane < t.lanes_of(node) and node.child(lane).spans(position)
@@ -159,7 +159,7 @@ proof fn threats_are_suspects(
   require search.is_tracking(t),
     t.has(node),
     search.stands_in(t, node, leader),
-    search.has_raced(t, node)
+    search.has_measured(t, node)
   require node.level > 0, 0 <= horizon <= search.shortest - search.age
   require every position in 0..t.size() {
     if search.lead(t).over(position) < search.shortest {
@@ -237,8 +237,8 @@ proof fn lane_is_its_child(node: Node, lane: Lane) {
   }
 }
 
-proof fn raced_block_is_opened(search: Search, t: Tournament, block: Node) {
-  require t.has(block), block.level == 0, search.has_raced(t, block)
+proof fn measured_block_is_opened(search: Search, t: Tournament, block: Node) {
+  require t.has(block), block.level == 0, search.has_measured(t, block)
   claim every position in block.start()..t.end_of(block) {
     search.lead(t).over(position) >= search.shortest
   } by {
@@ -287,7 +287,7 @@ proof fn search_grows_older(
 ) {
   require was.is_sound(before, was.side), t.is_later_than(before, ticks)
   require search.age == was.age + ticks, identical(search, Search { ..was, age: search.age })
-  require t.race(t.root()).winner(search.side).rate == search.leader_rate
+  require t.verdict(t.root()).winner(search.side).rate == search.leader_rate
   claim search.is_sound(t, was.side)
 
   (lead, winner) = (search.lead(t), t.position_of(t.root(), search.side))

@@ -11,7 +11,7 @@ spec fn Tournament.position_of(self, node: Node, side: Side) -> Int {
 
   if node.level < 0 { return node.index }
 
-  @position_of(node.child(@race(node).winner(side).position), side)
+  @position_of(node.child(@verdict(node).winner(side).position), side)
 }
 
 spec fn Tournament.all_played_below(self, top: Node) -> Bool {
@@ -21,19 +21,20 @@ spec fn Tournament.all_played_below(self, top: Node) -> Bool {
 }
 
 proof fn is_decided(t: Tournament, node: Node, side: Side) {
-  spec race = t.race(node)
+  spec verdict = t.verdict(node)
 
   require t.has(node), t.all_played(node, 0)
 
-  claim t.field(node).is_decided(race, side) and race.holds_for <= race.reign_left
-  claim node.level == 0
-    or every lane in 0..t.lanes_of(node) { race.holds_for <= t.race(node.child(lane)).holds_for }
+  claim t.field(node).is_decided(verdict, side) and verdict.holds_for <= verdict.reign_left
+  claim node.level == 0 or every lane in 0..t.lanes_of(node) {
+    verdict.holds_for <= t.verdict(node.child(lane)).holds_for
+  }
 
   prove t.is_played(node, 0)
 }
 
 proof fn winner_is_entry(t: Tournament, node: Node, side: Side) {
-  spec winner = t.race(node).winner(side)
+  spec winner = t.verdict(node).winner(side)
   spec position = t.position_of(node, side)
 
   require t.has(node), t.all_played(node, 0)
@@ -44,7 +45,7 @@ proof fn winner_is_entry(t: Tournament, node: Node, side: Side) {
 
   is_decided(t, node, side)
   has_lanes(t, node)
-  prove t.field(node).bears_out(t.race(node), side, winner.position)
+  prove t.field(node).bears_out(t.verdict(node), side, winner.position)
   if node.level > 0 { winner_is_entry(t, node.child(winner.position), side) }
 }
 
@@ -61,19 +62,19 @@ proof fn rival_is_entry(t: Tournament, node: Node, side: Side, lane: Int) {
 }
 
 proof fn winner_leads(t: Tournament, node: Node, side: Side, position: Int, ticks: Int) {
-  require t.has(node), t.all_played(node, 0), 0 <= ticks <= t.race(node).holds_for
+  require t.has(node), t.all_played(node, 0), 0 <= ticks <= t.verdict(node).holds_for
   require node.start() <= position < t.end_of(node)
   decreases node.level
   claim not t.snapshot().beats_after(side, position, t.position_of(node, side), ticks)
 
-  (lane, winner) = (node.lane_over(position), t.race(node).winner(side))
+  (lane, winner) = (node.lane_over(position), t.verdict(node).winner(side))
   spanned_by_child(node, position)
   has_lanes(t, node)
   is_decided(t, node, side)
   rival_is_entry(t, node, side, lane)
   rival_is_entry(t, node, side, winner.position)
-  prove t.field(node).bears_out(t.race(node), side, lane)
-  stays_behind(side, t.field(node).rival(side, lane), winner, ticks, t.race(node).reign_left)
+  prove t.field(node).bears_out(t.verdict(node), side, lane)
+  stays_behind(side, t.field(node).rival(side, lane), winner, ticks, t.verdict(node).reign_left)
   if node.level > 0 { winner_leads(t, node.child(lane), side, position, ticks) }
 }
 
@@ -87,13 +88,13 @@ proof fn trails_its_rival(t: Tournament, node: Node, side: Side, position: Int, 
   claim 0 <= lane < t.lanes_of(node) and node.child(lane).spans(position)
   claim node.child(lane).spans(rival) and node.start() <= rival < t.end_of(node)
   claim t.field(node).rival(side, lane) == placed(t.snapshot().at(rival), lane)
-  claim if node.level == 0 or 0 <= ticks <= t.race(node.child(lane)).holds_for {
+  claim if node.level == 0 or 0 <= ticks <= t.verdict(node.child(lane)).holds_for {
     not t.snapshot().beats_after(side, position, rival, ticks)
   }
 
   spanned_by_child(node, position)
   rival_is_entry(t, node, side, lane)
-  if node.level > 0 and 0 <= ticks <= t.race(node.child(lane)).holds_for {
+  if node.level > 0 and 0 <= ticks <= t.verdict(node.child(lane)).holds_for {
     winner_leads(t, node.child(lane), side, position, ticks)
   }
 }

@@ -123,7 +123,13 @@ fn Tournament.surely_fits(self, contest: Contest, side: Side, ticks: Ticks) -> B
     }
   } by {
     winner_is_entry(self, node, side)
-    winner_leads(self, node, side, position, if ticks <= @race(node).holds_for { ticks } else { 0 })
+    winner_leads(
+      self,
+      node,
+      side,
+      position,
+      if ticks <= @verdict(node).holds_for { ticks } else { 0 },
+    )
     best_rate_is_best(self, node, side, position)
   }
 
@@ -322,7 +328,7 @@ inline fn Tournament.advance_by_clocks(
   proof only_expired_lag(self, top, start, end, late, ticks)
   spec var was_late = late
   while late.take_first() is some(lane) {
-    invariant @only_caught_up(shifted, top) and @race(top) == shifted.race(top)
+    invariant @only_caught_up(shifted, top) and @verdict(top) == shifted.verdict(top)
     invariant @lags_in(top, late, ticks) and was_late == late
     decreases late.bits
 
@@ -404,7 +410,7 @@ simd fn Tournament.catch_up(edit self, contest: Contest, ticks: u64) -> Bool {
   decreases contest.level
   proved require @is_at(contest), @is_scaled(), @all_played(top, ticks)
   claim @only_caught_up(old self, top) and @all_played(top, 0)
-  claim result or @race(top).has_entries_of((old self).race(top))
+  claim result or @verdict(top).has_entries_of((old self).verdict(top))
 
   simd512.enable()
   @count_redone()
@@ -419,8 +425,8 @@ simd fn Tournament.catch_up(edit self, contest: Contest, ticks: u64) -> Bool {
     spec var was_late = late
     while late.take_first() is some(lane) {
       invariant @only_caught_up(old self, top) and @lags_in(top, late, ticks) and was_late == late
-      invariant @race(top).has_entries_of((old self).race(top))
-      invariant is_stale or @field(top).is_settled(@race(top))
+      invariant @verdict(top).has_entries_of((old self).verdict(top))
+      invariant is_stale or @field(top).is_settled(@verdict(top))
       decreases late.bits
 
       spec before = self
@@ -430,7 +436,7 @@ simd fn Tournament.catch_up(edit self, contest: Contest, ticks: u64) -> Bool {
       proof one_lane_caught_up(self, before, top, lane, was_late, late, ticks)
       if has_new_rival and not is_stale {
         spec caught_up = self
-        proof other_lanes_stay_settled(@field(top), before.field(top), @race(top), lane)
+        proof other_lanes_stay_settled(@field(top), before.field(top), @verdict(top), lane)
         is_stale = not @admit_both(contest, lane)
         proof below_is_kept(self, caught_up, top)
       }
@@ -453,12 +459,12 @@ inline fn Tournament.admit_both(edit self, contest: Contest, lane: Lane) -> Bool
   spec node = contest.node()
 
   proved require @is_at(contest), lane < @lanes_of(node)
-  proved require @field(node).is_settled_but(@race(node), :max, lane, lane)
-  claim @only_replayed(old self, node) and @race(node).has_entries_of((old self).race(node))
-  claim if result { @field(node).is_settled(@race(node)) }
+  proved require @field(node).is_settled_but(@verdict(node), :max, lane, lane)
+  claim @only_replayed(old self, node) and @verdict(node).has_entries_of((old self).verdict(node))
+  claim if result { @field(node).is_settled(@verdict(node)) }
 
   if not @admit(contest, :max, lane) { return false }
-  prove @field(node).is_settled_but(@race(node), :min, lane, -1)
+  prove @field(node).is_settled_but(@verdict(node), :min, lane, -1)
   if not @admit(contest, :min, lane) { return false }
   true
 }

@@ -152,8 +152,8 @@ simd fn Search.open(edit self, tournament: Tournament, contest: Contest) {
   }
 }
 
-// Races a contest's rivals against the leader. Then it picks out the lanes that could still hide a
-// shorter lead, and looks into each of those.
+// Measures the leader's lead over each of a contest's rivals. Then it picks out the lanes that
+// could still hide a shorter one, and looks into each of those.
 inline fn Search.open_for(edit self, side: Side, tournament: Tournament, contest: Contest) {
   spec node = contest.node()
 
@@ -162,9 +162,9 @@ inline fn Search.open_for(edit self, side: Side, tournament: Tournament, contest
   claim @has_opened(old self, tournament, node)
   claim @work_left() < (old self).work_left() + weight(contest.level)
 
-  @race(side, tournament, contest)
+  @measure_leads(side, tournament, contest)
   if contest.level == 0 {
-    proof raced_block_is_opened(self, tournament, node)
+    proof measured_block_is_opened(self, tournament, node)
     return
   }
 
@@ -183,7 +183,7 @@ inline fn Search.open_for(edit self, side: Side, tournament: Tournament, contest
   }
 }
 
-// Races or queues the contest in one lane, whose winner has already been raced.
+// Measures or queues the contest in one lane. The lead over its winner has already been measured.
 inline fn Search.look_into(
   edit self,
   side: Side,
@@ -195,7 +195,9 @@ inline fn Search.look_into(
   spec node = contest.node()
 
   proved require @is_tracking(tournament), @has_threats_in(tournament), tournament.is_at(contest)
-  proved require side == @side, @stands_in(tournament, node, leader), @has_raced(tournament, node)
+  proved require side == @side,
+    @stands_in(tournament, node, leader),
+    @has_measured(tournament, node)
   proved require contest.level > 0, lane < tournament.lanes_of(node)
   proved require tournament.threatens(node, side, lane, leader, endless - @age)
   claim @has_opened(old self, tournament, node.child(lane))
@@ -204,8 +206,8 @@ inline fn Search.look_into(
   below = tournament.below(contest, lane)
   if below.level == 0 {
     // It takes longer to queue a block than to look at it.
-    @race(side, tournament, below)
-    proof raced_block_is_opened(self, tournament, below.node())
+    @measure_leads(side, tournament, below)
+    proof measured_block_is_opened(self, tournament, below.node())
     return
   }
 
@@ -238,11 +240,11 @@ inline fn Search.queue(edit self, threat: Threat) {
 }
 
 // Takes note if one of a contest's rivals beats the leader sooner than any seen so far.
-inline fn Search.race(edit self, side: Side, tournament: Tournament, contest: Contest) {
+inline fn Search.measure_leads(edit self, side: Side, tournament: Tournament, contest: Contest) {
   spec node = contest.node()
 
   proved require @is_tracking(tournament), side == @side, tournament.is_at(contest)
-  claim @is_tracking(tournament) and @has_raced(tournament, node)
+  claim @is_tracking(tournament) and @has_measured(tournament, node)
   claim @is_same_search(old self) and identical(@threats, old @threats)
 
   @contests_opened +%= 1
@@ -293,7 +295,7 @@ inline fn Search.suspects(
     side == @side,
     tournament.is_at(contest),
     contest.level > 0
-  proved require @stands_in(tournament, node, leader), @has_raced(tournament, node)
+  proved require @stands_in(tournament, node, leader), @has_measured(tournament, node)
   claim @are_suspects(tournament, node, leader, result)
 
   count = tournament.rival_count(contest)

@@ -54,7 +54,7 @@ simd fn Tournament.play_from_scratch(edit self, contest: Contest) {
 
   proof {
     below_is_kept(self, unplayed, top)
-    races_are_kept(self, played, top)
+    verdicts_are_kept(self, played, top)
     rates_are_kept(self, rated, top)
     prove @is_sound_at(top)
   }
@@ -106,7 +106,7 @@ inline fn Tournament.play_rows(
   proof chase_is_of_field(low_chase, field, :min, lowest, lows)
   challenge = rows.first_challenge(high_chase.or_sooner(low_chase, @scale), @scale)
   @record_challenge(contest, challenge)
-  proof first_challenge_settles(field, @race(contest.node()), challenge)
+  proof first_challenge_settles(field, @verdict(contest.node()), challenge)
   has_new_winner
 }
 
@@ -120,7 +120,7 @@ fn Tournament.play_plainly(edit self, contest: Contest) -> Bool {
   challenge = @plain_challenge(contest, :min, lowest, high_challenge)
   @record_challenge(contest, challenge)
   has_new_winner = @record_winners(contest, highest, lowest)
-  proof first_challenge_settles(@field(contest.node()), @race(contest.node()), challenge)
+  proof first_challenge_settles(@field(contest.node()), @verdict(contest.node()), challenge)
   has_new_winner
 }
 
@@ -130,16 +130,16 @@ inline fn Tournament.record_winners(
   highest: Contender,
   lowest: Contender,
 ) -> Bool {
-  spec race = (old self).race(contest.node())
+  spec verdict = (old self).verdict(contest.node())
 
   proved require @is_at(contest), highest.position < width, lowest.position < width
   claim @only_replayed(old self, contest.node())
-      and @race(contest.node()) == Race { ..race, highest, lowest } by {
+      and @verdict(contest.node()) == Verdict { ..verdict, highest, lowest } by {
     is_recorded(old self, contest)
     wrote_lane(self, old self, contest)
   }
 
-  claim result or @race(contest.node()).has_entries_of(race)
+  claim result or @verdict(contest.node()).has_entries_of(verdict)
 
   edit results = @results[contest.home]
   results.record_winner(contest.lane(), :max, contest.now, highest)
@@ -247,13 +247,13 @@ inline fn sooner_challenge(
 inline fn Tournament.admit(edit self, contest: Contest, side: Side, lane: Lane) -> Bool {
   spec node = contest.node()
   spec field = (old self).field(node)
-  spec race = (old self).race(node)
+  spec verdict = (old self).verdict(node)
 
   proved require @is_at(contest), lane < @lanes_of(node)
-  claim @only_replayed(old self, node) and @race(node).has_entries_of(race)
+  claim @only_replayed(old self, node) and @verdict(node).has_entries_of(verdict)
   claim every other: Int {
-    if result and field.is_settled_but(race, side, lane, other) {
-      field.is_settled_but(@race(node), side, -1, other)
+    if result and field.is_settled_but(verdict, side, lane, other) {
+      field.is_settled_but(@verdict(node), side, -1, other)
     }
   }
 
@@ -268,21 +268,24 @@ inline fn Tournament.admit(edit self, contest: Contest, side: Side, lane: Lane) 
   @record_challenge(contest, challenge)
   proof {
     prove not challenge.comes_within(i128(challenge.lead_lasts))
-    shorter_reign_is_borne_out(field, @race(node), race)
-    prove field.bears_out(@race(node), side, lane)
-    prove challenge == known or field.is_challenged(@race(node), side)
+    shorter_reign_is_borne_out(field, @verdict(node), verdict)
+    prove field.bears_out(@verdict(node), side, lane)
+    prove challenge == known or field.is_challenged(@verdict(node), side)
   }
 
   true
 }
 
 inline fn Tournament.record_challenge(edit self, contest: Contest, challenge: Challenge) {
-  spec race = (old self).race(contest.node())
+  spec verdict = (old self).verdict(contest.node())
 
   proved require @is_at(contest)
   claim @only_replayed(old self, contest.node())
-      and @race(contest.node())
-        == Race { ..race, reign_left: challenge.lead_lasts, challenger: challenge.distance } by {
+      and @verdict(contest.node()) == Verdict {
+        ..verdict,
+        reign_left: challenge.lead_lasts,
+        challenger: challenge.distance,
+      } by {
     is_recorded(old self, contest)
     wrote_lane(self, old self, contest)
   }
@@ -295,9 +298,9 @@ inline fn Tournament.record_challenge(edit self, contest: Contest, challenge: Ch
 inline fn Tournament.record_expiry(edit self, contest: Contest) {
   spec node = contest.node()
 
-  proved require @is_at(contest), @field(node).is_settled(@race(node))
+  proved require @is_at(contest), @field(node).is_settled(@verdict(node))
   claim @only_replayed(old self, node) and @is_played(node, 0)
-  claim @race(node).has_entries_of((old self).race(node))
+  claim @verdict(node).has_entries_of((old self).verdict(node))
 
   var holds_for = longest_wait
   if contest.level > 0 {
@@ -309,7 +312,7 @@ inline fn Tournament.record_expiry(edit self, contest: Contest) {
     }
 
     proof has_children(self, node)
-    prove every lane in 0..@lanes_of(node) { holds_for <= @race(node.child(lane)).holds_for }
+    prove every lane in 0..@lanes_of(node) { holds_for <= @verdict(node.child(lane)).holds_for }
   }
 
   holds_for = min(holds_for, @reign_left(contest))
@@ -317,11 +320,11 @@ inline fn Tournament.record_expiry(edit self, contest: Contest) {
   proof {
     is_recorded(old self, contest)
     wrote_lane(self, old self, contest)
-    prove @race(node) == Race { ..(old self).race(node), holds_for }
+    prove @verdict(node) == Verdict { ..(old self).verdict(node), holds_for }
     has_lanes(self, node)
     unfold @is_played(node, 0)
-    unfold @field(node).is_settled(@race(node))
-    unfold @field(node).is_settled((old self).race(node))
+    unfold @field(node).is_settled(@verdict(node))
+    unfold @field(node).is_settled((old self).verdict(node))
   }
 }
 
@@ -331,7 +334,8 @@ inline fn Tournament.record_best_rates(edit self, contest: Contest) -> Bool {
 
   proved require @is_at(contest)
   claim @only_rewrote(old self, node) and @has_best_rates(node)
-  claim @race(node) == (old self).race(node) and @books(node).has_sums_of((old self).books(node))
+  claim @verdict(node) == (old self).verdict(node)
+    and @books(node).has_sums_of((old self).books(node))
   claim result or @books(node) == (old self).books(node)
 
   (highest, lowest) = @find_best_rates(contest)
@@ -393,7 +397,7 @@ inline fn Tournament.add_to_sum(edit self, contest: Contest, change: Sum) {
     is_small(change.value),
     is_small(change.rate)
   claim @only_rewrote(old self, node)
-      and @race(node) == (old self).race(node)
+      and @verdict(node) == (old self).verdict(node)
       and @books(node) == (old self).books(node).plus(change) by {
     wrote_lane(self, old self, contest)
   }

@@ -39,7 +39,7 @@ pub simd fn Tournament.set(edit self, position: Position, entry: Entry) {
   proof rates_are_kept(self, unmended, block.node())
   @mend_best_rates(block, replaced, entry)
   spec rated = self
-  proof races_are_kept(self, unmended, block.node())
+  proof verdicts_are_kept(self, unmended, block.node())
   @mend_winners(block)
   proof rates_are_kept(self, rated, block.node())
   proof totals_are_kept(self, totaled)
@@ -58,12 +58,12 @@ inline fn Tournament.mend_sums(edit self, block: Contest, position: ProofOnly<In
     if @has(node) { @books(node).is_small() }
   }
 
-  claim @has_stood_still(old self) and @has_races_of(old self)
+  claim @has_stood_still(old self) and @has_verdicts_of(old self)
   claim @has_added(old self, position, change, @final_level + 1)
 
   var contest = block
   loop {
-    invariant @has_stood_still(old self) and @has_races_of(old self)
+    invariant @has_stood_still(old self) and @has_verdicts_of(old self)
     invariant @has_added(old self, position, change, contest.level)
     decreases @final_level - contest.level
 
@@ -114,14 +114,14 @@ inline fn Tournament.mend_winners(edit self, block: Contest) {
   loop {
     invariant @is_at(contest) and @has_stood_still(old self) and @has_books_of(old self)
     invariant @is_played_except(contest.node())
-    invariant has_new_rival or @field(contest.node()).is_settled(@race(contest.node()))
+    invariant has_new_rival or @field(contest.node()).is_settled(@verdict(contest.node()))
     decreases @final_level - contest.level
 
     spec unplayed = self
     proof rivals_are_narrow(self, contest.node())
     has_new_rival = has_new_rival and @play(contest)
     @record_expiry(contest)
-    proof races_are_kept(self, unplayed, contest.node())
+    proof verdicts_are_kept(self, unplayed, contest.node())
     proof if not has_new_rival and contest.level < @final_level {
       parent_is_still_settled(self, unplayed, contest.node())
     }

@@ -30,17 +30,17 @@ spec fn Tournament.all_sound_below(self, top: Node) -> Bool {
   }
 }
 
-// A contest's race is right, and it expires no later than its reign ends or a contest below it
+// A contest's verdict is right, and it expires no later than its reign ends or a contest below it
 // expires. In the middle of an advance, its clock may have moved on by some ticks that it hasn't
-// caught up with. Its race is then still right unless the reign ended during those.
+// caught up with. Its verdict is then still right unless the reign ended during those.
 spec fn Tournament.is_played(self, node: Node, lag: u64) -> Bool {
   opaque
 
-  race = @race(node)
-  (has_run_out(race.reign_left, lag) or @field(node).is_settled(race))
-    and race.holds_for +% lag <= race.reign_left +% lag
+  verdict = @verdict(node)
+  (has_run_out(verdict.reign_left, lag) or @field(node).is_settled(verdict))
+    and verdict.holds_for +% lag <= verdict.reign_left +% lag
     and (node.level == 0 or every lane in 0..@lanes_of(node) {
-      race.holds_for +% lag <= @race(node.child(lane)).holds_for +% lag
+      verdict.holds_for +% lag <= @verdict(node.child(lane)).holds_for +% lag
     })
 }
 

@@ -62,13 +62,13 @@ spec fn Tournament.time(self, node: Node) -> Time {
   if node.level >= @final_level { @offset(node) } else { @time(node.parent()) +% @offset(node) }
 }
 
-spec fn Tournament.race(self, node: Node) -> Race {
+spec fn Tournament.verdict(self, node: Node) -> Verdict {
   opaque
 
   if @is_stored(node) {
-    @results[@home_of(node)].race(node.index % width, @time(node))
+    @results[@home_of(node)].verdict(node.index % width, @time(node))
   } else {
-    Race {}
+    Verdict {}
   }
 }
 
@@ -100,7 +100,7 @@ spec fn Tournament.rival_in(self, node: Node, side: Side, lane: Int) -> Entry {
   if node.level == 0 {
     @snapshot().at(node.child(lane).index)
   } else {
-    @race(node.child(lane)).winner(side).entry()
+    @verdict(node.child(lane)).winner(side).entry()
   }
 }
 
@@ -170,9 +170,9 @@ spec fn Tournament.has_stood_still(self, before: Tournament) -> Bool {
   @is_like(before) and @has_clocks_of(before) and @snapshot() == before.snapshot()
 }
 
-spec fn Tournament.has_races_of(self, before: Tournament) -> Bool {
+spec fn Tournament.has_verdicts_of(self, before: Tournament) -> Bool {
   every node: Node {
-    if @has(node) { @race(node) == before.race(node) }
+    if @has(node) { @verdict(node) == before.verdict(node) }
   }
 }
 
@@ -186,7 +186,7 @@ spec fn Tournament.has_books_of(self, before: Tournament) -> Bool {
 spec fn Tournament.only_rewrote(self, before: Tournament, changed: Node) -> Bool {
   @has_stood_still(before) and every node: Node {
     if @has(node) and node != changed {
-      @race(node) == before.race(node) and @books(node) == before.books(node)
+      @verdict(node) == before.verdict(node) and @books(node) == before.books(node)
     }
   }
 }
@@ -194,11 +194,11 @@ spec fn Tournament.only_rewrote(self, before: Tournament, changed: Node) -> Bool
 // Nothing has changed but that one contest has been played.
 spec fn Tournament.has_played(self, before: Tournament, node: Node, has_new_winner: Bool) -> Bool {
   @only_replayed(before, node)
-    and @field(node).is_settled(@race(node))
-    and (has_new_winner or @race(node).has_entries_of(before.race(node)))
+    and @field(node).is_settled(@verdict(node))
+    and (has_new_winner or @verdict(node).has_entries_of(before.verdict(node)))
 }
 
-// Nothing has changed but one contest's race.
+// Nothing has changed but one contest's verdict.
 spec fn Tournament.only_replayed(self, before: Tournament, changed: Node) -> Bool {
   @only_rewrote(before, changed)
     and @books(changed) == before.books(changed)
