@@ -13,11 +13,14 @@ There are none.
 7. An advance of a range by 0 ticks changes no answer and slows no later call. That goes for an ordinary one, a stopping one and a timetable's step, even if the range is the whole array.
 
 ## Other rules
-- `advance(0)` and `advance_to_alarm(0)` look ahead, as every advance of the whole array does.
+- Each advance of the whole array does a share of the search for the next change, and so do `advance(0)` and `advance_to_alarm(0)`. After an edit or an advance of a part, that starts again with the 17th in a row. Giving or clearing an alarm doesn't disturb it.
 - Time is whole ticks, so a leader changes at the first whole tick at which another position leads.
-- `next_change` gives the exact wait even if a value would overflow first. The advance by that wait is then refused.
+- `next_change` and `next_alarm` give the exact wait even if a value would overflow first. The advance by that wait is then refused.
+- A refused advance may cost as much as one that succeeds.
 - A refused timetable names the lowest position that the whole timetable would overflow, even if a higher one would overflow in an earlier step.
 - A timetable's bad range panics even in a step of 0 ticks, or after a step that would overflow.
 - A stopping advance doesn't stop for an entry that ceases to be due.
-- Clearing an alarm that isn't there does nothing.
+- A new array has no alarms, and takes no memory for them until it's given one. Clearing an alarm that isn't there does nothing.
+- Positions are listed lowest first.
+- Every answer can be printed, a `Stop` as in `Stop { ticks: 3, positions: [1, 2] }`.
 - A contest that would never expire is recorded as holding for 2^64 − 1 ticks, so entries that never move are visited again about once in that long.
