@@ -13,7 +13,6 @@ pub fn advance_in_parts(edit array: DriftingArray, start: Int, end: Int, parts: 
   claim if succeeds { array.has_advanced(old array, start, end, parts.sum()) }
 
   for at, part in parts {
-    invariant array.size == old array.size
     invariant array.has_advanced(old array, start, end, parts[..at].sum())
 
     spec reached = parts[..at].sum() + part

@@ -137,6 +137,8 @@ proof fn parts_have_advanced(
   was = before.snapshot()
   (inner_from, inner_to) =
     (t.edge_in(top, range, between.start), t.edge_in(top, range, between.end))
+
+  // No rate has changed, and the range's sum is that of its three parts.
   rates_stay(t.snapshot(), was, start, end)
   totals_split(was, from, inner_from, to)
   totals_split(was, inner_from, inner_to, to)
